@@ -1,0 +1,14 @@
+# Notes
+
+## Open questions
+- **Should a plan with a repeated salt be refused?** The spec only refuses overfilled layers, and gives links to the audit. So such a plan is accepted, and the audit reports the links that it causes.
+- **Does "widening" cover a change of weights?** Here it only means more of a layer's traffic. No stateless scheme can change the weights and keep everyone's version, so new weights, versions or salts make a new experiment.
+
+## Rules that must always hold
+1. The same visitor and plan always give the same versions, on every machine and in every release.
+2. Widening an experiment never changes the version of anyone already in it, or in any other experiment.
+3. Nobody enters two experiments in one layer.
+4. A plan that overfills a layer is refused.
+5. Each experiment gets its share of visitors, and each version its weight, however the visitors are numbered.
+6. Assigning a visitor takes only a few multiplications for each layer.
+7. The audit reports lopsided splits and linked experiments, seldom accuses a fair plan, and never passes what it had too few visitors to check.
