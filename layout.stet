@@ -1,0 +1,45 @@
+// What a plan is made from, and the reasons that one may be refused.
+
+// A share of a layer's visitors, or a position among them, in steps of 0.01%.
+pub type Percent = Decimal(2)
+
+// The part of a layer that starts at `from` and ends just before `to`.
+pub data Span { from: Percent, to: Percent }
+
+// One version of a page, which is shown to `weight` parts of its experiment's visitors.
+pub data Version { name: Text, weight: u32 = 1 }
+
+// An experiment says which parts of its layer it takes, and not just how much, so that changing or
+// removing one never moves another. Its salt decides who gets which version.
+pub data Experiment { name: Text, salt: Text, traffic: List<Span>, versions: List<Version> }
+
+// Experiments that exclude each other. The salt decides where in the layer each visitor falls.
+pub data Layer { name: Text, salt: Text, experiments: List<Experiment> }
+
+// Returns how much of its layer the experiment takes.
+pub fn Experiment.share(self) -> Percent {
+  Percent.units(@traffic.sum(span => span.to.units - span.from.units))
+}
+
+// Returns how much of the layer its experiments take.
+pub fn Layer.share(self) -> Percent {
+  Percent.units(@experiments.sum(experiment => experiment.share().units))
+}
+
+// The two experiments are the same one if it overlaps itself.
+pub data Overlap { first: Text, second: Text, at: Percent }
+
+pub type Refusal =
+  | overfilled(Text)  // The name of a layer.
+  | overlap(Overlap)
+  | bad_span(Text)  // The name of an experiment.
+
+pub Refusal is Shown {
+  fn text(self) -> Text {
+    match self {
+      :overfilled(layer) => "layer {layer} is filled past 100%"
+      :overlap(clash) => "{clash.first} and {clash.second} both take the traffic at {clash.at}%"
+      :bad_span(experiment) => "{experiment} has a span that starts below 0% or runs backward"
+    }
+  }
+}
