@@ -32,7 +32,8 @@ pub data Overlap { first: Text, second: Text, at: Percent }
 pub type Refusal =
   | overfilled(Text)  // The name of a layer.
   | overlap(Overlap)
-  | bad_span(Text)  // The name of an experiment.
+  | bad_span(Text)   // The name of an experiment.
+  | no_weight(Text)  // The name of an experiment.
 
 pub Refusal is Shown {
   fn text(self) -> Text {
@@ -40,6 +41,7 @@ pub Refusal is Shown {
       :overfilled(layer) => "layer {layer} is filled past 100%"
       :overlap(clash) => "{clash.first} and {clash.second} both take the traffic at {clash.at}%"
       :bad_span(experiment) => "{experiment} has a span that starts below 0% or runs backward"
+      :no_weight(experiment) => "{experiment} has no version with a weight above 0"
     }
   }
 }

@@ -12,3 +12,9 @@ pub fn experiment(name: Str, from: Percent, to: Percent) -> Experiment {
 pub fn layer(name: Str, take experiments: List<Experiment>) -> Layer {
   Layer { name, salt: name, experiments }
 }
+
+// Returns the experiment with a version for each weight, named "v0", "v1" and so on.
+pub fn weighted(base: Experiment, weights: [u32]) -> Experiment {
+  versions = List.filled_by(weights.size, i => Version { name: "v{i}", weight: weights[i] })
+  Experiment { ..base, versions }
+}

@@ -1,0 +1,26 @@
+// Turns a visitor's number and a salt into a ticket, which is a number in a chosen range.
+//
+// Any change to what this module computes moves the visitors of every running experiment.
+
+import splitmix
+import xxh
+
+// The seeds differ so that a layer and an experiment that have the same salt aren't linked.
+const layer_seed: u64 = 1
+const experiment_seed: u64 = 2
+
+// A salt is hashed once, when the plan is made, so that salts that look alike give unrelated keys.
+pub fn layer_key(salt: Str) -> u64 { xxh.xxh64(salt, layer_seed) }
+pub fn experiment_key(salt: Str) -> u64 { xxh.xxh64(salt, experiment_seed) }
+
+// Takes two multiplications. For any one key, no two visitors have the same hash.
+pub inline fn mix(visitor: u64, key: u64) -> u64 { splitmix.mix(visitor ^ key) }
+
+// Scales a hash down to `0..count` with one multiplication, where a remainder would need a
+// division.
+pub inline fn ticket(hash: u64, count: u64) -> u64 {
+  require count > 0
+  claim result < count
+
+  hash.mul_high(count)
+}

@@ -1,0 +1,22 @@
+test "a layer and an experiment don't share a key" (salt: Text) {
+  expect layer_key(salt) != experiment_key(salt)
+}
+
+test "tickets divide the hashes into equal runs" {
+  expect ticket(0, 4) == 0
+  expect ticket((1 << 62) - 1, 4) == 0 and ticket(1 << 62, 4) == 1
+  expect ticket(u64.max_value(), 4) == 3
+}
+
+test "each bit of a visitor's number flips each bit of the hash half of the time" {
+  key = experiment_key("button")
+  for input_bit in 0..64 {
+    var flips = [0; 64]
+    for visitor in u64(0)..4000 {
+      difference = mix(visitor, key) ^ mix(visitor ^ (u64(1) << input_bit), key)
+      for output_bit in 0..64 { flips[output_bit] += Int((difference >> output_bit) & 1) }
+    }
+
+    expect flips.all(count => 1750 < count < 2250)
+  }
+}

@@ -1,0 +1,24 @@
+// Divides hashes among an experiment's versions, in proportion to their weights.
+
+import ./layout { Experiment, Refusal }
+import ./mixer
+
+// Each version holds as many tickets as its weight. `ends` has the running totals of the weights.
+pub type Split { ends: List<u64>, total: u64 } where total > 0
+
+pub fn Split.new(experiment: Experiment) -> Split fails Refusal {
+  var ends = List<u64>(), total: u64 = 0
+  for version in experiment.versions {
+    total += version.weight
+    ends.push(total)
+  }
+
+  if total == 0 { fail :no_weight(experiment.name) }
+  Split { ends, total }
+}
+
+// Returns the position of the version that a hash falls in.
+pub inline fn Split.version(self, hash: u64) -> Int {
+  ticket = mixer.ticket(hash, @total)
+  @ends.partition_point(end => end <= ticket)
+}
