@@ -29,11 +29,14 @@ pub fn Layer.share(self) -> Percent {
 // The two experiments are the same one if it overlaps itself.
 pub data Overlap { first: Text, second: Text, at: Percent }
 
+// Each Text is the name of the layer, experiment or version that's at fault.
 pub type Refusal =
-  | overfilled(Text)  // The name of a layer.
+  | overfilled(Text)
   | overlap(Overlap)
-  | bad_span(Text)   // The name of an experiment.
-  | no_weight(Text)  // The name of an experiment.
+  | bad_span(Text)
+  | no_weight(Text)
+  | repeated_name(Text)
+  | unknown_experiment(Text)
 
 pub Refusal is Shown {
   fn text(self) -> Text {
@@ -42,6 +45,8 @@ pub Refusal is Shown {
       :overlap(clash) => "{clash.first} and {clash.second} both take the traffic at {clash.at}%"
       :bad_span(experiment) => "{experiment} has a span that starts below 0% or runs backward"
       :no_weight(experiment) => "{experiment} has no version with a weight above 0"
+      :repeated_name(name) => "the name {name} is used twice"
+      :unknown_experiment(name) => "the plan has no experiment named {name}"
     }
   }
 }

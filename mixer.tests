@@ -1,3 +1,9 @@
+// These hashes came from a separate program in Python.
+test "hashes don't change from release to release" {
+  expect mix(42, layer_key("checkout")) == 0xeb73_6218_2af9_d8ab
+  expect mix(42, experiment_key("button")) == 0x7628_a0f6_2524_9fe1
+}
+
 test "a layer and an experiment don't share a key" (salt: Text) {
   expect layer_key(salt) != experiment_key(salt)
 }

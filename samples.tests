@@ -18,3 +18,39 @@ pub fn weighted(base: Experiment, weights: [u32]) -> Experiment {
   versions = List.filled_by(weights.size, i => Version { name: "v{i}", weight: weights[i] })
   Experiment { ..base, versions }
 }
+
+pub fn shop() -> List<Layer> {
+  shipping = weighted(experiment("shipping", 40, 70), [1, 2, 3])
+  checkout = layer("checkout", [experiment("button", 0, 40), shipping])
+  [checkout, layer("home", [experiment("banner", 0, 50)])]
+}
+
+// Tests generate sketches, since a generated Layer would almost always be refused. Each of a
+// layer's pieces follows the one before, and is left vacant if its owner doesn't exist.
+pub data Sketch { salt: Text, experiments: List<ExperimentSketch>, pieces: List<Piece> }
+pub data ExperimentSketch { salt: Text, first_weights: List<u32>, last_weight: Positive }
+pub data Piece { owner: Owner, slots: Width }
+pub type Positive = u32 where it > 0
+pub type Owner = Int where 0 <= it <= 3
+pub type Width = Int where 0 <= it <= 5000
+
+pub fn layers_of(sketches: [Sketch]) -> List<Layer> {
+  List.filled_by(sketches.size, i => layer_of("layer {i}", sketches[i]))
+}
+
+fn layer_of(name: Str, sketch: Sketch) -> Layer {
+  var experiments = List<Experiment>()
+  for i, outline in sketch.experiments {
+    empty = Experiment { name: "{name}, test {i}", salt: outline.salt, traffic: [], versions: [] }
+    experiments.push(weighted(empty, outline.first_weights + [u32(outline.last_weight)]))
+  }
+
+  var from: Percent = 0
+  for piece in sketch.pieces {
+    to = min(from + Percent.units(piece.slots), 100)
+    if edit experiments.get(piece.owner) is some(owner) { owner.traffic.push(Span { from, to }) }
+    from = to
+  }
+
+  Layer { name, salt: sketch.salt, experiments }
+}

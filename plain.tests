@@ -1,0 +1,39 @@
+// Assignment written the slow and obvious way, for tests to compare with. It uses none of the
+// package's code.
+
+import xxh
+import ./layout { Experiment, Layer, Percent }
+
+// Returns "experiment=version" for every experiment whose traffic includes the visitor.
+pub fn assign(layers: [Layer], visitor: u64) -> List<Text> {
+  var shown = List<Text>()
+  for layer in layers {
+    at = Percent.units(draw(visitor, xxh.xxh64(layer.salt, 1), 10_000))
+    for experiment in layer.experiments {
+      if experiment.traffic.any(span => span.from <= at < span.to) {
+        shown.push("{experiment.name}={version(experiment, visitor)}")
+      }
+    }
+  }
+
+  shown
+}
+
+fn version(experiment: Experiment, visitor: u64) -> Text {
+  total = experiment.versions.sum(choice => Int(choice.weight))
+  var left = draw(visitor, xxh.xxh64(experiment.salt, 2), total)
+  for choice in experiment.versions {
+    if left < choice.weight { return choice.name }
+    left -= choice.weight
+  }
+
+  panic("the draw is less than the total weight")
+}
+
+fn draw(visitor: u64, key: u64, count: Int) -> Int {
+  var hash = visitor ^ key
+  hash = (hash ^ (hash >> 30)) *% 0xbf58_476d_1ce4_e5b9
+  hash = (hash ^ (hash >> 27)) *% 0x94d0_49bb_1331_11eb
+  hash ^= hash >> 31
+  Int((i128(hash) * i128(count)) >> 64)
+}
