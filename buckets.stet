@@ -66,6 +66,23 @@ pub inline fn Plan.group(self, layer: Int, visitor: u64) -> Group? {
   @routers[layer].group(visitor)
 }
 
+// Raises an experiment's traffic to `share` of its layer, by adding the lowest vacant spans to
+// those that it has. A refusal changes nothing.
+//
+// Which spans are vacant depends on the other experiments. So save `@layers` afterward, and start
+// from that next time, or a later change to them would move this one's new visitors.
+pub fn Plan.widen(edit self, experiment: Str, share: Percent) fails Refusal {
+  place = @place(experiment)
+  var layer = @layers[place.layer]
+  edit widened = layer.experiments[place.experiment]
+  if share < widened.share() { fail :narrowed(experiment) }
+
+  vacant = @routers[place.layer].slots.vacant_spans(share - widened.share())
+  widened.traffic.append(vacant else fail :overfilled(layer.name))
+  @routers[place.layer] = Router.new(layer)
+  @layers[place.layer] = layer
+}
+
 fn Plan.place(self, experiment: Str) -> Place fails Refusal {
   @places.get(experiment) else fail :unknown_experiment(experiment)
 }

@@ -37,6 +37,7 @@ pub type Refusal =
   | no_weight(Text)
   | repeated_name(Text)
   | unknown_experiment(Text)
+  | narrowed(Text)
 
 pub Refusal is Shown {
   fn text(self) -> Text {
@@ -47,6 +48,7 @@ pub Refusal is Shown {
       :no_weight(experiment) => "{experiment} has no version with a weight above 0"
       :repeated_name(name) => "the name {name} is used twice"
       :unknown_experiment(name) => "the plan has no experiment named {name}"
+      :narrowed(experiment) => "{experiment} already has more traffic than that"
     }
   }
 }

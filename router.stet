@@ -8,7 +8,7 @@ import ./split { Split }
 // The position of an experiment in its layer, and of a version in that experiment.
 pub data Group { experiment: Int, version: Int }
 
-pub type Router { key: u64, slots: SlotTable, routes: List<Route> }
+pub type Router { key: u64, pub readonly slots: SlotTable, routes: List<Route> }
 
 type Route { key: u64, split: Split }
 

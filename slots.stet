@@ -1,6 +1,6 @@
 // Divides a layer into slots of 0.01%, and records which experiment owns each.
 
-import ./layout { Layer, Overlap, Percent, Refusal }
+import ./layout { Layer, Overlap, Percent, Refusal, Span }
 
 pub const slot_count = 10_000
 
@@ -35,6 +35,26 @@ pub fn SlotTable.new(layer: Layer) -> SlotTable fails Refusal {
 pub inline fn SlotTable.owner(self, slot: Slot) -> Int? {
   owner = @owners[slot]
   if owner == vacant { none } else { Int(owner) }
+}
+
+// Returns the lowest vacant spans that add up to `share`, or none if the layer lacks the room.
+pub fn SlotTable.vacant_spans(self, share: Percent) -> List<Span>? {
+  require share >= 0
+
+  var spans = List<Span>(), wanted = share.units
+  for slot, owner in @owners {
+    if wanted == 0 { break }
+    if owner != vacant { continue }
+    wanted -= 1
+    (from, to) = (Percent.units(slot), Percent.units(slot + 1))
+    if edit spans.last() is some(last) and last.to == from {
+      last.to = to
+    } else {
+      spans.push(Span { from, to })
+    }
+  }
+
+  if wanted == 0 { spans } else { none }
 }
 
 fn check_bounds(layer: Layer) fails Refusal {

@@ -1,0 +1,74 @@
+import json { Json }
+import ./buckets { Experiment, Layer, Percent, Plan, Span }
+import ./plain
+import ./samples { Owner, Sketch, Width, experiment, layer, layers_of, shop }
+
+test "an experiment grows around its neighbors" {
+  var plan = Plan.new([layer("page", [experiment("a", 5, 10), experiment("b", 10, 30)])])
+  plan.widen("a", 25)
+  expect plan.layers[0].experiments[0].traffic
+    == [Span { from: 5, to: 10 }, Span { from: 0, to: 5 }, Span { from: 30, to: 45 }]
+  expect plan.layers[0].experiments[1] == experiment("b", 10, 30)
+}
+
+test "an experiment can stay as it is, or take all that's left" {
+  var plan = Plan.new(shop())
+  plan.widen("button", 40)
+  expect plan.layers == shop()
+  plan.widen("button", 70)
+  expect plan.layers[0].share() == 100
+}
+
+test "a refused widening changes nothing" {
+  var plan = Plan.new(shop())
+  expect plan.widen("button", 70.01) fails :overfilled("checkout")
+  expect plan.widen("button", Percent.units(Int.max_value())) fails :overfilled("checkout")
+  expect plan.widen("button", 39.99) fails :narrowed("button")
+  expect plan.widen("button", Percent.units(Int.min_value())) fails :narrowed("button")
+  expect plan.widen("buton", 50) fails :unknown_experiment("buton")
+  expect plan.layers == shop()
+}
+
+fn shown(plan: Plan, visitor: u64) -> List<Text> {
+  plan.assign(visitor).map(entry => "{entry.experiment}={entry.version}")
+}
+
+test "widening moves nobody who's in any experiment" (sketch: Sketch, steps: List<(Owner, Width)>) {
+  var plan = Plan.new(layers_of([sketch]) + shop())
+  for (position, slots) in steps {
+    before = copy plan
+    target = before.layers[0].experiments.get(position) else continue
+    extra = Percent.units(slots)
+    if before.layers[0].share() + extra > 100 {
+      expect plan.widen(target.name, target.share() + extra) fails :overfilled("layer 0")
+      continue
+    }
+
+    plan.widen(target.name, target.share() + extra)
+    expect plan.layers[0].experiments[position].share() == target.share() + extra
+    for visitor in u64(0)..50 {
+      now = shown(plan, visitor)
+      expect shown(before, visitor).all(group => now.has(group))
+      expect now == plain.assign(plan.layers, visitor)
+    }
+  }
+}
+
+test "widening by hand moves nobody either" (visitor: u64) {
+  var layers = shop()
+  layers[0].experiments[0].traffic.insert(0, Span { from: 80, to: 100 })
+  layers[1].experiments[0].traffic[0].to = 90
+  now = shown(Plan.new(layers), visitor)
+  expect shown(Plan.new(shop()), visitor).all(group => now.has(group))
+}
+
+data Saved { layers: List<Layer> }
+
+Saved is Json
+
+test "a widened plan can be saved and loaded" (visitor: u64) {
+  var plan = Plan.new(shop())
+  plan.widen("button", 52.25)
+  loaded = Plan.new(json.decode<Saved>(json.encode(Saved { layers: plan.layers })).layers)
+  expect shown(loaded, visitor) == shown(plan, visitor)
+}
