@@ -2,7 +2,8 @@
 
 pub module
 
-import ./layout
+import ./layout { Place }
+import ./mixer
 import ./router { Router }
 
 pub type Percent = layout.Percent
@@ -19,11 +20,11 @@ pub data Assignment { experiment: Str, version: Str }
 
 // Layers that have been checked, and are ready to assign visitors. Make one at startup, and keep
 // it.
-pub type Plan { pub readonly layers: List<Layer>, routers: List<Router>, places: Map<Text, Place> }
-  where routers.size == layers.size
-
-// The position of a layer in the plan, and of an experiment in that layer.
-type Place { layer: Int, experiment: Int }
+pub type Plan {
+  pub readonly layers: List<Layer>,
+  internal readonly routers: List<Router>,
+  places: Map<Text, Place>,
+} where routers.size == layers.size
 
 pub fn Plan.new(take layers: List<Layer>) -> Plan fails Refusal {
   check_names(layers)
@@ -63,7 +64,7 @@ pub fn Plan.assign(self, visitor: u64) -> List<Assignment> {
 pub inline fn Plan.group(self, layer: Int, visitor: u64) -> Group? {
   require 0 <= layer < @layers.size
 
-  @routers[layer].group(visitor)
+  @routers[layer].group(visitor, mixer.mix)
 }
 
 // Raises an experiment's traffic to `share` of its layer, by adding the lowest vacant spans to

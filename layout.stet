@@ -16,6 +16,9 @@ pub data Experiment { name: Text, salt: Text, traffic: List<Span>, versions: Lis
 // Experiments that exclude each other. The salt decides where in the layer each visitor falls.
 pub data Layer { name: Text, salt: Text, experiments: List<Experiment> }
 
+// The position of a layer in a plan, and of an experiment in that layer.
+pub data Place { layer: Int, experiment: Int }
+
 // Returns how much of its layer the experiment takes.
 pub fn Experiment.share(self) -> Percent {
   Percent.units(@traffic.sum(span => span.to.units - span.from.units))

@@ -24,9 +24,9 @@ pub fn Router.new(layer: Layer) -> Router fails Refusal {
 
 // One hash decides the experiment, and a second decides the version. The second doesn't depend on
 // the experiment's traffic, which is why widening it moves nobody.
-pub inline fn Router.group(self, visitor: u64) -> Group? {
-  slot = Slot(mixer.ticket(mixer.mix(visitor, @key), slot_count))
+pub inline fn Router.group(self, visitor: u64, mix: pure fn(u64, u64) -> u64) -> Group? {
+  slot = Slot(mixer.ticket(mix(visitor, @key), slot_count))
   experiment = try @slots.owner(slot)
   route = @routes[experiment]
-  Group { experiment, version: route.split.version(mixer.mix(visitor, route.key)) }
+  Group { experiment, version: route.split.version(mix(visitor, route.key)) }
 }

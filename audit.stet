@@ -1,0 +1,40 @@
+// Runs made-up visitors through a plan, and reports lopsided splits.
+
+pub module
+
+import ./auditing/checks
+import ./auditing/patterns
+import ./auditing/report
+import ./auditing/tally { Tally }
+import ./buckets { Plan }
+import ./mixer
+
+pub type Pattern = patterns.Pattern
+pub type Topic = report.Topic
+pub type Finding = report.Finding
+pub type Evidence = report.Evidence
+pub type Report = report.Report
+
+pub data Options {
+  // How many visitors to make up for each pattern. More of them can show smaller faults.
+  visitors: u32 = 1_000_000,
+  // With a perfect mixer, at most one plan in this many would get a finding, however large it is.
+  false_alarm_one_in: Int where it >= 1 = 1000,
+}
+
+// The same plan and options always give the same report.
+pub fn run(plan: Plan, options: Options = Options {}) -> Report {
+  run_with_mixer(plan, options, mixer.mix)
+}
+
+// Audits the plan as if it used another mixer. `mix` is given a visitor and a key that's made from
+// a salt, and returns a hash whose high bits choose the bucket.
+pub fn run_with_mixer(plan: Plan, options: Options, mix: pure fn(u64, u64) -> u64) -> Report {
+  var checker = checks.Checker.new(plan.layers, options.false_alarm_one_in)
+  for pattern in Pattern.all {
+    counts = Tally.new(plan.layers, plan.routers, pattern, options.visitors, mix)
+    checker.check(plan.layers, counts)
+  }
+
+  Report { findings: checker.findings() }
+}

@@ -1,0 +1,46 @@
+import ./layout { Layer }
+import ./samples { experiment, layer, shop, weighted }
+
+const quick = Options { visitors: 10_000 }
+
+fn topics(found: Report) -> Set<Topic> { Set.of(found.findings.map(finding => finding.topic)) }
+
+test "the package's own mixer has no findings" {
+  expect run(Plan.new(shop()), quick).findings == []
+}
+
+test "a mixer that favors one version is reported" {
+  skewed = mixer.experiment_key("shipping")
+  found = run_with_mixer(Plan.new(shop()), quick, (visitor, key) => {
+    hash = mixer.mix(visitor, key)
+    if key == skewed and hash % 8 == 0 { 0 } else { hash }
+  })
+
+  [finding] = found.findings else panic("there should be one finding")
+  expect finding.topic == :split("shipping") and finding.evidence.group == "shipping=v0"
+  expect finding.evidence.seen > 750 and finding.evidence.expected.is_near(500.0, 30.0)
+}
+
+test "a mixer that starves an experiment is reported, and its versions aren't blamed" {
+  skewed = mixer.layer_key("home")
+  found = run_with_mixer(Plan.new(shop()), quick, (visitor, key) => {
+    hash = mixer.mix(visitor, key)
+    if key == skewed and hash % 8 == 0 { u64.max_value() } else { hash }
+  })
+
+  expect topics(found) == Set.of([Topic.traffic("banner")])
+  expect found.findings[0].evidence.expected == 5000.0
+}
+
+test "a mixer that's only bad for patterned numbers is reported" {
+  plan = Plan.new([layer("home", [experiment("banner", 0, 100)])])
+  found = run_with_mixer(plan, quick, (visitor, key) => mixer.mix(visitor & 0xffff_ffff, key))
+  expect topics(found) == Set.of([Topic.split("banner")])
+  expect found.findings[0].evidence.pattern is :high_half | :reversed
+}
+
+test "paused experiments, unused versions and empty plans are fair" {
+  paused = [experiment("a", 0, 0), weighted(experiment("b", 0, 100), [0, 1])]
+  layers: List<Layer> = each([], [layer("home", [])], [layer("home", paused)])
+  expect run(Plan.new(layers), quick).findings == []
+}

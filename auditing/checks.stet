@@ -1,0 +1,109 @@
+// Compares a tally with what its plan asked for.
+
+import ../layout { Experiment, Layer, Place }
+import ../slots { slot_count }
+import ./patterns { Pattern }
+import ./report { Evidence, Finding, Topic }
+import ./surprise
+import ./tally { Tally }
+
+type Subject { place: Place, experiment: read Experiment }
+
+// A count is a finding if its surprise is above `limit`.
+pub type Checker { limit: F64, worst: Map<Topic, Evidence> }
+
+pub fn Checker.new(layers: [Layer], false_alarm_one_in: Int) -> Checker {
+  // Each count can be too high or too low in each pattern, and all of those share the allowance.
+  chances = 2.0 * F64(Pattern.all.size) * F64(count_checks(layers))
+  Checker { limit: (chances * F64(false_alarm_one_in)).log10(), worst: Map() }
+}
+
+// Returns how many counts `Checker.check` looks at.
+fn count_checks(layers: [Layer]) -> Int {
+  var checks = 0
+  for layer in layers {
+    groups = layer.experiments.sum(experiment => experiment.versions.size)
+    checks += layer.experiments.size + groups
+  }
+
+  checks
+}
+
+pub fn Checker.check(edit self, layers: [Layer], tally: Tally) {
+  for subject in subjects_of(layers) {
+    @check_traffic(tally, subject)
+    @check_split(tally, subject)
+  }
+}
+
+// Returns one finding for each topic that failed, the most certain first.
+pub fn Checker.findings(self) -> List<Finding> {
+  findings = @worst.map((topic, evidence) => Finding { topic, evidence })
+  findings.sorted_by(finding => -finding.evidence.surprise)
+}
+
+fn Checker.check_traffic(edit self, tally: Tally, subject: Subject) {
+  (name, slots) = (subject.experiment.name[..], subject.experiment.share().units)
+  seen = entrants(tally, subject)
+  level = surprise.of_count(seen, tally.visitors, slots, slot_count)
+  if level > @limit {
+    expected = F64(tally.visitors) * F64(slots) / F64(slot_count)
+    @note(:traffic(name), Evidence {
+      pattern: tally.pattern,
+      group: name,
+      seen,
+      expected,
+      surprise: level,
+    })
+  }
+}
+
+// Versions are judged by those who did enter, so that wrong traffic isn't reported twice.
+fn Checker.check_split(edit self, tally: Tally, subject: Subject) {
+  experiment = subject.experiment
+  (entered, total) = (entrants(tally, subject), total_weight(experiment))
+  for index, version in experiment.versions {
+    seen = tally.size(subject.place, index)
+    level = surprise.of_count(seen, entered, version.weight, total)
+    if level > @limit {
+      expected = F64(entered) * F64(version.weight) / F64(total)
+      group = "{experiment.name}={version.name}"
+      @note(:split(experiment.name), Evidence {
+        pattern: tally.pattern,
+        group,
+        seen,
+        expected,
+        surprise: level,
+      })
+    }
+  }
+}
+
+fn Checker.note(edit self, take topic: Topic, take evidence: Evidence) {
+  if @worst.get(topic) is some(earlier) and earlier.surprise >= evidence.surprise { return }
+  @worst[topic] = evidence
+}
+
+fn subjects_of(layers: [Layer]) -> List<Subject> {
+  var subjects = List<Subject>()
+  for layer, contents in layers {
+    for index, experiment in contents.experiments {
+      subjects.push(Subject { place: Place { layer, experiment: index }, experiment })
+    }
+  }
+
+  subjects
+}
+
+fn entrants(tally: Tally, subject: Subject) -> Size {
+  var entered = 0
+  for version in 0..subject.experiment.versions.size {
+    entered += tally.size(subject.place, version)
+  }
+
+  entered
+}
+
+fn total_weight(experiment: Experiment) -> Int {
+  experiment.versions.sum(version => Int(version.weight))
+}
