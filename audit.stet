@@ -1,4 +1,5 @@
-// Runs made-up visitors through a plan, and reports lopsided splits.
+// Runs made-up visitors through a plan, and reports lopsided splits and hidden links between
+// experiments.
 
 pub module
 

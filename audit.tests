@@ -1,4 +1,4 @@
-import ./layout { Layer }
+import ./layout { Layer, Percent }
 import ./samples { experiment, layer, shop, weighted }
 
 const quick = Options { visitors: 10_000 }
@@ -43,4 +43,44 @@ test "paused experiments, unused versions and empty plans are fair" {
   paused = [experiment("a", 0, 0), weighted(experiment("b", 0, 100), [0, 1])]
   layers: List<Layer> = each([], [layer("home", [])], [layer("home", paused)])
   expect run(Plan.new(layers), quick).findings == []
+}
+
+test "two experiments that share a salt are linked" {
+  var layers = shop()
+  layers[1].experiments[0].salt = "button"
+  expect topics(run(Plan.new(layers), quick)) == Set.of([Topic.link("button", "banner")])
+}
+
+test "two layers that share a salt link their experiments, whether they attract or repel" {
+  from: Percent = each(0, 50)
+  second = Layer { ..layer("second", [experiment("b", from, from + 20)]), salt: "first" }
+  found =
+    run(Plan.new([layer("first", [experiment("a", 0, 20)]), layer("spare", []), second]), quick)
+  expect topics(found) == Set.of([Topic.link("a", "b")])
+  evidence = found.findings[0].evidence
+  expect (F64(evidence.seen) > evidence.expected) == (from == 0)
+}
+
+test "a salt that's repeated in one layer, or by a layer and its experiment, links nothing" {
+  var layers = shop()
+  for edit repeated in layers[0].experiments { repeated.salt = "checkout" }
+  expect run(Plan.new(layers), quick).findings == []
+}
+
+test "a mixer that only adds its key has even splits, but links experiments" {
+  layers = [layer("first", [experiment("a", 0, 100)]), layer("second", [experiment("b", 0, 100)])]
+  found = run_with_mixer(Plan.new(layers), quick, (visitor, key) => mixer.mix(visitor, 0) +% key)
+  expect topics(found) == Set.of([Topic.link("a", "b")])
+}
+
+test "fair plans are accused no more often than the options allow" {
+  options = Options { visitors: 500, false_alarm_one_in: 5 }
+  var accused = 0
+  for round in 0..100 {
+    layers = ["a {round}", "b {round}"].map(name => layer(name, [experiment(name, 0, 50)]))
+    if not run(Plan.new(layers), options).findings.is_empty() { accused += 1 }
+  }
+
+  // With no accusations at all, the limit would be stricter than it needs to be.
+  expect 1 <= accused <= 20
 }

@@ -20,19 +20,24 @@ pub fn Checker.new(layers: [Layer], false_alarm_one_in: Int) -> Checker {
 
 // Returns how many counts `Checker.check` looks at.
 fn count_checks(layers: [Layer]) -> Int {
-  var checks = 0
+  var checks = 0, earlier_groups = 0
   for layer in layers {
     groups = layer.experiments.sum(experiment => experiment.versions.size)
-    checks += layer.experiments.size + groups
+    checks += layer.experiments.size + groups + earlier_groups * groups
+    earlier_groups += groups
   }
 
   checks
 }
 
 pub fn Checker.check(edit self, layers: [Layer], tally: Tally) {
-  for subject in subjects_of(layers) {
+  subjects = subjects_of(layers)
+  for position, subject in subjects {
     @check_traffic(tally, subject)
     @check_split(tally, subject)
+    for earlier in subjects[..position] {
+      if earlier.place.layer != subject.place.layer { @check_link(tally, earlier, subject) }
+    }
   }
 }
 
@@ -75,6 +80,36 @@ fn Checker.check_split(edit self, tally: Tally, subject: Subject) {
         expected,
         surprise: level,
       })
+    }
+  }
+}
+
+// Each overlap is judged against all visitors, so this sees two experiments that draw the same
+// people, or avoid each other's, as well as two whose versions go together.
+fn Checker.check_link(edit self, tally: Tally, a: Subject, b: Subject) {
+  for a_index, a_version in a.experiment.versions {
+    for b_index, b_version in b.experiment.versions {
+      (in_a, in_b) = (tally.size(a.place, a_index), tally.size(b.place, b_index))
+      seen = tally.overlap(a.place, a_index, b.place, b_index)
+      level = surprise.of_crossing(surprise.Crossing {
+        both: seen,
+        only_first: in_a - seen,
+        only_second: in_b - seen,
+        neither: Int(tally.visitors) - in_a - in_b + seen,
+      })
+
+      if level > @limit {
+        (a_name, b_name) = (a.experiment.name[..], b.experiment.name[..])
+        expected = F64(in_a) * F64(in_b) / F64(tally.visitors)
+        group = "{a_name}={a_version.name} and {b_name}={b_version.name}"
+        @note(:link(a_name, b_name), Evidence {
+          pattern: tally.pattern,
+          group,
+          seen,
+          expected,
+          surprise: level,
+        })
+      }
     }
   }
 }

@@ -4,8 +4,9 @@ import ./patterns { Pattern }
 
 // Something that an audit checks. Each Text is the name of an experiment.
 pub type Topic =
-  | traffic(Text)  // Whether it gets its share of the layer.
-  | split(Text)    // Whether its versions are shown in proportion to their weights.
+  | traffic(Text)     // Whether it gets its share of the layer.
+  | split(Text)       // Whether its versions are shown in proportion to their weights.
+  | link(Text, Text)  // Whether two in different layers are independent.
 
 // A topic that failed, with the count that was hardest to put down to chance.
 pub data Finding { topic: Topic, evidence: Evidence }
