@@ -14,6 +14,8 @@ pub type Pattern = patterns.Pattern
 pub type Topic = report.Topic
 pub type Finding = report.Finding
 pub type Evidence = report.Evidence
+pub type Gap = report.Gap
+pub type Verdict = report.Verdict
 pub type Report = report.Report
 
 pub data Options {
@@ -37,5 +39,6 @@ pub fn run_with_mixer(plan: Plan, options: Options, mix: pure fn(u64, u64) -> u6
     checker.check(plan.layers, counts)
   }
 
-  Report { findings: checker.findings() }
+  gaps = checker.gaps(plan.layers, options.visitors)
+  Report { visitors: options.visitors, findings: checker.findings(), gaps }
 }

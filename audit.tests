@@ -1,13 +1,11 @@
-import ./layout { Layer, Percent }
-import ./samples { experiment, layer, shop, weighted }
+import ./layout { Experiment, Layer, Percent }
+import ./samples { Sketch, experiment, layer, layers_of, shop, weighted }
 
 const quick = Options { visitors: 10_000 }
 
 fn topics(found: Report) -> Set<Topic> { Set.of(found.findings.map(finding => finding.topic)) }
 
-test "the package's own mixer has no findings" {
-  expect run(Plan.new(shop()), quick).findings == []
-}
+test "the package's own mixer is fair" { expect run(Plan.new(shop()), quick).verdict() == :fair }
 
 test "a mixer that favors one version is reported" {
   skewed = mixer.experiment_key("shipping")
@@ -42,7 +40,7 @@ test "a mixer that's only bad for patterned numbers is reported" {
 test "paused experiments, unused versions and empty plans are fair" {
   paused = [experiment("a", 0, 0), weighted(experiment("b", 0, 100), [0, 1])]
   layers: List<Layer> = each([], [layer("home", [])], [layer("home", paused)])
-  expect run(Plan.new(layers), quick).findings == []
+  expect run(Plan.new(layers), quick).verdict() == :fair
 }
 
 test "two experiments that share a salt are linked" {
@@ -83,4 +81,33 @@ test "fair plans are accused no more often than the options allow" {
 
   // With no accusations at all, the limit would be stricter than it needs to be.
   expect 1 <= accused <= 20
+}
+
+test "a link that's too thin to see isn't passed, and shows with the visitors that are asked for" {
+  twin = Experiment { ..experiment("b", 0, 5), salt: "a" }
+  plan = Plan.new([layer("first", [experiment("a", 0, 5)]), layer("second", [twin])])
+  early = run(plan, Options { visitors: 2000 })
+  expect early.verdict() == :inconclusive
+  expect early.gaps.map(gap => gap.topic) == [Topic.link("a", "b")]
+
+  needed = early.gaps[0].visitors_needed.to_int() else panic("it's a whole number")
+  later = run(plan, Options { visitors: u32(needed) })
+  expect later.gaps == [] and topics(later) == Set.of([Topic.link("a", "b")])
+}
+
+test "a rare version leaves its split unchecked" {
+  plan = Plan.new([layer("home", [weighted(experiment("a", 0, 100), [1, 9999])])])
+  expect run(plan, quick).gaps.map(gap => gap.topic) == [Topic.split("a")]
+}
+
+test "an audit of nobody is inconclusive" {
+  expect run(Plan.new(shop()), Options { visitors: 0 }).verdict() == :inconclusive
+}
+
+test "any plan can be audited, and gets the same report each time" (
+  sketches: [Sketch; 2],
+  visitors: u8,
+) {
+  plan = Plan.new(layers_of(sketches))
+  expect run(plan, Options { visitors }) == run(plan, Options { visitors })
 }

@@ -3,7 +3,7 @@
 import ../layout { Experiment, Layer, Place }
 import ../slots { slot_count }
 import ./patterns { Pattern }
-import ./report { Evidence, Finding, Topic }
+import ./report { Evidence, Finding, Gap, Topic }
 import ./surprise
 import ./tally { Tally }
 
@@ -45,6 +45,35 @@ pub fn Checker.check(edit self, layers: [Layer], tally: Tally) {
 pub fn Checker.findings(self) -> List<Finding> {
   findings = @worst.map((topic, evidence) => Finding { topic, evidence })
   findings.sorted_by(finding => -finding.evidence.surprise)
+}
+
+// Returns the topics that have a group too small to judge with so few visitors, the neediest first.
+pub fn Checker.gaps(self, layers: [Layer], visitors: u32) -> List<Gap> {
+  // A group that should have n visitors is empty by chance once in e^n tries. Asking for twice the
+  // n at which that passes the limit leaves room for the other counts to vary.
+  enough = 2.0 * @limit * F64(10).ln()
+  least_share = enough / F64(visitors)
+
+  running = subjects_of(layers).filter(subject => subject.experiment.share() > 0)
+  smallest = running.map(subject => smallest_group(subject.experiment))
+  var gaps = List<Gap>()
+  for b, subject in running {
+    name = subject.experiment.name[..]
+    if smallest[b] < least_share {
+      gaps.push(Gap { topic: :split(name), visitors_needed: (enough / smallest[b]).ceil() })
+    }
+
+    for a, earlier in running[..b] {
+      share = smallest[a] * smallest[b]
+      if earlier.place.layer != subject.place.layer and share < least_share {
+        topic = Topic.link(earlier.experiment.name, name)
+        gaps.push(Gap { topic, visitors_needed: (enough / share).ceil() })
+      }
+    }
+  }
+
+  gaps.sort_by(gap => -gap.visitors_needed)
+  gaps
 }
 
 fn Checker.check_traffic(edit self, tally: Tally, subject: Subject) {
@@ -137,6 +166,13 @@ fn entrants(tally: Tally, subject: Subject) -> Size {
   }
 
   entered
+}
+
+// Returns the fraction of all visitors who should get the rarest version that's in use.
+fn smallest_group(experiment: Experiment) -> F64 {
+  weights = experiment.versions.map(version => version.weight).filter(weight => weight > 0)
+  lightest = weights.min() else panic("a plan's experiments all have some weight")
+  F64(experiment.share()) / 100.0 * F64(lightest) / F64(total_weight(experiment))
 }
 
 fn total_weight(experiment: Experiment) -> Int {

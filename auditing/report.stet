@@ -15,4 +15,56 @@ pub data Finding { topic: Topic, evidence: Evidence }
 // far from `expected` at most once in 10^surprise tries.
 pub data Evidence { pattern: Pattern, group: Text, seen: Int, expected: F64, surprise: F64 }
 
-pub data Report { findings: List<Finding> }
+// A topic with a group so small that the audit might have missed even its being empty.
+pub data Gap { topic: Topic, visitors_needed: F64 }
+
+// Findings come with the most certain first, and gaps with the one that needs most visitors.
+pub data Report { visitors: u32, findings: List<Finding>, gaps: List<Gap> }
+
+pub type Verdict = fair | flawed | inconclusive
+
+pub fn Report.verdict(self) -> Verdict {
+  if not @findings.is_empty() {
+    :flawed
+  } else if not @gaps.is_empty() {
+    :inconclusive
+  } else {
+    :fair
+  }
+}
+
+pub Topic is Shown {
+  fn text(self) -> Text {
+    match self {
+      :traffic(name) => "the traffic of {name}"
+      :split(name) => "the split of {name}"
+      :link(first, second) => "the independence of {first} and {second}"
+    }
+  }
+}
+
+pub Finding is Shown {
+  fn text(self) -> Text {
+    headline = match @topic {
+      :traffic(name) => "{name} has the wrong share of traffic"
+      :split(name) => "{name} is lopsided"
+      :link(first, second) => "{first} and {second} are linked"
+    }
+
+    Evidence { pattern, group, seen, expected, .. } = @evidence
+    "{headline}: {seen} visitors got {group}, where {expected.to_fixed(1)} were expected ({pattern.description})"
+  }
+}
+
+pub Report is Shown {
+  fn text(self) -> Text {
+    var out = "{@verdict().name}, after {Pattern.all.size} patterns of {@visitors} visitors"
+    for finding in @findings { out.add("\n- {finding}") }
+    if @gaps.first() is some(neediest) {
+      out.add("\n- too few visitors for {@gaps.size.with_noun("check", "checks")}: ")
+      out.add("{neediest.topic} needs {neediest.visitors_needed.to_fixed(0)}")
+    }
+
+    out
+  }
+}
