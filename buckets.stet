@@ -74,7 +74,7 @@ pub inline fn Plan.group(self, layer: Int, visitor: u64) -> Group? {
 // from that next time, or a later change to them would move this one's new visitors.
 pub fn Plan.widen(edit self, experiment: Str, share: Percent) fails Refusal {
   place = @place(experiment)
-  var layer = @layers[place.layer]
+  var layer = copy @layers[place.layer]  // The plan is only changed once nothing can fail.
   edit widened = layer.experiments[place.experiment]
   if share < widened.share() { fail :narrowed(experiment) }
 
