@@ -21,6 +21,8 @@ pub data Place { layer: Int, experiment: Int }
 
 // Returns how much of its layer the experiment takes.
 pub fn Experiment.share(self) -> Percent {
+  claim result.units == @slots()
+
   Percent.units(@traffic.sum(span => span.to.units - span.from.units))
 }
 
@@ -55,3 +57,18 @@ pub Refusal is Shown {
     }
   }
 }
+
+// Whether an experiment's traffic includes a position, which is counted in steps of 0.01%.
+pub spec fn Experiment.covers(self, slot: Int) -> Bool {
+  any span in @traffic { span.from.units <= slot < span.to.units }
+}
+
+// Whether a layer's experiments all lie within 100%, and ask for no more than that between them.
+pub spec fn Layer.fits(self) -> Bool {
+  @experiments.sum(experiment => experiment.slots()) <= 10_000
+    and every experiment in @experiments {
+      every span in experiment.traffic { 0 <= span.from.units <= span.to.units <= 10_000 }
+    }
+}
+
+pub spec fn Experiment.slots(self) -> Int { @traffic.sum(span => span.to.units - span.from.units) }

@@ -1,6 +1,6 @@
 // Divides a layer into slots of 0.01%, and records which experiment owns each.
 
-import ./layout { Layer, Overlap, Percent, Refusal, Span }
+import ./layout { Experiment, Layer, Overlap, Percent, Refusal, Span }
 
 pub const slot_count = 10_000
 
@@ -12,12 +12,36 @@ const vacant: i32 = -1
 pub type SlotTable { owners: List<i32> } where owners.size == slot_count
 
 pub fn SlotTable.new(layer: Layer) -> SlotTable fails Refusal {
+  claim if succeeds { layer.fits() and result.describes(layer) }
+
   check_bounds(layer)
 
   var owners = List.filled(slot_count, vacant)
   for position, experiment in layer.experiments {
-    for span in experiment.traffic {
+    invariant owners.size == slot_count and records(owners, layer.experiments[..position])
+
+    spec before = owners
+    for index, span in experiment.traffic {
+      invariant owners.size == slot_count
+      invariant every slot in 0..slot_count {
+        if any done in experiment.traffic[..index] { done.from.units <= slot < done.to.units } {
+          before[slot] == vacant and owners[slot] == position
+        } else {
+          owners[slot] == before[slot]
+        }
+      }
+
+      spec earlier = owners
       for slot in span.from.units..span.to.units {
+        invariant owners.size == slot_count
+        invariant every other in 0..slot_count {
+          if span.from.units <= other < slot {
+            earlier[other] == vacant and owners[other] == position
+          } else {
+            owners[other] == earlier[other]
+          }
+        }
+
         if owners[slot] != vacant {
           first = layer.experiments[owners[slot]].name
           fail Refusal.overlap(Overlap { first, second: experiment.name, at: Percent.units(slot) })
@@ -58,6 +82,8 @@ pub fn SlotTable.vacant_spans(self, share: Percent) -> List<Span>? {
 }
 
 fn check_bounds(layer: Layer) fails Refusal {
+  claim succeeds == layer.fits()
+
   for experiment in layer.experiments {
     for span in experiment.traffic {
       if not 0 <= span.from <= span.to { fail :bad_span(experiment.name) }
@@ -67,4 +93,15 @@ fn check_bounds(layer: Layer) fails Refusal {
 
   // Such a layer has an overlap too, but moving its spans couldn't mend that.
   if layer.share() > 100 { fail :overfilled(layer.name) }
+}
+
+// Whether each slot is owned by just the experiment whose traffic includes it.
+pub spec fn SlotTable.describes(self, layer: Layer) -> Bool { records(@owners, layer.experiments) }
+
+spec fn records(owners: [i32], experiments: [Experiment]) -> Bool {
+  every slot, owner in owners {
+    vacant <= owner < experiments.size and every position, experiment in experiments {
+      (owner == position) == experiment.covers(slot)
+    }
+  }
 }
