@@ -25,12 +25,18 @@ pub type Plan {
   internal readonly routers: List<Router>,
   places: Map<Text, Place>,
 } where routers.size == layers.size
+  claim every i, layer in @layers { layer.fits() and @routers[i].describes(layer) }
 
 pub fn Plan.new(take layers: List<Layer>) -> Plan fails Refusal {
+  claim if succeeds { result.layers == old layers }
+
   check_names(layers)
 
   var routers = List<Router>(), places = Map<Text, Place>()
   for position, layer in layers {
+    invariant routers.size == position
+    invariant every i, done in routers { layers[i].fits() and done.describes(layers[i]) }
+
     routers.push(Router.new(layer))
     for index, experiment in layer.experiments {
       places[experiment.name] = Place { layer: position, experiment: index }
@@ -63,6 +69,12 @@ pub fn Plan.assign(self, visitor: u64) -> List<Assignment> {
 // This is the fastest call, and takes at most six multiplications.
 pub inline fn Plan.group(self, layer: Int, visitor: u64) -> Group? {
   require 0 <= layer < @layers.size
+  claim every group: Group {
+    (result == group) == router.belongs(@layers[layer], visitor, group)
+  }
+
+  claim never allocates
+  claim never panics
 
   @routers[layer].group(visitor, mixer.mix)
 }
@@ -73,6 +85,10 @@ pub inline fn Plan.group(self, layer: Int, visitor: u64) -> Group? {
 // Which spans are vacant depends on the other experiments. So save `@layers` afterward, and start
 // from that next time, or a later change to them would move this one's new visitors.
 pub fn Plan.widen(edit self, experiment: Str, share: Percent) fails Refusal {
+  claim if fails { identical(self, old self) }
+  claim @layers.size == old @layers.size
+  claim every i, layer in @layers { layer.includes((old @layers)[i]) }
+
   place = @place(experiment)
   var layer = copy @layers[place.layer]  // The plan is only changed once nothing can fail.
   edit widened = layer.experiments[place.experiment]

@@ -72,3 +72,21 @@ pub spec fn Layer.fits(self) -> Bool {
 }
 
 pub spec fn Experiment.slots(self) -> Int { @traffic.sum(span => span.to.units - span.from.units) }
+
+// The total weight of an experiment's first `count` versions.
+pub spec fn Experiment.weight_before(self, count: Int) -> Int {
+  @versions.first_items(max(count, 0)).sum(version => version.weight)
+}
+
+// Whether an experiment is the same as an earlier one, apart from any traffic that it has gained.
+pub spec fn Experiment.includes(self, earlier: Experiment) -> Bool {
+  @salt == earlier.salt
+    and @versions == earlier.versions
+    and every slot in 0..10_000 { not earlier.covers(slot) or @covers(slot) }
+}
+
+pub spec fn Layer.includes(self, earlier: Layer) -> Bool {
+  @salt == earlier.salt
+    and @experiments.size == earlier.experiments.size
+    and every i, experiment in @experiments { experiment.includes(earlier.experiments[i]) }
+}

@@ -5,10 +5,17 @@ import ./mixer
 
 // Each version holds as many tickets as its weight. `ends` has the running totals of the weights.
 pub type Split { ends: List<u64>, total: u64 } where total > 0
+  claim @ends.last() == @total and @ends.is_sorted()
 
 pub fn Split.new(experiment: Experiment) -> Split fails Refusal {
+  claim if succeeds { result.describes(experiment) }
+
   var ends = List<u64>(), total: u64 = 0
-  for version in experiment.versions {
+  for position, version in experiment.versions {
+    invariant ends.size == position and total == experiment.weight_before(position)
+    invariant (ends.last() else 0) == total and ends.is_sorted()
+    invariant every i, end in ends { end == experiment.weight_before(i + 1) }
+
     total += version.weight
     ends.push(total)
   }
@@ -21,4 +28,10 @@ pub fn Split.new(experiment: Experiment) -> Split fails Refusal {
 pub inline fn Split.version(self, hash: u64) -> Int {
   ticket = mixer.ticket(hash, @total)
   @ends.partition_point(end => end <= ticket)
+}
+
+pub spec fn Split.describes(self, experiment: Experiment) -> Bool {
+  @ends.size == experiment.versions.size
+    and @total == experiment.weight_before(@ends.size)
+    and every i, end in @ends { end == experiment.weight_before(i + 1) }
 }
