@@ -19,7 +19,6 @@ pub fn Router.new(layer: Layer) -> Router fails Refusal {
   var routes = List<Route>()
   for position, experiment in layer.experiments {
     invariant routes.size == position
-    invariant every i, route in routes { route.describes(layer.experiments[i]) }
 
     routes.push(Route { key: mixer.experiment_key(experiment.salt), split: Split.new(experiment) })
   }

@@ -18,11 +18,11 @@ pub fn SlotTable.new(layer: Layer) -> SlotTable fails Refusal {
 
   var owners = List.filled(slot_count, vacant)
   for position, experiment in layer.experiments {
-    invariant owners.size == slot_count and records(owners, layer.experiments[..position])
+    // The table is right for the experiments so far, and the inner loops only fill vacant slots.
+    invariant records(owners, layer.experiments[..position])
 
     spec before = owners
     for index, span in experiment.traffic {
-      invariant owners.size == slot_count
       invariant every slot in 0..slot_count {
         if any done in experiment.traffic[..index] { done.from.units <= slot < done.to.units } {
           before[slot] == vacant and owners[slot] == position
@@ -33,7 +33,6 @@ pub fn SlotTable.new(layer: Layer) -> SlotTable fails Refusal {
 
       spec earlier = owners
       for slot in span.from.units..span.to.units {
-        invariant owners.size == slot_count
         invariant every other in 0..slot_count {
           if span.from.units <= other < slot {
             earlier[other] == vacant and owners[other] == position

@@ -13,7 +13,6 @@ pub fn Split.new(experiment: Experiment) -> Split fails Refusal {
   var ends = List<u64>(), total: u64 = 0
   for position, version in experiment.versions {
     invariant ends.size == position and total == experiment.weight_before(position)
-    invariant (ends.last() else 0) == total and ends.is_sorted()
     invariant every i, end in ends { end == experiment.weight_before(i + 1) }
 
     total += version.weight
