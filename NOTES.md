@@ -12,3 +12,10 @@
 5. Each experiment gets its share of visitors, and each version its weight, however the visitors are numbered.
 6. Assigning a visitor takes only a few multiplications for each layer.
 7. The audit reports lopsided splits and linked experiments, seldom accuses a fair plan, and never passes what it had too few visitors to check.
+
+## Other rules
+- Layer and experiment names are unique in a plan, and version names in an experiment. Names never affect assignment.
+- An experiment may have no traffic, and a version may weigh 0. Nobody gets them, and they leave no gap in an audit.
+- `widen` takes the lowest vacant spans first. It accepts the share that an experiment already has, and refuses a smaller one.
+- Spans that a removed experiment leaves are vacant at once, so the next one to take them gets the same visitors.
+- An audit gives one finding for each topic, with its strongest evidence from any pattern. An experiment that's too small to judge is listed as a gap in its split, which stands for its traffic too.
