@@ -8,11 +8,24 @@ pub type Slot = Int where 0 <= it < slot_count
 
 const vacant: i32 = -1
 
-// One load from this table was about twice as fast as searching a layer's spans.
-pub type SlotTable { owners: List<i32> } where owners.size == slot_count
+const page_size = 16
+const page_count = slot_count / page_size
+
+// The owners of the slots, a page at a time. Neighboring pages that are alike are stored once, so a
+// layer takes about two pages for each span, and any slot is still found in two loads.
+pub type SlotTable { page_at: [u16; page_count], pages: List<[i32; page_size]> }
 
 pub fn SlotTable.new(layer: Layer) -> SlotTable fails Refusal {
-  claim if succeeds { layer.fits() and result.describes(layer) }
+  tested claim if succeeds { layer.fits() and result.describes(layer) }
+
+  paged(lay_out(layer))
+}
+
+// Returns the owner of every slot.
+fn lay_out(layer: Layer) -> List<i32> fails Refusal {
+  claim if succeeds {
+    layer.fits() and result.size == slot_count and records(result, layer.experiments)
+  }
 
   check_bounds(layer)
 
@@ -51,12 +64,26 @@ pub fn SlotTable.new(layer: Layer) -> SlotTable fails Refusal {
     }
   }
 
-  SlotTable { owners }
+  owners
+}
+
+fn paged(owners: [i32]) -> SlotTable {
+  require owners.size == slot_count
+
+  var page_at = [u16(0); page_count], pages = List<[i32; page_size]>()
+  for number in 0..page_count {
+    var page = [vacant; page_size]
+    page.copy_from(owners.chunk(number, page_size))
+    if pages.last() != page { pages.push(page) }
+    page_at[number] = u16(pages.size - 1)
+  }
+
+  SlotTable { page_at, pages }
 }
 
 // Returns the position in its layer of the experiment that owns a slot, if any does.
 pub inline fn SlotTable.owner(self, slot: Slot) -> Int? {
-  owner = @owners[slot]
+  owner = @pages[@page_at[slot / page_size]][slot % page_size]
   if owner == vacant { none } else { Int(owner) }
 }
 
@@ -65,9 +92,9 @@ pub fn SlotTable.vacant_spans(self, share: Percent) -> List<Span>? {
   require share >= 0
 
   var spans = List<Span>(), wanted = share.units
-  for slot, owner in @owners {
+  for slot in 0..slot_count {
     if wanted == 0 { break }
-    if owner != vacant { continue }
+    if @owner(slot) is not none { continue }
     wanted -= 1
     (from, to) = (Percent.units(slot), Percent.units(slot + 1))
     if edit spans.last() is some(last) and last.to == from {
@@ -95,7 +122,14 @@ fn check_bounds(layer: Layer) fails Refusal {
 }
 
 // Whether each slot is owned by just the experiment whose traffic includes it.
-pub spec fn SlotTable.describes(self, layer: Layer) -> Bool { records(@owners, layer.experiments) }
+pub spec fn SlotTable.describes(self, layer: Layer) -> Bool {
+  every slot in 0..slot_count {
+    (if @owner(slot) is some(owner) { 0 <= owner < layer.experiments.size })
+      and every position, experiment in layer.experiments {
+        (@owner(slot) == position) == experiment.covers(slot)
+      }
+  }
+}
 
 spec fn records(owners: [i32], experiments: [Experiment]) -> Bool {
   every slot, owner in owners {

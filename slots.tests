@@ -1,5 +1,5 @@
 import ./layout { Experiment, Span }
-import ./samples { experiment, layer }
+import ./samples { Sketch, experiment, layer, layers_of }
 
 test "a span owns its first slot and not the one at its end" {
   slots = SlotTable.new(layer("page", [experiment("a", 10, 20), experiment("b", 20, 20.01)]))
@@ -60,4 +60,14 @@ test "a layer is accepted just when no slot is taken twice" (bounds: List<List<(
 
   slots = SlotTable.new(layer("page", experiments))
   for slot in 0..slot_count { expect slots.owner(slot) == takers[slot / 1000].first() }
+}
+
+test "each slot is owned by the experiment whose spans include it" (sketch: Sketch) {
+  sketched = layers_of([sketch])[0]
+  slots = SlotTable.new(sketched)
+  for slot in 0..slot_count {
+    expect slots.owner(slot) == sketched.experiments.find_where(candidate => {
+      candidate.traffic.any(span => span.from.units <= slot < span.to.units)
+    })
+  }
 }
