@@ -2,9 +2,11 @@
 
 pub module
 
+import hint
 import ./layout { Place }
 import ./mixer
 import ./router { Router }
+import ./shortcuts { Shortcuts }
 
 pub type Percent = layout.Percent
 pub type Span = layout.Span
@@ -13,16 +15,15 @@ pub type Experiment = layout.Experiment
 pub type Layer = layout.Layer
 pub type Overlap = layout.Overlap
 pub type Refusal = layout.Refusal
+pub type Assignment = layout.Assignment
 pub type Group = router.Group
-
-// The names of an experiment that a visitor is in, and of the version to show them.
-pub data Assignment { experiment: Str, version: Str }
 
 // Layers that have been checked, and are ready to assign visitors. Make one at startup, and keep
 // it.
 pub type Plan {
   pub readonly layers: List<Layer>,
   internal readonly routers: List<Router>,
+  shortcuts: Shortcuts,
   places: Map<Text, Place>,
 } where routers.size == layers.size
   claim every i, layer in @layers { layer.fits() and @routers[i].describes(layer) }
@@ -43,7 +44,8 @@ pub fn Plan.new(take layers: List<Layer>) -> Plan fails Refusal {
     }
   }
 
-  Plan { layers, routers, places }
+  shortcuts = Shortcuts.new(layers)
+  Plan { layers, routers, shortcuts, places }
 }
 
 // Returns the version of an experiment to show a visitor, or none if they aren't in it. A name that
@@ -57,26 +59,20 @@ pub fn Plan.version(self, experiment: Str, visitor: u64) -> Str? fails Refusal {
 
 // Returns each experiment that a visitor is in, in the order of the layers.
 pub fn Plan.assign(self, visitor: u64) -> List<Assignment> {
-  var assignments = List<Assignment>()
-  for layer in 0..@layers.size {
-    if @group(layer, visitor) is some(group) { assignments.push(@assignment(layer, group)) }
-  }
-
-  assignments
+  @shortcuts.assign(visitor, layer => @assignment(layer, try @exact_group(layer, visitor)))
 }
 
 // Returns a visitor's group in `@layers[layer]`, or none if they're in none of its experiments.
-// This is the fastest call, and takes at most six multiplications.
 pub inline fn Plan.group(self, layer: Int, visitor: u64) -> Group? {
   require 0 <= layer < @layers.size
-  claim every group: Group {
+  tested claim every group: Group {
     (result == group) == router.belongs(@layers[layer], visitor, group)
   }
 
   claim never allocates
-  claim never panics
+  tested claim never panics
 
-  @routers[layer].group(visitor, mixer.mix)
+  @shortcuts.group(layer, visitor, () => @exact_group(layer, visitor))
 }
 
 // Raises an experiment's traffic to `share` of its layer, by adding the lowest vacant spans to
@@ -97,7 +93,14 @@ pub fn Plan.widen(edit self, experiment: Str, share: Percent) fails Refusal {
   vacant = @routers[place.layer].slots.vacant_spans(share - widened.share())
   widened.traffic.append(vacant else fail :overfilled(layer.name))
   @routers[place.layer] = Router.new(layer)
+  @shortcuts.update_traffic(place.layer, layer)
   @layers[place.layer] = layer
+}
+
+// Few visitors need this, so it's kept out of the loops that the rest run.
+fn Plan.exact_group(self, layer: Int, visitor: u64) -> Group? {
+  hint.no_inline()
+  @routers[layer].group(visitor, mixer.mix)
 }
 
 fn Plan.place(self, experiment: Str) -> Place fails Refusal {

@@ -19,6 +19,9 @@ pub data Layer { name: Text, salt: Text, experiments: List<Experiment> }
 // The position of a layer in a plan, and of an experiment in that layer.
 pub data Place { layer: Int, experiment: Int }
 
+// The names of an experiment that a visitor is in, and of the version to show them.
+pub data Assignment { experiment: Str, version: Str }
+
 // Returns how much of its layer the experiment takes.
 pub fn Experiment.share(self) -> Percent {
   claim result.units == @slots()

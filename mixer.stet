@@ -16,6 +16,20 @@ pub fn experiment_key(salt: Str) -> u64 { xxh.xxh64(salt, experiment_seed) }
 // Takes two multiplications. For any one key, no two visitors have the same hash.
 pub inline fn mix(visitor: u64, key: u64) -> u64 { splitmix.mix(visitor ^ key) }
 
+// A visitor or a key that has been through the first step of `mix`. That step can be done to each
+// by itself, so a key is stirred when the plan is made, and a visitor once for all layers.
+pub type Stirred = distinct u64
+
+pub inline fn stir(n: u64) -> Stirred { Stirred(n ^ (n >> 30)) }
+
+// Returns the top bits of `mix`, without its last step, which leaves the top 31 as they are.
+pub inline fn top_bits(visitor: Stirred, key: Stirred, bits: Int) -> u64 {
+  require 1 <= bits <= 31
+
+  product = (u64(visitor) ^ u64(key)) *% 0xbf58_476d_1ce4_e5b9
+  ((product ^ (product >> 27)) *% 0x94d0_49bb_1331_11eb) >> (64 - bits)
+}
+
 // Scales a hash down to `0..count` with one multiplication, where a remainder would need a
 // division.
 pub inline fn ticket(hash: u64, count: u64) -> u64 {

@@ -26,3 +26,9 @@ test "each bit of a visitor's number flips each bit of the hash half of the time
     expect flips.all(count => 1750 < count < 2250)
   }
 }
+
+test "the top bits are those of the whole hash" (visitor: u64, key: u64) {
+  for bits in 1..=31 {
+    expect top_bits(stir(visitor), stir(key), bits) == mix(visitor, key) >> (64 - bits)
+  }
+}

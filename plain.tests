@@ -37,3 +37,20 @@ fn draw(visitor: u64, key: u64, count: Int) -> Int {
   hash ^= hash >> 31
   Int((i128(hash) * i128(count)) >> 64)
 }
+
+// Returns the visitors who draw the first hash of a ticket, and the hash just before it.
+pub fn visitors_around(ticket: Int, count: Int, key: u64) -> [u64; 2] {
+  first = u64.wrap(((i128(ticket) << 64) + count - 1) / count)
+  [unmix(first) ^ key, unmix(first -% 1) ^ key]
+}
+
+fn unmix(hash: u64) -> u64 {
+  var n = (hash ^ (hash >> 31) ^ (hash >> 62)) *% 0x3196_42b2_d24d_8ec3
+  n = (n ^ (n >> 27) ^ (n >> 54)) *% 0x96de_1b17_3f11_9089
+  n ^ (n >> 30) ^ (n >> 60)
+}
+
+test "the visitors around a ticket draw it and the one before" (key: u64) {
+  expect visitors_around(1234, 10_000, key).map(visitor => draw(visitor, key, 10_000))
+    == [1234, 1233]
+}
