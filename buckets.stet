@@ -3,10 +3,10 @@
 pub module
 
 import hint
-import ./layout { Place }
 import ./mixer
 import ./router { Router }
-import ./shortcuts { Shortcuts }
+import ./shortcuts { Address, Shortcuts }
+import ./layout
 
 pub type Percent = layout.Percent
 pub type Span = layout.Span
@@ -24,7 +24,6 @@ pub type Plan {
   pub readonly layers: List<Layer>,
   internal readonly routers: List<Router>,
   shortcuts: Shortcuts,
-  places: Map<Text, Place>,
 } where routers.size == layers.size
   claim every i, layer in @layers { layer.fits() and @routers[i].describes(layer) }
 
@@ -33,28 +32,26 @@ pub fn Plan.new(take layers: List<Layer>) -> Plan fails Refusal {
 
   check_names(layers)
 
-  var routers = List<Router>(), places = Map<Text, Place>()
+  var routers = List<Router>()
   for position, layer in layers {
     invariant routers.size == position
     invariant every i, done in routers { layers[i].fits() and done.describes(layers[i]) }
 
     routers.push(Router.new(layer))
-    for index, experiment in layer.experiments {
-      places[experiment.name] = Place { layer: position, experiment: index }
-    }
   }
 
   shortcuts = Shortcuts.new(layers)
-  Plan { layers, routers, shortcuts, places }
+  Plan { layers, routers, shortcuts }
 }
 
 // Returns the version of an experiment to show a visitor, or none if they aren't in it. A name that
 // the plan doesn't have is a failure, since a misspelled experiment would otherwise never run.
-pub fn Plan.version(self, experiment: Str, visitor: u64) -> Str? fails Refusal {
-  place = @place(experiment)
-  group = try @group(place.layer, visitor)
-  if group.experiment != place.experiment { return none }
-  @assignment(place.layer, group).version
+pub inline fn Plan.version(self, experiment: Str, visitor: u64) -> Str? fails Refusal {
+  @shortcuts.version(@address(experiment), visitor, place => {
+    group = try @exact_group(place.layer, visitor)
+    if group.experiment != place.experiment { return none }
+    @assignment(place.layer, group).version
+  })
 }
 
 // Returns each experiment that a visitor is in, in the order of the layers.
@@ -85,7 +82,7 @@ pub fn Plan.widen(edit self, experiment: Str, share: Percent) fails Refusal {
   claim @layers.size == old @layers.size
   claim every i, layer in @layers { layer.includes((old @layers)[i]) }
 
-  place = @place(experiment)
+  place = @shortcuts.place(@address(experiment))
   var layer = copy @layers[place.layer]  // The plan is only changed once nothing can fail.
   edit widened = layer.experiments[place.experiment]
   if share < widened.share() { fail :narrowed(experiment) }
@@ -103,8 +100,8 @@ fn Plan.exact_group(self, layer: Int, visitor: u64) -> Group? {
   @routers[layer].group(visitor, mixer.mix)
 }
 
-fn Plan.place(self, experiment: Str) -> Place fails Refusal {
-  @places.get(experiment) else fail :unknown_experiment(experiment)
+inline fn Plan.address(self, experiment: Str) -> Address fails Refusal {
+  @shortcuts.find(experiment) else fail :unknown_experiment(experiment)
 }
 
 fn Plan.assignment(self, layer: Int, group: Group) -> Assignment {

@@ -5,6 +5,7 @@
 // visitors are left to the layer's Router.
 
 import hint
+import ./directory { Directory }
 import ./layout { Assignment, Experiment, Layer, Place }
 import ./mixer { Stirred }
 import ./router { Group }
@@ -29,7 +30,10 @@ const unsure: Mark = vacant - bank_size
 const unsure_version: u8 = 0xff
 
 // There's a lane for each layer, and a route for each experiment, numbered through the whole plan.
-pub type Shortcuts { lanes: List<Lane>, routes: List<Route> }
+pub type Shortcuts { lanes: List<Lane>, routes: List<Route>, addresses: Directory<Address> }
+
+// Where an experiment's lane and route are. The lane's key is repeated to save waiting for it.
+pub type Address { key: Stirred, lane: Size, route: Size }
 
 type Lane { key: Stirred, first_route: Size, marks: [Mark; lane_cells] }
 
@@ -45,17 +49,20 @@ type Route {
 
 // The layers must have been accepted by `Router.new`.
 pub fn Shortcuts.new(layers: [Layer]) -> Shortcuts {
-  var lanes = List<Lane>(), routes = List<Route>()
+  var lanes = List<Lane>(), routes = List<Route>(), addresses = List<(Str, Address)>()
   lanes.reserve_exact(layers.size)
   routes.reserve_exact(layers.sum(layer => layer.experiments.size))
   for position, layer in layers {
     lanes.push(Lane.new(layer, position, routes.size))
     for index, experiment in layer.experiments {
+      address = Address { key: lanes[position].key, lane: position, route: routes.size }
+      addresses.push((experiment.name[..], address))
       routes.push(Route.new(experiment, Place { layer: position, experiment: index }))
     }
   }
 
-  Shortcuts { lanes, routes }
+  nowhere = Address { key: mixer.stir(0), lane: 0, route: 0 }
+  Shortcuts { lanes, routes, addresses: Directory.new(addresses, nowhere) }
 }
 
 // Follows a change to a layer's traffic. Nothing else about the layer may have changed.
@@ -75,6 +82,28 @@ pub inline fn Shortcuts.group(self, layer: Int, visitor: u64, exactly: fn() -> G
 
   hint.cold_path()
   exactly()
+}
+
+pub inline fn Shortcuts.find(self, experiment: Str) -> Address? { @addresses.get(experiment) }
+
+pub fn Shortcuts.place(self, address: Address) -> Place { @routes[address.route].place }
+
+// Returns a visitor's version of one experiment, or what `exactly` does if the tables are unsure.
+pub inline fn Shortcuts.version(
+  self,
+  address: Address,
+  visitor: u64,
+  exactly: fn(Place) -> Str?,
+) -> Str? {
+  stirred = mixer.stir(visitor)
+  mark = @lanes[address.lane].marks[lane_cell(stirred, address.key)]
+  if not unsure <= mark < vacant {
+    if mark != address.route or mark == vacant { return none }
+    if @routes[mark].version_name(stirred) is some(name) { return name }
+  }
+
+  hint.cold_path()
+  exactly(@place(address))
 }
 
 // Returns each experiment that a visitor is in. `exactly` is asked about the unsure layers.
@@ -137,8 +166,10 @@ fn Lane.new(layer: Layer, position: Size, first_route: Size) -> Lane {
   Lane { key: mixer.stir(mixer.layer_key(layer.salt)), first_route, marks }
 }
 
-inline fn Lane.mark(self, visitor: Stirred) -> Mark {
-  @marks[Int(mixer.top_bits(visitor, @key, lane_bits))]
+inline fn Lane.mark(self, visitor: Stirred) -> Mark { @marks[lane_cell(visitor, @key)] }
+
+inline fn lane_cell(visitor: Stirred, key: Stirred) -> Int {
+  Int(mixer.top_bits(visitor, key, lane_bits))
 }
 
 fn Route.new(experiment: Experiment, place: Place) -> Route {
