@@ -32,11 +32,14 @@ fn count_checks(layers: [Layer]) -> Int {
 
 pub fn Checker.check(edit self, layers: [Layer], tally: Tally) {
   subjects = subjects_of(layers)
+  harmless = surprise.harmless_chi_square(@limit, tally.visitors)
   for position, subject in subjects {
     @check_traffic(tally, subject)
     @check_split(tally, subject)
     for earlier in subjects[..position] {
-      if earlier.place.layer != subject.place.layer { @check_link(tally, earlier, subject) }
+      if earlier.place.layer != subject.place.layer {
+        @check_link(tally, earlier, subject, harmless)
+      }
     }
   }
 }
@@ -115,18 +118,20 @@ fn Checker.check_split(edit self, tally: Tally, subject: Subject) {
 
 // Each overlap is judged against all visitors, so this sees two experiments that draw the same
 // people, or avoid each other's, as well as two whose versions go together.
-fn Checker.check_link(edit self, tally: Tally, a: Subject, b: Subject) {
+fn Checker.check_link(edit self, tally: Tally, a: Subject, b: Subject, harmless: F64) {
   for a_index, a_version in a.experiment.versions {
     for b_index, b_version in b.experiment.versions {
       (in_a, in_b) = (tally.size(a.place, a_index), tally.size(b.place, b_index))
       seen = tally.overlap(a.place, a_index, b.place, b_index)
-      level = surprise.of_crossing(surprise.Crossing {
+      crossing = surprise.Crossing {
         both: seen,
         only_first: in_a - seen,
         only_second: in_b - seen,
         neither: Int(tally.visitors) - in_a - in_b + seen,
-      })
+      }
 
+      if crossing.is_within(harmless) { continue }
+      level = surprise.of_crossing(crossing)
       if level > @limit {
         (a_name, b_name) = (a.experiment.name[..], b.experiment.name[..])
         expected = F64(in_a) * F64(in_b) / F64(tally.visitors)

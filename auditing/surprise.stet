@@ -33,6 +33,24 @@ pub fn of_crossing(counts: Crossing) -> F64 {
   }
 }
 
+// Returns a chi-square below which no crossing of so many visitors has a surprise above `limit`.
+//
+// A tail is at least its first term. By Stirling's formula, if no count is 0, that term's logarithm
+// is at least -G/2 - ln(visitors * pi / 2) / 2 - 1/3, and G/2 is never above chi-square. Taking 1
+// for the constants leaves room for rounding.
+pub fn harmless_chi_square(limit: F64, visitors: u32) -> F64 {
+  limit * F64(10).ln() - F64(visitors).ln() / 2.0 - 1.0
+}
+
+// Whether no count is 0 and chi-square is below a bound. This takes a few multiplications, where
+// `of_crossing` takes ten logarithms.
+pub inline fn Crossing.is_within(self, chi_square: F64) -> Bool {
+  (a, b, c, d) = (F64(@both), F64(@only_first), F64(@only_second), F64(@neither))
+  skew = a * d - b * c
+  a * b * c * d > 0.0
+    and (a + b + c + d) * skew * skew < chi_square * (a + b) * (c + d) * (a + c) * (b + d)
+}
+
 fn binomial_excess(hits: Int, misses: Int, hit_rate: F64, miss_rate: F64) -> F64 {
   if hit_rate == 0.0 { return F64.infinity() }
   ln_first = ln_ways(hits, misses) + F64(hits) * hit_rate.ln() + F64(misses) * miss_rate.ln()

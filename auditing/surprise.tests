@@ -56,3 +56,42 @@ test "a surprise is never NaN" (a: u32, b: u32, c: u32, d: u32) {
   expect of_count(a, Int(a) + b, c, Int(c) + d + 1) >= 0.0
   expect of_crossing(Crossing { both: a, only_first: b, only_second: c, neither: d }) >= 0.0
 }
+
+// The tightest limit that a crossing could pass is just under its own surprise.
+fn is_never_skipped_wrongly(counts: Crossing) -> Bool {
+  visitors = u32(counts.both + counts.only_first + counts.only_second + counts.neither)
+  not counts.is_within(harmless_chi_square(of_crossing(counts), visitors))
+}
+
+type Quarter = Int where 0 <= it < 1 << 30
+
+test "a crossing that's skipped as harmless is under the limit" (
+  a: Quarter,
+  b: Quarter,
+  c: Quarter,
+  d: Quarter,
+) {
+  expect is_never_skipped_wrongly(Crossing { both: a, only_first: b, only_second: c, neither: d })
+}
+
+test "so is one that's near independence, where the bound is tightest" {
+  visitors = each(10, 1000, 1_000_000, 4_000_000_000)
+  (first, second) = (visitors / each(2, 5, 300), visitors / each(2, 3, 10_000))
+  expected = Int(i128(first) * second / visitors)
+  for step in -200..=200 {
+    both = expected + step * (1 + expected.isqrt() / 20)
+    if not 0 <= both <= min(first, second) { continue }
+    neither = visitors - first - second + both
+    expect is_never_skipped_wrongly(Crossing {
+      both,
+      only_first: first - both,
+      only_second: second - both,
+      neither,
+    })
+  }
+}
+
+test "an ordinary crossing is skipped" {
+  counts = Crossing { both: 1700, only_first: 38_300, only_second: 38_300, neither: 921_700 }
+  expect counts.is_within(harmless_chi_square(9.0, 1_000_000))
+}
