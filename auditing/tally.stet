@@ -2,21 +2,17 @@
 
 import ../layout { Layer, Place }
 import ../router { Router }
+import ./overlaps { Member, Overlaps, Rows, batch_size }
 import ./patterns { Pattern }
 
-// Visitors are taken a batch at a time, so that each layer's tables stay in the cache while in use.
-const batch_size = 4096
-
-// A layer's groups are numbered from 1, version by version, and group 0 is everyone else.
-type LayerTally { first_groups: List<Int>, sizes: List<u32> }
-
+// A group is one version of one experiment, and they're numbered through the whole plan.
 pub type Tally {
   pub readonly pattern: Pattern,
   pub readonly visitors: u32,
-  layers: List<LayerTally>,
-  // For layers a < b, `overlaps[b][a]` has a row for each of a's groups and a column for each of
-  // b's.
-  overlaps: List<List<List<u32>>>,
+  // For each layer, the first group of each experiment, and then the end of the last one's.
+  first_groups: List<List<Size>>,
+  sizes: List<u32>,
+  overlaps: Overlaps,
 }
 
 pub fn Tally.new(
@@ -26,71 +22,60 @@ pub fn Tally.new(
   visitors: u32,
   mix: pure fn(u64, u64) -> u64,
 ) -> Tally {
-  var counts = layers.map(empty_tally)
-  var overlaps = List.filled_by(layers.size, b => {
-    List.filled_by(b, a => List.filled(counts[a].sizes.size * counts[b].sizes.size, u32(0)))
-  })
-
+  var tally = Tally.empty(layers, pattern, visitors)
+  var rows = Rows.new(tally.sizes.size)
+  var members = List<List<Member>>()
   for start in 0..Int(visitors) by batch_size {
     size = min(batch_size, Int(visitors) - start)
     batch = List.filled_by(size, i => pattern.visitor(u32(start + i)))
-    var groups = List<List<Int>>()
-    for b, router in routers {
-      groups.push(counts[b].add(router, batch, mix))
-      for a in 0..b {
-        add_pairs(edit overlaps[b][a], counts[b].sizes.size, groups[a], groups[b])
+    rows.clear()
+    for layer, router in routers {
+      firsts = tally.first_groups[layer][..]
+      (first, end) = (firsts[0], firsts[firsts.size - 1])
+      members.grow_to(end - first, [])
+      for member, visitor in batch {
+        group = router.group(visitor, mix) else continue
+        members[firsts[group.experiment] - first + group.version].push(Member(member))
+      }
+
+      for group in first..end {
+        edit listed = members[group - first]
+        tally.sizes[group] += u32(listed.size)
+        tally.overlaps.add(edit rows, group, edit listed)
       }
     }
   }
 
-  Tally { pattern, visitors, layers: counts, overlaps }
+  tally
 }
 
 // Returns how many visitors got one version of an experiment.
-pub fn Tally.size(self, place: Place, version: Int) -> Size {
-  @layers[place.layer].sizes[@group(place, version)]
-}
+pub fn Tally.size(self, place: Place, version: Int) -> Size { @sizes[@group(place, version)] }
 
 // Returns how many visitors got both of two versions.
 pub fn Tally.overlap(self, a: Place, a_version: Int, b: Place, b_version: Int) -> Size {
   require a.layer < b.layer
 
-  width = @layers[b.layer].sizes.size
-  @overlaps[b.layer][a.layer][@group(a, a_version) * width + @group(b, b_version)]
+  @overlaps.get(@group(b, b_version), @group(a, a_version))
 }
 
 fn Tally.group(self, place: Place, version: Int) -> Int {
-  @layers[place.layer].first_groups[place.experiment] + version
+  @first_groups[place.layer][place.experiment] + version
 }
 
-fn empty_tally(layer: Layer) -> LayerTally {
-  var first_groups = List<Int>(), next = 1
-  for experiment in layer.experiments {
-    first_groups.push(next)
-    next += experiment.versions.size
+fn Tally.empty(layers: [Layer], pattern: Pattern, visitors: u32) -> Tally {
+  // For each group, `earlier` has the number of groups in the layers before its own.
+  var first_groups = List<List<Size>>(), earlier = List<Size>()
+  for layer in layers {
+    var firsts: List<Size> = [earlier.size]
+    for experiment in layer.experiments {
+      earlier.grow_by(experiment.versions.size, firsts[0])
+      firsts.push(earlier.size)
+    }
+
+    first_groups.push(firsts)
   }
 
-  LayerTally { first_groups, sizes: List.filled(next, u32(0)) }
-}
-
-// Counts a batch of visitors, and returns the number of each one's group.
-fn LayerTally.add(
-  edit self,
-  router: Router,
-  batch: [u64],
-  mix: pure fn(u64, u64) -> u64,
-) -> List<Int> {
-  numbers = batch.map(visitor => {
-    group = router.group(visitor, mix) else return 0
-    @first_groups[group.experiment] + group.version
-  })
-
-  for number in numbers { @sizes[number] += 1 }
-  numbers
-}
-
-fn add_pairs(edit cells: [u32], width: Size, rows: [Int], columns: [Int]) {
-  require rows.size == columns.size
-
-  for i, row in rows { cells[row * width + columns[i]] += 1 }
+  sizes = List.filled(earlier.size, u32(0))
+  Tally { pattern, visitors, first_groups, sizes, overlaps: Overlaps.new(earlier) }
 }

@@ -1,16 +1,17 @@
 import ../buckets { Plan }
 import ../mixer
-import ../samples { shop }
+import ./overlaps { batch_size }
+import ../samples { Sketch, experiment, layer, layers_of, shop, weighted }
 
 test "a tally agrees with asking the plan about each visitor" {
   plan = Plan.new(shop())
   visitors: u32 = each(0, 1, batch_size, batch_size + 1)
   tally = Tally.new(plan.layers, plan.layers.map(Router.new), :round, visitors, mixer.mix)
-  for layer, contents in plan.layers {
-    for index, experiment in contents.experiments {
-      for position, version in experiment.versions {
-        members = members(plan, visitors, experiment.name, version.name)
-        expect tally.size(Place { layer, experiment: index }, position) == members.size
+  for at, contents in plan.layers {
+    for index, tested in contents.experiments {
+      for position, version in tested.versions {
+        members = members(plan, visitors, tested.name, version.name)
+        expect tally.size(Place { layer: at, experiment: index }, position) == members.size
       }
     }
   }
@@ -29,11 +30,73 @@ test "overlaps agree with asking the plan about each visitor" {
   }
 }
 
-fn members(plan: Plan, visitors: u32, experiment: Str, version: Str) -> Set<u64> {
+fn members(plan: Plan, visitors: u32, name: Str, version: Str) -> Set<u64> {
   var found = Set<u64>()
   for n in 0..u64(visitors) {
-    if plan.version(experiment, 10_000 * n) == version { found.add(10_000 * n) }
+    if plan.version(name, 10_000 * n) == version { found.add(10_000 * n) }
   }
 
   found
+}
+
+type Key = (Int, Int, Int)  // The positions of a layer, an experiment and a version.
+
+// Whether a tally has the counts that come from taking one visitor, and one pair, at a time.
+fn matches_plain_count(
+  layers: [Layer],
+  pattern: Pattern,
+  visitors: u32,
+  mix: pure fn(u64, u64) -> u64,
+) -> Bool {
+  routers = layers.map(Router.new)
+  var pairs = Map<(Key, Key), Int>()
+  for index in 0..visitors {
+    var entered = List<Key>()
+    for at, router in routers {
+      group = router.group(pattern.visitor(index), mix) else continue
+      key = (at, group.experiment, group.version)
+      entered.push(key)
+      for earlier in entered { pairs.increment((earlier, key)) }
+    }
+  }
+
+  tally = Tally.new(layers, routers, pattern, visitors, mix)
+  keys = all_keys(layers)
+  keys.all(b => {
+    b_place = Place { layer: b.0, experiment: b.1 }
+    tally.size(b_place, b.2) == (pairs.get((b, b)) else 0) and keys.all(a => {
+      a_place = Place { layer: a.0, experiment: a.1 }
+      a.0 >= b.0 or tally.overlap(a_place, a.2, b_place, b.2) == (pairs.get((a, b)) else 0)
+    })
+  })
+}
+
+fn all_keys(layers: [Layer]) -> List<Key> {
+  var keys = List<Key>()
+  for at, contents in layers {
+    for index, tested in contents.experiments {
+      for version in 0..tested.versions.size { keys.push((at, index, version)) }
+    }
+  }
+
+  keys
+}
+
+test "any plan's tally matches a plain count" (
+  sketches: [Sketch; 3],
+  pattern: Pattern,
+  visitors: u8,
+) {
+  expect matches_plain_count(layers_of(sketches), pattern, visitors, mixer.mix)
+}
+
+test "so does one with more groups than a row has bits" {
+  many = List.filled(each(256, 300), u32(1))
+  layers = ["a", "b"].map(name => layer(name, [weighted(experiment(name, 0, 90), many)]))
+  expect matches_plain_count(layers + shop(), :sequential, 3000, mixer.mix)
+}
+
+test "so does one whose visitors all land together, over several batches" {
+  hash: u64 = each(0, u64.max_value() / 5 * 2, u64.max_value() / 5 * 2 + 9, u64.max_value())
+  expect matches_plain_count(shop(), :even, 2 * batch_size + 9, (_, _) => hash)
 }
