@@ -35,7 +35,7 @@ pub fn run(plan: Plan, options: Options = Options {}) -> Report {
 pub fn run_with_mixer(plan: Plan, options: Options, mix: pure fn(u64, u64) -> u64) -> Report {
   var checker = checks.Checker.new(plan.layers, options.false_alarm_one_in)
   for pattern in Pattern.all {
-    counts = Tally.new(plan.layers, plan.routers, pattern, options.visitors, mix)
+    counts = Tally.new(plan, pattern, options.visitors, mix)
     checker.check(plan.layers, counts)
   }
 

@@ -23,7 +23,7 @@ pub type Group = router.Group
 pub type Plan {
   pub readonly layers: List<Layer>,
   internal readonly routers: List<Router>,
-  shortcuts: Shortcuts,
+  internal readonly shortcuts: Shortcuts,
 } where routers.size == layers.size
   claim every i, layer in @layers { layer.fits() and @routers[i].describes(layer) }
 

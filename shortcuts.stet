@@ -12,8 +12,8 @@ import ./router { Group }
 import ./slots { slot_count }
 
 // With more bits, fewer visitors are unsure, but less of the tables stays in the cache.
-const lane_bits = 11
-const route_bits = 8
+pub const lane_bits = 11
+pub const route_bits = 8
 const lane_cells = 1 << lane_bits
 const route_cells = 1 << route_bits
 
@@ -22,29 +22,37 @@ const bank_size = 32
 
 // What a lane's cell holds. Below `unsure` it's the number of a route. An unsure cell adds its
 // layer's position in its bank.
-type Mark = u16
+pub type Mark = u16
 
-const vacant: Mark = 0xffff
+pub const vacant: Mark = 0xffff
 const unsure: Mark = vacant - bank_size
 
-const unsure_version: u8 = 0xff
+pub const unsure_version: u8 = 0xff
 
 // There's a lane for each layer, and a route for each experiment, numbered through the whole plan.
-pub type Shortcuts { lanes: List<Lane>, routes: List<Route>, addresses: Directory<Address> }
+pub type Shortcuts {
+  pub readonly lanes: List<Lane>,
+  routes: List<Route>,
+  addresses: Directory<Address>,
+}
 
 // Where an experiment's lane and route are. The lane's key is repeated to save waiting for it.
 pub type Address { key: Stirred, lane: Size, route: Size }
 
-type Lane { key: Stirred, first_route: Size, marks: [Mark; lane_cells] }
+pub type Lane {
+  key: Stirred,
+  pub readonly first_route: Size,
+  pub readonly marks: [Mark; lane_cells],
+}
 
 // The names are copied here so that `assign` needn't look in the plan's layers. Only the versions
 // that a cell can name are listed, so looking one up also tests whether its cell is sure.
-type Route {
+pub type Route {
   key: Stirred,
   place: Place,
   name: Text,
   version_names: List<Text>,
-  versions: [u8; route_cells],
+  pub readonly versions: [u8; route_cells],
 }
 
 // The layers must have been accepted by `Router.new`.
@@ -151,7 +159,7 @@ inline fn list_marks(edit marks: [Mark; bank_size], bank: [Lane], visitor: Stirr
 }
 
 // The routes that a mark can name. In a plan with more, the cells of the rest are unsure.
-inline fn Shortcuts.marked_routes(self) -> [Route] { @routes.first_items(unsure) }
+pub inline fn Shortcuts.marked_routes(self) -> [Route] { @routes.first_items(unsure) }
 
 fn Lane.new(layer: Layer, position: Size, first_route: Size) -> Lane {
   doubt = unsure + Mark(position % bank_size)

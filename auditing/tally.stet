@@ -1,9 +1,10 @@
 // Runs made-up visitors through a plan, and counts who lands where.
 
+import ../buckets { Plan }
 import ../layout { Layer, Place }
-import ../router { Router }
-import ./overlaps { Member, Overlaps, Rows, batch_size }
+import ./overlaps { Overlaps, Rows, batch_size }
 import ./patterns { Pattern }
+import ./sorter { Sorter }
 
 // A group is one version of one experiment, and they're numbered through the whole plan.
 pub type Tally {
@@ -16,32 +17,23 @@ pub type Tally {
 }
 
 pub fn Tally.new(
-  layers: [Layer],
-  routers: [Router],
+  plan: Plan,
   pattern: Pattern,
   visitors: u32,
   mix: pure fn(u64, u64) -> u64,
 ) -> Tally {
-  var tally = Tally.empty(layers, pattern, visitors)
-  var rows = Rows.new(tally.sizes.size)
-  var members = List<List<Member>>()
+  var tally = Tally.empty(plan.layers, pattern, visitors)
+  var rows = Rows.new(tally.sizes.size), sorter = Sorter.new(plan)
   for start in 0..Int(visitors) by batch_size {
     size = min(batch_size, Int(visitors) - start)
     batch = List.filled_by(size, i => pattern.visitor(u32(start + i)))
     rows.clear()
-    for layer, router in routers {
-      firsts = tally.first_groups[layer][..]
-      (first, end) = (firsts[0], firsts[firsts.size - 1])
-      members.grow_to(end - first, [])
-      for member, visitor in batch {
-        group = router.group(visitor, mix) else continue
-        members[firsts[group.experiment] - first + group.version].push(Member(member))
-      }
-
-      for group in first..end {
-        edit listed = members[group - first]
-        tally.sizes[group] += u32(listed.size)
-        tally.overlaps.add(edit rows, group, edit listed)
+    for layer, firsts in tally.first_groups {
+      sorter.sort(plan, layer, batch, mix)
+      for group in firsts[0]..firsts[firsts.size - 1] {
+        edit members = sorter.members[group - firsts[0]]
+        tally.sizes[group] += u32(members.size)
+        tally.overlaps.add(edit rows, group, edit members)
       }
     }
   }

@@ -1,12 +1,12 @@
-import ../buckets { Plan }
 import ../mixer
 import ./overlaps { batch_size }
+import ../router { Router }
 import ../samples { Sketch, experiment, layer, layers_of, shop, weighted }
 
 test "a tally agrees with asking the plan about each visitor" {
   plan = Plan.new(shop())
   visitors: u32 = each(0, 1, batch_size, batch_size + 1)
-  tally = Tally.new(plan.layers, plan.layers.map(Router.new), :round, visitors, mixer.mix)
+  tally = Tally.new(plan, :round, visitors, mixer.mix)
   for at, contents in plan.layers {
     for index, tested in contents.experiments {
       for position, version in tested.versions {
@@ -19,7 +19,7 @@ test "a tally agrees with asking the plan about each visitor" {
 
 test "overlaps agree with asking the plan about each visitor" {
   plan = Plan.new(shop())
-  tally = Tally.new(plan.layers, plan.layers.map(Router.new), :round, 5000, mixer.mix)
+  tally = Tally.new(plan, :round, 5000, mixer.mix)
   (shipping, banner) = (Place { layer: 0, experiment: 1 }, Place { layer: 1, experiment: 0 })
   for a, a_name in ["v0", "v1", "v2"] {
     for b, b_name in ["old", "new"] {
@@ -60,7 +60,7 @@ fn matches_plain_count(
     }
   }
 
-  tally = Tally.new(layers, routers, pattern, visitors, mix)
+  tally = Tally.new(Plan.new(layers), pattern, visitors, mix)
   keys = all_keys(layers)
   keys.all(b => {
     b_place = Place { layer: b.0, experiment: b.1 }
