@@ -3,6 +3,7 @@
 
 pub module
 
+import parallel
 import ./auditing/checks
 import ./auditing/patterns
 import ./auditing/report
@@ -34,10 +35,13 @@ pub fn run(plan: Plan, options: Options = Options {}) -> Report {
 // a salt, and returns a hash whose high bits choose the bucket.
 pub fn run_with_mixer(plan: Plan, options: Options, mix: pure fn(u64, u64) -> u64) -> Report {
   var checker = checks.Checker.new(plan.layers, options.false_alarm_one_in)
-  for pattern in Pattern.all {
-    counts = Tally.new(plan, pattern, options.visitors, mix)
-    checker.check(plan.layers, counts)
-  }
+  results = parallel.map(Pattern.all, pattern => {
+    var own = copy checker
+    own.check(plan.layers, Tally.new(plan, pattern, options.visitors, mix))
+    own
+  })
+
+  for later in take results { checker.merge(later) }
 
   gaps = checker.gaps(plan.layers, options.visitors)
   Report { visitors: options.visitors, findings: checker.findings(), gaps }

@@ -111,3 +111,25 @@ test "any plan can be audited, and gets the same report each time" (
   plan = Plan.new(layers_of(sketches))
   expect run(plan, Options { visitors }) == run(plan, Options { visitors })
 }
+
+test "patterns that are checked side by side give the findings of one after another" {
+  var layers = shop()
+  layers[1].experiments[0].salt = "button"
+  plan = Plan.new(layers)
+  lost_bits: u64 = each(0, 0xffff_ffff, u64.max_value())
+  found = run_with_mixer(
+    plan,
+    Options { visitors: 2000 },
+    (visitor, key) => mixer.mix(visitor & ~lost_bits, key),
+  )
+
+  var checker = checks.Checker.new(layers, 1000)
+  for pattern in Pattern.all {
+    checker.check(
+      layers,
+      Tally.new(plan, pattern, 2000, (visitor, key) => mixer.mix(visitor & ~lost_bits, key)),
+    )
+  }
+
+  expect not found.findings.is_empty() and found.findings == checker.findings()
+}

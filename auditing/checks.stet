@@ -44,6 +44,11 @@ pub fn Checker.check(edit self, layers: [Layer], tally: Tally) {
   }
 }
 
+// Adds what another checker of the same plan has found, as if this one had gone on to find it.
+pub fn Checker.merge(edit self, later: Checker) {
+  for topic, evidence in later.worst { @note(topic, evidence) }
+}
+
 // Returns one finding for each topic that failed, the most certain first.
 pub fn Checker.findings(self) -> List<Finding> {
   findings = @worst.map((topic, evidence) => Finding { topic, evidence })
