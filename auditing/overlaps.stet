@@ -24,8 +24,13 @@ type Row = [u8; 64]
 const most_at_once = 248
 
 // Groups are numbered through the whole plan. `cells[starts[g] + other]` is the overlap of g with a
-// group of an earlier layer.
-pub type Overlaps { starts: List<Size>, cells: List<u32> }
+// group of an earlier layer. Few overlaps outgrow a cell, and `carried` has the rest of those.
+pub type Overlaps { starts: List<Size>, cells: List<u16>, carried: Map<Size, u32> }
+
+// `carry` leaves this much room in every cell.
+const room = 1 << 15
+
+pub const batches_per_carry = room / batch_size
 
 // The rows of a batch's visitors, for each panel.
 pub type Rows { panels: List<List<Row>> }
@@ -41,13 +46,27 @@ pub fn Overlaps.new(earlier: [Size]) -> Overlaps {
   starts.push(size)
 
   // Cells are updated 64 at a time, which may add zeros past the end of a group's own.
-  Overlaps { starts, cells: List.filled(size + 64, u32(0)) }
+  Overlaps { starts, cells: List.filled(size + 64, u16(0)), carried: Map() }
 }
 
 pub fn Overlaps.get(self, group: Int, other: Int) -> u32 {
   require 0 <= other < @starts[group + 1] - @starts[group]
 
-  @cells[@starts[group] + other]
+  at = @starts[group] + other
+  u32(@cells[at]) + (@carried.get(at) else 0)
+}
+
+// This has to be called at least once in `batches_per_carry` batches.
+pub simd fn Overlaps.carry(edit self) {
+  var highest: u16 = 0
+  for cell in @cells { highest = max(highest, cell) }
+  if highest < room { return }
+  for at, edit cell in @cells {
+    if cell >= room {
+      cell -= room
+      @carried.get_or_insert(at, 0) += room
+    }
+  }
 }
 
 pub fn Rows.new(group_count: Size) -> Rows {
@@ -85,7 +104,7 @@ pub fn Overlaps.add(edit self, edit rows: Rows, group: Size, edit members: List<
 
 // Adds each bit of the members' rows to its group's cell. The sums are kept as one row for each
 // binary digit, so that a few operations add to all 512.
-simd fn add_rows(edit cells: [u32], rows: [Row], members: [Member]) {
+simd fn add_rows(edit cells: [u16], rows: [Row], members: [Member]) {
   require members.size <= most_at_once, members.size % 8 == 0
   require cells.size <= panel_size, cells.size % 64 == 0
 

@@ -2,7 +2,7 @@
 
 import ../buckets { Plan }
 import ../layout { Layer, Place }
-import ./overlaps { Overlaps, Rows, batch_size }
+import ./overlaps { Overlaps, Rows, batch_size, batches_per_carry }
 import ./patterns { Pattern }
 import ./sorter { Sorter }
 
@@ -28,6 +28,7 @@ pub fn Tally.new(
     size = min(batch_size, Int(visitors) - start)
     batch = List.filled_by(size, i => pattern.visitor(u32(start + i)))
     rows.clear()
+    if start / batch_size % batches_per_carry == 0 { tally.overlaps.carry() }
     for layer, firsts in tally.first_groups {
       sorter.sort(plan, layer, batch, mix)
       for group in firsts[0]..firsts[firsts.size - 1] {

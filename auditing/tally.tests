@@ -100,3 +100,11 @@ test "so does one whose visitors all land together, over several batches" {
   hash: u64 = each(0, u64.max_value() / 5 * 2, u64.max_value() / 5 * 2 + 9, u64.max_value())
   expect matches_plain_count(shop(), :even, 2 * batch_size + 9, (_, _) => hash)
 }
+
+test "an overlap may outgrow its cell" {
+  visitors: u32 = each(65_535, 65_536, 140_000)
+  tally = Tally.new(Plan.new(shop()), :sequential, visitors, (_, _) => 0)
+  (button, banner) = (Place { layer: 0, experiment: 0 }, Place { layer: 1, experiment: 0 })
+  expect tally.overlap(button, 0, banner, 0) == visitors
+    and tally.overlap(button, 1, banner, 0) == 0
+}
