@@ -32,8 +32,8 @@ const room = 1 << 15
 
 pub const batches_per_carry = room / batch_size
 
-// The rows of a batch's visitors, for each panel.
-pub type Rows { panels: List<List<Row>> }
+// The rows of a batch's visitors, for each panel. Only the first `group_count` groups have bits.
+pub type Rows { group_count: Size, panels: List<List<Row>> }
 
 // `earlier[g]` is how many groups the layers before g's have.
 pub fn Overlaps.new(earlier: [Size]) -> Overlaps {
@@ -71,6 +71,7 @@ pub simd fn Overlaps.carry(edit self) {
 
 pub fn Rows.new(group_count: Size) -> Rows {
   Rows {
+    group_count,
     panels: List.filled_by(
       group_count.ceil_div(panel_size),
       _ => List.filled(batch_size + 1, [u8(0); 64]),
@@ -96,9 +97,12 @@ pub fn Overlaps.add(edit self, edit rows: Rows, group: Size, edit members: List<
     }
   }
 
-  edit panel = rows.panels[group / panel_size]
-  bit = u8(1) << (group % panel_size / 64)
-  for member in members[..count] { panel[member][group % 64] |= bit }
+  if group < rows.group_count {
+    edit panel = rows.panels[group / panel_size]
+    bit = u8(1) << (group % panel_size / 64)
+    for member in members[..count] { panel[member][group % 64] |= bit }
+  }
+
   members.clear()
 }
 

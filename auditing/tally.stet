@@ -23,7 +23,10 @@ pub fn Tally.new(
   mix: pure fn(u64, u64) -> u64,
 ) -> Tally {
   var tally = Tally.empty(plan.layers, pattern, visitors)
-  var rows = Rows.new(tally.sizes.size), sorter = Sorter.new(plan)
+
+  // The last layer's groups need no bits, since no layer comes after to count them.
+  var rows = Rows.new(tally.first_groups.last().map(firsts => firsts[0]) else 0)
+  var sorter = Sorter.new(plan)
   for start in 0..Int(visitors) by batch_size {
     size = min(batch_size, Int(visitors) - start)
     batch = List.filled_by(size, i => pattern.visitor(u32(start + i)))

@@ -108,3 +108,14 @@ test "an overlap may outgrow its cell" {
   expect tally.overlap(button, 0, banner, 0) == visitors
     and tally.overlap(button, 1, banner, 0) == 0
 }
+
+test "a tally counts the experiments that a mark can't name" {
+  var crowd = List.filled_by(65_510, i => weighted(experiment("paused {i}", 0, 0), [1]))
+  crowd.push(experiment("late", 0, 50))
+  plan = Plan.new([layer("crowd", crowd)])
+  tally = Tally.new(plan, :round, 100, mixer.mix)
+  for version, name in ["old", "new"] {
+    expect tally.size(Place { layer: 0, experiment: 65_510 }, version)
+      == members(plan, 100, "late", name).size
+  }
+}
