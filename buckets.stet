@@ -3,10 +3,10 @@
 pub module
 
 import hint
+import ./layout
 import ./mixer
 import ./router { Router }
-import ./shortcuts { Address, Shortcuts }
-import ./layout
+import ./shortcuts { Address, Shortcuts, answers_are_right }
 
 pub type Percent = layout.Percent
 pub type Span = layout.Span
@@ -26,6 +26,7 @@ pub type Plan {
   internal readonly shortcuts: Shortcuts,
 } where routers.size == layers.size
   claim every i, layer in @layers { layer.fits() and @routers[i].describes(layer) }
+  claim @shortcuts.describes(@layers)
 
 pub fn Plan.new(take layers: List<Layer>) -> Plan fails Refusal {
   claim if succeeds { result.layers == old layers }
@@ -62,14 +63,22 @@ pub fn Plan.assign(self, visitor: u64) -> List<Assignment> {
 // Returns a visitor's group in `@layers[layer]`, or none if they're in none of its experiments.
 pub inline fn Plan.group(self, layer: Int, visitor: u64) -> Group? {
   require 0 <= layer < @layers.size
-  tested claim every group: Group {
+  claim every group: Group {
     (result == group) == router.belongs(@layers[layer], visitor, group)
   }
 
   claim never allocates
-  tested claim never panics
+  claim never panics
 
-  @shortcuts.group(layer, visitor, () => @exact_group(layer, visitor))
+  proof answers_are_right(@shortcuts, @layers, layer, visitor)
+  found: Group? = match @shortcuts.group(layer, visitor) {
+    :outside => none
+    :inside(group) => group
+    :unsure => @exact_group(layer, visitor)
+  }
+
+  prove found == @exact_group(layer, visitor)
+  found
 }
 
 // Raises an experiment's traffic to `share` of its layer, by adding the lowest vacant spans to
@@ -96,6 +105,13 @@ pub fn Plan.widen(edit self, experiment: Str, share: Percent) fails Refusal {
 
 // Few visitors need this, so it's kept out of the loops that the rest run.
 fn Plan.exact_group(self, layer: Int, visitor: u64) -> Group? {
+  require 0 <= layer < @layers.size
+  claim every group: Group {
+    (result == group) == router.belongs(@layers[layer], visitor, group)
+  }
+
+  claim never panics
+
   hint.no_inline()
   @routers[layer].group(visitor, mixer.mix)
 }

@@ -30,6 +30,13 @@ pub inline fn top_bits(visitor: Stirred, key: Stirred, bits: Int) -> u64 {
   ((product ^ (product >> 27)) *% 0x94d0_49bb_1331_11eb) >> (64 - bits)
 }
 
+pub proof fn top_bits_match(visitor: u64, key: u64, bits: Int) {
+  require 1 <= bits <= 31
+  claim top_bits(stir(visitor), stir(key), bits) == mix(visitor, key) >> (64 - bits)
+
+  prove u64(stir(visitor)) ^ u64(stir(key)) == u64(stir(visitor ^ key)) by bits
+}
+
 // Scales a hash down to `0..count` with one multiplication, where a remainder would need a
 // division.
 pub inline fn ticket(hash: u64, count: u64) -> u64 {

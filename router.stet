@@ -49,7 +49,7 @@ pub spec fn shows(experiment: Experiment, visitor: u64, version: Int) -> Bool {
     and experiment.weight_before(version) <= ticket < experiment.weight_before(version + 1)
 }
 
-spec fn draw(visitor: u64, key: u64, count: Int) -> Int {
+pub spec fn draw(visitor: u64, key: u64, count: Int) -> Int {
   Int(mixer.mix(visitor, key)) * count / (1 << 64)
 }
 

@@ -6,9 +6,9 @@
 
 import hint
 import ./directory { Directory }
-import ./layout { Assignment, Experiment, Layer, Place }
+import ./layout { Assignment, Experiment, Layer, Place, Span }
 import ./mixer { Stirred }
-import ./router { Group }
+import ./router { Group, belongs, draw, shows }
 import ./slots { slot_count }
 
 // With more bits, fewer visitors are unsure, but less of the tables stays in the cache.
@@ -57,12 +57,20 @@ pub type Route {
 
 // The layers must have been accepted by `Router.new`.
 pub fn Shortcuts.new(layers: [Layer]) -> Shortcuts {
+  claim result.describes(layers)
+
   var lanes = List<Lane>(), routes = List<Route>(), addresses = List<(Str, Address)>()
   lanes.reserve_exact(layers.size)
   routes.reserve_exact(layers.sum(layer => layer.experiments.size))
   for position, layer in layers {
+    invariant describe(lanes, routes, layers[..position])
+
     lanes.push(Lane.new(layer, position, routes.size))
     for index, experiment in layer.experiments {
+      invariant describe(lanes[..position], routes, layers[..position])
+      invariant routes.size == lanes[position].first_route + index
+      invariant has_routes(routes, lanes[position].first_route, layer.experiments[..index])
+
       address = Address { key: lanes[position].key, lane: position, route: routes.size }
       addresses.push((experiment.name[..], address))
       routes.push(Route.new(experiment, Place { layer: position, experiment: index }))
@@ -75,21 +83,26 @@ pub fn Shortcuts.new(layers: [Layer]) -> Shortcuts {
 
 // Follows a change to a layer's traffic. Nothing else about the layer may have changed.
 pub fn Shortcuts.update_traffic(edit self, position: Int, layer: Layer) {
+  claim @routes == old @routes and @lanes.size == old @lanes.size
+  claim 0 <= position < @lanes.size and @lanes[position].describes(layer)
+  claim every i, lane in @lanes {
+    lane.first_route == (old @lanes)[i].first_route and (i == position or lane == (old @lanes)[i])
+  }
+
   @lanes[position] = Lane.new(layer, position, @lanes[position].first_route)
 }
 
-// Returns a visitor's group in a layer, or what `exactly` does if the tables are unsure.
-pub inline fn Shortcuts.group(self, layer: Int, visitor: u64, exactly: fn() -> Group?) -> Group? {
+// What the tables say about a visitor's group in a layer.
+pub type Answer = outside | inside(Group) | unsure
+
+pub inline fn Shortcuts.group(self, layer: Int, visitor: u64) -> Answer {
   stirred = mixer.stir(visitor)
   mark = @lanes[layer].mark(stirred)
-  if mark == vacant { return none }
-  if @marked_routes().get(mark) is some(route) {
-    version = route.version(stirred)
-    if version != unsure_version { return Group { experiment: route.place.experiment, version } }
-  }
-
-  hint.cold_path()
-  exactly()
+  if mark == vacant { return :outside }
+  route = @marked_routes().get(mark) else return :unsure
+  version = route.version(stirred)
+  if version == unsure_version { return :unsure }
+  :inside(Group { experiment: route.place.experiment, version })
 }
 
 pub inline fn Shortcuts.find(self, experiment: Str) -> Address? { @addresses.get(experiment) }
@@ -162,11 +175,28 @@ inline fn list_marks(edit marks: [Mark; bank_size], bank: [Lane], visitor: Stirr
 pub inline fn Shortcuts.marked_routes(self) -> [Route] { @routes.first_items(unsure) }
 
 fn Lane.new(layer: Layer, position: Size, first_route: Size) -> Lane {
+  claim result.describes(layer) and result.first_route == first_route
+
   doubt = unsure + Mark(position % bank_size)
   var marks = [vacant; lane_cells]
   for index, experiment in layer.experiments {
+    invariant every cell in 0..lane_cells {
+      is_true_mark(marks[cell], cell, first_route, layer.experiments)
+        and if marks[cell] == vacant {
+          every done in layer.experiments[..index] { avoids(done.traffic, cell) }
+        }
+    }
+
+    spec before = marks
     mark = if first_route + index < unsure { Mark(first_route + index) } else { doubt }
-    for span in experiment.traffic {
+    for at, span in experiment.traffic {
+      invariant every cell in 0..lane_cells {
+        is_true_mark(marks[cell], cell, first_route, layer.experiments)
+          and if marks[cell] == vacant {
+            before[cell] == vacant and avoids(experiment.traffic[..at], cell)
+          }
+      }
+
       paint(edit marks, span.from.units, span.to.units, slot_count, mark, doubt)
     }
   }
@@ -181,10 +211,15 @@ inline fn lane_cell(visitor: Stirred, key: Stirred) -> Int {
 }
 
 fn Route.new(experiment: Experiment, place: Place) -> Route {
+  claim result.describes(experiment) and result.place == place
+
   total = experiment.versions.sum(version => Int(version.weight))
   named = experiment.versions.first_items(unsure_version)
   var versions = [unsure_version; route_cells], from = 0
   for index, version in named {
+    invariant from == experiment.weight_before(index)
+    invariant every cell in 0..route_cells { is_true_version(versions[cell], cell, experiment) }
+
     paint(edit versions, from, from + version.weight, total, u8(index), unsure_version)
     from += version.weight
   }
@@ -211,9 +246,119 @@ inline fn Route.version_name(self, visitor: Stirred) -> Str? {
 // such tickets, and `doubt` in each that has some.
 fn paint<T: Plain>(edit cells: [T], from: Int, to: Int, total: Int, answer: T, doubt: T) {
   require 0 <= from <= to <= total
+  claim every cell in 0..cells.size {
+    identical(cells[cell], doubt)
+      or (identical(cells[cell], answer)
+        and from < to
+        and lies_in(cell, cells.size, from, to, total))
+      or (identical(cells[cell], (old cells)[cell])
+        and lies_outside(cell, cells.size, from, to, total))
+  }
 
   if from == to { return }
   (low, high) = (from * cells.size, to * cells.size)
   cells[low / total..high.ceil_div(total)].fill(doubt)
   if low.ceil_div(total) < high / total { cells[low.ceil_div(total)..high / total].fill(answer) }
+}
+
+// Whether every ticket that a cell's hashes can draw is in `from..to`.
+spec fn lies_in(cell: Int, cells: Int, from: Int, to: Int, total: Int) -> Bool {
+  from * cells <= cell * total and (cell + 1) * total <= to * cells
+}
+
+// Whether none is.
+spec fn lies_outside(cell: Int, cells: Int, from: Int, to: Int, total: Int) -> Bool {
+  from == to or to * cells <= cell * total or (cell + 1) * total <= from * cells
+}
+
+// Whether each answer in the tables is right for all of its cell.
+pub spec fn Shortcuts.describes(self, layers: [Layer]) -> Bool { describe(@lanes, @routes, layers) }
+
+spec fn describe(lanes: [Lane], routes: [Route], layers: [Layer]) -> Bool {
+  lanes.size == layers.size and every i, lane in lanes {
+    lane.describes(layers[i]) and has_routes(routes, lane.first_route, layers[i].experiments)
+  }
+}
+
+spec fn has_routes(routes: [Route], first: Int, experiments: [Experiment]) -> Bool {
+  0 <= first <= routes.size - experiments.size and every index, experiment in experiments {
+    routes[first + index].place.experiment == index and routes[first + index].describes(experiment)
+  }
+}
+
+spec fn Lane.describes(self, layer: Layer) -> Bool {
+  @key == mixer.stir(mixer.layer_key(layer.salt)) and every cell in 0..lane_cells {
+    is_true_mark(@marks[cell], cell, @first_route, layer.experiments)
+      and if @marks[cell] == vacant {
+        every experiment in layer.experiments { avoids(experiment.traffic, cell) }
+      }
+  }
+}
+
+spec fn is_true_mark(mark: Mark, cell: Int, first_route: Int, experiments: [Experiment]) -> Bool {
+  mark >= unsure
+    or (0 <= mark - first_route < experiments.size
+      and any span in experiments[mark - first_route].traffic {
+        lies_in(cell, lane_cells, span.from.units, span.to.units, slot_count)
+      })
+}
+
+spec fn avoids(traffic: [Span], cell: Int) -> Bool {
+  every span in traffic {
+    lies_outside(cell, lane_cells, span.from.units, span.to.units, slot_count)
+  }
+}
+
+spec fn Route.describes(self, experiment: Experiment) -> Bool {
+  @key == mixer.stir(mixer.experiment_key(experiment.salt))
+    and every cell in 0..route_cells { is_true_version(@versions[cell], cell, experiment) }
+}
+
+spec fn is_true_version(version: u8, cell: Int, experiment: Experiment) -> Bool {
+  (from, to) = (experiment.weight_before(version), experiment.weight_before(version + 1))
+  total = experiment.weight_before(experiment.versions.size)
+  version == unsure_version
+    or (version < experiment.versions.size
+      and from < to <= total
+      and lies_in(cell, route_cells, from, to, total))
+}
+
+// When the tables are sure of a visitor, they're right.
+pub proof fn answers_are_right(shortcuts: Shortcuts, layers: [Layer], layer: Int, visitor: u64) {
+  require shortcuts.describes(layers), 0 <= layer < layers.size
+  claim match shortcuts.group(layer, visitor) {
+    :outside => every group: Group { not belongs(layers[layer], visitor, group) }
+    :inside(group) => belongs(layers[layer], visitor, group)
+    :unsure => true
+  }
+
+  key = mixer.layer_key(layers[layer].salt)
+  mixer.top_bits_match(visitor, key, lane_bits)
+  lane = shortcuts.lanes[layer]
+  mark = lane.mark(mixer.stir(visitor))
+  if mark < unsure {
+    experiment = layers[layer].experiments[mark - lane.first_route]
+    prove experiment.covers(draw(visitor, key, slot_count))
+    version_is_right(shortcuts.routes[mark], experiment, visitor)
+  }
+}
+
+proof fn version_is_right(route: Route, experiment: Experiment, visitor: u64) {
+  require route.describes(experiment)
+  claim route.version(mixer.stir(visitor)) == unsure_version
+    or shows(experiment, visitor, route.version(mixer.stir(visitor)))
+
+  key = mixer.experiment_key(experiment.salt)
+  mixer.top_bits_match(visitor, key, route_bits)
+  version = route.version(mixer.stir(visitor))
+  if version != unsure_version {
+    (from, to) = (experiment.weight_before(version), experiment.weight_before(version + 1))
+    total = experiment.weight_before(experiment.versions.size)
+    ticket_lies_in(mixer.mix(visitor, key), from, to, total)
+  }
+}
+
+proof fn ticket_lies_in(hash: u64, from: Int, to: Int, total: Int) {
+  require total > 0, lies_in(Int(hash >> (64 - route_bits)), route_cells, from, to, total)
+  claim from <= Int(hash) * total / (1 << 64) < to
 }

@@ -14,9 +14,10 @@ const page_count = slot_count / page_size
 // The owners of the slots, a page at a time. Neighboring pages that are alike are stored once, so a
 // layer takes about two pages for each span, and any slot is still found in two loads.
 pub type SlotTable { page_at: [u16; page_count], pages: List<[i32; page_size]> }
+  claim every page in @page_at { page < @pages.size }
 
 pub fn SlotTable.new(layer: Layer) -> SlotTable fails Refusal {
-  tested claim if succeeds { layer.fits() and result.describes(layer) }
+  claim if succeeds { layer.fits() and result.describes(layer) }
 
   paged(lay_out(layer))
 }
@@ -69,9 +70,16 @@ fn lay_out(layer: Layer) -> List<i32> fails Refusal {
 
 fn paged(owners: [i32]) -> SlotTable {
   require owners.size == slot_count
+  claim every slot in 0..slot_count { result.stored(slot) == owners[slot] }
 
   var page_at = [u16(0); page_count], pages = List<[i32; page_size]>()
   for number in 0..page_count {
+    invariant pages.size <= number
+    invariant every done in 0..number { page_at[done] < pages.size }
+    invariant every slot in 0..number * page_size {
+      pages[page_at[slot / page_size]][slot % page_size] == owners[slot]
+    }
+
     var page = [vacant; page_size]
     page.copy_from(owners.chunk(number, page_size))
     if pages.last() != page { pages.push(page) }
@@ -83,8 +91,12 @@ fn paged(owners: [i32]) -> SlotTable {
 
 // Returns the position in its layer of the experiment that owns a slot, if any does.
 pub inline fn SlotTable.owner(self, slot: Slot) -> Int? {
-  owner = @pages[@page_at[slot / page_size]][slot % page_size]
+  owner = @stored(slot)
   if owner == vacant { none } else { Int(owner) }
+}
+
+inline fn SlotTable.stored(self, slot: Slot) -> i32 {
+  @pages[@page_at[slot / page_size]][slot % page_size]
 }
 
 // Returns the lowest vacant spans that add up to `share`, or none if the layer lacks the room.
@@ -123,18 +135,14 @@ fn check_bounds(layer: Layer) fails Refusal {
 
 // Whether each slot is owned by just the experiment whose traffic includes it.
 pub spec fn SlotTable.describes(self, layer: Layer) -> Bool {
-  every slot in 0..slot_count {
-    (if @owner(slot) is some(owner) { 0 <= owner < layer.experiments.size })
-      and every position, experiment in layer.experiments {
-        (@owner(slot) == position) == experiment.covers(slot)
-      }
-  }
+  every slot in 0..slot_count { is_owner(@stored(slot), slot, layer.experiments) }
 }
 
 spec fn records(owners: [i32], experiments: [Experiment]) -> Bool {
-  every slot, owner in owners {
-    vacant <= owner < experiments.size and every position, experiment in experiments {
-      (owner == position) == experiment.covers(slot)
-    }
-  }
+  every slot, owner in owners { is_owner(owner, slot, experiments) }
+}
+
+spec fn is_owner(owner: i32, slot: Int, experiments: [Experiment]) -> Bool {
+  vacant <= owner < experiments.size
+    and every position, experiment in experiments { (owner == position) == experiment.covers(slot) }
 }
