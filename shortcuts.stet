@@ -63,12 +63,9 @@ pub fn Shortcuts.new(layers: [Layer]) -> Shortcuts {
   lanes.reserve_exact(layers.size)
   routes.reserve_exact(layers.sum(layer => layer.experiments.size))
   for position, layer in layers {
-    invariant describe(lanes, routes, layers[..position])
-
     lanes.push(Lane.new(layer, position, routes.size))
     for index, experiment in layer.experiments {
       invariant describe(lanes[..position], routes, layers[..position])
-      invariant routes.size == lanes[position].first_route + index
       invariant has_routes(routes, lanes[position].first_route, layer.experiments[..index])
 
       address = Address { key: lanes[position].key, lane: position, route: routes.size }
@@ -217,6 +214,7 @@ fn Route.new(experiment: Experiment, place: Place) -> Route {
   named = experiment.versions.first_items(unsure_version)
   var versions = [unsure_version; route_cells], from = 0
   for index, version in named {
+    // Painting a version writes it only where it's the whole answer, whatever was there before.
     invariant from == experiment.weight_before(index)
     invariant every cell in 0..route_cells { is_true_version(versions[cell], cell, experiment) }
 

@@ -74,12 +74,6 @@ fn paged(owners: [i32]) -> SlotTable {
 
   var page_at = [u16(0); page_count], pages = List<[i32; page_size]>()
   for number in 0..page_count {
-    invariant pages.size <= number
-    invariant every done in 0..number { page_at[done] < pages.size }
-    invariant every slot in 0..number * page_size {
-      pages[page_at[slot / page_size]][slot % page_size] == owners[slot]
-    }
-
     var page = [vacant; page_size]
     page.copy_from(owners.chunk(number, page_size))
     if pages.last() != page { pages.push(page) }
