@@ -25,7 +25,11 @@ pub fn Directory.new(pairs: [(Str, T)], filler: T) -> Directory<T> {
   for (name, value) in pairs {
     digest = Digest.of(name.bytes)
     var at = Int(digest.hash() >> (64 - bits))
-    while entries[at].digest != unused { at = (at + 1) & (entries.size - 1) }
+    for _ in 0..entries.size {
+      if entries[at].digest == unused { break }
+      at = (at + 1) & (entries.size - 1)
+    }
+
     entries[at] = Entry { digest, long_name: names.size, value }
     if name.size > longest_short { names.push(name) }
   }
@@ -46,12 +50,14 @@ fn Directory.get_long(self, name: Str) -> T? {
 
 inline fn Directory.probe(self, digest: Digest, is_same_name: fn(Size) -> Bool) -> T? {
   var at = Int(digest.hash() >> @shift)
-  loop {
+  for _ in 0..@entries.size {
     entry = @entries[at]
     if entry.digest == digest and is_same_name(entry.long_name) { return entry.value }
     if entry.digest.size == unused.size { return none }
     at = (at + 1) & (@entries.size - 1)
   }
+
+  none
 }
 
 inline fn Digest.of(name: [u8]) -> Digest {
