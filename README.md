@@ -35,16 +35,18 @@ A plan is a list of layers. Experiments in one layer exclude each other, and tho
 | Call | What it does | Time |
 |-|-|-|
 | `Plan.new(layers)` | Checks the layers. It refuses an overfilled layer, overlapping or backward spans, an experiment with no weight, and a repeated name. | |
-| `plan.version(name, visitor)` | Returns the name of the version to show, or none. It fails for an unknown experiment. | 20 to 45 ns |
-| `plan.assign(visitor)` | Lists every experiment that the visitor is in, with its version. | 20 to 40 ns a layer |
-| `plan.group(layer, visitor)` | Returns the positions of the visitor's experiment and version in one layer, or none. | 10 to 20 ns |
+| `plan.version(name, visitor)` | Returns the name of the version to show, or none. It fails for an unknown experiment. | 5 to 15 ns |
+| `plan.assign(visitor)` | Lists every experiment that the visitor is in, with its version. | 20 ns, and 4 to 7 for each further layer |
+| `plan.group(layer, visitor)` | Returns the positions of the visitor's experiment and version in one layer, or none. | 5 ns |
 | `plan.widen(name, share)` | Raises an experiment to `share` percent of its layer, from the vacant spans. | |
 
-The times are from bench/main.stet, on one core of a shared machine. A plan takes 40 KB for each layer.
+The times are from bench/main.stet, on one core of a shared machine. A plan takes about 6 KB for each layer, and under 1 KB for each experiment. bench/shop.stet is a large shop's load: it asks a plan of 25 layers and 119 experiments about 10 million visitors, and then audits it. That takes about 2 s on four cores, and 3 MB.
 
 To widen an experiment, extend its span or add another, or call `widen`. After `widen`, save `plan.layers` and start from that next time, since it records which spans were taken. It's plain data, so a record of yours that holds it can be `Json`.
 
-A layer takes at most six multiplications: three for the visitor's place in it, and three for the version. Each is drawn as `splitmix.mix(visitor ^ key) * count >> 64`. For the place, the key is the XXH64 of the layer's salt with seed 1, and the count is 10,000. For the version, it's that of the experiment's salt with seed 2, and the count is the total weight. The mixer isn't cryptographic, so someone who knows the salts and picks their own number can pick their version.
+A visitor has a place in each layer, and a draw for their version. Each is `splitmix.mix(visitor ^ key) * count >> 64`. For the place, the key is the XXH64 of the layer's salt with seed 1, and the count is 10,000. For the version, it's that of the experiment's salt with seed 2, and the count is the total weight. The mixer isn't cryptographic, so someone who knows the salts and picks their own number can pick their version.
+
+A layer usually takes at most four multiplications, two for each hash, whose top bits are looked up in a table. The few visitors who are near a boundary between spans or versions are worked out in full, for at most ten in all. With hundreds of versions in an experiment, or thousands of spans in a layer, most visitors are near one, and a call takes 25 to 35 ns a layer.
 
 ## Audits
 `audit.run(plan)` makes up a million visitors in each of ten patterns, such as counters, round numbers and timestamps. It checks each experiment's traffic and split, and every pair of experiments in different layers. The report prints as text, and its `verdict()` is one of these:
@@ -55,7 +57,7 @@ A layer takes at most six multiplications: three for the visitor's place in it, 
 
 `audit.Options { visitors, false_alarm_one_in }` sets the sample's size, and how seldom a fair plan may be called flawed, which is one in 1,000 by default, however large the plan. `audit.run_with_mixer` tries a plan with a mixer of your own.
 
-An audit's time and memory grow with the number of pairs. At the default size, it takes about 3 s for 10 layers of 4 experiments, and 40 s for 50.
+An audit's time and memory grow with the number of pairs. It runs the patterns side by side, with a tally for each core, and `STET_CORES` limits how many it uses. The report is the same on any number. At the default size and on four cores, it takes about 0.2 s for 10 layers of 4 experiments, and 1 s for 50.
 
 ## What's proved
 These hold for every plan and visitor, and are stated of `plan.group` (see proved.stet):
@@ -66,9 +68,9 @@ These hold for every plan and visitor, and are stated of `plan.group` (see prove
 - For a layer that exists, `group` never panics or allocates.
 
 ## What's only tested
-- That `version` and `assign` put the right names on `group`'s answer. They're compared with a slow, plain version, on generated plans.
+- That `version` and `assign` give `group`'s answer, with the right names. They read the same proved tables by their own code, and are compared with a slow, plain version, on generated plans and on the visitors beside each boundary. Finding an experiment by its name is only tested too, in `widen` as well.
 - That good plans are accepted, that the other faults are refused, and that `widen` reaches the share that was asked for.
 - That hashes stay the same from release to release, by known answers, and that the mixer is even.
-- All of the audit. It's run on planted faults and on fair plans, and its statistics are compared with exact sums.
+- All of the audit. It's run on planted faults and on fair plans, its counts are compared with a plain count, and its statistics with exact sums.
 
 The multiplications were counted by reading the code. A layer's position is checked at run time.
