@@ -2,7 +2,6 @@
 
 pub module
 
-import hint
 import ./layout
 import ./mixer
 import ./router { Router }
@@ -103,7 +102,7 @@ pub fn Plan.widen(edit self, experiment: Str, share: Percent) fails Refusal {
   @layers[place.layer] = layer
 }
 
-// Few visitors need this, so it's kept out of the loops that the rest run.
+// Answers for the few visitors whom the shortcuts are unsure of.
 fn Plan.exact_group(self, layer: Int, visitor: u64) -> Group? {
   require 0 <= layer < @layers.size
   claim every group: Group {
@@ -112,7 +111,6 @@ fn Plan.exact_group(self, layer: Int, visitor: u64) -> Group? {
 
   claim never panics
 
-  hint.no_inline()
   @routers[layer].group(visitor, mixer.mix)
 }
 

@@ -2,8 +2,6 @@
 //
 // Only the plan's own names are stored, so the names that callers ask for can't crowd the table.
 
-import hint
-
 // An open-addressed table, which is never more than half full. `names` is only read for the long
 // names that a digest doesn't identify.
 pub type Directory<T: Plain> { entries: List<Entry<T>>, shift: Shift, names: List<Text> }
@@ -38,21 +36,14 @@ pub fn Directory.new(pairs: [(Str, T)], filler: T) -> Directory<T> {
 }
 
 pub inline fn Directory.get(self, name: Str) -> T? {
-  if name.size > longest_short { return @get_long(name) }
-  @probe(Digest.of(name.bytes), _ => true)
-}
-
-// This is kept out of the caller's loop, where it would take registers from the short names.
-fn Directory.get_long(self, name: Str) -> T? {
-  hint.no_inline()
-  @probe(Digest.of(name.bytes), long_name => @names[long_name] == name)
-}
-
-inline fn Directory.probe(self, digest: Digest, is_same_name: fn(Size) -> Bool) -> T? {
+  digest = Digest.of(name.bytes)
   var at = Int(digest.hash() >> @shift)
   for _ in 0..@entries.size {
     entry = @entries[at]
-    if entry.digest == digest and is_same_name(entry.long_name) { return entry.value }
+    if entry.digest == digest and (name.size <= longest_short or @names[entry.long_name] == name) {
+      return entry.value
+    }
+
     if entry.digest.size == unused.size { return none }
     at = (at + 1) & (@entries.size - 1)
   }

@@ -4,7 +4,6 @@
 // one version, and hold that answer. One that straddles a boundary is marked as unsure, and its few
 // visitors are left to the layer's Router.
 
-import hint
 import ./directory { Directory }
 import ./layout { Assignment, Experiment, Layer, Place, Span }
 import ./mixer { Stirred }
@@ -120,7 +119,6 @@ pub inline fn Shortcuts.version(
     if @routes[mark].version_name(stirred) is some(name) { return name }
   }
 
-  hint.cold_path()
   exactly(@place(address))
 }
 
@@ -141,7 +139,6 @@ pub inline fn Shortcuts.assign(
       if routes.get(mark) is some(route) and route.version_name(stirred) is some(version) {
         assignments.push(Assignment { experiment: route.name, version })
       } else {
-        hint.cold_path()
         layer = routes.get(mark)?.place.layer else start + (mark - unsure)
         if exactly(layer) is some(assignment) { assignments.push(assignment) }
       }

@@ -1,6 +1,5 @@
 // Sorts a batch of visitors into a layer's groups, through the same tables that assign them.
 
-import hint
 import cpu/simd512
 import ../buckets { Plan }
 import ../mixer
@@ -80,7 +79,6 @@ pub simd fn Sorter.sort(
       if version != unsure_version { continue }
     }
 
-    hint.cold_path()
     groups[i] = u32(match plan.routers[layer].group(visitor, mix) {
       some(group) => @routes[lane.first_route + group.experiment].first_group + group.version
       none => outside
