@@ -2,7 +2,7 @@
 
 pub module
 
-import ./layout
+import ./layout { are_named_apart, has_experiment, has_name }
 import ./mixer
 import ./router { Router }
 import ./shortcuts { Address, Shortcuts, answers_are_right }
@@ -24,10 +24,12 @@ pub type Plan {
   internal readonly routers: List<Router>,
   internal readonly shortcuts: Shortcuts,
 } where routers.size == layers.size
-  claim every i, layer in @layers { layer.fits() and @routers[i].describes(layer) }
+  claim every i, layer in @layers { layer.is_sound() and @routers[i].describes(layer) }
+  claim are_named_apart(@layers)
   claim @shortcuts.describes(@layers)
 
 pub fn Plan.new(take layers: List<Layer>) -> Plan fails Refusal {
+  claim succeeds == (are_named_apart(layers) and every layer in layers { layer.is_sound() })
   claim if succeeds { result.layers == old layers }
 
   check_names(layers)
@@ -35,7 +37,7 @@ pub fn Plan.new(take layers: List<Layer>) -> Plan fails Refusal {
   var routers = List<Router>()
   for position, layer in layers {
     invariant routers.size == position
-    invariant every i, done in routers { layers[i].fits() and done.describes(layers[i]) }
+    invariant every i, done in routers { layers[i].is_sound() and done.describes(layers[i]) }
 
     routers.push(Router.new(layer))
   }
@@ -125,14 +127,52 @@ fn Plan.assignment(self, layer: Int, group: Group) -> Assignment {
 
 // Callers and reports tell things apart by name, so a repeated one would merge two groups.
 fn check_names(layers: [Layer]) fails Refusal {
+  claim succeeds == are_named_apart(layers)
+
   var layer_names = Set<Text>(), experiment_names = Set<Text>()
-  for layer in layers {
-    add_name(edit layer_names, layer.name)
-    for experiment in layer.experiments {
-      add_name(edit experiment_names, experiment.name)
-      var version_names = Set<Text>()
-      for version in experiment.versions { add_name(edit version_names, version.name) }
+  for i, layer in layers {
+    invariant are_named_apart(layers[..i])
+    invariant every name: Text {
+      layer_names.has(name) == any done in layers[..i] { done.name == name }
     }
+
+    invariant every name: Text {
+      experiment_names.has(name) == has_experiment(layers[..i], name)
+    }
+
+    add_name(edit layer_names, layer.name)
+    for m, experiment in layer.experiments {
+      invariant every name: Text {
+        experiment_names.has(name)
+          == (has_experiment(layers[..i], name) or has_name(layer.experiments[..m], name))
+      }
+
+      invariant every n in 0..m {
+        layer.experiments[n].has_versions_named_apart()
+          and not has_name(layer.experiments[..n], layer.experiments[n].name)
+          and not has_experiment(layers[..i], layer.experiments[n].name)
+      }
+
+      add_name(edit experiment_names, experiment.name)
+      check_version_names(experiment)
+    }
+  }
+}
+
+fn check_version_names(experiment: Experiment) fails Refusal {
+  claim succeeds == experiment.has_versions_named_apart()
+
+  var names = Set<Text>()
+  for i, version in experiment.versions {
+    invariant every name: Text {
+      names.has(name) == any done in experiment.versions[..i] { done.name == name }
+    }
+
+    invariant every m in 0..i {
+      every n in 0..m { experiment.versions[m].name != experiment.versions[n].name }
+    }
+
+    add_name(edit names, version.name)
   }
 }
 

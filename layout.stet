@@ -74,7 +74,62 @@ pub spec fn Layer.fits(self) -> Bool {
     }
 }
 
+// Whether no two of a layer's spans have any traffic in common, even two of one experiment.
+pub spec fn Layer.is_exclusive(self) -> Bool {
+  every slot in 0..10_000 { is_taken_at_most_once(@experiments, slot) }
+}
+
+pub spec fn is_taken_at_most_once(experiments: [Experiment], slot: Int) -> Bool {
+  every i, experiment in experiments {
+    (every j in 0..i {
+      not (experiment.covers(slot) and experiments[j].covers(slot))
+    })
+      and every m, span in experiment.traffic {
+        every n in 0..m {
+          not (span.covers(slot) and experiment.traffic[n].covers(slot))
+        }
+      }
+  }
+}
+
+pub spec fn Span.covers(self, slot: Int) -> Bool { @from.units <= slot < @to.units }
+
+pub spec fn Experiment.has_weight(self) -> Bool {
+  any version in @versions { version.weight > 0 }
+}
+
+// Whether a layer has no fault, apart from any in its names.
+pub spec fn Layer.is_sound(self) -> Bool {
+  @fits() and @is_exclusive() and every experiment in @experiments { experiment.has_weight() }
+}
+
 pub spec fn Experiment.slots(self) -> Int { @traffic.sum(span => span.to.units - span.from.units) }
+
+// Whether no two layers share a name, nor two experiments anywhere, nor two versions of one.
+pub spec fn are_named_apart(layers: [Layer]) -> Bool {
+  every i, layer in layers {
+    (every j in 0..i { layers[j].name != layer.name })
+      and every m, experiment in layer.experiments {
+        experiment.has_versions_named_apart()
+          and not has_name(layer.experiments[..m], experiment.name)
+          and not has_experiment(layers[..i], experiment.name)
+      }
+  }
+}
+
+pub spec fn Experiment.has_versions_named_apart(self) -> Bool {
+  every i, version in @versions {
+    every j in 0..i { @versions[j].name != version.name }
+  }
+}
+
+pub spec fn has_experiment(layers: [Layer], name: Str) -> Bool {
+  any layer in layers { has_name(layer.experiments, name) }
+}
+
+pub spec fn has_name(experiments: [Experiment], name: Str) -> Bool {
+  any experiment in experiments { experiment.name == name }
+}
 
 // The total weight of an experiment's first `count` versions.
 pub spec fn Experiment.weight_before(self, count: Int) -> Int {

@@ -13,7 +13,8 @@ pub type Router { key: u64, pub readonly slots: SlotTable, routes: List<Route> }
 type Route { key: u64, split: Split }
 
 pub fn Router.new(layer: Layer) -> Router fails Refusal {
-  claim if succeeds { layer.fits() and result.describes(layer) }
+  claim succeeds == layer.is_sound()
+  claim if succeeds { result.describes(layer) }
 
   slots = SlotTable.new(layer)
   var routes = List<Route>()

@@ -1,6 +1,6 @@
 // Divides a layer into slots of 0.01%, and records which experiment owns each.
 
-import ./layout { Experiment, Layer, Overlap, Percent, Refusal, Span }
+import ./layout { Experiment, Layer, Overlap, Percent, Refusal, Span, is_taken_at_most_once }
 
 pub const slot_count = 10_000
 
@@ -17,15 +17,17 @@ pub type SlotTable { page_at: [u16; page_count], pages: List<[i32; page_size]> }
   claim every page in @page_at { page < @pages.size }
 
 pub fn SlotTable.new(layer: Layer) -> SlotTable fails Refusal {
-  claim if succeeds { layer.fits() and result.describes(layer) }
+  claim succeeds == (layer.fits() and layer.is_exclusive())
+  claim if succeeds { result.describes(layer) }
 
   paged(lay_out(layer))
 }
 
 // Returns the owner of every slot.
 fn lay_out(layer: Layer) -> List<i32> fails Refusal {
+  claim succeeds == (layer.fits() and layer.is_exclusive())
   claim if succeeds {
-    layer.fits() and result.size == slot_count and records(result, layer.experiments)
+    result.size == slot_count and records(result, layer.experiments)
   }
 
   check_bounds(layer)
@@ -34,6 +36,9 @@ fn lay_out(layer: Layer) -> List<i32> fails Refusal {
   for position, experiment in layer.experiments {
     // The table is right for the experiments so far, and the inner loops only fill vacant slots.
     invariant records(owners, layer.experiments[..position])
+    invariant every slot in 0..slot_count {
+      is_taken_at_most_once(layer.experiments[..position], slot)
+    }
 
     spec before = owners
     for index, span in experiment.traffic {
@@ -42,6 +47,14 @@ fn lay_out(layer: Layer) -> List<i32> fails Refusal {
           before[slot] == vacant and owners[slot] == position
         } else {
           owners[slot] == before[slot]
+        }
+      }
+
+      invariant every slot in 0..slot_count {
+        every m in 0..index {
+          every n in 0..m {
+            not (experiment.traffic[m].covers(slot) and experiment.traffic[n].covers(slot))
+          }
         }
       }
 
@@ -56,6 +69,14 @@ fn lay_out(layer: Layer) -> List<i32> fails Refusal {
         }
 
         if owners[slot] != vacant {
+          prove span.covers(slot) and experiment.covers(slot)
+          prove if before[slot] != vacant {
+            0 <= before[slot] < position and layer.experiments[before[slot]].covers(slot)
+          } else {
+            any n in 0..index { experiment.traffic[n].covers(slot) }
+          }
+
+          prove not is_taken_at_most_once(layer.experiments, slot)
           first = layer.experiments[owners[slot]].name
           fail Refusal.overlap(Overlap { first, second: experiment.name, at: Percent.units(slot) })
         }

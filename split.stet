@@ -8,6 +8,7 @@ pub type Split { ends: List<u64>, total: u64 } where total > 0
   claim @ends.last() == @total and @ends.is_sorted()
 
 pub fn Split.new(experiment: Experiment) -> Split fails Refusal {
+  claim succeeds == experiment.has_weight()
   claim if succeeds { result.describes(experiment) }
 
   var ends = List<u64>(), total: u64 = 0
