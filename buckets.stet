@@ -2,10 +2,10 @@
 
 pub module
 
-import ./layout { are_named_apart, has_experiment, has_name }
+import ./layout { Place, are_named_apart, has_experiment, has_name }
 import ./mixer
-import ./router { Router }
-import ./shortcuts { Address, Shortcuts, answers_are_right }
+import ./router { Router, version_for }
+import ./shortcuts { Address, Shortcuts, answers_are_right, names_are_found, versions_are_right }
 
 pub type Percent = layout.Percent
 pub type Span = layout.Span
@@ -49,11 +49,30 @@ pub fn Plan.new(take layers: List<Layer>) -> Plan fails Refusal {
 // Returns the version of an experiment to show a visitor, or none if they aren't in it. A name that
 // the plan doesn't have is a failure, since a misspelled experiment would otherwise never run.
 pub inline fn Plan.version(self, experiment: Str, visitor: u64) -> Str? fails Refusal {
-  @shortcuts.version(@address(experiment), visitor, place => {
-    group = try @exact_group(place.layer, visitor)
-    if group.experiment != place.experiment { return none }
-    @assignment(place.layer, group).version
-  })
+  claim if has_experiment(@layers, experiment) {
+    succeeds
+  } else {
+    fails :unknown_experiment(experiment)
+  }
+
+  claim if succeeds {
+    every layer in @layers {
+      every asked in layer.experiments {
+        if asked.name == experiment { result == version_for(layer, asked, visitor) }
+      }
+    }
+  }
+
+  claim never panics
+
+  proof names_are_found(@shortcuts, @layers, experiment)
+  address = @address(experiment)
+  proof versions_are_right(@shortcuts, @layers, experiment, address, visitor)
+  match @shortcuts.version(address, visitor) {
+    :outside => none
+    :inside(name) => name
+    :unsure => @exact_version(@shortcuts.place(address), visitor)
+  }
 }
 
 // Returns each experiment that a visitor is in, in the order of the layers.
@@ -114,6 +133,22 @@ fn Plan.exact_group(self, layer: Int, visitor: u64) -> Group? {
   claim never panics
 
   @routers[layer].group(visitor, mixer.mix)
+}
+
+fn Plan.exact_version(self, place: Place, visitor: u64) -> Str? {
+  proved require @layers.get(place.layer) is some(layer)
+    and 0 <= place.experiment < layer.experiments.size
+  claim result == version_for(
+    @layers[place.layer],
+    @layers[place.layer].experiments[place.experiment],
+    visitor,
+  )
+
+  found = @exact_group(place.layer, visitor)
+  proof router.version_follows_group(@layers[place.layer], place.experiment, visitor, found)
+  group = try found
+  if group.experiment != place.experiment { return none }
+  @assignment(place.layer, group).version
 }
 
 inline fn Plan.address(self, experiment: Str) -> Address fails Refusal {

@@ -5,9 +5,9 @@
 // visitors are left to the layer's Router.
 
 import ./directory { Directory }
-import ./layout { Assignment, Experiment, Layer, Place, Span }
+import ./layout { Assignment, Experiment, Layer, Place, Span, has_experiment }
 import ./mixer { Stirred }
-import ./router { Group, belongs, draw, shows }
+import ./router { Group, belongs, draw, shows, version_for }
 import ./slots { slot_count }
 
 // With more bits, fewer visitors are unsure, but less of the tables stays in the cache.
@@ -62,10 +62,23 @@ pub fn Shortcuts.new(layers: [Layer]) -> Shortcuts {
   lanes.reserve_exact(layers.size)
   routes.reserve_exact(layers.sum(layer => layer.experiments.size))
   for position, layer in layers {
+    invariant describe(lanes, routes, layers[..position])
+    invariant every (name, address) in addresses { is_address(address, name, lanes, layers) }
+    invariant every done in layers[..position] { are_listed(done.experiments, addresses) }
+
     lanes.push(Lane.new(layer, position, routes.size))
     for index, experiment in layer.experiments {
       invariant describe(lanes[..position], routes, layers[..position])
-      invariant has_routes(routes, lanes[position].first_route, layer.experiments[..index])
+      invariant has_routes(
+        routes,
+        lanes[position].first_route,
+        position,
+        layer.experiments[..index],
+      )
+      invariant routes.size == lanes[position].first_route + index
+      invariant every (name, address) in addresses { is_address(address, name, lanes, layers) }
+      invariant every done in layers[..position] { are_listed(done.experiments, addresses) }
+      invariant are_listed(layer.experiments[..index], addresses)
 
       address = Address { key: lanes[position].key, lane: position, route: routes.size }
       addresses.push((experiment.name[..], address))
@@ -79,8 +92,9 @@ pub fn Shortcuts.new(layers: [Layer]) -> Shortcuts {
 
 // Follows a change to a layer's traffic. Nothing else about the layer may have changed.
 pub fn Shortcuts.update_traffic(edit self, position: Int, layer: Layer) {
-  claim @routes == old @routes and @lanes.size == old @lanes.size
-  claim 0 <= position < @lanes.size and @lanes[position].describes(layer)
+  claim @routes == old @routes and identical(@addresses, old @addresses)
+  claim @lanes.size == old @lanes.size
+  claim 0 <= position < @lanes.size and @lanes[position].describes(layer, position)
   claim every i, lane in @lanes {
     lane.first_route == (old @lanes)[i].first_route and (i == position or lane == (old @lanes)[i])
   }
@@ -88,10 +102,10 @@ pub fn Shortcuts.update_traffic(edit self, position: Int, layer: Layer) {
   @lanes[position] = Lane.new(layer, position, @lanes[position].first_route)
 }
 
-// What the tables say about a visitor's group in a layer.
-pub type Answer = outside | inside(Group) | unsure
+// What the tables say about a visitor's place in a layer, or in one experiment.
+pub type Answer<T> = outside | inside(T) | unsure
 
-pub inline fn Shortcuts.group(self, layer: Int, visitor: u64) -> Answer {
+pub inline fn Shortcuts.group(self, layer: Int, visitor: u64) -> Answer<Group> {
   stirred = mixer.stir(visitor)
   mark = @lanes[layer].mark(stirred)
   if mark == vacant { return :outside }
@@ -105,21 +119,13 @@ pub inline fn Shortcuts.find(self, experiment: Str) -> Address? { @addresses.get
 
 pub fn Shortcuts.place(self, address: Address) -> Place { @routes[address.route].place }
 
-// Returns a visitor's version of one experiment, or what `exactly` does if the tables are unsure.
-pub inline fn Shortcuts.version(
-  self,
-  address: Address,
-  visitor: u64,
-  exactly: fn(Place) -> Str?,
-) -> Str? {
+// Answers with the name of a visitor's version of one experiment.
+pub inline fn Shortcuts.version(self, address: Address, visitor: u64) -> Answer<Str> {
   stirred = mixer.stir(visitor)
   mark = @lanes[address.lane].marks[lane_cell(stirred, address.key)]
-  if not unsure <= mark < vacant {
-    if mark != address.route or mark == vacant { return none }
-    if @routes[mark].version_name(stirred) is some(name) { return name }
-  }
-
-  exactly(@place(address))
+  if unsure <= mark < vacant { return :unsure }
+  if mark != address.route or mark == vacant { return :outside }
+  :inside(@routes[mark].version_name(stirred) else return :unsure)
 }
 
 // Returns each experiment that a visitor is in. `exactly` is asked about the unsure layers.
@@ -169,13 +175,13 @@ inline fn list_marks(edit marks: [Mark; bank_size], bank: [Lane], visitor: Stirr
 pub inline fn Shortcuts.marked_routes(self) -> [Route] { @routes.first_items(unsure) }
 
 fn Lane.new(layer: Layer, position: Size, first_route: Size) -> Lane {
-  claim result.describes(layer) and result.first_route == first_route
+  claim result.describes(layer, position) and result.first_route == first_route
 
   doubt = unsure + Mark(position % bank_size)
   var marks = [vacant; lane_cells]
   for index, experiment in layer.experiments {
     invariant every cell in 0..lane_cells {
-      is_true_mark(marks[cell], cell, first_route, layer.experiments)
+      is_true_mark(marks[cell], cell, first_route, position, layer.experiments)
         and if marks[cell] == vacant {
           every done in layer.experiments[..index] { avoids(done.traffic, cell) }
         }
@@ -185,7 +191,7 @@ fn Lane.new(layer: Layer, position: Size, first_route: Size) -> Lane {
     mark = if first_route + index < unsure { Mark(first_route + index) } else { doubt }
     for at, span in experiment.traffic {
       invariant every cell in 0..lane_cells {
-        is_true_mark(marks[cell], cell, first_route, layer.experiments)
+        is_true_mark(marks[cell], cell, first_route, position, layer.experiments)
           and if marks[cell] == vacant {
             before[cell] == vacant and avoids(experiment.traffic[..at], cell)
           }
@@ -267,32 +273,67 @@ spec fn lies_outside(cell: Int, cells: Int, from: Int, to: Int, total: Int) -> B
 }
 
 // Whether each answer in the tables is right for all of its cell.
-pub spec fn Shortcuts.describes(self, layers: [Layer]) -> Bool { describe(@lanes, @routes, layers) }
+pub spec fn Shortcuts.describes(self, layers: [Layer]) -> Bool {
+  describe(@lanes, @routes, layers)
+    and (every layer in layers {
+      every experiment in layer.experiments { @addresses.has(experiment.name) }
+    })
+    and every name: Str {
+      every address: Address {
+        not @addresses.maps(name, address) or is_address(address, name, @lanes, layers)
+      }
+    }
+}
 
 spec fn describe(lanes: [Lane], routes: [Route], layers: [Layer]) -> Bool {
   lanes.size == layers.size and every i, lane in lanes {
-    lane.describes(layers[i]) and has_routes(routes, lane.first_route, layers[i].experiments)
+    lane.describes(layers[i], i) and has_routes(routes, lane.first_route, i, layers[i].experiments)
   }
 }
 
-spec fn has_routes(routes: [Route], first: Int, experiments: [Experiment]) -> Bool {
+spec fn has_routes(routes: [Route], first: Int, layer: Int, experiments: [Experiment]) -> Bool {
   0 <= first <= routes.size - experiments.size and every index, experiment in experiments {
-    routes[first + index].place.experiment == index and routes[first + index].describes(experiment)
+    routes[first + index].place.layer == layer
+      and routes[first + index].place.experiment == index
+      and routes[first + index].describes(experiment)
   }
 }
 
-spec fn Lane.describes(self, layer: Layer) -> Bool {
+// Whether an address leads to an experiment that has this name.
+spec fn is_address(address: Address, name: Str, lanes: [Lane], layers: [Layer]) -> Bool {
+  address.lane < lanes.size <= layers.size
+    and address.key == lanes[address.lane].key
+    and layers[address.lane].experiments.get(address.route - lanes[address.lane].first_route)
+      is some(experiment)
+    and experiment.name == name
+}
+
+spec fn are_listed(experiments: [Experiment], addresses: [(Str, Address)]) -> Bool {
+  every experiment in experiments {
+    any pair in addresses { pair.0 == experiment.name }
+  }
+}
+
+spec fn Lane.describes(self, layer: Layer, position: Int) -> Bool {
   @key == mixer.stir(mixer.layer_key(layer.salt)) and every cell in 0..lane_cells {
-    is_true_mark(@marks[cell], cell, @first_route, layer.experiments)
+    is_true_mark(@marks[cell], cell, @first_route, position, layer.experiments)
       and if @marks[cell] == vacant {
         every experiment in layer.experiments { avoids(experiment.traffic, cell) }
       }
   }
 }
 
-spec fn is_true_mark(mark: Mark, cell: Int, first_route: Int, experiments: [Experiment]) -> Bool {
-  mark >= unsure
-    or (0 <= mark - first_route < experiments.size
+spec fn is_true_mark(
+  mark: Mark,
+  cell: Int,
+  first_route: Int,
+  position: Int,
+  experiments: [Experiment],
+) -> Bool {
+  mark == vacant
+    or mark == unsure + position % bank_size
+    or (mark < unsure
+      and 0 <= mark - first_route < experiments.size
       and any span in experiments[mark - first_route].traffic {
         lies_in(cell, lane_cells, span.from.units, span.to.units, slot_count)
       })
@@ -306,6 +347,9 @@ spec fn avoids(traffic: [Span], cell: Int) -> Bool {
 
 spec fn Route.describes(self, experiment: Experiment) -> Bool {
   @key == mixer.stir(mixer.experiment_key(experiment.salt))
+    and @name == experiment.name
+    and @version_names.size == min(experiment.versions.size, unsure_version)
+    and (every i, name in @version_names { name == experiment.versions[i].name })
     and every cell in 0..route_cells { is_true_version(@versions[cell], cell, experiment) }
 }
 
@@ -335,6 +379,57 @@ pub proof fn answers_are_right(shortcuts: Shortcuts, layers: [Layer], layer: Int
     experiment = layers[layer].experiments[mark - lane.first_route]
     prove experiment.covers(draw(visitor, key, slot_count))
     version_is_right(shortcuts.routes[mark], experiment, visitor)
+  }
+}
+
+// A name is found just when an experiment has it, and leads to that experiment.
+pub proof fn names_are_found(shortcuts: Shortcuts, layers: [Layer], name: Str) {
+  require shortcuts.describes(layers)
+  claim (shortcuts.find(name) is not none) == has_experiment(layers, name)
+  claim if shortcuts.find(name) is some(address) {
+    place = shortcuts.place(address)
+    layers.get(place.layer) is some(layer)
+      and layer.experiments.get(place.experiment) is some(experiment)
+      and experiment.name == name
+  }
+}
+
+pub proof fn versions_are_right(
+  shortcuts: Shortcuts,
+  layers: [Layer],
+  name: Str,
+  address: Address,
+  visitor: u64,
+) {
+  require shortcuts.describes(layers), shortcuts.find(name) == address
+  require every layer in layers { layer.is_exclusive() }
+
+  spec place = shortcuts.place(address)
+  spec expected =
+    version_for(layers[place.layer], layers[place.layer].experiments[place.experiment], visitor)
+  claim match shortcuts.version(address, visitor) {
+    :outside => expected is none
+    :inside(version) => expected == version
+    :unsure => true
+  }
+
+  answers_are_right(shortcuts, layers, address.lane, visitor)
+  prove is_address(address, name, shortcuts.lanes, layers)
+  lane = shortcuts.lanes[address.lane]
+  layer = layers[address.lane]
+  prove place.layer == address.lane and place.experiment == address.route - lane.first_route
+  mark = lane.mark(mixer.stir(visitor))
+  if mark == vacant {
+    router.version_follows_group(layer, place.experiment, visitor, none)
+  } else if mark < unsure {
+    slot = draw(visitor, mixer.layer_key(layer.salt), slot_count)
+    mixer.top_bits_match(visitor, mixer.layer_key(layer.salt), lane_bits)
+    prove layer.experiments[mark - lane.first_route].covers(slot)
+    if mark != address.route {
+      router.is_in_no_other(layer, mark - lane.first_route, place.experiment, visitor)
+    } else if shortcuts.group(address.lane, visitor) is :inside(group) {
+      router.version_follows_group(layer, place.experiment, visitor, group)
+    }
   }
 }
 
