@@ -4,8 +4,11 @@ pub module
 
 import ./layout { Place, are_named_apart, has_experiment, has_name }
 import ./mixer
-import ./router { Router, version_for }
-import ./shortcuts { Address, Shortcuts, answers_are_right, names_are_found, versions_are_right }
+import ./router { Router, assignments_for, version_for }
+import ./shortcuts {
+  Address, Shortcuts, answers_are_right, bank_size, marks_are_right, names_are_found, vacant,
+  vacant_marks_are_right, versions_are_right,
+}
 
 pub type Percent = layout.Percent
 pub type Span = layout.Span
@@ -77,7 +80,40 @@ pub inline fn Plan.version(self, experiment: Str, visitor: u64) -> Str? fails Re
 
 // Returns each experiment that a visitor is in, in the order of the layers.
 pub fn Plan.assign(self, visitor: u64) -> List<Assignment> {
-  @shortcuts.assign(visitor, layer => @assignment(layer, try @exact_group(layer, visitor)))
+  claim result == assignments_for(@layers, visitor)
+  claim never panics
+
+  stirred = mixer.stir(visitor)
+  var assignments = List<Assignment>(), marks = [vacant; bank_size]
+
+  // This size doesn't depend on the hashes, so the allocation needn't wait for them.
+  assignments.reserve_exact(min(@layers.size, bank_size))
+  for start in 0..@layers.size by bank_size {
+    invariant assignments == assignments_for(@layers[..min(start, @layers.size)], visitor)
+    invariant assignments.size <= start
+
+    count = @shortcuts.list_marks(edit marks, start, stirred)
+    spec end = min(start + bank_size, @layers.size)
+    spec occupied = @shortcuts.occupied(start, end, stirred)
+    spec before = assignments
+    for i, mark in marks[..count] {
+      invariant assignments
+        == before + occupied[..i].filter_map(at => router.assignment_at(@layers, at, visitor))
+      invariant assignments.size <= start + i
+
+      proof marks_are_right(@shortcuts, @layers, start, occupied[i], visitor)
+      prove occupied[..i + 1] == occupied[..i] + [occupied[i]]
+      if @shortcuts.assignment(mark, stirred) is some(assignment) {
+        assignments.push(assignment)
+      } else if @exact_assignment(@shortcuts.layer(mark, start), visitor) is some(assignment) {
+        assignments.push(assignment)
+      }
+    }
+
+    proof vacant_marks_are_right(@shortcuts, @layers, start, end, visitor)
+  }
+
+  assignments
 }
 
 // Returns a visitor's group in `@layers[layer]`, or none if they're in none of its experiments.
@@ -116,8 +152,8 @@ pub fn Plan.widen(edit self, experiment: Str, share: Percent) fails Refusal {
   edit widened = layer.experiments[place.experiment]
   if share < widened.share() { fail :narrowed(experiment) }
 
-  vacant = @routers[place.layer].slots.vacant_spans(share - widened.share())
-  widened.traffic.append(vacant else fail :overfilled(layer.name))
+  room = @routers[place.layer].slots.vacant_spans(share - widened.share())
+  widened.traffic.append(room else fail :overfilled(layer.name))
   @routers[place.layer] = Router.new(layer)
   @shortcuts.update_traffic(place.layer, layer)
   @layers[place.layer] = layer
@@ -149,6 +185,16 @@ fn Plan.exact_version(self, place: Place, visitor: u64) -> Str? {
   group = try found
   if group.experiment != place.experiment { return none }
   @assignment(place.layer, group).version
+}
+
+fn Plan.exact_assignment(self, layer: Int, visitor: u64) -> Assignment? {
+  require 0 <= layer < @layers.size
+  claim result == router.assignment_for(@layers[layer], visitor)
+  claim never panics
+
+  found = @exact_group(layer, visitor)
+  proof router.assignment_follows_group(@layers[layer], visitor, found)
+  @assignment(layer, try found)
 }
 
 inline fn Plan.address(self, experiment: Str) -> Address fails Refusal {

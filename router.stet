@@ -59,6 +59,22 @@ pub spec fn version_for(layer: Layer, experiment: Experiment, visitor: u64) -> S
   experiment.versions[version].name
 }
 
+// The names of the experiment in a layer that a visitor is in, and of their version.
+pub spec fn assignment_for(layer: Layer, visitor: u64) -> Assignment? {
+  opaque
+  experiment =
+    try layer.experiments.first_where(tried => version_for(layer, tried, visitor) is not none)
+  Assignment { experiment: experiment.name, version: try version_for(layer, experiment, visitor) }
+}
+
+pub spec fn assignments_for(layers: [Layer], visitor: u64) -> List<Assignment> {
+  layers.filter_map(layer => assignment_for(layer, visitor))
+}
+
+pub spec fn assignment_at(layers: [Layer], at: Int, visitor: u64) -> Assignment? {
+  assignment_for(try layers.get(at), visitor)
+}
+
 pub spec fn draw(visitor: u64, key: u64, count: Int) -> Int {
   Int(mixer.mix(visitor, key)) * count / (1 << 64)
 }
@@ -104,6 +120,33 @@ pub proof fn version_follows_group(layer: Layer, index: Int, visitor: u64, found
     }
   } else if first is some(version) {
     prove not belongs(layer, visitor, Group { experiment: index, version })
+  }
+}
+
+pub proof fn assignment_follows_group(layer: Layer, visitor: u64, found: Group?) {
+  require layer.is_exclusive()
+  require match found {
+    some(group) => belongs(layer, visitor, group)
+    none => every group: Group { not belongs(layer, visitor, group) }
+  }
+
+  claim match found {
+    some(group) => assignment_for(layer, visitor) is some(assignment)
+      and assignment.experiment == layer.experiments[group.experiment].name
+      and assignment.version == layer.experiments[group.experiment].versions[group.version].name
+    none => assignment_for(layer, visitor) is none
+  }
+
+  unfold assignment_for(layer, visitor)
+  prove every index in 0..layer.experiments.size {
+    (version_for(layer, layer.experiments[index], visitor) is not none)
+      == (found is some(group) and group.experiment == index)
+  } by {
+    version_follows_group(layer, index, visitor, found)
+  }
+
+  if found is some(group) {
+    version_follows_group(layer, group.experiment, visitor, found)
   }
 }
 

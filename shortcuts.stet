@@ -7,7 +7,7 @@
 import ./directory { Directory }
 import ./layout { Assignment, Experiment, Layer, Place, Span, has_experiment }
 import ./mixer { Stirred }
-import ./router { Group, belongs, draw, shows, version_for }
+import ./router { Group, assignment_for, belongs, draw, shows, version_for }
 import ./slots { slot_count }
 
 // With more bits, fewer visitors are unsure, but less of the tables stays in the cache.
@@ -17,7 +17,7 @@ const lane_cells = 1 << lane_bits
 const route_cells = 1 << route_bits
 
 // `assign` takes this many layers at a time.
-const bank_size = 32
+pub const bank_size = 32
 
 // What a lane's cell holds. Below `unsure` it's the number of a route. An unsure cell adds its
 // layer's position in its bank.
@@ -128,40 +128,31 @@ pub inline fn Shortcuts.version(self, address: Address, visitor: u64) -> Answer<
   :inside(@routes[mark].version_name(stirred) else return :unsure)
 }
 
-// Returns each experiment that a visitor is in. `exactly` is asked about the unsure layers.
-pub inline fn Shortcuts.assign(
+// Lists a visitor's marks that aren't vacant, in the bank that begins at layer `start`, and returns
+// how many there are. Whether one is vacant is a coin toss, and a branch on it would cost more than
+// the hashes do.
+pub inline fn Shortcuts.list_marks(
   self,
-  visitor: u64,
-  exactly: fn(Int) -> Assignment?,
-) -> List<Assignment> {
-  (stirred, routes) = (mixer.stir(visitor), @marked_routes())
-  var assignments = List<Assignment>(), marks = [vacant; bank_size]
+  edit marks: [Mark; bank_size],
+  start: Size,
+  visitor: Stirred,
+) -> Size {
+  require start <= @lanes.size
+  spec end = min(start + bank_size, @lanes.size)
+  claim result <= end - start and @lists(marks[..result], start, end, visitor)
+  claim never panics
 
-  // This size doesn't depend on the hashes, so the allocation needn't wait for them.
-  assignments.reserve_exact(min(@lanes.size, bank_size))
-  for start in 0..@lanes.size by bank_size {
-    count = list_marks(edit marks, @lanes[start..].first_items(bank_size), stirred)
-    for mark in marks[..count] {
-      if routes.get(mark) is some(route) and route.version_name(stirred) is some(version) {
-        assignments.push(Assignment { experiment: route.name, version })
-      } else {
-        layer = routes.get(mark)?.place.layer else start + (mark - unsure)
-        if exactly(layer) is some(assignment) { assignments.push(assignment) }
-      }
-    }
-  }
-
-  assignments
-}
-
-// Lists a visitor's marks that aren't vacant, and returns how many there are. Whether one is vacant
-// is a coin toss, and a branch on it would cost more than the hashes do.
-inline fn list_marks(edit marks: [Mark; bank_size], bank: [Lane], visitor: Stirred) -> Size {
-  require bank.size <= bank_size
-
+  bank = @lanes[start..].first_items(bank_size)
   var count = 0
-  for start in 0..bank.size by 8 {  // The compiler unrolls each full eight.
-    for lane in bank[start..].first_items(8) {
+  for first in 0..bank.size by 8 {  // The compiler unrolls each full eight.
+    invariant 0 <= count <= min(first, bank.size)
+      and @lists(marks[..count], start, start + min(first, bank.size), visitor)
+
+    for at, lane in bank[first..].first_items(8) {
+      invariant 0 <= count <= first + at
+        and @lists(marks[..count], start, start + first + at, visitor)
+
+      proof unfold @occupied(start, start + first + at + 1, visitor)
       mark = lane.mark(visitor)
       marks[count] = mark
       count += Int(mark < vacant)
@@ -169,6 +160,17 @@ inline fn list_marks(edit marks: [Mark; bank_size], bank: [Lane], visitor: Stirr
   }
 
   count
+}
+
+// Returns the names that a visitor's mark stands for, or none if the tables are unsure.
+pub inline fn Shortcuts.assignment(self, mark: Mark, visitor: Stirred) -> Assignment? {
+  route = try @marked_routes().get(mark)
+  Assignment { experiment: route.name, version: try route.version_name(visitor) }
+}
+
+// Returns the layer that a mark came from, in the bank that begins at layer `start`.
+pub inline fn Shortcuts.layer(self, mark: Mark, start: Size) -> Int {
+  @marked_routes().get(mark)?.place.layer else start + (mark - unsure)
 }
 
 // The routes that a mark can name. In a plan with more, the cells of the rest are unsure.
@@ -360,6 +362,77 @@ spec fn is_true_version(version: u8, cell: Int, experiment: Experiment) -> Bool 
     or (version < experiment.versions.size
       and from < to <= total
       and lies_in(cell, route_cells, from, to, total))
+}
+
+// The layers in `from..to` whose mark for a visitor isn't vacant.
+pub spec fn Shortcuts.occupied(self, from: Int, to: Int, visitor: Stirred) -> List<Int> {
+  require 0 <= from <= to <= @lanes.size
+  decreases to - from
+  claim every layer in result { from <= layer < to and @lanes[layer].mark(visitor) != vacant }
+
+  if to == from { return [] }
+  earlier = @occupied(from, to - 1, visitor)
+  if @lanes[to - 1].mark(visitor) == vacant { earlier } else { earlier + [to - 1] }
+}
+
+// Whether these are the marks of those layers.
+pub spec fn Shortcuts.lists(self, marks: [Mark], from: Int, to: Int, visitor: Stirred) -> Bool {
+  require 0 <= from <= to <= @lanes.size
+
+  layers = @occupied(from, to, visitor)
+  marks.size == layers.size and every i, mark in marks { mark == @lanes[layers[i]].mark(visitor) }
+}
+
+// A mark that isn't vacant leads back to its layer, and any names that it gives are right.
+pub proof fn marks_are_right(
+  shortcuts: Shortcuts,
+  layers: [Layer],
+  start: Size,
+  layer: Int,
+  visitor: u64,
+) {
+  require shortcuts.describes(layers), 0 <= layer < layers.size, layers[layer].is_exclusive()
+  require start % bank_size == 0, start <= layer < start + bank_size
+
+  spec mark = shortcuts.lanes[layer].mark(mixer.stir(visitor))
+
+  require mark != vacant
+
+  claim shortcuts.layer(mark, start) == layer
+  claim if shortcuts.assignment(mark, mixer.stir(visitor)) is some(assignment) {
+    assignment_for(layers[layer], visitor) == assignment
+  }
+
+  answers_are_right(shortcuts, layers, layer, visitor)
+  if shortcuts.group(layer, visitor) is :inside(group) {
+    router.assignment_follows_group(layers[layer], visitor, group)
+  }
+}
+
+// Nothing is lost by passing over the vacant marks.
+pub proof fn vacant_marks_are_right(
+  shortcuts: Shortcuts,
+  layers: [Layer],
+  from: Int,
+  to: Int,
+  visitor: u64,
+) {
+  require shortcuts.describes(layers), 0 <= from <= to <= layers.size
+  require every layer in layers { layer.is_exclusive() }
+  decreases to - from
+  claim router.assignments_for(layers[..to], visitor)
+    == router.assignments_for(layers[..from], visitor)
+      + shortcuts.occupied(from, to, mixer.stir(visitor))
+        .filter_map(at => router.assignment_at(layers, at, visitor))
+
+  if from < to {
+    vacant_marks_are_right(shortcuts, layers, from, to - 1, visitor)
+    prove layers[..to] == layers[..to - 1] + [layers[to - 1]]
+    if shortcuts.lanes[to - 1].mark(mixer.stir(visitor)) == vacant {
+      answers_are_right(shortcuts, layers, to - 1, visitor)
+      router.assignment_follows_group(layers[to - 1], visitor, none)
+    }
+  }
 }
 
 // When the tables are sure of a visitor, they're right.

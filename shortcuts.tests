@@ -90,10 +90,9 @@ test "the tables answer for nearly every visitor" {
   shortcuts = Shortcuts.new(shop())
   var asked = 0
   for visitor in u64(0)..10_000 {
-    _ = shortcuts.assign(visitor, _ => {
-      asked += 1
-      none
-    })
+    for position in 0..shortcuts.lanes.size {
+      if shortcuts.group(position, visitor) is :unsure { asked += 1 }
+    }
   }
 
   expect 0 < asked < 50
