@@ -4,6 +4,7 @@ pub module
 
 import ./layout { Place, are_named_apart, has_experiment, has_name }
 import ./mixer
+import ./slots { vacant_spans_fit }
 import ./router { Router, assignments_for, version_for }
 import ./shortcuts {
   Address, Shortcuts, answers_are_right, bank_size, marks_are_right, names_are_found, vacant,
@@ -143,17 +144,39 @@ pub inline fn Plan.group(self, layer: Int, visitor: u64) -> Group? {
 // Which spans are vacant depends on the other experiments. So save `@layers` afterward, and start
 // from that next time, or a later change to them would move this one's new visitors.
 pub fn Plan.widen(edit self, experiment: Str, share: Percent) fails Refusal {
+  claim if not has_experiment(old @layers, experiment) { fails :unknown_experiment(experiment) }
+  claim every layer in old @layers {
+    every asked in layer.experiments {
+      if asked.name == experiment {
+        if share.units < asked.slots() {
+          fails :narrowed(experiment)
+        } else if layer.slots() - asked.slots() + share.units > 10_000 {
+          fails :overfilled(layer.name)
+        } else {
+          succeeds
+        }
+      }
+    }
+  }
+
   claim if fails { identical(self, old self) }
   claim @layers.size == old @layers.size
   claim every i, layer in @layers { layer.includes((old @layers)[i]) }
+  claim if succeeds {
+    every i, layer in @layers { layer.is_widened((old @layers)[i], experiment, share) }
+  }
 
+  proof names_are_found(@shortcuts, @layers, experiment)
   place = @shortcuts.place(@address(experiment))
+  proof layout.name_is_unique(@layers, place)
   var layer = copy @layers[place.layer]  // The plan is only changed once nothing can fail.
   edit widened = layer.experiments[place.experiment]
   if share < widened.share() { fail :narrowed(experiment) }
 
-  room = @routers[place.layer].slots.vacant_spans(share - widened.share())
-  widened.traffic.append(room else fail :overfilled(layer.name))
+  slots = @routers[place.layer].slots
+  room = slots.vacant_spans(share - widened.share()) else fail :overfilled(layer.name)
+  widened.traffic.extend(room)
+  proof vacant_spans_fit(slots, @layers[place.layer], layer, place.experiment, room)
   @routers[place.layer] = Router.new(layer)
   @shortcuts.update_traffic(place.layer, layer)
   @layers[place.layer] = layer

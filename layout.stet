@@ -68,10 +68,9 @@ pub spec fn Experiment.covers(self, slot: Int) -> Bool {
 
 // Whether a layer's experiments all lie within 100%, and ask for no more than that between them.
 pub spec fn Layer.fits(self) -> Bool {
-  @experiments.sum(experiment => experiment.slots()) <= 10_000
-    and every experiment in @experiments {
-      every span in experiment.traffic { 0 <= span.from.units <= span.to.units <= 10_000 }
-    }
+  @slots() <= 10_000 and every experiment in @experiments {
+    every span in experiment.traffic { 0 <= span.from.units <= span.to.units <= 10_000 }
+  }
 }
 
 // Whether no two of a layer's spans have any traffic in common, even two of one experiment.
@@ -103,7 +102,9 @@ pub spec fn Layer.is_sound(self) -> Bool {
   @fits() and @is_exclusive() and every experiment in @experiments { experiment.has_weight() }
 }
 
-pub spec fn Experiment.slots(self) -> Int { @traffic.sum(span => span.to.units - span.from.units) }
+pub spec fn Layer.slots(self) -> Int { @experiments.sum(experiment => experiment.slots()) }
+pub spec fn Experiment.slots(self) -> Int { total_slots(@traffic) }
+pub spec fn total_slots(spans: [Span]) -> Int { spans.sum(span => span.to.units - span.from.units) }
 
 // Whether no two layers share a name, nor two experiments anywhere, nor two versions of one.
 pub spec fn are_named_apart(layers: [Layer]) -> Bool {
@@ -147,4 +148,35 @@ pub spec fn Layer.includes(self, earlier: Layer) -> Bool {
   @salt == earlier.salt
     and @experiments.size == earlier.experiments.size
     and every i, experiment in @experiments { experiment.includes(earlier.experiments[i]) }
+}
+
+// Whether the experiment called `name`, if it's in this layer, now has `share` of it, and nothing
+// but that experiment's traffic has changed.
+pub spec fn Layer.is_widened(self, earlier: Layer, name: Str, share: Percent) -> Bool {
+  @name == earlier.name
+    and @salt == earlier.salt
+    and @experiments.size == earlier.experiments.size
+    and every i, experiment in @experiments {
+      was = earlier.experiments[i]
+      experiment.name == was.name
+        and experiment.salt == was.salt
+        and experiment.versions == was.versions
+        and if was.name == name {
+          experiment.slots() == share.units
+        } else {
+          experiment.traffic == was.traffic
+        }
+    }
+}
+
+pub proof fn name_is_unique(layers: [Layer], place: Place) {
+  require are_named_apart(layers), 0 <= place.layer < layers.size
+  require 0 <= place.experiment < layers[place.layer].experiments.size
+
+  spec name = layers[place.layer].experiments[place.experiment].name
+  claim every i, layer in layers {
+    every j, experiment in layer.experiments {
+      experiment.name != name or (i == place.layer and j == place.experiment)
+    }
+  }
 }

@@ -1,6 +1,8 @@
 // Divides a layer into slots of 0.01%, and records which experiment owns each.
 
-import ./layout { Experiment, Layer, Overlap, Percent, Refusal, Span, is_taken_at_most_once }
+import ./layout {
+  Experiment, Layer, Overlap, Percent, Refusal, Span, is_taken_at_most_once, total_slots,
+}
 
 pub const slot_count = 10_000
 
@@ -30,18 +32,24 @@ fn lay_out(layer: Layer) -> List<i32> fails Refusal {
     result.size == slot_count and records(result, layer.experiments)
   }
 
+  claim if succeeds { result.count_of(vacant) == slot_count - layer.slots() }
+
   check_bounds(layer)
 
   var owners = List.filled(slot_count, vacant)
   for position, experiment in layer.experiments {
     // The table is right for the experiments so far, and the inner loops only fill vacant slots.
     invariant records(owners, layer.experiments[..position])
+    invariant owners.count_of(vacant)
+      == slot_count - layer.experiments[..position].sum(done => done.slots())
     invariant every slot in 0..slot_count {
       is_taken_at_most_once(layer.experiments[..position], slot)
     }
 
     spec before = owners
     for index, span in experiment.traffic {
+      invariant owners.count_of(vacant)
+        == before.count_of(vacant) - total_slots(experiment.traffic[..index])
       invariant every slot in 0..slot_count {
         if any done in experiment.traffic[..index] { done.from.units <= slot < done.to.units } {
           before[slot] == vacant and owners[slot] == position
@@ -60,6 +68,7 @@ fn lay_out(layer: Layer) -> List<i32> fails Refusal {
 
       spec earlier = owners
       for slot in span.from.units..span.to.units {
+        invariant owners.count_of(vacant) == earlier.count_of(vacant) - (slot - span.from.units)
         invariant every other in 0..slot_count {
           if span.from.units <= other < slot {
             earlier[other] == vacant and owners[other] == position
@@ -92,6 +101,7 @@ fn lay_out(layer: Layer) -> List<i32> fails Refusal {
 fn paged(owners: [i32]) -> SlotTable {
   require owners.size == slot_count
   claim every slot in 0..slot_count { result.stored(slot) == owners[slot] }
+  claim result.vacancies(slot_count) == owners.count_of(vacant)
 
   var page_at = [u16(0); page_count], pages = List<[i32; page_size]>()
   for number in 0..page_count {
@@ -101,7 +111,10 @@ fn paged(owners: [i32]) -> SlotTable {
     page_at[number] = u16(pages.size - 1)
   }
 
-  SlotTable { page_at, pages }
+  slots = SlotTable { page_at, pages }
+  prove every slot in 0..slot_count { slots.stored(slot) == owners[slot] }
+  prove every end in 0..=slot_count { slots.vacancies(end) == owners[..end].count_of(vacant) }
+  slots
 }
 
 // Returns the position in its layer of the experiment that owns a slot, if any does.
@@ -117,9 +130,17 @@ inline fn SlotTable.stored(self, slot: Slot) -> i32 {
 // Returns the lowest vacant spans that add up to `share`, or none if the layer lacks the room.
 pub fn SlotTable.vacant_spans(self, share: Percent) -> List<Span>? {
   require share >= 0
+  claim (result is not none) == (share.units <= @vacancies(slot_count))
+  claim if result is some(spans) {
+    total_slots(spans) == share.units and @has_room_for(spans, slot_count)
+  }
 
   var spans = List<Span>(), wanted = share.units
   for slot in 0..slot_count {
+    invariant wanted >= 0 and share.units - wanted == @vacancies(slot)
+    invariant total_slots(spans) == share.units - wanted and @has_room_for(spans, slot)
+
+    prove every end in slot..=slot_count { @vacancies(slot) <= @vacancies(end) }
     if wanted == 0 { break }
     if @owner(slot) is not none { continue }
     wanted -= 1
@@ -150,7 +171,24 @@ fn check_bounds(layer: Layer) fails Refusal {
 
 // Whether each slot is owned by just the experiment whose traffic includes it.
 pub spec fn SlotTable.describes(self, layer: Layer) -> Bool {
-  every slot in 0..slot_count { is_owner(@stored(slot), slot, layer.experiments) }
+  (every slot in 0..slot_count { is_owner(@stored(slot), slot, layer.experiments) })
+    and @vacancies(slot_count) == slot_count - layer.slots()
+}
+
+// How many of the slots before `end` have no owner.
+pub spec fn SlotTable.vacancies(self, end: Int) -> Int {
+  require 0 <= end <= slot_count
+
+  if end == 0 { 0 } else { @vacancies(end - 1) + Int(@stored(end - 1) == vacant) }
+}
+
+// Whether spans are in order, end by `end`, and have only slots with no owner.
+pub spec fn SlotTable.has_room_for(self, spans: [Span], end: Int) -> Bool {
+  every i, span in spans {
+    0 <= span.from.units <= span.to.units <= end <= slot_count
+      and (every slot in span.from.units..span.to.units { @stored(slot) == vacant })
+      and every j in 0..i { spans[j].to.units <= span.from.units }
+  }
 }
 
 spec fn records(owners: [i32], experiments: [Experiment]) -> Bool {
@@ -160,4 +198,40 @@ spec fn records(owners: [i32], experiments: [Experiment]) -> Bool {
 spec fn is_owner(owner: i32, slot: Int, experiments: [Experiment]) -> Bool {
   vacant <= owner < experiments.size
     and every position, experiment in experiments { (owner == position) == experiment.covers(slot) }
+}
+
+// A layer stays sound when one of its experiments takes some vacant spans.
+pub proof fn vacant_spans_fit(
+  slots: SlotTable,
+  before: Layer,
+  after: Layer,
+  grown: Int,
+  spans: [Span],
+) {
+  require before.is_sound(), slots.describes(before), slots.has_room_for(spans, slot_count)
+  require total_slots(spans) <= slots.vacancies(slot_count)
+  require 0 <= grown < before.experiments.size, after.experiments.size == before.experiments.size
+
+  spec narrow = before.experiments[grown]
+  spec wide = after.experiments[grown]
+
+  require after.experiments == before.experiments.with_item_at(grown, wide)
+  require wide.traffic == narrow.traffic + spans, wide.versions == narrow.versions
+
+  claim after.is_sound() and wide.slots() == narrow.slots() + total_slots(spans)
+
+  prove wide.slots() == narrow.slots() + total_slots(spans)
+  prove after.slots() == before.slots() + total_slots(spans)
+  prove after.fits()
+  prove every slot in 0..slot_count { is_taken_at_most_once(after.experiments, slot) } by {
+    prove is_taken_at_most_once(before.experiments, slot)
+    prove is_owner(slots.stored(slot), slot, before.experiments)
+    if any span in spans { span.covers(slot) } {
+      prove slots.stored(slot) == vacant
+      prove every experiment in before.experiments { not experiment.covers(slot) }
+      prove every span in narrow.traffic { not span.covers(slot) }
+    } else {
+      prove wide.covers(slot) == narrow.covers(slot)
+    }
+  }
 }
