@@ -1,8 +1,8 @@
 // The package's laws, each of which is about several calls. This file is only here for its proofs.
 
-import ./buckets { Group, Percent, Plan }
-import ./layout { Place }
-import ./router { belongs }
+import ./buckets { Assignment, Group, Percent, Plan }
+import ./layout { Experiment, Layer, Place, has_experiment }
+import ./router { assignment_for, belongs, version_for }
 
 // Two plans that are made from the same layers agree about every visitor.
 pub proof fn same_plan_same_versions(a: Plan, b: Plan, layer: Int, visitor: u64) {
@@ -59,4 +59,139 @@ pub fn widen_moves_nobody(
   place = Place { layer, experiment: before.experiment }
   proof widening_keeps_versions(old_plan, place, plan, place, visitor, before.version)
   plan.group(layer, visitor) == before
+}
+
+// The rest say the same of `version` and `assign`, which are what callers use.
+
+pub proof fn same_plan_same_names(a: Plan, b: Plan, name: Str, visitor: u64) {
+  require a.layers == b.layers
+  claim a.assign(visitor) == b.assign(visitor)
+  claim if has_experiment(a.layers, name) { a.version(name, visitor) == b.version(name, visitor) }
+}
+
+// A page that asks by name shows just what a record of `assign`'s answer says that it did.
+pub proof fn version_agrees_with_assign(plan: Plan, name: Str, shown: Str, visitor: u64) {
+  claim plan.assign(visitor).has(Assignment { experiment: name, version: shown })
+    == (has_experiment(plan.layers, name) and plan.version(name, visitor) == shown)
+
+  wanted = Assignment { experiment: name, version: shown }
+  prove plan.assign(visitor).has(wanted)
+    == any layer in plan.layers { assignment_for(layer, visitor) == wanted }
+  prove every layer in plan.layers {
+    (assignment_for(layer, visitor) == wanted) == any experiment in layer.experiments {
+      experiment.name == name and version_for(layer, experiment, visitor) == shown
+    }
+  } by {
+    assignment_has_version(layer, wanted, visitor)
+  }
+}
+
+proof fn assignment_has_version(layer: Layer, wanted: Assignment, visitor: u64) {
+  require layer.is_exclusive()
+  claim (assignment_for(layer, visitor) == wanted) == any experiment in layer.experiments {
+    experiment.name == wanted.experiment
+      and version_for(layer, experiment, visitor) == wanted.version
+  }
+
+  unfold assignment_for(layer, visitor)
+  if layer.experiments.find_where(tried => version_for(layer, tried, visitor) is not none)
+      is some(entered) {
+    unfold version_for(layer, layer.experiments[entered], visitor)
+    prove every other in 0..layer.experiments.size {
+      if other != entered {
+        version_for(layer, layer.experiments[other], visitor) is none
+      }
+    } by {
+      router.is_in_no_other(layer, entered, other, visitor)
+    }
+  }
+}
+
+// Nobody is shown a version of two experiments in one layer.
+pub proof fn one_version_in_a_layer(plan: Plan, position: Int, a: Int, b: Int, visitor: u64) {
+  require 0 <= position < plan.layers.size
+
+  spec layer = plan.layers[position]
+
+  require 0 <= a < b < layer.experiments.size
+
+  claim plan.version(layer.experiments[a].name, visitor) is none
+    or plan.version(layer.experiments[b].name, visitor) is none
+
+  unfold version_for(layer, layer.experiments[a], visitor)
+  if version_for(layer, layer.experiments[a], visitor) is not none {
+    router.is_in_no_other(layer, a, b, visitor)
+  }
+}
+
+// However else two plans differ, a visitor sees the same version of an experiment that has lost
+// none of its traffic.
+pub proof fn widening_keeps_names(before: Plan, from: Place, after: Plan, to: Place, visitor: u64) {
+  require 0 <= from.layer < before.layers.size, 0 <= to.layer < after.layers.size
+
+  spec old_layer = before.layers[from.layer]
+  spec new_layer = after.layers[to.layer]
+
+  require 0 <= from.experiment < old_layer.experiments.size,
+    0 <= to.experiment < new_layer.experiments.size
+
+  spec narrow = old_layer.experiments[from.experiment]
+  spec wide = new_layer.experiments[to.experiment]
+
+  require old_layer.salt == new_layer.salt, wide.includes(narrow)
+
+  claim if before.version(narrow.name, visitor) is some(shown) {
+    after.version(wide.name, visitor) == shown
+  }
+
+  version_survives(old_layer, narrow, new_layer, wide, visitor)
+}
+
+proof fn version_survives(
+  old_layer: Layer,
+  narrow: Experiment,
+  new_layer: Layer,
+  wide: Experiment,
+  visitor: u64,
+) {
+  require old_layer.salt == new_layer.salt, wide.includes(narrow)
+  claim if version_for(old_layer, narrow, visitor) is some(shown) {
+    version_for(new_layer, wide, visitor) == shown
+  }
+
+  unfold version_for(old_layer, narrow, visitor)
+  unfold version_for(new_layer, wide, visitor)
+}
+
+proof fn layers_keep_versions(before: [Layer], after: [Layer], visitor: u64) {
+  require after.size == before.size, every i, layer in after { layer.includes(before[i]) }
+  claim every i, layer in before {
+    every j, narrow in layer.experiments {
+      if version_for(layer, narrow, visitor) is some(shown) {
+        version_for(after[i], after[i].experiments[j], visitor) == shown
+      }
+    }
+  } by {
+    version_survives(layer, narrow, after[i], after[i].experiments[j], visitor)
+  }
+}
+
+// Whatever a visitor was shown before a call of `widen`, they're shown after it.
+pub fn widen_keeps_what_was_shown(
+  edit plan: Plan,
+  widened: Str,
+  share: Percent,
+  asked: Str,
+  visitor: u64,
+) -> ProofOnly<Bool> {
+  claim result
+
+  spec before = plan
+  plan.widen(widened, share) catch _ {}
+  proof layers_keep_versions(before.layers, plan.layers, visitor)
+  proof_only(
+    if has_experiment(before.layers, asked) and before.version(asked, visitor) is some(shown) {
+      plan.version(asked, visitor) == shown
+    }
+  )
 }
