@@ -2,9 +2,11 @@
 
 pub module
 
+import xxh
 import ./layout { Place, are_named_apart, has_experiment, has_name }
 import ./mixer
 import ./slots { vacant_spans_fit }
+import ./product
 import ./router { Router, assignments_for, version_for }
 import ./shortcuts {
   Address, Shortcuts, answers_are_right, bank_size, marks_are_right, names_are_found, vacant,
@@ -69,6 +71,12 @@ pub inline fn Plan.version(self, experiment: Str, visitor: u64) -> Str? fails Re
 
   claim never panics
 
+  // Finding the name takes three multiplications, and more if it's long.
+  spec lookup = 3 + if experiment.size <= 24 { 0 } else { experiment.size / 8 }
+  claim product.count()
+    <= lookup + if @shortcuts.doubts_version(experiment, visitor) { 10 } else { 4 }
+  claim never uses xxh.xxh64
+
   proof names_are_found(@shortcuts, @layers, experiment)
   address = @address(experiment)
   proof versions_are_right(@shortcuts, @layers, experiment, address, visitor)
@@ -82,6 +90,9 @@ pub inline fn Plan.version(self, experiment: Str, visitor: u64) -> Str? fails Re
 // Returns each experiment that a visitor is in, in the order of the layers.
 pub fn Plan.assign(self, visitor: u64) -> List<Assignment> {
   claim result == assignments_for(@layers, visitor)
+  claim product.count() <= 10 * @layers.size
+  claim if @shortcuts.is_sure_of(visitor) { product.count() <= 4 * @layers.size }
+  claim never uses xxh.xxh64
   claim never panics
 
   stirred = mixer.stir(visitor)
@@ -92,6 +103,8 @@ pub fn Plan.assign(self, visitor: u64) -> List<Assignment> {
   for start in 0..@layers.size by bank_size {
     invariant assignments == assignments_for(@layers[..min(start, @layers.size)], visitor)
     invariant assignments.size <= start
+    invariant product.count() <= 10 * min(start, @layers.size)
+    invariant if @shortcuts.is_sure_of(visitor) { product.count() <= 4 * min(start, @layers.size) }
 
     count = @shortcuts.list_marks(edit marks, start, stirred)
     spec end = min(start + bank_size, @layers.size)
@@ -101,8 +114,13 @@ pub fn Plan.assign(self, visitor: u64) -> List<Assignment> {
       invariant assignments
         == before + occupied[..i].filter_map(at => router.assignment_at(@layers, at, visitor))
       invariant assignments.size <= start + i
+      invariant product.count() <= 10 * start + 2 * (end - start) + 8 * i
+      invariant if @shortcuts.is_sure_of(visitor) {
+        product.count() <= 4 * start + 2 * (end - start) + 2 * i
+      }
 
       proof marks_are_right(@shortcuts, @layers, start, occupied[i], visitor)
+      prove if @shortcuts.is_sure_of(visitor) { not @shortcuts.doubts(occupied[i], visitor) }
       prove occupied[..i + 1] == occupied[..i] + [occupied[i]]
       if @shortcuts.assignment(mark, stirred) is some(assignment) {
         assignments.push(assignment)
@@ -124,6 +142,8 @@ pub inline fn Plan.group(self, layer: Int, visitor: u64) -> Group? {
     (result == group) == router.belongs(@layers[layer], visitor, group)
   }
 
+  claim product.count() <= if @shortcuts.doubts(layer, visitor) { 10 } else { 4 }
+  claim never uses xxh.xxh64
   claim never allocates
   claim never panics
 
@@ -189,6 +209,7 @@ fn Plan.exact_group(self, layer: Int, visitor: u64) -> Group? {
     (result == group) == router.belongs(@layers[layer], visitor, group)
   }
 
+  claim product.count() <= 6
   claim never panics
 
   @routers[layer].group(visitor, mixer.mix)
@@ -213,6 +234,7 @@ fn Plan.exact_version(self, place: Place, visitor: u64) -> Str? {
 fn Plan.exact_assignment(self, layer: Int, visitor: u64) -> Assignment? {
   require 0 <= layer < @layers.size
   claim result == router.assignment_for(@layers[layer], visitor)
+  claim product.count() <= 6
   claim never panics
 
   found = @exact_group(layer, visitor)

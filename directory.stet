@@ -2,6 +2,8 @@
 //
 // Only the plan's own names are stored, so the names that callers ask for can't crowd the table.
 
+import ./product
+
 // An open-addressed table, which is never more than half full. `names` is only read for the long
 // names that a digest doesn't identify.
 pub type Directory<T: Plain> { entries: List<Entry<T>>, shift: Shift, names: List<Text> }
@@ -67,6 +69,7 @@ fn first_unused<T: Plain>(entries: [Entry<T>], home: Int, bits: ProofOnly<Int>) 
 pub inline fn Directory.get(self, name: Str) -> T? {
   claim (result is not none) == @has(name)
   claim if result is some(value) { @maps(name, value) }
+  claim product.count() <= 3 + if name.size <= longest_short { 0 } else { name.size / 8 }
 
   digest = Digest.of(name.bytes)
   var at = Int(digest.hash() >> @shift)
@@ -95,6 +98,7 @@ pub inline fn Directory.get(self, name: Str) -> T? {
 inline fn Digest.of(name: [u8]) -> Digest {
   claim never panics
   claim result.size == name.size
+  claim product.count() <= if name.size <= longest_short { 0 } else { name.size / 8 }
 
   size = name.size
   if size < 8 {
@@ -107,9 +111,13 @@ inline fn Digest.of(name: [u8]) -> Digest {
 
 // Long names often differ only here, so every byte between the ends has to count.
 fn hash_middle(name: [u8]) -> u64 {
+  claim product.count() <= name.size / 8
+
   var state: u64 = 0
   for at in 8..name.size - 8 by 8 {
-    state = ((state ^ name.load_le64(at)) *% 0x9e37_79b9_7f4a_7c15).rotate_left(32)
+    invariant product.count() <= at / 8 - 1
+
+    state = product.low(state ^ name.load_le64(at), 0x9e37_79b9_7f4a_7c15).rotate_left(32)
   }
 
   state
@@ -117,9 +125,9 @@ fn hash_middle(name: [u8]) -> u64 {
 
 // Its high bits are the best mixed.
 inline fn Digest.hash(self) -> u64 {
-  @head *% 0x9e37_79b9_7f4a_7c15
-    +% @middle *% 0xbf58_476d_1ce4_e5b9
-    +% @tail *% 0x94d0_49bb_1331_11eb
+  product.low(@head, 0x9e37_79b9_7f4a_7c15)
+    +% product.low(@middle, 0xbf58_476d_1ce4_e5b9)
+    +% product.low(@tail, 0x94d0_49bb_1331_11eb)
 }
 
 pub spec fn Directory.has(self, name: Str) -> Bool {

@@ -7,6 +7,7 @@
 import ./directory { Directory }
 import ./layout { Assignment, Experiment, Layer, Place, Span, has_experiment }
 import ./mixer { Stirred }
+import ./product
 import ./router { Group, assignment_for, belongs, draw, shows, version_for }
 import ./slots { slot_count }
 
@@ -140,15 +141,18 @@ pub inline fn Shortcuts.list_marks(
   require start <= @lanes.size
   spec end = min(start + bank_size, @lanes.size)
   claim result <= end - start and @lists(marks[..result], start, end, visitor)
+  claim product.count() == 2 * (end - start)
   claim never panics
 
   bank = @lanes[start..].first_items(bank_size)
   var count = 0
   for first in 0..bank.size by 8 {  // The compiler unrolls each full eight.
+    invariant product.count() == 2 * min(first, bank.size)
     invariant 0 <= count <= min(first, bank.size)
       and @lists(marks[..count], start, start + min(first, bank.size), visitor)
 
     for at, lane in bank[first..].first_items(8) {
+      invariant product.count() == 2 * (first + at)
       invariant 0 <= count <= first + at
         and @lists(marks[..count], start, start + first + at, visitor)
 
@@ -364,6 +368,23 @@ spec fn is_true_version(version: u8, cell: Int, experiment: Experiment) -> Bool 
       and lies_in(cell, route_cells, from, to, total))
 }
 
+// Whether a visitor is left to a layer's Router.
+pub spec fn Shortcuts.doubts(self, layer: Int, visitor: u64) -> Bool {
+  require 0 <= layer < @lanes.size
+
+  @group(layer, visitor) is :unsure
+}
+
+pub spec fn Shortcuts.doubts_version(self, experiment: Str, visitor: u64) -> Bool {
+  @find(experiment) is some(address)
+    and address.lane < @lanes.size
+    and @doubts(address.lane, visitor)
+}
+
+pub spec fn Shortcuts.is_sure_of(self, visitor: u64) -> Bool {
+  every layer in 0..@lanes.size { not @doubts(layer, visitor) }
+}
+
 // The layers in `from..to` whose mark for a visitor isn't vacant.
 pub spec fn Shortcuts.occupied(self, from: Int, to: Int, visitor: Stirred) -> List<Int> {
   require 0 <= from <= to <= @lanes.size
@@ -399,6 +420,8 @@ pub proof fn marks_are_right(
   require mark != vacant
 
   claim shortcuts.layer(mark, start) == layer
+  claim (shortcuts.assignment(mark, mixer.stir(visitor)) is none)
+    == shortcuts.doubts(layer, visitor)
   claim if shortcuts.assignment(mark, mixer.stir(visitor)) is some(assignment) {
     assignment_for(layers[layer], visitor) == assignment
   }
