@@ -79,6 +79,7 @@ pub inline fn Plan.version(self, experiment: Str, visitor: u64) -> Str? fails Re
 
   proof names_are_found(@shortcuts, @layers, experiment)
   address = @address(experiment)
+  proof layout.name_is_unique(@layers, @shortcuts.place(address))
   proof versions_are_right(@shortcuts, @layers, experiment, address, visitor)
   match @shortcuts.version(address, visitor) {
     :outside => none
@@ -145,6 +146,7 @@ pub inline fn Plan.group(self, layer: Int, visitor: u64) -> Group? {
   claim product.count() <= if @shortcuts.doubts(layer, visitor) { 10 } else { 4 }
   claim never uses xxh.xxh64
   claim never allocates
+  claim terminates
   claim never panics
 
   proof answers_are_right(@shortcuts, @layers, layer, visitor)
@@ -223,6 +225,8 @@ fn Plan.exact_version(self, place: Place, visitor: u64) -> Str? {
     @layers[place.layer].experiments[place.experiment],
     visitor,
   )
+
+  claim product.count() <= 6
 
   found = @exact_group(place.layer, visitor)
   proof router.version_follows_group(@layers[place.layer], place.experiment, visitor, found)

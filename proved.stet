@@ -1,5 +1,9 @@
 // The package's laws, each of which is about several calls. This file is only here for its proofs.
 
+import ./auditing/numbering { has_group, is_member, number_of }
+import ./auditing/patterns { Pattern }
+import ./auditing/tally { Tally, size_is_counted }
+import ./mixer
 import ./buckets { Assignment, Group, Percent, Plan }
 import ./layout { Experiment, Layer, Place, has_experiment }
 import ./router { assignment_for, belongs, version_for }
@@ -194,4 +198,31 @@ pub fn widen_keeps_what_was_shown(
       plan.version(asked, visitor) == shown
     }
   )
+}
+
+// The audit's count for a group is the number of its made-up visitors whom the plan puts there.
+pub fn audit_counts_real_groups(
+  plan: Plan,
+  pattern: Pattern,
+  count: u32,
+  layer: Int,
+  group: Group,
+) -> Size {
+  proved require has_group(plan.layers, layer, group)
+  claim result == pattern.first(count).count(visitor => plan.group(layer, visitor) == group)
+
+  counted = Tally.new(plan, pattern, count, mixer.mix)
+  proof size_is_counted(counted, plan.layers, pattern.first(count), layer, group)
+  proof members_are_real(plan, layer, group)
+  counted.size(Place { layer, experiment: group.experiment }, group.version)
+}
+
+proof fn members_are_real(plan: Plan, layer: Int, group: Group) {
+  require has_group(plan.layers, layer, group)
+  claim every visitor: u64 {
+    is_member(plan.layers, visitor, number_of(plan.layers, layer, group))
+      == (plan.group(layer, visitor) == group)
+  } by {
+    numbering.members_follow_group(plan.layers, layer, group, visitor, plan.group(layer, visitor))
+  }
 }

@@ -171,3 +171,11 @@ pub proof fn is_in_no_other(layer: Layer, entered: Int, other: Int, visitor: u64
   prove layout.is_taken_at_most_once(layer.experiments, slot)
   unfold version_for(layer, layer.experiments[other], visitor)
 }
+
+pub proof fn router_is_right(router: Router, layer: Layer, visitor: u64) {
+  require router.describes(layer)
+  claim match router.group(visitor, mixer.mix) {
+    some(group) => belongs(layer, visitor, group)
+    none => every group: Group { not belongs(layer, visitor, group) }
+  }
+}

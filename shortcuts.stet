@@ -64,6 +64,13 @@ pub fn Shortcuts.new(layers: [Layer]) -> Shortcuts {
   routes.reserve_exact(layers.sum(layer => layer.experiments.size))
   for position, layer in layers {
     invariant describe(lanes, routes, layers[..position])
+    invariant routes.size
+      == if position == 0 {
+        0
+      } else {
+        lanes[position - 1].first_route + layers[position - 1].experiments.size
+      }
+
     invariant every (name, address) in addresses { is_address(address, name, lanes, layers) }
     invariant every done in layers[..position] { are_listed(done.experiments, addresses) }
 
@@ -293,7 +300,10 @@ pub spec fn Shortcuts.describes(self, layers: [Layer]) -> Bool {
 
 spec fn describe(lanes: [Lane], routes: [Route], layers: [Layer]) -> Bool {
   lanes.size == layers.size and every i, lane in lanes {
-    lane.describes(layers[i], i) and has_routes(routes, lane.first_route, i, layers[i].experiments)
+    lane.first_route
+        == (if i == 0 { 0 } else { lanes[i - 1].first_route + layers[i - 1].experiments.size })
+      and lane.describes(layers[i], i)
+      and has_routes(routes, lane.first_route, i, layers[i].experiments)
   }
 }
 
@@ -478,6 +488,52 @@ pub proof fn answers_are_right(shortcuts: Shortcuts, layers: [Layer], layer: Int
   }
 }
 
+// The same goes for the audit, which looks up whole hashes.
+pub proof fn cells_are_right(shortcuts: Shortcuts, layers: [Layer], layer: Int, visitor: u64) {
+  require shortcuts.describes(layers), 0 <= layer < layers.size
+
+  spec hash = mixer.mix(visitor, mixer.layer_key(layers[layer].salt))
+  spec mark = shortcuts.lanes[layer].marks[Int(hash >> (64 - lane_bits))]
+  spec index = mark - shortcuts.lanes[layer].first_route
+  claim if mark == vacant {
+    every group: Group { not belongs(layers[layer], visitor, group) }
+  }
+
+  claim if mark < shortcuts.marked_routes().size {
+    0 <= index < layers[layer].experiments.size
+      and shortcuts.marked_routes()[mark].is_right(layers[layer], index, visitor)
+  }
+
+  answers_are_right(shortcuts, layers, layer, visitor)
+  mixer.top_bits_match(visitor, mixer.layer_key(layers[layer].salt), lane_bits)
+  if mark < unsure {
+    mixer.top_bits_match(
+      visitor,
+      mixer.experiment_key(layers[layer].experiments[index].salt),
+      route_bits,
+    )
+  }
+}
+
+pub spec fn Route.is_right(self, layer: Layer, index: Int, visitor: u64) -> Bool {
+  require 0 <= index < layer.experiments.size
+
+  hash = mixer.mix(visitor, mixer.experiment_key(layer.experiments[index].salt))
+  version = @versions[Int(hash >> (64 - route_bits))]
+  version == unsure_version or belongs(layer, visitor, Group { experiment: index, version })
+}
+
+// Routes are numbered through the whole plan.
+pub proof fn routes_are_in_order(shortcuts: Shortcuts, layers: [Layer], layer: Int) {
+  require shortcuts.describes(layers), 0 <= layer < layers.size
+  decreases layer
+  claim layer < shortcuts.lanes.size
+  claim shortcuts.lanes[layer].first_route
+    == layers[..layer].sum(earlier => earlier.experiments.size)
+
+  if layer > 0 { routes_are_in_order(shortcuts, layers, layer - 1) }
+}
+
 // A name is found just when an experiment has it, and leads to that experiment.
 pub proof fn names_are_found(shortcuts: Shortcuts, layers: [Layer], name: Str) {
   require shortcuts.describes(layers)
@@ -506,7 +562,7 @@ pub proof fn versions_are_right(
   claim match shortcuts.version(address, visitor) {
     :outside => expected is none
     :inside(version) => expected == version
-    :unsure => true
+    :unsure => shortcuts.doubts_version(name, visitor)
   }
 
   answers_are_right(shortcuts, layers, address.lane, visitor)

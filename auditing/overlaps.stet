@@ -86,6 +86,8 @@ pub fn Rows.clear(edit self) {
 
 // Counts a group's members in one batch, and empties their list. Groups have to be added in order.
 pub fn Overlaps.add(edit self, edit rows: Rows, group: Size, edit members: List<Member>) {
+  claim members.size == 0
+
   (count, start) = (members.size, @starts[group])
   earlier = @starts[group + 1] - start
   members.grow_to(count.round_up(8), nobody)

@@ -17,6 +17,9 @@ pub table Pattern | description: Str {
 // Returns one of a pattern's visitors. No two indexes give the same one, since the audit counts
 // each as separate evidence.
 pub inline fn Pattern.visitor(self, index: u32) -> u64 {
+  claim never panics
+  claim terminates
+
   n = u64(index)
   match self {
     :sequential => n
@@ -30,6 +33,15 @@ pub inline fn Pattern.visitor(self, index: u32) -> u64 {
     :sparse => spread_bits(n)
     :hex_text => hex_characters(n)
   }
+}
+
+// A pattern's first visitors.
+pub spec fn Pattern.first(self, count: Int) -> List<u64> {
+  require 0 <= count <= 1 << 32
+  claim result.size == count
+  claim every i, visitor in result { visitor == @visitor(u32(i)) }
+
+  if count == 0 { [] } else { @first(count - 1) + [@visitor(u32(count - 1))] }
 }
 
 fn spread_bits(n: u64) -> u64 {

@@ -2,8 +2,13 @@
 
 import cpu/simd512
 import ../buckets { Plan }
+import ../layout { Experiment, Layer }
 import ../mixer
-import ../shortcuts { Mark, lane_bits, route_bits, unsure_version, vacant }
+import ../router { Group }
+import ../shortcuts {
+  Mark, cells_are_right, lane_bits, route_bits, routes_are_in_order, unsure_version, vacant,
+}
+import ./numbering { group_count, is_own_mixer, number_follows_group, number_in }
 import ./overlaps { Member, batch_size }
 
 pub type Sorter {
@@ -25,10 +30,29 @@ type Route { key: u64, first_group: Size }
 type Entrant { member: Member, mark: Mark }
 
 pub fn Sorter.new(plan: Plan) -> Sorter {
+  claim result.suits(plan.layers) and result.is_empty()
+
   var routes = List<Route>(), most_groups = 0
-  for layer in plan.layers {
+  for position, layer in plan.layers {
+    invariant routes.size == route_count(plan.layers[..position])
+    invariant every i in 0..position {
+      has_routes(routes, route_count(plan.layers[..i]), plan.layers[i].experiments)
+    }
+
+    invariant every done in plan.layers[..position] { group_count(done.experiments) <= most_groups }
+
     var groups = 0
-    for experiment in layer.experiments {
+    for index, experiment in layer.experiments {
+      invariant routes.size == route_count(plan.layers[..position]) + index
+      invariant groups == group_count(layer.experiments[..index])
+      invariant every i in 0..position {
+        has_routes(routes, route_count(plan.layers[..i]), plan.layers[i].experiments)
+      }
+
+      invariant every i in 0..index {
+        routes[routes.size - index + i].describes(layer.experiments, i)
+      }
+
       routes.push(Route { key: mixer.experiment_key(experiment.salt), first_group: groups })
       groups += experiment.versions.size
     }
@@ -55,16 +79,50 @@ pub simd fn Sorter.sort(
   visitors: [u64],
   mix: pure fn(u64, u64) -> u64,
 ) {
+  proved require if is_own_mixer(mix) { @is_empty() }
+  proved require @suits(plan.layers) and 0 <= layer < plan.layers.size
+  proved require visitors.size <= batch_size
+  claim @suits(plan.layers)
+  claim if is_own_mixer(mix) { @has_sorted(numbers_in(plan.layers[layer], visitors)) }
+
   simd512.enable()
+  spec numbers = numbers_in(plan.layers[layer], visitors)
+  proof routes_are_in_order(plan.shortcuts, plan.layers, layer)
   (key, lane) = (@layer_keys[layer], plan.shortcuts.lanes[layer])
   edit cells = @cells[..visitors.size]
-  for i, visitor in visitors { cells[i] = u16(mix(visitor, key) >> (64 - lane_bits)) }
+  for i, visitor in visitors {
+    invariant if is_own_mixer(mix) {
+      every j in 0..i { cells[j] == mixer.mix(visitors[j], key) >> (64 - lane_bits) }
+    }
+
+    cells[i] = u16(mix(visitor, key) >> (64 - lane_bits))
+  }
 
   edit entrants = @entrants[..visitors.size]
   var count = 0
   for i, cell in cells {
+    invariant 0 <= count <= i
+    invariant every entrant in entrants[..count] {
+      entrant.member < i and entrant.mark == lane.marks[cells[entrant.member]]
+    }
+
+    invariant if is_own_mixer(mix) {
+      every n: Size {
+        picked(entrants[..count], numbers, n) == positions(numbers[..i], n)
+      }
+    }
+
     mark = lane.marks[cell]
+    proof if is_own_mixer(mix) and mark == vacant {
+      cells_are_right(plan.shortcuts, plan.layers, layer, visitors[i])
+      number_follows_group(plan.layers[layer], visitors[i], none)
+    }
+
+    spec before = entrants[..count]
     entrants[count] = Entrant { member: Member(i), mark }
+    prove entrants[..count] == before
+    prove entrants[..count + 1][..count] == before
+    prove numbers[..i + 1][..i] == numbers[..i]
     count += Int(mark < vacant)
   }
 
@@ -72,19 +130,103 @@ pub simd fn Sorter.sort(
   (routes, outside) = (@routes[..tables.size], @members.size - 1)
   edit groups = @groups[..count]
   for i, entrant in entrants[..count] {
+    invariant if is_own_mixer(mix) {
+      every j in 0..i { is_filed(numbers[entrants[j].member], groups[j], outside) }
+    }
+
     visitor = visitors[entrant.member]
+    proof cells_are_right(plan.shortcuts, plan.layers, layer, visitor)
     if routes.get(entrant.mark) is some(route) {
       version = tables[entrant.mark].versions[Int(mix(visitor, route.key) >> (64 - route_bits))]
       groups[i] = u32(route.first_group + version)
+      proof if is_own_mixer(mix) and version != unsure_version {
+        index = entrant.mark - lane.first_route
+        prove route.describes(plan.layers[layer].experiments, index)
+        number_follows_group(plan.layers[layer], visitor, Group { experiment: index, version })
+      }
+
       if version != unsure_version { continue }
     }
 
-    groups[i] = u32(match plan.routers[layer].group(visitor, mix) {
+    found = plan.routers[layer].group(visitor, mix)
+    proof if is_own_mixer(mix) {
+      router.router_is_right(plan.routers[layer], plan.layers[layer], visitor)
+      prove found == plan.routers[layer].group(visitor, mixer.mix)
+      number_follows_group(plan.layers[layer], visitor, found)
+    }
+
+    groups[i] = u32(match found {
       some(group) => @routes[lane.first_route + group.experiment].first_group + group.version
       none => outside
     })
   }
 
-  for i, group in groups { @members[group].push(entrants[i].member) }
+  for i, group in groups {
+    invariant @members.size == outside + 1
+    invariant if is_own_mixer(mix) {
+      every n in 0..outside { @members[n] == picked(entrants[..i], numbers, n) }
+    }
+
+    prove entrants[..i + 1][..i] == entrants[..i]
+    @members[group].push(entrants[i].member)
+  }
+
   @members[outside].clear()
+}
+
+// Whether it was made for these layers.
+pub spec fn Sorter.suits(self, layers: [Layer]) -> Bool {
+  @layer_keys.size == layers.size and every i, layer in layers {
+    @layer_keys[i] == mixer.layer_key(layer.salt)
+      and group_count(layer.experiments) < @members.size
+      and has_routes(@routes, route_count(layers[..i]), layer.experiments)
+  }
+}
+
+pub spec fn Sorter.is_empty(self) -> Bool {
+  every listed in @members { listed.size == 0 }
+}
+
+// Whether each group lists just its own visitors, given the number of each visitor's group.
+pub spec fn Sorter.has_sorted(self, numbers: [Int]) -> Bool {
+  @members.size > 0
+    and @members[@members.size - 1].size == 0
+    and every n in 0..@members.size - 1 { @members[n] == positions(numbers, n) }
+}
+
+pub spec fn numbers_in(layer: Layer, visitors: [u64]) -> List<Int> {
+  visitors.map(visitor => number_in(layer, visitor))
+}
+
+// Where a number is in a list.
+pub spec fn positions(numbers: [Int], number: Int) -> List<Int> {
+  claim (result.size > 0) == numbers.has(number)
+
+  last = numbers.last() else return []
+  earlier = positions(numbers[..numbers.size - 1], number)
+  if last == number { earlier + [numbers.size - 1] } else { earlier }
+}
+
+// The entrants who are in one group.
+spec fn picked(entrants: [Entrant], numbers: [Int], number: Int) -> List<Int> {
+  last = entrants.last() else return []
+  earlier = picked(entrants[..entrants.size - 1], numbers, number)
+  if numbers.get(last.member) == number { earlier + [Int(last.member)] } else { earlier }
+}
+
+spec fn is_filed(number: Int, group: Int, outside: Int) -> Bool {
+  if number == -1 { group == outside } else { group == number and group < outside }
+}
+
+spec fn route_count(layers: [Layer]) -> Int { layers.sum(layer => layer.experiments.size) }
+
+spec fn has_routes(routes: [Route], first: Int, experiments: [Experiment]) -> Bool {
+  0 <= first <= routes.size - experiments.size
+    and every index in 0..experiments.size { routes[first + index].describes(experiments, index) }
+}
+
+spec fn Route.describes(self, experiments: [Experiment], index: Int) -> Bool {
+  0 <= index < experiments.size
+    and @key == mixer.experiment_key(experiments[index].salt)
+    and @first_group == group_count(experiments[..index])
 }
