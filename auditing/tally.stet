@@ -142,6 +142,7 @@ spec fn Tally.is_partway(self, layers: [Layer], earlier: [u64], batch: [u64], ne
 // Whether it was made for these layers.
 spec fn Tally.suits(self, layers: [Layer]) -> Bool {
   @sizes.size == first_group(layers, layers.size)
+    and @overlaps.group_count() == @sizes.size
     and @first_groups.size == layers.size
     and every i, firsts in @first_groups { are_firsts(firsts, layers, i) }
 }
