@@ -2,7 +2,7 @@
 
 import ./auditing/numbering { has_group, is_member, number_of }
 import ./auditing/patterns { Pattern }
-import ./auditing/tally { Tally, size_is_counted }
+import ./auditing/tally { Tally, overlap_is_counted, size_is_counted }
 import ./mixer
 import ./buckets { Assignment, Group, Percent, Plan }
 import ./layout { Experiment, Layer, Place, has_experiment }
@@ -215,6 +215,34 @@ pub fn audit_counts_real_groups(
   proof size_is_counted(counted, plan.layers, pattern.first(count), layer, group)
   proof members_are_real(plan, layer, group)
   counted.size(Place { layer, experiment: group.experiment }, group.version)
+}
+
+// So is its count for two groups in different layers.
+pub fn audit_counts_real_overlaps(
+  plan: Plan,
+  pattern: Pattern,
+  count: u32,
+  a_layer: Int,
+  a: Group,
+  b_layer: Int,
+  b: Group,
+) -> Size {
+  proved require has_group(plan.layers, a_layer, a)
+    and has_group(plan.layers, b_layer, b)
+    and a_layer < b_layer
+  claim result == pattern.first(count)
+    .count(visitor => plan.group(a_layer, visitor) == a and plan.group(b_layer, visitor) == b)
+
+  counted = Tally.new(plan, pattern, count, mixer.mix)
+  proof {
+    overlap_is_counted(counted, plan.layers, pattern.first(count), a_layer, a, b_layer, b)
+    members_are_real(plan, a_layer, a)
+    members_are_real(plan, b_layer, b)
+  }
+
+  a_place = Place { layer: a_layer, experiment: a.experiment }
+  b_place = Place { layer: b_layer, experiment: b.experiment }
+  counted.overlap(a_place, a.version, b_place, b.version)
 }
 
 proof fn members_are_real(plan: Plan, layer: Int, group: Group) {

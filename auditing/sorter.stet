@@ -201,6 +201,8 @@ pub spec fn numbers_in(layer: Layer, visitors: [u64]) -> List<Int> {
 // Where a number is in a list.
 pub spec fn positions(numbers: [Int], number: Int) -> List<Int> {
   claim (result.size > 0) == numbers.has(number)
+  claim every at in result { numbers.get(at) == number }
+  claim every at, found in numbers { found != number or result.has(at) }
 
   last = numbers.last() else return []
   earlier = positions(numbers[..numbers.size - 1], number)

@@ -35,51 +35,97 @@ pub fn Tally.new(
   // The last layer's groups need no bits, since no layer comes after to count them.
   var rows = Rows.new(tally.first_groups.last().map(firsts => firsts[0]) else 0)
   var sorter = Sorter.new(plan)
+  prove every layer in 0..plan.layers.size {
+    first_group(plan.layers, layer) <= rows.group_count
+  } by {
+    layers_are_in_order(plan.layers, layer, plan.layers.size - 1)
+  }
+
+  spec bit_count = rows.group_count
   for start in 0..Int(visitors) by batch_size {
     invariant tally.suits(plan.layers) and tally.pattern == pattern and tally.visitors == visitors
-    invariant sorter.suits(plan.layers) and if is_own_mixer(mix) { sorter.is_empty() }
+    invariant sorter.suits(plan.layers) and rows.group_count == bit_count
     invariant if is_own_mixer(mix) {
-      tally.counts(plan.layers, pattern.first(min(start, visitors)))
+      sorter.is_empty() and tally.counts(plan.layers, pattern.first(min(start, visitors)))
     }
 
     size = min(batch_size, Int(visitors) - start)
     batch = List.filled_by(size, i => pattern.visitor(u32(start + i)))
     prove pattern.first(start + size) == pattern.first(start) + batch
-    spec earlier = pattern.first(start)
     rows.clear()
     if start / batch_size % batches_per_carry == 0 { tally.overlaps.carry() }
+    spec before = tally
+    prove if is_own_mixer(mix) { before.counts(plan.layers, pattern.first(start)) }
     for layer in 0..plan.layers.size {
       invariant tally.suits(plan.layers) and tally.pattern == pattern and tally.visitors == visitors
-      invariant sorter.suits(plan.layers) and if is_own_mixer(mix) { sorter.is_empty() }
+      invariant sorter.suits(plan.layers) and rows.group_count == bit_count
       invariant if is_own_mixer(mix) {
-        tally.is_partway(plan.layers, earlier, batch, first_group(plan.layers, layer))
+        next = first_group(plan.layers, layer)
+        sorter.is_empty()
+          and tally.has_added(before, plan.layers, batch, next)
+          and have_bits(rows, plan.layers, batch, next)
       }
 
       sorter.sort(plan, layer, batch, mix)
-      firsts = tally.first_groups[layer]
-      (first, end) = (firsts[0], firsts[firsts.size - 1])
-      prove first == first_group(plan.layers, layer) and end == first_group(plan.layers, layer + 1)
-      spec sorted = sorter
-      for group in first..end {
-        invariant tally.suits(plan.layers)
-          and tally.pattern == pattern
-          and tally.visitors == visitors
-        invariant sorter.suits(plan.layers) and sorter.members.size == sorted.members.size
-        invariant every n, listed in sorter.members {
-          if n < group - first { listed.size == 0 } else { listed == sorted.members[n] }
-        }
+      tally.add_layer(
+        edit rows,
+        edit sorter,
+        layer,
+        proof_only(Progress { layers: plan.layers, before, batch }),
+      )
+    }
 
-        invariant if is_own_mixer(mix) { tally.is_partway(plan.layers, earlier, batch, group) }
-
-        edit members = sorter.members[group - first]
-        proof positions_are_members(plan.layers, layer, group, batch, group)
-        tally.sizes[group] += u32(members.size)
-        tally.overlaps.add(edit rows, group, edit members)
-      }
+    proof if is_own_mixer(mix) {
+      batches_add_up(before, tally, plan.layers, pattern.first(start), batch)
     }
   }
 
   tally
+}
+
+// Counts the members that a sorter has listed for one layer, and empties its lists.
+inline fn Tally.add_layer(
+  edit self,
+  edit rows: Rows,
+  edit sorter: Sorter,
+  layer: Int,
+  progress: ProofOnly<Progress>,
+) {
+  spec layers = progress.layers
+  proved require @suits(layers) and sorter.suits(layers) and 0 <= layer < layers.size
+  proved require first_group(layers, layer) <= rows.group_count
+    and progress.batch.size <= batch_size
+  spec was_right = (old sorter).has_sorted(numbers_in(layers[layer], progress.batch))
+    and progress.has_reached(old self, old rows, first_group(layers, layer))
+  claim @suits(layers) and @pattern == old @pattern and @visitors == old @visitors
+  claim sorter.suits(layers) and rows.group_count == old rows.group_count
+  claim if was_right {
+    sorter.is_empty() and progress.has_reached(self, rows, first_group(layers, layer + 1))
+  }
+
+  firsts = @first_groups[layer]
+  (first, end) = (firsts[0], firsts[firsts.size - 1])
+  prove first == first_group(layers, layer) and end == first_group(layers, layer + 1)
+  proof layers_are_in_order(layers, layer + 1, layers.size)
+  for group in first..end {
+    invariant @suits(layers) and @pattern == old @pattern and @visitors == old @visitors
+    invariant sorter.suits(layers) and rows.group_count == old rows.group_count
+    invariant sorter.members.size == old sorter.members.size
+    invariant every n, listed in sorter.members {
+      if n < group - first { listed.size == 0 } else { listed == (old sorter.members)[n] }
+    }
+
+    invariant if was_right { progress.has_reached(self, rows, group) }
+
+    edit members = sorter.members[group - first]
+    proof if was_right {
+      members_are_counted(rows, layers, layer, group, progress.batch, members)
+    }
+
+    prove @overlaps.width(group) == first
+    @sizes[group] += u32(members.size)
+    @overlaps.add(edit rows, group, edit members)
+  }
 }
 
 // Returns how many visitors got one version of an experiment.
@@ -105,10 +151,25 @@ fn Tally.empty(layers: [Layer], pattern: Pattern, visitors: u32) -> Tally {
   for position, layer in layers {
     invariant earlier.size == first_group(layers, position) and first_groups.size == position
     invariant every i, done in first_groups { are_firsts(done, layers, i) }
+    invariant every i in 0..position {
+      every group in first_group(layers, i)..first_group(layers, i + 1) {
+        earlier.get(group) == first_group(layers, i)
+      }
+    }
 
     var firsts: List<Size> = [earlier.size]
     for index, experiment in layer.experiments {
       invariant firsts.size == index + 1 and earlier.size == firsts[index]
+      invariant every i in 0..position {
+        every group in first_group(layers, i)..first_group(layers, i + 1) {
+          earlier.get(group) == first_group(layers, i)
+        }
+      }
+
+      invariant every group in first_group(layers, position)..earlier.size {
+        earlier[group] == first_group(layers, position)
+      }
+
       invariant every i, first in firsts {
         first == first_group(layers, position) + group_count(layer.experiments[..i])
       }
@@ -126,16 +187,45 @@ fn Tally.empty(layers: [Layer], pattern: Pattern, visitors: u32) -> Tally {
 
 // Whether it has the counts of these visitors.
 pub spec fn Tally.counts(self, layers: [Layer], visitors: [u64]) -> Bool {
-  @suits(layers) and every group, size in @sizes { size == in_both(layers, visitors, group, group) }
+  @suits(layers) and every group, size in @sizes {
+    size == in_both(layers, visitors, group, group) and every other in 0..@overlaps.width(group) {
+      @overlaps.count(group, other) == in_both(layers, visitors, group, other)
+    }
+  }
 }
 
-// Whether it has the counts of the earlier visitors, and of a batch too in the groups before
-// `next`.
-spec fn Tally.is_partway(self, layers: [Layer], earlier: [u64], batch: [u64], next: Int) -> Bool {
-  every group, size in @sizes {
+// A batch that's being counted, and the tally before it.
+spec data Progress { layers: List<Layer>, before: Tally, batch: List<u64> }
+
+spec fn Progress.has_reached(self, tally: Tally, rows: Rows, next: Int) -> Bool {
+  tally.has_added(@before, @layers, @batch, next) and have_bits(rows, @layers, @batch, next)
+}
+
+// Whether a batch has been counted in the groups before `next`, and in no others.
+spec fn Tally.has_added(self, before: Tally, layers: [Layer], batch: [u64], next: Int) -> Bool {
+  @sizes.size == before.sizes.size and every group, size in @sizes {
     size
-      == in_both(layers, earlier, group, group)
-        + if group < next { in_both(layers, batch, group, group) } else { 0 }
+        == before.sizes[group]
+          + (if group < next { in_both(layers, batch, group, group) } else { 0 })
+      and @overlaps.width(group) == before.overlaps.width(group)
+      and every other in 0..@overlaps.width(group) {
+        @overlaps.count(group, other)
+          == before.overlaps.count(group, other)
+            + if group < next { in_both(layers, batch, group, other) } else { 0 }
+      }
+  }
+}
+
+// Whether each visitor has the bits of just their groups before `next`.
+spec fn have_bits(rows: Rows, layers: [Layer], batch: [u64], next: Int) -> Bool {
+  every member: Member {
+    every group: Size {
+      rows.bit(member, group) == Int(
+        member < batch.size
+          and group < min(next, rows.group_count)
+          and is_member(layers, batch[member], group)
+      )
+    }
   }
 }
 
@@ -144,7 +234,12 @@ spec fn Tally.suits(self, layers: [Layer]) -> Bool {
   @sizes.size == first_group(layers, layers.size)
     and @overlaps.group_count() == @sizes.size
     and @first_groups.size == layers.size
-    and every i, firsts in @first_groups { are_firsts(firsts, layers, i) }
+    and every i, firsts in @first_groups {
+      are_firsts(firsts, layers, i)
+        and every group in first_group(layers, i)..first_group(layers, i + 1) {
+          @overlaps.width(group) == first_group(layers, i)
+        }
+    }
 }
 
 spec fn are_firsts(firsts: [Size], layers: [Layer], layer: Int) -> Bool {
@@ -171,20 +266,115 @@ pub proof fn size_is_counted(
   numbering.number_is_in_layer(layers, layer, group)
 }
 
+pub proof fn overlap_is_counted(
+  tally: Tally,
+  layers: [Layer],
+  visitors: [u64],
+  a_layer: Int,
+  a: Group,
+  b_layer: Int,
+  b: Group,
+) {
+  require tally.counts(layers, visitors),
+    has_group(layers, a_layer, a),
+    has_group(layers, b_layer, b),
+    a_layer < b_layer
+  claim tally.overlap(
+    Place { layer: a_layer, experiment: a.experiment },
+    a.version,
+    Place { layer: b_layer, experiment: b.experiment },
+    b.version,
+  ) == in_both(layers, visitors, number_of(layers, b_layer, b), number_of(layers, a_layer, a))
+
+  numbering.number_is_in_layer(layers, a_layer, a)
+  numbering.number_is_in_layer(layers, b_layer, b)
+  layers_are_in_order(layers, a_layer + 1, b_layer)
+}
+
+proof fn batches_add_up(
+  before: Tally,
+  after: Tally,
+  layers: [Layer],
+  earlier: [u64],
+  batch: [u64],
+) {
+  require before.counts(layers, earlier), after.suits(layers)
+  require after.has_added(before, layers, batch, first_group(layers, layers.size))
+  claim after.counts(layers, earlier + batch)
+}
+
+// What a group's list of members adds to the counts is what its visitors should.
+proof fn members_are_counted(
+  rows: Rows,
+  layers: [Layer],
+  layer: Int,
+  group: Int,
+  batch: [u64],
+  members: [Member],
+) {
+  require 0 <= layer < layers.size, batch.size <= batch_size
+
+  spec first = first_group(layers, layer)
+
+  require first <= group < first_group(layers, layer + 1), first <= rows.group_count
+  require members == positions(numbers_in(layers[layer], batch), group - first)
+  require have_bits(rows, layers, batch, group)
+
+  claim every member: Member {
+    members.has(member) == (member < batch.size and is_member(layers, batch[member], group))
+  }
+
+  claim members.size == in_both(layers, batch, group, group)
+  claim every other in 0..first {
+    rows.sum(members, other) == in_both(layers, batch, group, other)
+  }
+
+  claim rows.end_before(members, first)
+
+  numbers = numbers_in(layers[layer], batch)
+  prove every i, visitor in batch {
+    is_member(layers, visitor, group) == (numbers[i] == group - first)
+  } by {
+    members_follow_numbers(layers, layer, group, visitor)
+  }
+
+  positions_are_members(layers, numbers, group - first, batch, group, group)
+  prove every other in 0..first {
+    rows.sum(members, other) == in_both(layers, batch, group, other)
+  } by {
+    positions_are_members(layers, numbers, group - first, batch, group, other)
+    prove rows.sum(members, other) == members.count(at => has_member_at(layers, batch, at, other))
+  }
+
+  prove every other in first..group {
+    every member in members { not is_member(layers, batch[member], other) }
+  } by {
+    members_follow_numbers(layers, layer, other, batch[member])
+  }
+}
+
+spec fn has_member_at(layers: [Layer], batch: [u64], at: Int, group: Int) -> Bool {
+  batch.get(at) is some(visitor) and is_member(layers, visitor, group)
+}
+
 // Counting among the positions that a sorter lists is the same as counting among the visitors.
-proof fn positions_are_members(layers: [Layer], layer: Int, group: Int, batch: [u64], other: Int) {
-  require 0 <= layer < layers.size,
-    first_group(layers, layer) <= group < first_group(layers, layer + 1)
-  decreases batch.size
+proof fn positions_are_members(
+  layers: [Layer],
+  numbers: [Int],
+  number: Int,
+  batch: [u64],
+  group: Int,
+  other: Int,
+) {
+  require numbers.size <= batch.size,
+    every i, found in numbers { is_member(layers, batch[i], group) == (found == number) }
+  decreases numbers.size
+  claim positions(numbers, number).count(at => has_member_at(layers, batch, at, other))
+    == in_both(layers, batch[..numbers.size], group, other)
 
-  spec listed = positions(numbers_in(layers[layer], batch), group - first_group(layers, layer))
-  claim listed.size == in_both(layers, batch, group, group)
-
-  if batch.last() is some(last) {
-    rest = batch[..batch.size - 1]
-    positions_are_members(layers, layer, group, rest, other)
-    members_follow_numbers(layers, layer, group, last)
-    prove batch == rest + [last]
-    prove numbers_in(layers[layer], batch)[..batch.size - 1] == numbers_in(layers[layer], rest)
+  if numbers.size > 0 {
+    last = numbers.size - 1
+    positions_are_members(layers, numbers[..last], number, batch, group, other)
+    prove batch[..last + 1] == batch[..last] + [batch[last]]
   }
 }
