@@ -4,6 +4,17 @@ test "hashes don't change from release to release" {
   expect mix(42, experiment_key("button")) == 0x7628_a0f6_2524_9fe1
 }
 
+// The claims use the same keys as the code, so only these would notice a salt being trimmed or cut
+// short, or the library changing how it hashes a long one.
+test "nor do the keys of empty, untidy and long salts" {
+  expect layer_key("") == 0xd5af_ba13_36a3_be4b and experiment_key("") == 0x5a68_f3b1_643c_966f
+  expect layer_key(" Café ") == 0x3a26_5841_492f_e20d
+  expect experiment_key(" Café ") == 0xbb64_e8c8_90bf_cd80
+
+  long = "checkout/free-shipping-threshold/second-run/2027-01-07/returning-visitors"
+  expect layer_key(long) == 0x04c5_5a9d_d889_0c28 and experiment_key(long) == 0x298a_ca12_0ce8_ec4f
+}
+
 test "a layer and an experiment don't share a key" (salt: Text) {
   expect layer_key(salt) != experiment_key(salt)
 }
