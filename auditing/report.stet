@@ -24,6 +24,9 @@ pub data Report { visitors: u32, findings: List<Finding>, gaps: List<Gap> }
 pub type Verdict = fair | flawed | inconclusive
 
 pub fn Report.verdict(self) -> Verdict {
+  claim (result == :fair) == (@findings.size == 0 and @gaps.size == 0)
+  claim (result == :flawed) == (@findings.size > 0)
+
   if not @findings.is_empty() {
     :flawed
   } else if not @gaps.is_empty() {
