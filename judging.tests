@@ -1,0 +1,170 @@
+// Compares what `audit.run` reports with a slow, plain audit, which only asks `assign` about each
+// visitor. It shares the patterns and the measures of surprise, which have tests of their own.
+
+import ./audit { Options, Pattern, Topic }
+import ./auditing/surprise { Crossing }
+import ./buckets { Experiment, Layer, Percent, Plan, Version }
+import ./mixer
+import ./samples { Sketch, experiment, layer, layers_of, shop, weighted }
+
+data Count { topic: Topic, pattern: Pattern, group: Text, seen: Int, surprise: F64 }
+
+// Returns every count that an audit should judge in one pattern.
+fn plain_counts(plan: Plan, pattern: Pattern, visitors: u32) -> List<Count> {
+  var members = Map<Text, Set<u32>>()
+  for index in 0..visitors {
+    for entry in plan.assign(pattern.visitor(index)) {
+      members.get_or_insert("{entry.experiment}={entry.version}", Set()).add(index)
+    }
+  }
+
+  var counts = List<Count>(), earlier = List<(Text, Text, Set<u32>)>()
+  for contents in plan.layers {
+    earlier_layers = copy earlier
+    for tested in contents.experiments {
+      name = tested.name[..]
+      groups = tested.versions.map(version => "{name}={version.name}")
+      sets = groups.map(group => members.get(group) else Set<u32>())
+      entered = sets.sum(set => set.size)
+      traffic = surprise.of_count(entered, visitors, tested.share().units, 10_000)
+      counts.push(Count {
+        topic: :traffic(name),
+        pattern,
+        group: name,
+        seen: entered,
+        surprise: traffic,
+      })
+
+      total = tested.versions.sum(version => Int(version.weight))
+      for i, set in sets {
+        split = surprise.of_count(set.size, entered, tested.versions[i].weight, total)
+        counts.push(Count {
+          topic: :split(name),
+          pattern,
+          group: groups[i],
+          seen: set.size,
+          surprise: split,
+        })
+
+        for (other, other_group, other_set) in earlier_layers {
+          seen = set.intersection(other_set).size
+          group = "{other_group} and {groups[i]}"
+          link = surprise.of_crossing(Crossing {
+            both: seen,
+            only_first: other_set.size - seen,
+            only_second: set.size - seen,
+            neither: Int(visitors) - set.union(other_set).size,
+          })
+
+          counts.push(Count { topic: :link(other, name), pattern, group, seen, surprise: link })
+        }
+
+        earlier.push((name, groups[i], set))
+      }
+    }
+  }
+
+  counts
+}
+
+// Expects a finding for just the topics with a count that's over the limit, each with its strongest
+// count. Returns how many there are.
+fn check_findings(plan: Plan, options: Options) -> Size {
+  counts = Pattern.all.flat_map(pattern => plain_counts(plan, pattern, options.visitors))
+
+  // Each count may be too high or too low, and all of those share the allowance.
+  limit = (2.0 * F64(counts.size) * F64(options.false_alarm_one_in)).log10()
+  accusing = counts.filter(count => count.surprise > limit)
+
+  findings = audit.run(plan, options).findings
+  topics = Set.of(accusing.map(count => count.topic))
+  expect Set.of(findings.map(finding => finding.topic)) == topics and findings.size == topics.size
+  for i, finding in findings {
+    (topic, evidence) = (finding.topic, finding.evidence)
+    expect accusing.has(Count {
+      topic,
+      pattern: evidence.pattern,
+      group: evidence.group,
+      seen: evidence.seen,
+      surprise: evidence.surprise,
+    })
+
+    expect accusing.all(count => count.topic != topic or count.surprise <= evidence.surprise)
+    expect i == 0 or findings[i - 1].evidence.surprise >= evidence.surprise
+  }
+
+  findings.size
+}
+
+test "a plan with copied salts gets the findings of a plain audit" {
+  var layers = shop() + [layer("search", [weighted(experiment("sort", 30, 100), [2, 0, 1, 4])])]
+  layers[1].experiments[0].salt = "button"
+  layers[2].experiments[0].salt = "shipping"
+  layers[2].salt = "home"
+  expect check_findings(Plan.new(layers), Options { visitors: 600 }) == 3
+}
+
+// With no allowance to spare, chance puts some counts just over the limit and others just under it.
+test "so do fair plans whose counts are near the limit" {
+  var found = 0
+  for round in 0..60 {
+    layers = ["a {round}", "b {round}"].map(name => layer(name, [experiment(name, 0, 50)]))
+    found += check_findings(Plan.new(layers), Options { visitors: 150, false_alarm_one_in: 1 })
+  }
+
+  expect found > 0
+}
+
+type FewSketches = [Sketch; 2]
+  where it.all(
+    sketch => sketch.experiments.size <= 4
+      and sketch.experiments.all(outline => outline.first_weights.size <= 4)
+  )
+
+test "so does any plan" (sketches: FewSketches, visitors: u8) {
+  _ = check_findings(Plan.new(layers_of(sketches)), Options { visitors, false_alarm_one_in: 1 })
+}
+
+// Returns the fewest visitors with which the audit says that it can judge all of a plan.
+fn least_without_gaps(plan: Plan) -> u32 {
+  needed = audit.run(plan, Options { visitors: 0 }).gaps[0].visitors_needed
+  visitors = u32(needed.to_int() else panic("it's a whole number"))
+  expect audit.run(plan, Options { visitors: visitors - 1 }).verdict() == :inconclusive
+  expect audit.run(plan, Options { visitors }).verdict() == :fair
+  visitors
+}
+
+test "an audit that leaves no gap notices that the rarest version is never shown" {
+  share: Percent = each(10, 100)
+  weights: List<u32> = each([1, 1], [30, 0, 1], [5, 1, 9])
+  plan = Plan.new([layer("home", [weighted(experiment("a", 0, share), weights)])])
+  rarest = weights.find_last_where(weight => weight == 1) else panic("each has a 1")
+  found = audit.run_with_mixer(
+    plan,
+    Options { visitors: least_without_gaps(plan) },
+    (visitor, key) => {
+      is_robbed = key == mixer.experiment_key("a") and plan.group(0, visitor)?.version == rarest
+      if is_robbed { 0 } else { mixer.mix(visitor, key) }
+    },
+  )
+
+  expect found.findings.map(finding => finding.topic) == [Topic.split("a")]
+}
+
+test "and that two rare groups never meet" {
+  share: Percent = each(30, 100)
+  plan = Plan.new([
+    layer("first", [weighted(experiment("a", 0, share), [4, 1])]),
+    layer("second", [weighted(experiment("b", 0, 40), [2, 1])]),
+  ])
+  found = audit.run_with_mixer(
+    plan,
+    Options { visitors: least_without_gaps(plan) },
+    (visitor, key) => {
+      is_in_both = plan.group(0, visitor)?.version == 1 and plan.group(1, visitor)?.version == 1
+      if is_in_both and key == mixer.experiment_key("b") { 0 } else { mixer.mix(visitor, key) }
+    },
+  )
+
+  expect found.findings.any(finding => finding.topic == :link("a", "b"))
+}
