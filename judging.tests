@@ -125,6 +125,51 @@ test "so does any plan" (sketches: FewSketches, visitors: u8) {
   _ = check_findings(Plan.new(layers_of(sketches)), Options { visitors, false_alarm_one_in: 1 })
 }
 
+// Returns the topic of every group that should have visitors, and of every pair of them in
+// different layers, with the fraction of all visitors that it should have.
+fn plain_shares(layers: [Layer]) -> List<(Topic, F64)> {
+  var shares = List<(Topic, F64)>(), earlier = List<(Int, Text, F64)>()
+  for position, contents in layers {
+    for tested in contents.experiments {
+      total = tested.versions.sum(version => Int(version.weight))
+      for version in tested.versions {
+        share = F64(tested.share().units) / 10_000.0 * F64(version.weight) / F64(total)
+        if share == 0.0 { continue }
+        shares.push((:split(tested.name), share))
+        for (at, other, other_share) in earlier {
+          if at < position {
+            shares.push((:link(other, tested.name), share * other_share))
+          }
+        }
+
+        earlier.push((position, tested.name, share))
+      }
+    }
+  }
+
+  shares
+}
+
+// Expects a gap for just the topics with a group that should get too few visitors.
+fn check_gaps(plan: Plan, visitors: u32) {
+  checks = Pattern.all.size * plain_counts(plan, :sequential, 0).size
+  enough = 2.0 * (2.0 * F64(checks) * 1000.0).ln()
+  small = plain_shares(plan.layers).filter(((_, share)) => share * F64(visitors) < enough)
+
+  gaps = audit.run(plan, Options { visitors, false_alarm_one_in: 1000 }).gaps
+  topics = Set.of(small.map(((topic, _)) => topic))
+  expect Set.of(gaps.map(gap => gap.topic)) == topics and gaps.size == topics.size
+}
+
+test "a plan has a gap for each group and pair that's too small, and no others" {
+  layers = shop() + [layer("search", [experiment("sort", 0, 90), experiment("hint", 90, 90.01)])]
+  check_gaps(Plan.new(layers), each(0, 100, 300, 700, 1500, 3000))
+}
+
+test "so has any plan" (sketches: FewSketches, visitors: u8) {
+  check_gaps(Plan.new(shop() + layers_of(sketches)), 10 * u32(visitors))
+}
+
 // Returns the fewest visitors with which the audit says that it can judge all of a plan.
 fn least_without_gaps(plan: Plan) -> u32 {
   needed = audit.run(plan, Options { visitors: 0 }).gaps[0].visitors_needed
