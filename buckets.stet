@@ -5,13 +5,13 @@ pub module
 import xxh
 import ./layout { Place, are_named_apart, has_experiment, has_name }
 import ./mixer
-import ./slots { vacant_spans_fit }
 import ./product
 import ./router { Router, assignments_for, version_for }
 import ./shortcuts {
   Address, Shortcuts, answers_are_right, bank_size, marks_are_right, names_are_found, vacant,
   vacant_marks_are_right, versions_are_right,
 }
+import ./slots { vacant_spans_fit }
 
 pub type Percent = layout.Percent
 pub type Span = layout.Span
@@ -71,7 +71,7 @@ pub inline fn Plan.version(self, experiment: Str, visitor: u64) -> Str? fails Re
 
   claim never panics
 
-  // Finding the name takes three multiplications, and more if it's long.
+  // Finding the name takes three multiplications, and one more for each eight bytes of a long one.
   spec lookup = 3 + if experiment.size <= 24 { 0 } else { experiment.size / 8 }
   claim product.count()
     <= lookup + if @shortcuts.doubts_version(experiment, visitor) { 10 } else { 4 }
@@ -166,6 +166,7 @@ pub inline fn Plan.group(self, layer: Int, visitor: u64) -> Group? {
 // Which spans are vacant depends on the other experiments. So save `@layers` afterward, and start
 // from that next time, or a later change to them would move this one's new visitors.
 pub fn Plan.widen(edit self, experiment: Str, share: Percent) fails Refusal {
+  // It's only refused for these three reasons.
   claim if not has_experiment(old @layers, experiment) { fails :unknown_experiment(experiment) }
   claim every layer in old @layers {
     every asked in layer.experiments {
@@ -181,6 +182,7 @@ pub fn Plan.widen(edit self, experiment: Str, share: Percent) fails Refusal {
     }
   }
 
+  // Nobody who's in an experiment moves, and only the one that's named grows.
   claim if fails { identical(self, old self) }
   claim @layers.size == old @layers.size
   claim every i, layer in @layers { layer.includes((old @layers)[i]) }

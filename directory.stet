@@ -9,6 +9,7 @@ import ./product
 pub type Directory<T: Plain> { entries: List<Entry<T>>, shift: Shift, names: List<Text> }
   claim is_searchable(@entries, @shift, @names)
 
+// `name` is only there for proofs, and takes no room.
 type Entry<T: Plain> { digest: Digest, long_name: Size, value: T, name: ProofOnly<Text> }
 type Shift = Int where 1 <= it <= 63
 
@@ -44,6 +45,7 @@ pub fn Directory.new(pairs: [(Str, T)], filler: T) -> Directory<T> {
   Directory { entries, shift: 64 - bits, names }
 }
 
+// Returns the first unused entry from `home` on, in a table of 2^bits entries.
 fn first_unused<T: Plain>(entries: [Entry<T>], home: Int, bits: ProofOnly<Int>) -> Int {
   proved require 1 <= bits <= 63 and entries.size == 1 << bits and 0 <= home < entries.size
   proved require any entry in entries { not entry.is_used() }

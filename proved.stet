@@ -3,9 +3,9 @@
 import ./auditing/numbering { has_group, is_member, number_of }
 import ./auditing/patterns { Pattern }
 import ./auditing/tally { Tally, overlap_is_counted, size_is_counted }
-import ./mixer
 import ./buckets { Assignment, Group, Percent, Plan }
 import ./layout { Experiment, Layer, Place, has_experiment }
+import ./mixer
 import ./router { assignment_for, belongs, version_for }
 
 // Two plans that are made from the same layers agree about every visitor.
@@ -65,8 +65,7 @@ pub fn widen_moves_nobody(
   plan.group(layer, visitor) == before
 }
 
-// The rest say the same of `version` and `assign`, which are what callers use.
-
+// The same laws hold of `version` and `assign`, which are what most callers use.
 pub proof fn same_plan_same_names(a: Plan, b: Plan, name: Str, visitor: u64) {
   require a.layers == b.layers
   claim a.assign(visitor) == b.assign(visitor)

@@ -1,5 +1,7 @@
 // A layer, worked out into the tables that assignment reads.
 
+part proofs/router
+
 import ./layout { Assignment, Experiment, Layer, Refusal }
 import ./mixer
 import ./slots { Slot, SlotTable, slot_count }
@@ -41,6 +43,14 @@ pub spec fn belongs(layer: Layer, visitor: u64, group: Group) -> Bool {
   layer.experiments.get(group.experiment) is some(experiment)
     and experiment.covers(draw(visitor, mixer.layer_key(layer.salt), slot_count))
     and shows(experiment, visitor, group.version)
+}
+
+// Whether `found` is a group that the visitor belongs in, or is none and there's no such group.
+pub spec fn is_group_of(layer: Layer, visitor: u64, found: Group?) -> Bool {
+  match found {
+    some(group) => belongs(layer, visitor, group)
+    none => every group: Group { not belongs(layer, visitor, group) }
+  }
 }
 
 pub spec fn shows(experiment: Experiment, visitor: u64, version: Int) -> Bool {
@@ -88,94 +98,4 @@ pub spec fn Router.describes(self, layer: Layer) -> Bool {
 
 spec fn Route.describes(self, experiment: Experiment) -> Bool {
   @key == mixer.experiment_key(experiment.salt) and @split.describes(experiment)
-}
-
-// Going by names gives the same answer as going by positions. `found` is the visitor's group.
-pub proof fn version_follows_group(layer: Layer, index: Int, visitor: u64, found: Group?) {
-  require layer.is_exclusive(), 0 <= index < layer.experiments.size
-  require match found {
-    some(group) => belongs(layer, visitor, group)
-    none => every group: Group { not belongs(layer, visitor, group) }
-  }
-
-  spec experiment = layer.experiments[index]
-  claim if found is some(group) and group.experiment == index {
-    version_for(layer, experiment, visitor) == experiment.versions[group.version].name
-  } else {
-    version_for(layer, experiment, visitor) is none
-  }
-
-  unfold version_for(layer, experiment, visitor)
-  first = range_list(0, experiment.versions.size).find_where(at => shows(experiment, visitor, at))
-  if found is some(group) {
-    if group.experiment == index {
-      prove range_list(0, experiment.versions.size)[group.version] == group.version
-      if first is some(version) {
-        shows_one_version(experiment, visitor, version, group.version)
-      }
-
-      prove first == group.version
-    } else {
-      is_in_no_other(layer, group.experiment, index, visitor)
-    }
-  } else if first is some(version) {
-    prove not belongs(layer, visitor, Group { experiment: index, version })
-  }
-}
-
-pub proof fn assignment_follows_group(layer: Layer, visitor: u64, found: Group?) {
-  require layer.is_exclusive()
-  require match found {
-    some(group) => belongs(layer, visitor, group)
-    none => every group: Group { not belongs(layer, visitor, group) }
-  }
-
-  claim match found {
-    some(group) => assignment_for(layer, visitor) is some(assignment)
-      and assignment.experiment == layer.experiments[group.experiment].name
-      and assignment.version == layer.experiments[group.experiment].versions[group.version].name
-    none => assignment_for(layer, visitor) is none
-  }
-
-  unfold assignment_for(layer, visitor)
-  prove every index in 0..layer.experiments.size {
-    (version_for(layer, layer.experiments[index], visitor) is not none)
-      == (found is some(group) and group.experiment == index)
-  } by {
-    version_follows_group(layer, index, visitor, found)
-  }
-
-  if found is some(group) {
-    version_follows_group(layer, group.experiment, visitor, found)
-  }
-}
-
-pub proof fn shows_one_version(experiment: Experiment, visitor: u64, a: Int, b: Int) {
-  require shows(experiment, visitor, a), shows(experiment, visitor, b)
-  claim a == b
-
-  prove experiment.weight_before(min(a, b) + 1) <= experiment.weight_before(max(a, b)) or a == b
-}
-
-pub proof fn is_in_no_other(layer: Layer, entered: Int, other: Int, visitor: u64) {
-  spec slot = draw(visitor, mixer.layer_key(layer.salt), slot_count)
-
-  require layer.is_exclusive(),
-    0 <= entered < layer.experiments.size,
-    0 <= other < layer.experiments.size
-  require layer.experiments[entered].covers(slot), other != entered
-
-  claim version_for(layer, layer.experiments[other], visitor) is none
-
-  prove 0 <= slot < slot_count
-  prove layout.is_taken_at_most_once(layer.experiments, slot)
-  unfold version_for(layer, layer.experiments[other], visitor)
-}
-
-pub proof fn router_is_right(router: Router, layer: Layer, visitor: u64) {
-  require router.describes(layer)
-  claim match router.group(visitor, mixer.mix) {
-    some(group) => belongs(layer, visitor, group)
-    none => every group: Group { not belongs(layer, visitor, group) }
-  }
 }

@@ -2,7 +2,7 @@
 
 import ../layout { Experiment, Layer }
 import ../mixer
-import ../router { Group, belongs, draw, shows }
+import ../router { Group, belongs, draw, is_group_of, shows }
 import ../slots { slot_count }
 
 // Whether a mixer is the one that assigns real visitors.
@@ -109,10 +109,7 @@ pub proof fn members_follow_group(
   found: Group?,
 ) {
   require has_group(layers, layer, group), layers[layer].is_exclusive()
-  require match found {
-    some(other) => belongs(layers[layer], visitor, other)
-    none => every other: Group { not belongs(layers[layer], visitor, other) }
-  }
+  require is_group_of(layers[layer], visitor, found)
 
   claim is_member(layers, visitor, number_of(layers, layer, group)) == (found == group)
 
@@ -131,10 +128,7 @@ pub proof fn members_follow_group(
 
 pub proof fn number_follows_group(layer: Layer, visitor: u64, found: Group?) {
   require layer.is_exclusive()
-  require match found {
-    some(group) => belongs(layer, visitor, group)
-    none => every group: Group { not belongs(layer, visitor, group) }
-  }
+  require is_group_of(layer, visitor, found)
 
   claim match found {
     some(group) => number_in(layer, visitor)

@@ -1,0 +1,84 @@
+// Why a visitor's group decides the names that they're given.
+
+part of router
+
+// Going by names gives the same answer as going by positions.
+pub proof fn version_follows_group(layer: Layer, index: Int, visitor: u64, found: Group?) {
+  require layer.is_exclusive(), 0 <= index < layer.experiments.size
+  require is_group_of(layer, visitor, found)
+
+  spec experiment = layer.experiments[index]
+  claim if found is some(group) and group.experiment == index {
+    version_for(layer, experiment, visitor) == experiment.versions[group.version].name
+  } else {
+    version_for(layer, experiment, visitor) is none
+  }
+
+  unfold version_for(layer, experiment, visitor)
+  first = range_list(0, experiment.versions.size).find_where(at => shows(experiment, visitor, at))
+  if found is some(group) {
+    if group.experiment == index {
+      prove range_list(0, experiment.versions.size)[group.version] == group.version
+      if first is some(version) {
+        shows_one_version(experiment, visitor, version, group.version)
+      }
+
+      prove first == group.version
+    } else {
+      is_in_no_other(layer, group.experiment, index, visitor)
+    }
+  } else if first is some(version) {
+    prove not belongs(layer, visitor, Group { experiment: index, version })
+  }
+}
+
+pub proof fn assignment_follows_group(layer: Layer, visitor: u64, found: Group?) {
+  require layer.is_exclusive()
+  require is_group_of(layer, visitor, found)
+
+  claim match found {
+    some(group) => assignment_for(layer, visitor) is some(assignment)
+      and assignment.experiment == layer.experiments[group.experiment].name
+      and assignment.version == layer.experiments[group.experiment].versions[group.version].name
+    none => assignment_for(layer, visitor) is none
+  }
+
+  unfold assignment_for(layer, visitor)
+  prove every index in 0..layer.experiments.size {
+    (version_for(layer, layer.experiments[index], visitor) is not none)
+      == (found is some(group) and group.experiment == index)
+  } by {
+    version_follows_group(layer, index, visitor, found)
+  }
+
+  if found is some(group) {
+    version_follows_group(layer, group.experiment, visitor, found)
+  }
+}
+
+pub proof fn shows_one_version(experiment: Experiment, visitor: u64, a: Int, b: Int) {
+  require shows(experiment, visitor, a), shows(experiment, visitor, b)
+  claim a == b
+
+  prove experiment.weight_before(min(a, b) + 1) <= experiment.weight_before(max(a, b)) or a == b
+}
+
+pub proof fn is_in_no_other(layer: Layer, entered: Int, other: Int, visitor: u64) {
+  spec slot = draw(visitor, mixer.layer_key(layer.salt), slot_count)
+
+  require layer.is_exclusive(),
+    0 <= entered < layer.experiments.size,
+    0 <= other < layer.experiments.size
+  require layer.experiments[entered].covers(slot), other != entered
+
+  claim version_for(layer, layer.experiments[other], visitor) is none
+
+  prove 0 <= slot < slot_count
+  prove layout.is_taken_at_most_once(layer.experiments, slot)
+  unfold version_for(layer, layer.experiments[other], visitor)
+}
+
+pub proof fn router_is_right(router: Router, layer: Layer, visitor: u64) {
+  require router.describes(layer)
+  claim is_group_of(layer, visitor, router.group(visitor, mixer.mix))
+}
