@@ -268,10 +268,6 @@ fn check_names(layers: [Layer]) fails Refusal {
       layer_names.has(name) == any done in layers[..i] { done.name == name }
     }
 
-    invariant every name: Text {
-      experiment_names.has(name) == has_experiment(layers[..i], name)
-    }
-
     add_name(edit layer_names, layer.name)
     for m, experiment in layer.experiments {
       invariant every name: Text {
@@ -298,10 +294,6 @@ fn check_version_names(experiment: Experiment) fails Refusal {
   for i, version in experiment.versions {
     invariant every name: Text {
       names.has(name) == any done in experiment.versions[..i] { done.name == name }
-    }
-
-    invariant every m in 0..i {
-      every n in 0..m { experiment.versions[m].name != experiment.versions[n].name }
     }
 
     add_name(edit names, version.name)

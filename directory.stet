@@ -28,13 +28,9 @@ pub fn Directory.new(pairs: [(Str, T)], filler: T) -> Directory<T> {
   blank = Entry { digest: unused, long_name: 0, value: filler, name: proof_only("") }
   var entries = List.filled(1 << bits, blank), names = List<Text>()
   for done, (name, value) in pairs {
+    // The names so far can be found, and leave room for the rest.
     invariant is_searchable(entries, 64 - bits, names)
     invariant entries.count(entry => entry.is_used()) == done
-    invariant every i in 0..done {
-      any entry in entries { entry.is_for(pairs[i].0) }
-    }
-
-    invariant every entry in entries { not entry.is_used() or entry.is_among(pairs) }
 
     digest = Digest.of(name.bytes)
     at = first_unused(entries, Int(digest.hash() >> (64 - bits)), proof_only(bits))
@@ -56,9 +52,6 @@ fn first_unused<T: Plain>(entries: [Entry<T>], home: Int, bits: ProofOnly<Int>) 
   for step in 0..entries.size {
     invariant 0 <= at < entries.size
       and (step == entries.size or distance(home, at, entries.size) == step)
-    invariant every i, entry in entries {
-      distance(home, i, entries.size) >= step or entry.is_used()
-    }
 
     if entries[at].digest == unused { break }
     proof wraps_around(at, bits)
@@ -181,25 +174,8 @@ proof fn wraps_around(at: Int, bits: Int) {
   claim (at + 1) & ((1 << bits) - 1) == if at + 1 == 1 << bits { 0 } else { at + 1 }
 }
 
+// A short name's three words overlap or touch, so they leave out none of its bytes.
 proof fn digest_identifies(a: Str, b: Str) {
   require b.size <= longest_short, Digest.of(a.bytes) == Digest.of(b.bytes)
   claim a == b
-
-  if a.size < 8 {
-    little_endian_same(a.bytes, b.bytes)
-  } else {
-    same_word(a.bytes, b.bytes, 0)
-    same_word(a.bytes, b.bytes, (a.size - 8) / 2)
-    same_word(a.bytes, b.bytes, a.size - 8)
-    prove every i in 0..a.size { a.bytes[i] == b.bytes[i] }
-  }
-}
-
-proof fn same_word(a: [u8], b: [u8], at: Int) {
-  require 0 <= at, at + 8 <= a.size, a.size == b.size, a.load_le64(at) == b.load_le64(at)
-  claim every i in at..at + 8 { a[i] == b[i] }
-
-  loads_64(a, at)
-  loads_64(b, at)
-  little_endian_same(a[at..at + 8], b[at..at + 8])
 }

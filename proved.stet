@@ -78,8 +78,6 @@ pub proof fn version_agrees_with_assign(plan: Plan, name: Str, shown: Str, visit
     == (has_experiment(plan.layers, name) and plan.version(name, visitor) == shown)
 
   wanted = Assignment { experiment: name, version: shown }
-  prove plan.assign(visitor).has(wanted)
-    == any layer in plan.layers { assignment_for(layer, visitor) == wanted }
   prove every layer in plan.layers {
     (assignment_for(layer, visitor) == wanted) == any experiment in layer.experiments {
       experiment.name == name and version_for(layer, experiment, visitor) == shown
@@ -95,19 +93,6 @@ proof fn assignment_has_version(layer: Layer, wanted: Assignment, visitor: u64) 
     experiment.name == wanted.experiment
       and version_for(layer, experiment, visitor) == wanted.version
   }
-
-  unfold assignment_for(layer, visitor)
-  if layer.experiments.find_where(tried => version_for(layer, tried, visitor) is not none)
-      is some(entered) {
-    unfold version_for(layer, layer.experiments[entered], visitor)
-    prove every other in 0..layer.experiments.size {
-      if other != entered {
-        version_for(layer, layer.experiments[other], visitor) is none
-      }
-    } by {
-      router.is_in_no_other(layer, entered, other, visitor)
-    }
-  }
 }
 
 // Nobody is shown a version of two experiments in one layer.
@@ -121,7 +106,6 @@ pub proof fn one_version_in_a_layer(plan: Plan, position: Int, a: Int, b: Int, v
   claim plan.version(layer.experiments[a].name, visitor) is none
     or plan.version(layer.experiments[b].name, visitor) is none
 
-  unfold version_for(layer, layer.experiments[a], visitor)
   if version_for(layer, layer.experiments[a], visitor) is not none {
     router.is_in_no_other(layer, a, b, visitor)
   }
@@ -161,9 +145,6 @@ proof fn version_survives(
   claim if version_for(old_layer, narrow, visitor) is some(shown) {
     version_for(new_layer, wide, visitor) == shown
   }
-
-  unfold version_for(old_layer, narrow, visitor)
-  unfold version_for(new_layer, wide, visitor)
 }
 
 proof fn layers_keep_versions(before: [Layer], after: [Layer], visitor: u64) {
@@ -174,8 +155,6 @@ proof fn layers_keep_versions(before: [Layer], after: [Layer], visitor: u64) {
         version_for(after[i], after[i].experiments[j], visitor) == shown
       }
     }
-  } by {
-    version_survives(layer, narrow, after[i], after[i].experiments[j], visitor)
   }
 }
 

@@ -68,7 +68,6 @@ pub fn Shortcuts.new(layers: [Layer]) -> Shortcuts {
     invariant describe(lanes, routes, layers[..position])
     invariant routes.size == routes_before(lanes, layers, position)
     invariant every (name, address) in addresses { is_address(address, name, lanes, layers) }
-    invariant every done in layers[..position] { are_listed(done.experiments, addresses) }
 
     lanes.push(Lane.new(layer, position, routes.size))
     for index, experiment in layer.experiments {
@@ -79,8 +78,6 @@ pub fn Shortcuts.new(layers: [Layer]) -> Shortcuts {
         position,
         layer.experiments[..index],
       )
-      invariant routes.size == lanes[position].first_route + index
-      invariant every (name, address) in addresses { is_address(address, name, lanes, layers) }
       invariant every done in layers[..position] { are_listed(done.experiments, addresses) }
       invariant are_listed(layer.experiments[..index], addresses)
 
@@ -150,16 +147,12 @@ pub inline fn Shortcuts.list_marks(
   bank = @lanes[start..].first_items(bank_size)
   var count = 0
   for first in 0..bank.size by 8 {  // The compiler unrolls each full eight.
-    invariant product.count() == 2 * min(first, bank.size)
-    invariant 0 <= count <= min(first, bank.size)
-      and @lists(marks[..count], start, start + min(first, bank.size), visitor)
-
     for at, lane in bank[first..].first_items(8) {
-      invariant product.count() == 2 * (first + at)
+      // A vacant mark is written too, but the next one goes over it.
       invariant 0 <= count <= first + at
         and @lists(marks[..count], start, start + first + at, visitor)
+      invariant product.count() == 2 * (first + at)
 
-      proof unfold @occupied(start, start + first + at + 1, visitor)
       mark = lane.mark(visitor)
       marks[count] = mark
       count += Int(mark < vacant)

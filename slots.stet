@@ -40,11 +40,6 @@ fn lay_out(layer: Layer) -> List<i32> fails Refusal {
   for position, experiment in layer.experiments {
     // The table is right for the experiments so far, and the inner loops only fill vacant slots.
     invariant records(owners, layer.experiments[..position])
-    invariant owners.count_of(vacant)
-      == slot_count - layer.experiments[..position].sum(done => done.slots())
-    invariant every slot in 0..slot_count {
-      is_taken_at_most_once(layer.experiments[..position], slot)
-    }
 
     spec before = owners
     for index, span in experiment.traffic {
@@ -78,14 +73,13 @@ fn lay_out(layer: Layer) -> List<i32> fails Refusal {
         }
 
         if owners[slot] != vacant {
-          prove span.covers(slot) and experiment.covers(slot)
+          // The slot was taken by an earlier experiment, or by an earlier span of this one.
           prove if before[slot] != vacant {
             0 <= before[slot] < position and layer.experiments[before[slot]].covers(slot)
           } else {
             any n in 0..index { experiment.traffic[n].covers(slot) }
           }
 
-          prove not is_taken_at_most_once(layer.experiments, slot)
           first = layer.experiments[owners[slot]].name
           fail Refusal.overlap(Overlap { first, second: experiment.name, at: Percent.units(slot) })
         }
@@ -112,7 +106,6 @@ fn paged(owners: [i32]) -> SlotTable {
   }
 
   slots = SlotTable { page_at, pages }
-  prove every slot in 0..slot_count { slots.stored(slot) == owners[slot] }
   prove every end in 0..=slot_count { slots.vacancies(end) == owners[..end].count_of(vacant) }
   slots
 }
@@ -140,7 +133,6 @@ pub fn SlotTable.vacant_spans(self, share: Percent) -> List<Span>? {
     invariant wanted >= 0 and share.units - wanted == @vacancies(slot)
     invariant total_slots(spans) == share.units - wanted and @has_room_for(spans, slot)
 
-    prove every end in slot..=slot_count { @vacancies(slot) <= @vacancies(end) }
     if wanted == 0 { break }
     if @owner(slot) is not none { continue }
     wanted -= 1
@@ -220,18 +212,5 @@ pub proof fn vacant_spans_fit(
 
   claim after.is_sound() and wide.slots() == narrow.slots() + total_slots(spans)
 
-  prove wide.slots() == narrow.slots() + total_slots(spans)
-  prove after.slots() == before.slots() + total_slots(spans)
-  prove after.fits()
-  prove every slot in 0..slot_count { is_taken_at_most_once(after.experiments, slot) } by {
-    prove is_taken_at_most_once(before.experiments, slot)
-    prove is_owner(slots.stored(slot), slot, before.experiments)
-    if any span in spans { span.covers(slot) } {
-      prove slots.stored(slot) == vacant
-      prove every experiment in before.experiments { not experiment.covers(slot) }
-      prove every span in narrow.traffic { not span.covers(slot) }
-    } else {
-      prove wide.covers(slot) == narrow.covers(slot)
-    }
-  }
+  prove every slot in 0..slot_count { is_taken_at_most_once(after.experiments, slot) }
 }

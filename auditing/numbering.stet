@@ -72,17 +72,6 @@ pub proof fn members_follow_numbers(layers: [Layer], layer: Int, group: Int, vis
     == (number_in(layers[layer], visitor) == group - first_group(layers, layer))
 
   unfold is_member(layers, visitor, group)
-  prove every i in 0..layers.size {
-    i == layer
-      or number_in(layers[i], visitor) < 0
-      or first_group(layers, i) + number_in(layers[i], visitor) != group
-  } by {
-    if i < layer {
-      layers_are_in_order(layers, i + 1, layer)
-    } else if i > layer {
-      layers_are_in_order(layers, layer + 1, i)
-    }
-  }
 }
 
 // The number of a group in the whole plan.
@@ -113,17 +102,8 @@ pub proof fn members_follow_group(
 
   claim is_member(layers, visitor, number_of(layers, layer, group)) == (found == group)
 
-  experiments = layers[layer].experiments
-  groups_are_in_order(experiments, group.experiment, experiments.size)
   members_follow_numbers(layers, layer, number_of(layers, layer, group), visitor)
   number_follows_group(layers[layer], visitor, found)
-  if found is some(other) and other.experiment != group.experiment {
-    groups_are_in_order(
-      experiments,
-      min(other.experiment, group.experiment),
-      max(other.experiment, group.experiment),
-    )
-  }
 }
 
 pub proof fn number_follows_group(layer: Layer, visitor: u64, found: Group?) {
@@ -137,22 +117,16 @@ pub proof fn number_follows_group(layer: Layer, visitor: u64, found: Group?) {
     none => number_in(layer, visitor) == -1
   }
 
-  unfold number_in(layer, visitor)
   slot = draw(visitor, mixer.layer_key(layer.salt), slot_count)
-  prove 0 <= slot < slot_count
   prove layout.is_taken_at_most_once(layer.experiments, slot)
   if layer.experiments.find_where(experiment => experiment.covers(slot)) is some(index) {
     experiment = layer.experiments[index]
-    groups_are_in_order(layer.experiments, index, layer.experiments.size)
     first = range_list(0, experiment.versions.size).find_where(at => shows(experiment, visitor, at))
     if found is some(group) {
-      prove group.experiment == index
       prove range_list(0, experiment.versions.size)[group.version] == group.version
       if first is some(version) {
         router.shows_one_version(experiment, visitor, version, group.version)
       }
-
-      prove first == group.version
     } else if first is some(version) {
       prove not belongs(layer, visitor, Group { experiment: index, version })
     }
@@ -172,7 +146,4 @@ pub proof fn number_is_in_layer(layers: [Layer], layer: Int, group: Group) {
     <= number_of(layers, layer, group)
     < first_group(layers, layer + 1)
     <= first_group(layers, layers.size)
-
-  groups_are_in_order(layers[layer].experiments, group.experiment, layers[layer].experiments.size)
-  layers_are_in_order(layers, layer + 1, layers.size)
 }

@@ -54,9 +54,6 @@ pub fn Overlaps.new(earlier: [Size]) -> Overlaps {
       and size >= 0
       and starts.is_sorted()
       and every start in starts { start <= size }
-    invariant every i in 0..group {
-      (if i + 1 == group { size } else { Int(starts[i + 1]) }) - starts[i] == earlier[i]
-    }
 
     starts.push(size)
     size += count
@@ -115,7 +112,6 @@ pub fn Rows.clear(edit self) {
     every group: Size { @bit(member, group) == 0 }
   }
 
-  proof blank_row_has_no_bits()
   for edit rows in @panels { rows.fill([0; 64]) }
 }
 
@@ -147,7 +143,6 @@ pub fn Overlaps.add(edit self, edit rows: Rows, group: Size, edit members: List<
 
   count = members.size
   members.grow_to(count.round_up(8), nobody)
-  proof if rows.end_before(listed, earlier) { padding_adds_nothing(rows, listed, members, earlier) }
   @add_panels(rows, group, members)
   proof if rows.end_before(listed, earlier) {
     only_one_group_grows(old self, self, group, rows, listed)
@@ -172,7 +167,6 @@ inline fn Overlaps.add_panels(edit self, rows: Rows, group: Size, members: [Memb
   start = @starts[group]
   earlier = @starts[group + 1] - start
   for panel in 0..earlier.ceil_div(panel_size) {
-    invariant @cells.size == old @cells.size
     invariant every at, cell in @cells {
       cell
         == (old @cells)[at]
@@ -186,13 +180,6 @@ inline fn Overlaps.add_panels(edit self, rows: Rows, group: Size, members: [Memb
     first = start + panel * panel_size
     width = min(earlier - panel * panel_size, panel_size).round_up(64)
     add_all_rows(edit @cells[first..first + width], rows.panels[panel], members)
-    prove first + width == min(to, from + (panel + 1) * panel_size)
-    prove every at in first..first + width {
-      rows.sum(members, at - from) == column_sum(rows.panels[panel], members, at - first)
-    } by {
-      prove (at - from) / panel_size == panel and (at - from) % panel_size == at - first
-      unfold rows.sum(members, at - from)
-    }
   }
 }
 
@@ -200,12 +187,7 @@ inline fn add_all_rows(edit cells: [u16], rows: [Row], members: [Member]) {
   claim every at, cell in cells { cell == (old cells)[at] + column_sum(rows, members, at) }
 
   for from in 0..members.size by most_at_once {
-    invariant every at, cell in cells {
-      cell == (old cells)[at] + column_sum(rows, members[..min(from, members.size)], at)
-    }
-
     some_members = members[from..].first_items(most_at_once)
-    prove members[..from + some_members.size] == members[..from] + some_members
     add_rows(edit cells, rows, some_members)
   }
 }
@@ -229,7 +211,6 @@ inline fn Rows.add(edit self, group: Size, members: [Member]) {
   spec before = panel
   bit = u8(1) << (group % panel_size / 64)
   for done, member in members {
-    invariant panel.size == before.size and every i in 0..done { members[i] < panel.size }
     invariant every m: Member {
       every column in 0..panel_size {
         m >= panel.size
@@ -242,9 +223,7 @@ inline fn Rows.add(edit self, group: Size, members: [Member]) {
       }
     }
 
-    spec row = panel.get(member) else [u8(0); 64]
     panel[member][group % 64] |= bit
-    proof one_bit_is_set(row, panel[member], group % panel_size)
   }
 }
 
@@ -318,7 +297,6 @@ inline fn read_sums(digits: [Row; 8], bit: Int) -> [u8; 64] {
       }
 
       proof mask_reads_bit(digits[place], bit, k)
-      proof digit_is_added(sums[k], place)
       sums[k] = if digits[place][k] & mask != 0 { sums[k] | (u8(1) << place) } else { sums[k] }
     }
   }
@@ -342,7 +320,6 @@ inline fn add_two(edit digit: Row, a: Row, b: Row) -> Row {
     digit[k] ^= a[k] ^ b[k]
   }
 
-  proof rows_add_up(old digit, a, b, digit, carry)
   carry
 }
 

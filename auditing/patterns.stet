@@ -62,5 +62,5 @@ fn hex_characters(n: u64) -> u64 {
 // A visitor who was counted twice would make a fair plan look less likely than it is.
 pub proof fn visitors_differ(pattern: Pattern, a: u32, b: u32) {
   require a != b
-  claim pattern.visitor(a) != pattern.visitor(b) by { cases pattern }
+  claim pattern.visitor(a) != pattern.visitor(b)
 }

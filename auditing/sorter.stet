@@ -35,9 +35,6 @@ pub fn Sorter.new(plan: Plan) -> Sorter {
   var routes = List<Route>(), most_groups = 0
   for position, layer in plan.layers {
     invariant routes.size == route_count(plan.layers[..position])
-    invariant every i in 0..position {
-      has_routes(routes, route_count(plan.layers[..i]), plan.layers[i].experiments)
-    }
 
     invariant every done in plan.layers[..position] { group_count(done.experiments) <= most_groups }
 
@@ -101,7 +98,6 @@ pub simd fn Sorter.sort(
   edit entrants = @entrants[..visitors.size]
   var count = 0
   for i, cell in cells {
-    invariant 0 <= count <= i
     invariant every entrant in entrants[..count] {
       entrant.member < i and entrant.mark == lane.marks[cells[entrant.member]]
     }
@@ -118,11 +114,7 @@ pub simd fn Sorter.sort(
       number_follows_group(plan.layers[layer], visitors[i], none)
     }
 
-    spec before = entrants[..count]
     entrants[count] = Entrant { member: Member(i), mark }
-    prove entrants[..count] == before
-    prove entrants[..count + 1][..count] == before
-    prove numbers[..i + 1][..i] == numbers[..i]
     count += Int(mark < vacant)
   }
 
@@ -162,12 +154,10 @@ pub simd fn Sorter.sort(
   }
 
   for i, group in groups {
-    invariant @members.size == outside + 1
     invariant if is_own_mixer(mix) {
       every n in 0..outside { @members[n] == picked(entrants[..i], numbers, n) }
     }
 
-    prove entrants[..i + 1][..i] == entrants[..i]
     @members[group].push(entrants[i].member)
   }
 

@@ -38,16 +38,9 @@ pub fn Tally.new(
   // The last layer's groups need no bits, since no layer comes after to count them.
   var rows = Rows.new(tally.first_groups.last().map(firsts => firsts[0]) else 0)
   var sorter = Sorter.new(plan)
-  prove every layer in 0..plan.layers.size {
-    first_group(plan.layers, layer) <= rows.group_count
-  } by {
-    layers_are_in_order(plan.layers, layer, plan.layers.size - 1)
-  }
+  prove every layer in 0..plan.layers.size { first_group(plan.layers, layer) <= rows.group_count }
 
-  spec bit_count = rows.group_count
   for start in 0..Int(visitors) by batch_size {
-    invariant tally.suits(plan.layers) and tally.pattern == pattern and tally.visitors == visitors
-    invariant sorter.suits(plan.layers) and rows.group_count == bit_count
     invariant if is_own_mixer(mix) {
       sorter.is_empty() and tally.counts(plan.layers, pattern.first(min(start, visitors)))
     }
@@ -60,8 +53,6 @@ pub fn Tally.new(
     spec before = tally
     prove if is_own_mixer(mix) { before.counts(plan.layers, pattern.first(start)) }
     for layer in 0..plan.layers.size {
-      invariant tally.suits(plan.layers) and tally.pattern == pattern and tally.visitors == visitors
-      invariant sorter.suits(plan.layers) and rows.group_count == bit_count
       invariant if is_own_mixer(mix) {
         next = first_group(plan.layers, layer)
         sorter.is_empty()
@@ -112,8 +103,6 @@ inline fn Tally.add_layer(
   proof layers_are_in_order(layers, layer + 1, layers.size)
   for group in first..end {
     invariant @suits(layers) and @pattern == old @pattern and @visitors == old @visitors
-    invariant sorter.suits(layers) and rows.group_count == old rows.group_count
-    invariant sorter.members.size == old sorter.members.size
     invariant every n, listed in sorter.members {
       if n < group - first { listed.size == 0 } else { listed == (old sorter.members)[n] }
     }
@@ -163,11 +152,6 @@ fn Tally.empty(layers: [Layer], pattern: Pattern, visitors: u32) -> Tally {
     var firsts: List<Size> = [earlier.size]
     for index, experiment in layer.experiments {
       invariant firsts.size == index + 1 and earlier.size == firsts[index]
-      invariant every i in 0..position {
-        every group in first_group(layers, i)..first_group(layers, i + 1) {
-          earlier.get(group) == first_group(layers, i)
-        }
-      }
 
       invariant every group in first_group(layers, position)..earlier.size {
         earlier[group] == first_group(layers, position)

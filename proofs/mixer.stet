@@ -7,6 +7,7 @@ pub proof fn hashes_differ(a: u64, b: u64, key: u64) {
   require a != b
   claim mix(a, key) != mix(b, key)
 
+  // One hash would lead back to both.
   mix_is_undone(a, key)
   mix_is_undone(b, key)
 }
@@ -22,7 +23,6 @@ proof fn mix_is_undone(visitor: u64, key: u64) {
 
   stirred = u64(stir(visitor ^ key))
   first = product.low(stirred, 0xbf58_476d_1ce4_e5b9)
-  shifts_are_undone(visitor ^ key)
   product_is_undone(stirred, 0xbf58_476d_1ce4_e5b9, 0x96de_1b17_3f11_9089)
   shifts_are_undone(first)
   product_is_undone(first ^ (first >> 27), 0x94d0_49bb_1331_11eb, 0x3196_42b2_d24d_8ec3)
@@ -46,6 +46,5 @@ proof fn product_is_undone(n: u64, factor: u64, inverse: u64) {
   lost = Int(n) * factor / wrap
   excess = Int(factor) * inverse / wrap
   prove product.low(n, factor) == Int(n) * factor - lost * wrap
-  prove Int(factor) * inverse == 1 + excess * wrap
   prove Int(product.low(n, factor)) * inverse == n + (n * excess - lost * inverse) * wrap
 }

@@ -14,7 +14,6 @@ pub proof fn version_follows_group(layer: Layer, index: Int, visitor: u64, found
     version_for(layer, experiment, visitor) is none
   }
 
-  unfold version_for(layer, experiment, visitor)
   first = range_list(0, experiment.versions.size).find_where(at => shows(experiment, visitor, at))
   if found is some(group) {
     if group.experiment == index {
@@ -22,10 +21,6 @@ pub proof fn version_follows_group(layer: Layer, index: Int, visitor: u64, found
       if first is some(version) {
         shows_one_version(experiment, visitor, version, group.version)
       }
-
-      prove first == group.version
-    } else {
-      is_in_no_other(layer, group.experiment, index, visitor)
     }
   } else if first is some(version) {
     prove not belongs(layer, visitor, Group { experiment: index, version })
@@ -43,16 +38,11 @@ pub proof fn assignment_follows_group(layer: Layer, visitor: u64, found: Group?)
     none => assignment_for(layer, visitor) is none
   }
 
-  unfold assignment_for(layer, visitor)
   prove every index in 0..layer.experiments.size {
     (version_for(layer, layer.experiments[index], visitor) is not none)
       == (found is some(group) and group.experiment == index)
   } by {
     version_follows_group(layer, index, visitor, found)
-  }
-
-  if found is some(group) {
-    version_follows_group(layer, group.experiment, visitor, found)
   }
 }
 
@@ -72,10 +62,6 @@ pub proof fn is_in_no_other(layer: Layer, entered: Int, other: Int, visitor: u64
   require layer.experiments[entered].covers(slot), other != entered
 
   claim version_for(layer, layer.experiments[other], visitor) is none
-
-  prove 0 <= slot < slot_count
-  prove layout.is_taken_at_most_once(layer.experiments, slot)
-  unfold version_for(layer, layer.experiments[other], visitor)
 }
 
 pub proof fn router_is_right(router: Router, layer: Layer, visitor: u64) {

@@ -56,64 +56,13 @@ spec fn adds_up(digit: u8, a: u8, b: u8, sum: u8, carry: u8) -> Bool {
   sum == digit ^ (a ^ b) and carry == (a & b) | (digit & (a ^ b))
 }
 
-proof fn rows_add_up(digit: Row, a: Row, b: Row, sum: Row, carry: Row) {
-  require every k in 0..64 { adds_up(digit[k], a[k], b[k], sum[k], carry[k]) }
-  claim every column in 0..panel_size {
-    bit_of(sum, column) + 2 * bit_of(carry, column)
-      == bit_of(digit, column) + bit_of(a, column) + bit_of(b, column)
-  } by {
-    k = column % 64
-    bytes_add_up(digit[k], a[k], b[k], sum[k], carry[k], column / 64)
-    unfold bit_of(sum, column)
-    unfold bit_of(carry, column)
-    unfold bit_of(digit, column)
-    unfold bit_of(a, column)
-    unfold bit_of(b, column)
-  }
-}
-
-proof fn bytes_add_up(digit: u8, a: u8, b: u8, sum: u8, carry: u8, bit: Int) {
-  require 0 <= bit < 8, adds_up(digit, a, b, sum, carry)
-  claim byte_bit(sum, bit) + 2 * byte_bit(carry, bit)
-    == byte_bit(digit, bit) + byte_bit(a, bit) + byte_bit(b, bit) by bits
-}
-
 proof fn blank_row_has_no_bits() {
-  claim every column: Int { bit_of([0; 64], column) == 0 } by { unfold bit_of([0; 64], column) }
+  claim every column: Int { bit_of([0; 64], column) == 0 }
 }
 
 proof fn mask_reads_bit(row: Row, bit: Int, k: Int) {
   require 0 <= bit < 8, 0 <= k < 64
   claim bit_of(row, 64 * bit + k) == Int(row[k] & (u8(1) << bit) != 0)
-
-  unfold bit_of(row, 64 * bit + k)
-  prove byte_bit(row[k], bit) == Int(row[k] & (u8(1) << bit) != 0) by bits
-}
-
-proof fn digit_is_added(sum: u8, place: Int) {
-  require 0 <= place < 8, sum < worth(place, 1)
-  claim sum | (u8(1) << place) == sum + worth(place, 1) by { cases place }
-}
-
-proof fn one_bit_is_set(before: Row, after: Row, set: Int) {
-  require 0 <= set < panel_size
-  require every k in 0..64 {
-    after[k] == if k == set % 64 { before[k] | (u8(1) << (set / 64)) } else { before[k] }
-  }
-
-  claim every column in 0..panel_size {
-    bit_of(after, column) == if column == set { 1 } else { bit_of(before, column) }
-  } by {
-    unfold bit_of(after, column)
-    unfold bit_of(before, column)
-    byte_bit_is_set(before[set % 64], set / 64, column / 64)
-  }
-}
-
-proof fn byte_bit_is_set(byte: u8, set: Int, bit: Int) {
-  require 0 <= set < 8, 0 <= bit < 8
-  claim byte_bit(byte | (u8(1) << set), bit)
-    == if bit == set { 1 } else { byte_bit(byte, bit) } by bits
 }
 
 proof fn eight_more(rows: [Row], members: [Member], at: Int, column: Int) {
@@ -128,22 +77,6 @@ proof fn eight_more(rows: [Row], members: [Member], at: Int, column: Int) {
       + row_bit(rows, members[at + 5], column)
       + row_bit(rows, members[at + 6], column)
       + row_bit(rows, members[at + 7], column)
-
-  prove every i in at..at + 8 {
-    column_sum(rows, members[..i + 1], column)
-      == column_sum(rows, members[..i], column) + row_bit(rows, members[i], column)
-  }
-}
-
-proof fn padding_adds_nothing(rows: Rows, members: [Member], padded: [Member], end: Int) {
-  require rows.end_before(members, end), members.is_prefix_of(padded)
-  require every i in members.size..padded.size { padded[i] == nobody }
-  claim every group: Size {
-    rows.sum(padded, group) == if group < end { rows.sum(members, group) } else { 0 }
-  } by {
-    prove padded == members + padded[members.size..]
-    prove rows.sum(padded[members.size..], group) == 0
-  }
 }
 
 proof fn only_one_group_grows(
@@ -174,9 +107,6 @@ proof fn only_one_group_grows(
   } by {
     at = before.starts[group] + other
     prove at < before.starts[group + 1] <= before.starts[before.starts.size - 1]
-    prove if group < grown { before.starts[group + 1] <= from }
     prove if group > grown { before.starts[grown + 1] <= before.starts[group] }
-    prove after.cells[at]
-      == before.cells[at] + if group == grown { rows.sum(members, other) } else { 0 }
   }
 }

@@ -14,8 +14,6 @@ pub proof fn size_is_counted(
   spec number = number_of(layers, layer, group)
   claim tally.size(Place { layer, experiment: group.experiment }, group.version)
     == in_both(layers, visitors, number, number)
-
-  numbering.number_is_in_layer(layers, layer, group)
 }
 
 pub proof fn overlap_is_counted(
@@ -40,7 +38,6 @@ pub proof fn overlap_is_counted(
 
   numbering.number_is_in_layer(layers, a_layer, a)
   numbering.number_is_in_layer(layers, b_layer, b)
-  layers_are_in_order(layers, a_layer + 1, b_layer)
 }
 
 proof fn batches_add_up(
@@ -97,12 +94,6 @@ proof fn members_are_counted(
     positions_are_members(layers, numbers, group - first, batch, group, other)
     prove rows.sum(members, other) == members.count(at => has_member_at(layers, batch, at, other))
   }
-
-  prove every other in first..group {
-    every member in members { not is_member(layers, batch[member], other) }
-  } by {
-    members_follow_numbers(layers, layer, other, batch[member])
-  }
 }
 
 spec fn has_member_at(layers: [Layer], batch: [u64], at: Int, group: Int) -> Bool {
@@ -127,6 +118,5 @@ proof fn positions_are_members(
   if numbers.size > 0 {
     last = numbers.size - 1
     positions_are_members(layers, numbers[..last], number, batch, group, other)
-    prove batch[..last + 1] == batch[..last] + [batch[last]]
   }
 }
