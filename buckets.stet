@@ -220,8 +220,8 @@ fn Plan.exact_group(self, layer: Int, visitor: u64) -> Group? {
 }
 
 fn Plan.exact_version(self, place: Place, visitor: u64) -> Str? {
-  proved require @layers.get(place.layer) is some(layer)
-    and 0 <= place.experiment < layer.experiments.size
+  require 0 <= place.layer < @layers.size
+  require 0 <= place.experiment < @layers[place.layer].experiments.size
   claim result == version_for(
     @layers[place.layer],
     @layers[place.layer].experiments[place.experiment],

@@ -117,7 +117,7 @@ pub fn Rows.clear(edit self) {
 
 // Counts a group's members in one batch, and empties their list. Groups have to be added in order.
 pub fn Overlaps.add(edit self, edit rows: Rows, group: Size, edit members: List<Member>) {
-  proved require group < @group_count()
+  require group + 1 < @starts.size
   spec listed = old members
   spec earlier = (old self).width(group)
   claim members.size == 0 and @starts == old @starts and rows.group_count == old rows.group_count
@@ -154,7 +154,7 @@ pub fn Overlaps.add(edit self, edit rows: Rows, group: Size, edit members: List<
 
 // Adds up the members' rows in a group's cells, and in up to 63 after them.
 inline fn Overlaps.add_panels(edit self, rows: Rows, group: Size, members: [Member]) {
-  proved require group < @group_count()
+  require group + 1 < @starts.size
   spec from = (old @starts)[group]
   spec to = from + (old self).width(group).round_up(64)
   claim @starts == old @starts

@@ -76,11 +76,11 @@ pub simd fn Sorter.sort(
   visitors: [u64],
   mix: pure fn(u64, u64) -> u64,
 ) {
-  proved require if is_own_mixer(mix) { @is_empty() }
-  proved require @suits(plan.layers) and 0 <= layer < plan.layers.size
-  proved require visitors.size <= batch_size
-  claim @suits(plan.layers)
-  claim if is_own_mixer(mix) { @has_sorted(numbers_in(plan.layers[layer], visitors)) }
+  require 0 <= layer < plan.layers.size, visitors.size <= batch_size
+  spec was_ready = (old self).suits(plan.layers) and (old self).is_empty()
+  claim if is_own_mixer(mix) and was_ready {
+    @suits(plan.layers) and @has_sorted(numbers_in(plan.layers[layer], visitors))
+  }
 
   simd512.enable()
   spec numbers = numbers_in(plan.layers[layer], visitors)
@@ -88,7 +88,7 @@ pub simd fn Sorter.sort(
   (key, lane) = (@layer_keys[layer], plan.shortcuts.lanes[layer])
   edit cells = @cells[..visitors.size]
   for i, visitor in visitors {
-    invariant if is_own_mixer(mix) {
+    invariant if is_own_mixer(mix) and was_ready {
       every j in 0..i { cells[j] == mixer.mix(visitors[j], key) >> (64 - lane_bits) }
     }
 
@@ -102,14 +102,14 @@ pub simd fn Sorter.sort(
       entrant.member < i and entrant.mark == lane.marks[cells[entrant.member]]
     }
 
-    invariant if is_own_mixer(mix) {
+    invariant if is_own_mixer(mix) and was_ready {
       every n: Size {
         picked(entrants[..count], numbers, n) == positions(numbers[..i], n)
       }
     }
 
     mark = lane.marks[cell]
-    proof if is_own_mixer(mix) and mark == vacant {
+    proof if is_own_mixer(mix) and was_ready and mark == vacant {
       cells_are_right(plan.shortcuts, plan.layers, layer, visitors[i])
       number_follows_group(plan.layers[layer], visitors[i], none)
     }
@@ -122,7 +122,7 @@ pub simd fn Sorter.sort(
   (routes, outside) = (@routes[..tables.size], @members.size - 1)
   edit groups = @groups[..count]
   for i, entrant in entrants[..count] {
-    invariant if is_own_mixer(mix) {
+    invariant if is_own_mixer(mix) and was_ready {
       every j in 0..i { is_filed(numbers[entrants[j].member], groups[j], outside) }
     }
 
@@ -131,7 +131,7 @@ pub simd fn Sorter.sort(
     if routes.get(entrant.mark) is some(route) {
       version = tables[entrant.mark].versions[Int(mix(visitor, route.key) >> (64 - route_bits))]
       groups[i] = u32(route.first_group + version)
-      proof if is_own_mixer(mix) and version != unsure_version {
+      proof if is_own_mixer(mix) and was_ready and version != unsure_version {
         index = entrant.mark - lane.first_route
         prove route.describes(plan.layers[layer].experiments, index)
         number_follows_group(plan.layers[layer], visitor, Group { experiment: index, version })
@@ -141,7 +141,7 @@ pub simd fn Sorter.sort(
     }
 
     found = plan.routers[layer].group(visitor, mix)
-    proof if is_own_mixer(mix) {
+    proof if is_own_mixer(mix) and was_ready {
       router.router_is_right(plan.routers[layer], plan.layers[layer], visitor)
       prove found == plan.routers[layer].group(visitor, mixer.mix)
       number_follows_group(plan.layers[layer], visitor, found)
@@ -154,7 +154,7 @@ pub simd fn Sorter.sort(
   }
 
   for i, group in groups {
-    invariant if is_own_mixer(mix) {
+    invariant if is_own_mixer(mix) and was_ready {
       every n in 0..outside { @members[n] == picked(entrants[..i], numbers, n) }
     }
 

@@ -23,7 +23,9 @@ pub type Tally {
   overlaps: Overlaps,
 }
 
-// The counts are only proved for the package's own mixer. With a caller's, they're tested.
+// The counts are only proved for the package's own mixer. With a caller's, they're tested. No
+// function under this one has a `proved require`, since each program that audits would have to
+// prove it.
 pub fn Tally.new(
   plan: Plan,
   pattern: Pattern,
@@ -42,7 +44,9 @@ pub fn Tally.new(
 
   for start in 0..Int(visitors) by batch_size {
     invariant if is_own_mixer(mix) {
-      sorter.is_empty() and tally.counts(plan.layers, pattern.first(min(start, visitors)))
+      sorter.suits(plan.layers)
+        and sorter.is_empty()
+        and tally.counts(plan.layers, pattern.first(min(start, visitors)))
     }
 
     size = min(batch_size, Int(visitors) - start)
@@ -55,7 +59,9 @@ pub fn Tally.new(
     for layer in 0..plan.layers.size {
       invariant if is_own_mixer(mix) {
         next = first_group(plan.layers, layer)
-        sorter.is_empty()
+        sorter.suits(plan.layers)
+          and sorter.is_empty()
+          and tally.suits(plan.layers)
           and tally.has_added(before, plan.layers, batch, next)
           and have_bits(rows, plan.layers, batch, next)
       }
@@ -86,35 +92,44 @@ inline fn Tally.add_layer(
   progress: ProofOnly<Progress>,
 ) {
   spec layers = progress.layers
-  proved require @suits(layers) and sorter.suits(layers) and 0 <= layer < layers.size
-  proved require first_group(layers, layer) <= rows.group_count
+  spec was_right = 0 <= layer < layers.size
+    and (old self).suits(layers)
+    and (old sorter).suits(layers)
+    and first_group(layers, layer) <= old rows.group_count
     and progress.batch.size <= batch_size
-  spec was_right = (old sorter).has_sorted(numbers_in(layers[layer], progress.batch))
+    and (old sorter).has_sorted(numbers_in(layers[layer], progress.batch))
     and progress.has_reached(old self, old rows, first_group(layers, layer))
-  claim @suits(layers) and @pattern == old @pattern and @visitors == old @visitors
-  claim sorter.suits(layers) and rows.group_count == old rows.group_count
+  claim @pattern == old @pattern and @visitors == old @visitors
+  claim rows.group_count == old rows.group_count
   claim if was_right {
-    sorter.is_empty() and progress.has_reached(self, rows, first_group(layers, layer + 1))
+    @suits(layers)
+      and sorter.suits(layers)
+      and sorter.is_empty()
+      and progress.has_reached(self, rows, first_group(layers, layer + 1))
   }
 
   firsts = @first_groups[layer]
   (first, end) = (firsts[0], firsts[firsts.size - 1])
-  prove first == first_group(layers, layer) and end == first_group(layers, layer + 1)
-  proof layers_are_in_order(layers, layer + 1, layers.size)
+  prove if was_right {
+    first == first_group(layers, layer) and end == first_group(layers, layer + 1)
+  }
+
+  proof if was_right { layers_are_in_order(layers, layer + 1, layers.size) }
   for group in first..end {
-    invariant @suits(layers) and @pattern == old @pattern and @visitors == old @visitors
     invariant every n, listed in sorter.members {
       if n < group - first { listed.size == 0 } else { listed == (old sorter.members)[n] }
     }
 
-    invariant if was_right { progress.has_reached(self, rows, group) }
+    invariant if was_right {
+      @suits(layers) and sorter.suits(layers) and progress.has_reached(self, rows, group)
+    }
 
     edit members = sorter.members[group - first]
     proof if was_right {
       members_are_counted(rows, layers, layer, group, progress.batch, members)
     }
 
-    prove @overlaps.width(group) == first
+    prove if was_right { @overlaps.width(group) == first }
     @sizes[group] += u32(members.size)
     @overlaps.add(edit rows, group, edit members)
   }
