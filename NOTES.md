@@ -3,6 +3,7 @@
 ## Open questions
 - **Should a plan with a repeated salt be refused?** The spec only refuses overfilled layers, and gives links to the audit. So such a plan is accepted, and the audit reports the links that it causes.
 - **Does "widening" cover a change of weights?** Here it only means more of a layer's traffic. No stateless scheme can change the weights and keep everyone's version, so new weights, versions or salts make a new experiment.
+- **Are ten multiplications "a few"?** A layer takes four for most visitors, and up to ten for one who's near a boundary, where it took six before the tuning. Ten is kept as the limit, since getting back to six would mean saving every layer's hash on the fast path, for the sake of those few.
 
 ## Rules that must always hold
 1. The same visitor and plan always give the same versions, on every machine and in every release.
@@ -10,7 +11,7 @@
 3. Nobody enters two experiments in one layer.
 4. A plan that overfills a layer is refused.
 5. Each experiment gets its share of visitors, and each version its weight, however the visitors are numbered.
-6. Assigning a visitor takes only a few multiplications for each layer.
+6. Assigning a visitor takes only a few multiplications: usually four for each layer, and never more than ten. Finding an experiment by name takes three, and for a name of over 24 bytes, up to one more for each eight.
 7. The audit reports lopsided splits and linked experiments, seldom accuses a fair plan, and never passes what it had too few visitors to check.
 
 ## Other rules

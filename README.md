@@ -46,7 +46,7 @@ To widen an experiment, extend its span or add another, or call `widen`. After `
 
 A visitor has a place in each layer, and a draw for their version. Each is `splitmix.mix(visitor ^ key) * count >> 64`. For the place, the key is the XXH64 of the layer's salt with seed 1, and the count is 10,000. For the version, it's that of the experiment's salt with seed 2, and the count is the total weight. The mixer isn't cryptographic, so someone who knows the salts and picks their own number can pick their version.
 
-A layer usually takes at most four multiplications, two for each hash, whose top bits are looked up in a table. The few visitors who are near a boundary between spans or versions are worked out in full, for at most ten in all. With hundreds of versions in an experiment, or thousands of spans in a layer, most visitors are near one, and a call takes 25 to 35 ns a layer.
+A layer usually takes at most four multiplications, two for each hash, whose top bits are looked up in a table. The few visitors who are near a boundary between spans or versions are worked out in full, for at most ten in all. `version` also has to find its experiment, which takes three more, and for a name of over 24 bytes, up to one more for each eight. With hundreds of versions in an experiment, or thousands of spans in a layer, most visitors are near one, and a call takes 25 to 35 ns a layer.
 
 ## Audits
 `audit.run(plan)` makes up a million visitors in each of ten patterns, such as counters, round numbers and timestamps. It checks each experiment's traffic and split, and every pair of experiments in different layers. The report prints as text, and its `verdict()` is one of these:
@@ -60,17 +60,35 @@ A layer usually takes at most four multiplications, two for each hash, whose top
 An audit's time and memory grow with the number of pairs. It runs the patterns side by side, with a tally for each core, and `STET_CORES` limits how many it uses. The report is the same on any number. At the default size and on four cores, it takes about 0.2 s for 10 layers of 4 experiments, and 1 s for 50.
 
 ## What's proved
-These hold for every plan and visitor, and are stated of `plan.group` (see proved.stet):
-- Two plans made from the same layers give a visitor the same versions.
-- A visitor is in just the experiment whose spans include their place, and gets just the version whose weight includes their draw. So nobody is in two experiments in one layer.
-- Widening an experiment by hand never changes the version of anyone in it. A call of `widen` moves nobody who's in any experiment, and changes nothing if it's refused.
-- No plan has a layer whose spans pass 100%, or add up to more.
-- For a layer that exists, `group` never panics or allocates.
+These hold for every plan and visitor. They're claims in buckets.stet, and the laws in proved.stet.
+
+**Assignment**
+- A visitor is in just the experiment whose spans include their place, and gets just the version whose weight includes their draw. `group` gives their positions, `version` the right name, and `assign` every experiment and version, in the order of the layers.
+- So two plans made from the same layers give a visitor the same versions, `version` and `assign` always agree, and nobody is in two experiments in one layer.
+- `version` finds every experiment by its name, and fails for any other name.
+- `version` and `assign` never panic. Nor does `group` for a layer that exists, and it never allocates.
+- For any one salt, no two visitors have the same hash.
+
+**Plans and widening**
+- `Plan.new` accepts just the layers that have none of these faults: a span that runs backward or lies outside 0 to 100%, spans that overlap or add up to more than 100%, an experiment with no weight, or a repeated name.
+- `widen` gives the named experiment exactly the share that was asked for, keeps all of its old traffic, and changes nothing else in `plan.layers`. It's refused just when the name is unknown, the share is smaller or the layer lacks the room. It then says which, and changes nothing.
+- A call of `widen` moves nobody who's in any experiment. Widening one by hand never changes the version of anyone in it.
+
+**Multiplications**
+- `group`, `version` and `assign` take at most ten for a layer, and four if the tables are sure of the visitor. For `assign`, that's if they're sure in every layer. Finding a name adds no more than is said above, and none of these calls hashes a salt.
+- The claims count the multiplications that go through product.stet. A script looks for a hash being multiplied in another way, but a plain `*` wouldn't be noticed, and nor are those that the compiler adds to find an item in a list.
+
+**The audit's counts**
+- With the package's own mixer, the size of each group, and its overlap with each group in another layer, are just what asking `group` about each made-up visitor would give. The proof ends at those counts, and doesn't cover what's concluded from them.
+- No pattern repeats a visitor, and a report's verdict is `fair` just when it has no findings and no gaps.
 
 ## What's only tested
-- That `version` and `assign` give `group`'s answer, with the right names. They read the same proved tables by their own code, and are compared with a slow, plain version, on generated plans and on the visitors beside each boundary. Finding an experiment by its name is only tested too, in `widen` as well.
-- That good plans are accepted, that the other faults are refused, and that `widen` reaches the share that was asked for.
-- That hashes stay the same from release to release, by known answers, and that the mixer is even.
-- All of the audit. It's run on planted faults and on fair plans, its counts are compared with a plain count, and its statistics with exact sums.
+- That a salt's key stays the same from release to release, by known answers. The claims take the keys as given.
+- That real visitors, who are numbered in patterns, get each share and weight evenly and independently.
+- That the tables are sure of nearly every visitor in an ordinary plan, and that finding a name takes few steps.
+- Which refusal `Plan.new` gives, and that `widen` takes the lowest vacant spans.
+- The audit's judgments: which counts it looks at, its limit for false alarms, and its findings and gaps. Its reports are compared with a slow, plain audit that asks `assign` about each visitor, and its statistics with exact sums. It's also run on planted faults and on fair plans.
+- The audit's counts with a mixer of your own, which are compared with a plain count.
 
-The multiplications were counted by reading the code. A layer's position is checked at run time.
+## What's checked at run time
+The position that's given to `group` is checked on every call. The proofs about `Plan.new`, `widen` and the audit cover the calls that return or are refused. Some of their indexes and sums are checked as they run, so a slip there would panic, and not give a wrong answer.
