@@ -59,6 +59,16 @@ test "two layers that share a salt link their experiments, whether they attract 
   expect (F64(evidence.seen) > evidence.expected) == (from == 0)
 }
 
+test "experiments that leave out the same visitors are linked, even with many versions" {
+  layers = ["a", "b"].map(name => {
+    wide = weighted(experiment(name, 0, 90), List.filled(10, u32(1)))
+    Layer { name, salt: "copied", experiments: [wide] }
+  })
+
+  found = run(Plan.new(layers), Options { visitors: 20_000 })
+  expect found.verdict() == :flawed and topics(found) == Set.of([Topic.link("a", "b")])
+}
+
 test "a salt that's repeated in one layer, or by a layer and its experiment, links nothing" {
   var layers = shop()
   for edit repeated in layers[0].experiments { repeated.salt = "checkout" }
