@@ -15,6 +15,7 @@ fn plain_counts(plan: Plan, pattern: Pattern, visitors: u32) -> List<Count> {
   for index in 0..visitors {
     for entry in plan.assign(pattern.visitor(index)) {
       members.get_or_insert("{entry.experiment}={entry.version}", Set()).add(index)
+      members.get_or_insert(entry.experiment, Set()).add(index)
     }
   }
 
@@ -23,9 +24,10 @@ fn plain_counts(plan: Plan, pattern: Pattern, visitors: u32) -> List<Count> {
     earlier_layers = copy earlier
     for tested in contents.experiments {
       name = tested.name[..]
-      groups = tested.versions.map(version => "{name}={version.name}")
+      var groups = tested.versions.map(version => "{name}={version.name}")
+      groups.push(name)
       sets = groups.map(group => members.get(group) else Set<u32>())
-      entered = sets.sum(set => set.size)
+      entered = sets[tested.versions.size].size
       traffic = surprise.of_count(entered, visitors, tested.share().units, 10_000)
       counts.push(Count {
         topic: :traffic(name),
@@ -36,16 +38,18 @@ fn plain_counts(plan: Plan, pattern: Pattern, visitors: u32) -> List<Count> {
       })
 
       total = tested.versions.sum(version => Int(version.weight))
-      for i, set in sets {
-        split = surprise.of_count(set.size, entered, tested.versions[i].weight, total)
+      for i, version in tested.versions {
+        split = surprise.of_count(sets[i].size, entered, version.weight, total)
         counts.push(Count {
           topic: :split(name),
           pattern,
           group: groups[i],
-          seen: set.size,
+          seen: sets[i].size,
           surprise: split,
         })
+      }
 
+      for i, set in sets {
         for (other, other_group, other_set) in earlier_layers {
           seen = set.intersection(other_set).size
           group = "{other_group} and {groups[i]}"
