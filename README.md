@@ -49,7 +49,7 @@ A visitor has a place in each layer, and a draw for their version. Each is `spli
 A layer usually takes at most four multiplications, two for each hash, whose top bits are looked up in a table. The few visitors who are near a boundary between spans or versions are worked out in full, for at most ten in all. `version` also has to find its experiment, which takes three more, and for a name of over 24 bytes, up to one more for each eight. With hundreds of versions in an experiment, or thousands of spans in a layer, most visitors are near one, and a call takes 25 to 35 ns a layer.
 
 ## Audits
-`audit.run(plan)` makes up a million visitors in each of ten patterns, such as counters, round numbers and timestamps. It checks each experiment's traffic and split, and every pair of experiments in different layers. The report prints as text, and its `verdict()` is one of these:
+`audit.run(plan)` makes up a million visitors in each of ten patterns, such as counters, round numbers and timestamps. It checks each experiment's traffic and split, and every pair of experiments in different layers, both version by version and as a whole. The report prints as text, and its `verdict()` is one of these:
 
 - `flawed`: `findings` has counts that chance doesn't explain, as in "button and banner are linked: 0 visitors got button=green and banner=photo, where 1034.7 were expected".
 - `inconclusive`: nothing was found, but `gaps` lists checks whose groups were too small to judge, and how many visitors each needs.

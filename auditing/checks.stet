@@ -9,6 +9,9 @@ import ./tally { Tally }
 
 type Subject { place: Place, experiment: read Experiment }
 
+// The `size` visitors who got any of an experiment's versions in `from..to`.
+type Cohort { subject: Subject, label: Text, from: Size, to: Size, size: Size }
+
 // A count is a finding if its surprise is above `limit`.
 pub type Checker { limit: F64, worst: Map<Topic, Evidence> }
 
@@ -20,11 +23,11 @@ pub fn Checker.new(layers: [Layer], false_alarm_one_in: Int) -> Checker {
 
 // Returns how many counts `Checker.check` looks at.
 fn count_checks(layers: [Layer]) -> Int {
-  var checks = 0, earlier_groups = 0
+  var checks = 0, earlier_cohorts = 0
   for layer in layers {
-    groups = layer.experiments.sum(experiment => experiment.versions.size)
-    checks += layer.experiments.size + groups + earlier_groups * groups
-    earlier_groups += groups
+    cohorts = layer.experiments.sum(experiment => experiment.versions.size + 1)
+    checks += cohorts + earlier_cohorts * cohorts
+    earlier_cohorts += cohorts
   }
 
   checks
@@ -32,13 +35,15 @@ fn count_checks(layers: [Layer]) -> Int {
 
 pub fn Checker.check(edit self, layers: [Layer], tally: Tally) {
   subjects = subjects_of(layers)
+  cohorts = subjects.map(subject => cohorts_of(tally, subject))
   harmless = surprise.harmless_chi_square(@limit, tally.visitors)
   for position, subject in subjects {
     @check_traffic(tally, subject)
     @check_split(tally, subject)
-    for earlier in subjects[..position] {
-      if earlier.place.layer != subject.place.layer {
-        @check_link(tally, earlier, subject, harmless)
+    for at, earlier in subjects[..position] {
+      if earlier.place.layer == subject.place.layer { continue }
+      for a in cohorts[at] {
+        for b in cohorts[position] { @check_link(tally, a, b, harmless) }
       }
     }
   }
@@ -123,33 +128,31 @@ fn Checker.check_split(edit self, tally: Tally, subject: Subject) {
 
 // Each overlap is judged against all visitors, so this sees two experiments that draw the same
 // people, or avoid each other's, as well as two whose versions go together.
-fn Checker.check_link(edit self, tally: Tally, a: Subject, b: Subject, harmless: F64) {
-  for a_index, a_version in a.experiment.versions {
-    for b_index, b_version in b.experiment.versions {
-      (in_a, in_b) = (tally.size(a.place, a_index), tally.size(b.place, b_index))
-      seen = tally.overlap(a.place, a_index, b.place, b_index)
-      crossing = surprise.Crossing {
-        both: seen,
-        only_first: in_a - seen,
-        only_second: in_b - seen,
-        neither: Int(tally.visitors) - in_a - in_b + seen,
-      }
-
-      if crossing.is_within(harmless) { continue }
-      level = surprise.of_crossing(crossing)
-      if level > @limit {
-        (a_name, b_name) = (a.experiment.name[..], b.experiment.name[..])
-        expected = F64(in_a) * F64(in_b) / F64(tally.visitors)
-        group = "{a_name}={a_version.name} and {b_name}={b_version.name}"
-        @note(:link(a_name, b_name), Evidence {
-          pattern: tally.pattern,
-          group,
-          seen,
-          expected,
-          surprise: level,
-        })
-      }
+fn Checker.check_link(edit self, tally: Tally, a: Cohort, b: Cohort, harmless: F64) {
+  var seen = 0
+  for a_version in a.from..a.to {
+    for b_version in b.from..b.to {
+      seen += tally.overlap(a.subject.place, a_version, b.subject.place, b_version)
     }
+  }
+
+  crossing = surprise.Crossing {
+    both: seen,
+    only_first: a.size - seen,
+    only_second: b.size - seen,
+    neither: Int(tally.visitors) - a.size - b.size + seen,
+  }
+
+  if crossing.is_within(harmless) { return }
+  level = surprise.of_crossing(crossing)
+  if level > @limit {
+    @note(:link(a.subject.experiment.name, b.subject.experiment.name), Evidence {
+      pattern: tally.pattern,
+      group: "{a.label} and {b.label}",
+      seen,
+      expected: F64(a.size) * F64(b.size) / F64(tally.visitors),
+      surprise: level,
+    })
   }
 }
 
@@ -167,6 +170,21 @@ fn subjects_of(layers: [Layer]) -> List<Subject> {
   }
 
   subjects
+}
+
+// Returns a cohort for each version, and one for the whole experiment. A link in who's left out is
+// spread over all the versions, and may be too thin to show in any one of them.
+fn cohorts_of(tally: Tally, subject: Subject) -> List<Cohort> {
+  (name, versions) = (subject.experiment.name[..], subject.experiment.versions[..])
+  var cohorts = List<Cohort>()
+  for index, version in versions {
+    (label, size) = ("{name}={version.name}", tally.size(subject.place, index))
+    cohorts.push(Cohort { subject, label, from: index, to: index + 1, size })
+  }
+
+  size = entrants(tally, subject)
+  cohorts.push(Cohort { subject, label: name, from: 0, to: versions.size, size })
+  cohorts
 }
 
 fn entrants(tally: Tally, subject: Subject) -> Size {
