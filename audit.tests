@@ -110,6 +110,20 @@ test "a rare version leaves its split unchecked" {
   expect run(plan, quick).gaps.map(gap => gap.topic) == [Topic.split("a")]
 }
 
+test "a holdout that's too small to judge leaves the traffic unchecked" {
+  plan = Plan.new([layer("home", [weighted(experiment("a", 0, 99), [1])])])
+  nobody_held_out = run_with_mixer(plan, Options { visitors: 1000 }, (_, _) => 0)
+  expect nobody_held_out.verdict() == :inconclusive
+  expect nobody_held_out.gaps.map(gap => gap.topic) == [Topic.traffic("a")]
+}
+
+test "two small holdouts that can never meet aren't passed as independent" {
+  second = Layer { ..layer("second", [experiment("b", 1, 100)]), salt: "first" }
+  found = run(Plan.new([layer("first", [experiment("a", 0, 99)]), second]), quick)
+  expect found.verdict() == :inconclusive
+  expect found.gaps.map(gap => gap.topic) == [Topic.link("a", "b")]
+}
+
 test "an audit of nobody is inconclusive" {
   expect run(Plan.new(shop()), Options { visitors: 0 }).verdict() == :inconclusive
 }
