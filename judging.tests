@@ -130,16 +130,23 @@ test "so does any plan" (sketches: FewSketches, visitors: u8) {
 }
 
 // Returns the topic of every group that should have visitors, and of every pair of them in
-// different layers, with the fraction of all visitors that it should have.
+// different layers, with the fraction of all visitors that it should have. Those who are left out
+// of a running experiment are a group too.
 fn plain_shares(layers: [Layer]) -> List<(Topic, F64)> {
   var shares = List<(Topic, F64)>(), earlier = List<(Int, Text, F64)>()
   for position, contents in layers {
     for tested in contents.experiments {
       total = tested.versions.sum(version => Int(version.weight))
-      for version in tested.versions {
-        share = F64(tested.share().units) / 10_000.0 * F64(version.weight) / F64(total)
+      slots = tested.share().units
+      if slots == 0 { continue }
+      var groups = tested.versions.map(version => {
+        (Topic.split(tested.name), F64(slots) / 10_000.0 * F64(version.weight) / F64(total))
+      })
+
+      groups.push((:traffic(tested.name), F64(10_000 - slots) / 10_000.0))
+      for (topic, share) in groups {
         if share == 0.0 { continue }
-        shares.push((:split(tested.name), share))
+        shares.push((topic, share))
         for (at, other, other_share) in earlier {
           if at < position {
             shares.push((:link(other, tested.name), share * other_share))

@@ -1,7 +1,7 @@
 // Plants a fault in any of the groups that a plan divides its visitors into, and expects the audit
 // to notice. These tests know nothing of which counts the audit looks at.
 
-import ./audit { Options, Report }
+import ./audit { Options, Report, Topic }
 import ./buckets { Percent, Plan }
 import ./mixer
 import ./samples { experiment, layer, weighted }
@@ -51,4 +51,25 @@ fn whole(visitors: F64) -> u32 { u32(visitors.ceil().to_int() else panic("it's f
 test "two groups that should share 40 visitors, and share none, are linked" (a: Target, b: Target) {
   found = audit_with_nobody_in([a, b], whole(40.0 / (a.fraction() * b.fraction())))
   expect found.findings.any(finding => finding.topic == :link("0", "1"))
+}
+
+// Returns the fewest visitors with which the audit says that it can judge all of the plan.
+fn least_without_gaps(targets: [Target]) -> u32 {
+  whole(audit.run(plan_of(targets), Options { visitors: 0 }).gaps[0].visitors_needed)
+}
+
+test "an audit that leaves no gap notices that any group is empty" (target: Target) {
+  found = audit_with_nobody_in([target], least_without_gaps([target]))
+  topic: Topic = if target.is_left_out or target.versions == 1 {
+    :traffic("0")
+  } else {
+    :split("0")
+  }
+
+  expect found.gaps == [] and found.findings.any(finding => finding.topic == topic)
+}
+
+test "and that any two groups never meet" (a: Target, b: Target) {
+  found = audit_with_nobody_in([a, b], least_without_gaps([a, b]))
+  expect found.gaps == [] and found.findings.any(finding => finding.topic == :link("0", "1"))
 }
