@@ -20,3 +20,4 @@
 - `widen` takes the lowest vacant spans first. It accepts the share that an experiment already has, and refuses a smaller one.
 - Spans that a removed experiment leaves are vacant at once, so the next one to take them gets the same visitors.
 - An audit gives one finding for each topic, with its strongest evidence from any pattern. An experiment that's too small to judge is listed as a gap in its split, which stands for its traffic too.
+- The visitors whom a running experiment leaves out are a group like any other. If there are some, but too few to judge, that's a gap in its traffic or its links.

@@ -72,8 +72,13 @@ pub fn Checker.gaps(self, layers: [Layer], visitors: u32) -> List<Gap> {
   var gaps = List<Gap>()
   for b, subject in running {
     name = subject.experiment.name[..]
-    if smallest[b] < least_share {
-      gaps.push(Gap { topic: :split(name), visitors_needed: (enough / smallest[b]).ceil() })
+    rarest = rarest_version(subject.experiment)
+    if rarest < least_share {
+      gaps.push(Gap { topic: :split(name), visitors_needed: (enough / rarest).ceil() })
+    }
+
+    if left_out(subject.experiment) is some(share) and share < least_share {
+      gaps.push(Gap { topic: :traffic(name), visitors_needed: (enough / share).ceil() })
     }
 
     for a, earlier in running[..b] {
@@ -196,8 +201,21 @@ fn entrants(tally: Tally, subject: Subject) -> Size {
   entered
 }
 
-// Returns the fraction of all visitors who should get the rarest version that's in use.
+// An experiment divides all visitors into its versions, and those whom it leaves out. Returns the
+// fraction that should be in the smallest of those groups, of the ones that should have anyone.
 fn smallest_group(experiment: Experiment) -> F64 {
+  rarest = rarest_version(experiment)
+  if left_out(experiment) is some(share) { min(rarest, share) } else { rarest }
+}
+
+// Returns the fraction of all visitors who should be left out, or none if nobody should.
+fn left_out(experiment: Experiment) -> F64? {
+  slots = slot_count - experiment.share().units
+  if slots == 0 { none } else { F64(slots) / F64(slot_count) }
+}
+
+// Returns the fraction of all visitors who should get the rarest version that's in use.
+fn rarest_version(experiment: Experiment) -> F64 {
   weights = experiment.versions.map(version => version.weight).filter(weight => weight > 0)
   lightest = weights.min() else panic("a plan's experiments all have some weight")
   F64(experiment.share()) / 100.0 * F64(lightest) / F64(total_weight(experiment))
