@@ -7,7 +7,7 @@ import ./buckets { Experiment, Layer, Percent, Plan, Version }
 import ./mixer
 import ./samples { Sketch, experiment, layer, layers_of, shop, weighted }
 
-data Count { topic: Topic, pattern: Pattern, group: Text, seen: Int, surprise: F64 }
+data Count { topic: Topic, pattern: Pattern, group: Text, seen: Int, expected: F64, surprise: F64 }
 
 // Returns every count that an audit should judge in one pattern.
 fn plain_counts(plan: Plan, pattern: Pattern, visitors: u32) -> List<Count> {
@@ -34,6 +34,7 @@ fn plain_counts(plan: Plan, pattern: Pattern, visitors: u32) -> List<Count> {
         pattern,
         group: name,
         seen: entered,
+        expected: F64(visitors) * F64(tested.share().units) / 10_000.0,
         surprise: traffic,
       })
 
@@ -45,6 +46,7 @@ fn plain_counts(plan: Plan, pattern: Pattern, visitors: u32) -> List<Count> {
           pattern,
           group: groups[i],
           seen: sets[i].size,
+          expected: F64(entered) * F64(version.weight) / F64(total),
           surprise: split,
         })
       }
@@ -60,7 +62,14 @@ fn plain_counts(plan: Plan, pattern: Pattern, visitors: u32) -> List<Count> {
             neither: Int(visitors) - set.union(other_set).size,
           })
 
-          counts.push(Count { topic: :link(other, name), pattern, group, seen, surprise: link })
+          counts.push(Count {
+            topic: :link(other, name),
+            pattern,
+            group,
+            seen,
+            expected: F64(other_set.size) * F64(set.size) / F64(visitors),
+            surprise: link,
+          })
         }
 
         earlier.push((name, groups[i], set))
@@ -90,6 +99,7 @@ fn check_findings(plan: Plan, options: Options) -> Size {
       pattern: evidence.pattern,
       group: evidence.group,
       seen: evidence.seen,
+      expected: evidence.expected,
       surprise: evidence.surprise,
     })
 
