@@ -52,8 +52,8 @@ A layer usually takes at most four multiplications, two for each hash, whose top
 `audit.run(plan)` makes up a million visitors in each of ten patterns, such as counters, round numbers and timestamps. It checks each experiment's traffic and split, and every pair of experiments in different layers, both version by version and as a whole. The report prints as text, and its `verdict()` is one of these:
 
 - `flawed`: `findings` has counts that chance doesn't explain, as in "button and banner are linked: 0 visitors got button=green and banner=photo, where 1034.7 were expected".
-- `inconclusive`: nothing was found, but `gaps` lists checks whose groups were too small to judge, and how many visitors each needs.
-- `fair`: neither. A bias that's smaller than the sample can show may remain: at a million visitors, that's an even split that's off by about 0.3 points.
+- `inconclusive`: nothing was found, but `gaps` lists checks whose groups were too small to judge, and how many visitors each needs. Those who are left out of an experiment count as a group, so a very small holdout needs many visitors too.
+- `fair`: neither. A bias that's smaller than the sample can show may remain: at a million visitors, that's an even split that's off by about 0.3 points. Each version is judged by itself, so a slight tilt that's spread over many versions may remain too.
 
 `audit.Options { visitors, false_alarm_one_in }` sets the sample's size, and how seldom a fair plan may be called flawed, which is one in 1,000 by default, however large the plan. `audit.run_with_mixer` tries a plan with a mixer of your own.
 
@@ -79,7 +79,7 @@ These hold for every plan and visitor. They're claims in buckets.stet, and the l
 - The claims count the multiplications that go through product.stet. A script looks for a hash being multiplied in another way, but a plain `*` wouldn't be noticed, and nor are those that the compiler adds to find an item in a list.
 
 **The audit's counts**
-- With the package's own mixer, the size of each group, and its overlap with each group in another layer, are just what asking `group` about each made-up visitor would give. The proof ends at those counts, and doesn't cover what's concluded from them.
+- With the package's own mixer, how many visitors get each version, and how many also get each version in another layer, are just what asking `group` about each made-up visitor would give. The proof ends at those counts, and doesn't cover what's concluded from them.
 - No pattern repeats a visitor, and a report's verdict is `fair` just when it has no findings and no gaps.
 
 ## What's only tested
@@ -87,7 +87,7 @@ These hold for every plan and visitor. They're claims in buckets.stet, and the l
 - That real visitors, who are numbered in patterns, get each share and weight evenly and independently.
 - That the tables are sure of nearly every visitor in an ordinary plan, and that finding a name takes few steps.
 - Which refusal `Plan.new` gives, and that `widen` takes the lowest vacant spans.
-- The audit's judgments: which counts it looks at, its limit for false alarms, and its findings and gaps. Its reports are compared with a slow, plain audit that asks `assign` about each visitor, and its statistics with exact sums. It's also run on planted faults and on fair plans.
+- The audit's judgments: which counts it looks at, its sums for whole experiments, its limit for false alarms, and its findings and gaps. Its reports are compared with a slow, plain audit that asks `assign` about each visitor, and its statistics with exact sums. It's also run on planted faults and on fair plans.
 - The audit's counts with a mixer of your own, which are compared with a plain count.
 
 ## What's checked at run time
