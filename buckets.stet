@@ -16,9 +16,11 @@ import ./slots { vacant_spans_fit }
 pub type Percent = layout.Percent
 pub type Span = layout.Span
 pub type Version = layout.Version
+pub type State = layout.State
 pub type Experiment = layout.Experiment
 pub type Layer = layout.Layer
 pub type Overlap = layout.Overlap
+pub type WrongState = layout.WrongState
 pub type Refusal = layout.Refusal
 pub type Assignment = layout.Assignment
 pub type Group = router.Group
@@ -160,18 +162,20 @@ pub inline fn Plan.group(self, layer: Int, visitor: u64) -> Group? {
   found
 }
 
-// Raises an experiment's traffic to `share` of its layer, by adding the lowest vacant spans to
-// those that it has. A refusal changes nothing.
+// Raises a running experiment's traffic to `share` of its layer, by adding the lowest vacant spans
+// to those that it has. A refusal changes nothing.
 //
 // Which spans are vacant depends on the other experiments. So save `@layers` afterward, and start
 // from that next time, or a later change to them would move this one's new visitors.
 pub fn Plan.widen(edit self, experiment: Str, share: Percent) fails Refusal {
-  // It's only refused for these three reasons.
+  // It's only refused for these reasons.
   claim if not has_experiment(old @layers, experiment) { fails :unknown_experiment(experiment) }
   claim every layer in old @layers {
     every asked in layer.experiments {
       if asked.name == experiment {
-        if share.units < asked.slots() {
+        if asked.state != :running {
+          fails :wrong_state(WrongState { experiment, state: asked.state })
+        } else if share.units < asked.slots() {
           fails :narrowed(experiment)
         } else if layer.slots() - asked.slots() + share.units > 10_000 {
           fails :overfilled(layer.name)
@@ -195,6 +199,10 @@ pub fn Plan.widen(edit self, experiment: Str, share: Percent) fails Refusal {
   proof layout.name_is_unique(@layers, place)
   var layer = copy @layers[place.layer]  // The plan is only changed once nothing can fail.
   edit widened = layer.experiments[place.experiment]
+  if widened.state != :running {
+    fail :wrong_state(WrongState { experiment, state: widened.state })
+  }
+
   if share < widened.share() { fail :narrowed(experiment) }
 
   slots = @routers[place.layer].slots

@@ -93,4 +93,7 @@ test "a refusal says what's wrong" {
   overlap = Refusal.overlap(Overlap { first: "a", second: "b", at: 9.5 })
   expect "{overlap}" == "a and b both take the traffic at 9.50%"
   expect "{Refusal.overfilled("home")}" == "layer home is filled past 100%"
+  expect "{Refusal.wrong_state(WrongState { experiment: "a", state: :retired })}"
+    == "that can't be done to a, which is retired"
+  expect "{Refusal.retired_with_traffic("a")}" == "a is retired, but still has traffic"
 }

@@ -9,9 +9,19 @@ pub data Span { from: Percent, to: Percent }
 // One version of a page, which is shown to `weight` parts of its experiment's visitors.
 pub data Version { name: Text, weight: u32 = 1 }
 
+// Only a running experiment has visitors. A stopped one holds its spans, so that it can have the
+// same visitors back. A retired one has no traffic, and only keeps its name and salt in use.
+pub type State = running | stopped | retired
+
 // An experiment says which parts of its layer it takes, and not just how much, so that changing or
 // removing one never moves another. Its salt decides who gets which version.
-pub data Experiment { name: Text, salt: Text, traffic: List<Span>, versions: List<Version> }
+pub data Experiment {
+  name: Text,
+  salt: Text,
+  traffic: List<Span>,
+  versions: List<Version>,
+  state: State = :running,
+}
 
 // Experiments that exclude each other. The salt decides where in the layer each visitor falls.
 pub data Layer { name: Text, salt: Text, experiments: List<Experiment> }
@@ -22,20 +32,23 @@ pub data Place { layer: Int, experiment: Int }
 // The names of an experiment that a visitor is in, and of the version to show them.
 pub data Assignment { experiment: Str, version: Str }
 
-// Returns how much of its layer the experiment takes.
+// Returns how much of its layer the experiment takes, or holds if it's stopped.
 pub fn Experiment.share(self) -> Percent {
   claim result.units == @slots()
 
   Percent.units(@traffic.sum(span => span.to.units - span.from.units))
 }
 
-// Returns how much of the layer its experiments take.
+// Returns how much of the layer its experiments take or hold.
 pub fn Layer.share(self) -> Percent {
   Percent.units(@experiments.sum(experiment => experiment.share().units))
 }
 
 // The two experiments are the same one if it overlaps itself.
 pub data Overlap { first: Text, second: Text, at: Percent }
+
+// An experiment, and the state that rules out what was asked of it.
+pub data WrongState { experiment: Text, state: State }
 
 // Each Text is the name of the layer, experiment or version that's at fault.
 pub type Refusal =
@@ -46,6 +59,8 @@ pub type Refusal =
   | repeated_name(Text)
   | unknown_experiment(Text)
   | narrowed(Text)
+  | wrong_state(WrongState)
+  | retired_with_traffic(Text)
 
 pub Refusal is Shown {
   fn text(self) -> Text {
@@ -57,6 +72,8 @@ pub Refusal is Shown {
       :repeated_name(name) => "the name {name} is used twice"
       :unknown_experiment(name) => "the plan has no experiment named {name}"
       :narrowed(experiment) => "{experiment} already has more traffic than that"
+      :wrong_state(found) => "that can't be done to {found.experiment}, which is {found.state.name}"
+      :retired_with_traffic(experiment) => "{experiment} is retired, but still has traffic"
     }
   }
 }
@@ -66,10 +83,15 @@ pub spec fn Experiment.covers(self, slot: Int) -> Bool {
   any span in @traffic { span.from.units <= slot < span.to.units }
 }
 
+// Whether the visitors at a position enter the experiment.
+pub spec fn Experiment.admits(self, slot: Int) -> Bool { @state == :running and @covers(slot) }
+
 // Whether a layer's experiments all lie within 100%, and ask for no more than that between them.
+// A retired one may ask for nothing.
 pub spec fn Layer.fits(self) -> Bool {
   @slots() <= 10_000 and every experiment in @experiments {
-    every span in experiment.traffic { 0 <= span.from.units <= span.to.units <= 10_000 }
+    (every span in experiment.traffic { 0 <= span.from.units <= span.to.units <= 10_000 })
+      and (experiment.state != :retired or experiment.slots() == 0)
   }
 }
 
@@ -141,6 +163,7 @@ pub spec fn Experiment.weight_before(self, count: Int) -> Int {
 pub spec fn Experiment.includes(self, earlier: Experiment) -> Bool {
   @salt == earlier.salt
     and @versions == earlier.versions
+    and @state == earlier.state
     and every slot in 0..10_000 { not earlier.covers(slot) or @covers(slot) }
 }
 
@@ -161,6 +184,7 @@ pub spec fn Layer.is_widened(self, earlier: Layer, name: Str, share: Percent) ->
       experiment.name == was.name
         and experiment.salt == was.salt
         and experiment.versions == was.versions
+        and experiment.state == was.state
         and if was.name == name {
           experiment.slots() == share.units
         } else {

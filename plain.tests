@@ -4,12 +4,13 @@
 import xxh
 import ./layout { Experiment, Layer, Percent }
 
-// Returns "experiment=version" for every experiment whose traffic includes the visitor.
+// Returns "experiment=version" for every running experiment whose traffic includes the visitor.
 pub fn assign(layers: [Layer], visitor: u64) -> List<Text> {
   var shown = List<Text>()
   for layer in layers {
     at = Percent.units(draw(visitor, xxh.xxh64(layer.salt, 1), 10_000))
     for experiment in layer.experiments {
+      if experiment.state != :running { continue }
       if experiment.traffic.any(span => span.from <= at < span.to) {
         shown.push("{experiment.name}={version(experiment, visitor)}")
       }

@@ -12,7 +12,7 @@ pub data Group { experiment: Int, version: Int }
 
 pub type Router { key: u64, pub readonly slots: SlotTable, routes: List<Route> }
 
-type Route { key: u64, split: Split }
+type Route { key: u64, split: Split, is_running: Bool }
 
 pub fn Router.new(layer: Layer) -> Router fails Refusal {
   claim succeeds == layer.is_sound()
@@ -23,7 +23,11 @@ pub fn Router.new(layer: Layer) -> Router fails Refusal {
   for position, experiment in layer.experiments {
     invariant routes.size == position
 
-    routes.push(Route { key: mixer.experiment_key(experiment.salt), split: Split.new(experiment) })
+    routes.push(Route {
+      key: mixer.experiment_key(experiment.salt),
+      split: Split.new(experiment),
+      is_running: experiment.state == :running,
+    })
   }
 
   Router { key: mixer.layer_key(layer.salt), slots, routes }
@@ -35,13 +39,14 @@ pub inline fn Router.group(self, visitor: u64, mix: pure fn(u64, u64) -> u64) ->
   slot = Slot(mixer.ticket(mix(visitor, @key), slot_count))
   experiment = try @slots.owner(slot)
   route = @routes[experiment]
+  if not route.is_running { return none }
   Group { experiment, version: route.split.version(mix(visitor, route.key)) }
 }
 
 // Whether a visitor belongs in a group, going only by the layer as it was written.
 pub spec fn belongs(layer: Layer, visitor: u64, group: Group) -> Bool {
   layer.experiments.get(group.experiment) is some(experiment)
-    and experiment.covers(draw(visitor, mixer.layer_key(layer.salt), slot_count))
+    and experiment.admits(draw(visitor, mixer.layer_key(layer.salt), slot_count))
     and shows(experiment, visitor, group.version)
 }
 
@@ -63,7 +68,7 @@ pub spec fn shows(experiment: Experiment, visitor: u64, version: Int) -> Bool {
 // The name of the version that a visitor should see, if they're in this experiment of the layer.
 pub spec fn version_for(layer: Layer, experiment: Experiment, visitor: u64) -> Str? {
   opaque
-  if not experiment.covers(draw(visitor, mixer.layer_key(layer.salt), slot_count)) { return none }
+  if not experiment.admits(draw(visitor, mixer.layer_key(layer.salt), slot_count)) { return none }
   version =
     try range_list(0, experiment.versions.size).find_where(at => shows(experiment, visitor, at))
   experiment.versions[version].name
@@ -97,5 +102,7 @@ pub spec fn Router.describes(self, layer: Layer) -> Bool {
 }
 
 spec fn Route.describes(self, experiment: Experiment) -> Bool {
-  @key == mixer.experiment_key(experiment.salt) and @split.describes(experiment)
+  @key == mixer.experiment_key(experiment.salt)
+    and @split.describes(experiment)
+    and @is_running == (experiment.state == :running)
 }

@@ -1,6 +1,6 @@
 // Short ways to write the plans that tests use.
 
-import ./layout { Experiment, Layer, Percent, Span, Version }
+import ./layout { Experiment, Layer, Percent, Span, State, Version }
 
 // Returns an experiment with two equal versions, whose salt is its name.
 pub fn experiment(name: Str, from: Percent, to: Percent) -> Experiment {
@@ -17,6 +17,20 @@ pub fn layer(name: Str, take experiments: List<Experiment>) -> Layer {
 pub fn weighted(base: Experiment, weights: [u32]) -> Experiment {
   versions = List.filled_by(weights.size, i => Version { name: "v{i}", weight: weights[i] })
   Experiment { ..base, versions }
+}
+
+// Returns the layers with their first experiments in these states.
+pub fn in_states(take layers: List<Layer>, states: [State]) -> List<Layer> {
+  var position = 0
+  for edit contents in layers {
+    for edit changed in contents.experiments {
+      changed.state = states.get(position) else changed.state
+      if changed.state == :retired { changed.traffic.clear() }
+      position += 1
+    }
+  }
+
+  layers
 }
 
 pub fn shop() -> List<Layer> {

@@ -23,7 +23,7 @@ const route_cells = 1 << route_bits
 pub const bank_size = 32
 
 // What a lane's cell holds. Below `unsure` it's the number of a route. An unsure cell adds its
-// layer's position in its bank.
+// layer's position in its bank. A stopped experiment's cells are vacant, since nobody enters them.
 pub type Mark = u16
 
 pub const vacant: Mark = 0xffff
@@ -185,10 +185,11 @@ fn Lane.new(layer: Layer, position: Size, first_route: Size) -> Lane {
     invariant every cell in 0..lane_cells {
       is_true_mark(marks[cell], cell, first_route, position, layer.experiments)
         and if marks[cell] == vacant {
-          every done in layer.experiments[..index] { avoids(done.traffic, cell) }
+          every done in layer.experiments[..index] { is_absent(done, cell) }
         }
     }
 
+    if experiment.state != :running { continue }
     spec before = marks
     mark = if first_route + index < unsure { Mark(first_route + index) } else { doubt }
     for at, span in experiment.traffic {
@@ -333,7 +334,7 @@ spec fn Lane.describes(self, layer: Layer, position: Int) -> Bool {
   @key == mixer.stir(mixer.layer_key(layer.salt)) and every cell in 0..lane_cells {
     is_true_mark(@marks[cell], cell, @first_route, position, layer.experiments)
       and if @marks[cell] == vacant {
-        every experiment in layer.experiments { avoids(experiment.traffic, cell) }
+        every experiment in layer.experiments { is_absent(experiment, cell) }
       }
   }
 }
@@ -349,9 +350,14 @@ spec fn is_true_mark(
     or mark == unsure + position % bank_size
     or (mark < unsure
       and 0 <= mark - first_route < experiments.size
+      and experiments[mark - first_route].state == :running
       and any span in experiments[mark - first_route].traffic {
         lies_in(cell, lane_cells, span.from.units, span.to.units, slot_count)
       })
+}
+
+spec fn is_absent(experiment: Experiment, cell: Int) -> Bool {
+  experiment.state != :running or avoids(experiment.traffic, cell)
 }
 
 spec fn avoids(traffic: [Span], cell: Int) -> Bool {

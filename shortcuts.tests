@@ -1,6 +1,6 @@
-import ./buckets { Percent, Plan, Span }
+import ./buckets { Percent, Plan, Span, State }
 import ./plain
-import ./samples { Sketch, experiment, layer, layers_of, shop, weighted }
+import ./samples { Sketch, experiment, in_states, layer, layers_of, shop, weighted }
 
 // Whether `assign`, `group` and `version` all give the plain version's answer.
 fn agrees(plan: Plan, visitor: u64) -> Bool {
@@ -43,6 +43,12 @@ fn borderline_visitors(contents: Layer) -> List<u64> {
 test "visitors on each side of a boundary get the plain version's answer" (sketch: Sketch) {
   plan = Plan.new(shop() + layers_of([sketch]))
   for visitor in borderline_visitors(plan.layers[2]) { expect agrees(plan, visitor) }
+}
+
+test "so do those beside a stopped or retired experiment" (sketch: Sketch, states: [State; 4]) {
+  layers = layers_of([sketch]) + shop()
+  plan = Plan.new(in_states(layers, states))
+  for visitor in layers.flat_map(borderline_visitors) { expect agrees(plan, visitor) }
 }
 
 test "a boundary may fall between two cells, or inside one" {

@@ -1,4 +1,5 @@
-// Divides a layer into slots of 0.01%, and records which experiment owns each.
+// Divides a layer into slots of 0.01%, and records which experiment owns each. A stopped experiment
+// still owns its slots.
 
 import ./layout {
   Experiment, Layer, Overlap, Percent, Refusal, Span, is_taken_at_most_once, total_slots,
@@ -155,6 +156,10 @@ fn check_bounds(layer: Layer) fails Refusal {
       if not 0 <= span.from <= span.to { fail :bad_span(experiment.name) }
       if span.to > 100 { fail :overfilled(layer.name) }
     }
+
+    if experiment.state == :retired and experiment.share() > 0 {
+      fail :retired_with_traffic(experiment.name)
+    }
   }
 
   // Such a layer has an overlap too, but moving its spans couldn't mend that.
@@ -209,6 +214,7 @@ pub proof fn vacant_spans_fit(
 
   require after.experiments == before.experiments.with_item_at(grown, wide)
   require wide.traffic == narrow.traffic + spans, wide.versions == narrow.versions
+  require wide.state == :running
 
   claim after.is_sound() and wide.slots() == narrow.slots() + total_slots(spans)
 

@@ -1,4 +1,4 @@
-import ./layout { Experiment, Span }
+import ./layout { Experiment, Span, State }
 import ./samples { Sketch, experiment, layer, layers_of }
 
 test "a span owns its first slot and not the one at its end" {
@@ -28,6 +28,27 @@ test "an overlap is refused even where the layer has room" {
 test "a span that's backward or negative is refused" {
   bad = each(experiment("a", 20, 10), experiment("a", -0.01, 10))
   expect SlotTable.new(layer("page", [bad])) fails :bad_span("a")
+}
+
+test "a stopped experiment's spans count toward 100%, and nothing may overlap them" {
+  held = Experiment { ..experiment("a", 0, 60), state: :stopped }
+  state: State = each(:running, :stopped)
+  expect SlotTable.new(layer("page", [
+    held,
+    Experiment { ..experiment("b", 59.99, 100), state },
+  ])) fails :overfilled("page")
+  expect SlotTable.new(layer("page", [
+    held,
+    Experiment { ..experiment("b", 59.99, 70), state },
+  ])) fails :overlap(Overlap { first: "a", second: "b", at: 59.99 })
+}
+
+test "a retired experiment may have no traffic" {
+  ended = Experiment { ..experiment("a", 10, 10), state: :retired }
+  expect SlotTable.new(layer("page", [ended])).owner(1000) is none
+  expect SlotTable.new(layer("page", [
+    Experiment { ..experiment("a", 10, 10.01), state: :retired },
+  ])) fails :retired_with_traffic("a")
 }
 
 test "any span is accepted or refused without a panic" (from: Percent, to: Percent) {

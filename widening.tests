@@ -1,7 +1,7 @@
 import json { Json }
-import ./buckets { Experiment, Layer, Percent, Plan, Span }
+import ./buckets { Experiment, Layer, Percent, Plan, Span, State, WrongState }
 import ./plain
-import ./samples { Owner, Sketch, Width, experiment, layer, layers_of, shop }
+import ./samples { Owner, Sketch, Width, experiment, in_states, layer, layers_of, shop }
 
 test "an experiment grows around its neighbors" {
   var plan = Plan.new([layer("page", [experiment("a", 5, 10), experiment("b", 10, 30)])])
@@ -27,6 +27,17 @@ test "a refused widening changes nothing" {
   expect plan.widen("button", Percent.units(Int.min_value())) fails :narrowed("button")
   expect plan.widen("buton", 50) fails :unknown_experiment("buton")
   expect plan.layers == shop()
+}
+
+test "only a running experiment is widened, whatever the share" {
+  state: State = each(:stopped, :retired)
+  var plan = Plan.new(in_states(shop(), [state]))
+  expect plan.widen("button", each(-1, 0, 40, 50, 101)) fails :wrong_state(WrongState {
+    experiment: "button",
+    state,
+  })
+
+  expect plan.layers == in_states(shop(), [state])
 }
 
 fn shown(plan: Plan, visitor: u64) -> List<Text> {

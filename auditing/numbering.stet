@@ -25,7 +25,7 @@ pub spec fn number_in(layer: Layer, visitor: u64) -> Int {
   claim -1 <= result < group_count(layer.experiments)
 
   slot = draw(visitor, mixer.layer_key(layer.salt), slot_count)
-  index = layer.experiments.find_where(experiment => experiment.covers(slot)) else return -1
+  index = layer.experiments.find_where(experiment => experiment.admits(slot)) else return -1
   experiment = layer.experiments[index]
   version = range_list(0, experiment.versions.size).find_where(at => shows(experiment, visitor, at))
     else return -1
@@ -119,7 +119,7 @@ pub proof fn number_follows_group(layer: Layer, visitor: u64, found: Group?) {
 
   slot = draw(visitor, mixer.layer_key(layer.salt), slot_count)
   prove layout.is_taken_at_most_once(layer.experiments, slot)
-  if layer.experiments.find_where(experiment => experiment.covers(slot)) is some(index) {
+  if layer.experiments.find_where(experiment => experiment.admits(slot)) is some(index) {
     experiment = layer.experiments[index]
     first = range_list(0, experiment.versions.size).find_where(at => shows(experiment, visitor, at))
     if found is some(group) {
