@@ -8,7 +8,7 @@ import ./auditing/checks
 import ./auditing/patterns
 import ./auditing/report
 import ./auditing/tally { Tally }
-import ./buckets { Plan }
+import ./buckets { Layer, Plan }
 import ./mixer
 
 pub type Pattern = patterns.Pattern
@@ -26,7 +26,7 @@ pub data Options {
   false_alarm_one_in: Int where it >= 1 = 1000,
 }
 
-// The same plan and options always give the same report.
+// The same plan and options always give the same report. It only covers the running experiments.
 pub fn run(plan: Plan, options: Options = Options {}) -> Report {
   run_with_mixer(plan, options, mixer.mix)
 }
@@ -34,15 +34,26 @@ pub fn run(plan: Plan, options: Options = Options {}) -> Report {
 // Audits the plan as if it used another mixer. `mix` is given a visitor and a key that's made from
 // a salt, and returns a hash whose high bits choose the bucket.
 pub fn run_with_mixer(plan: Plan, options: Options, mix: pure fn(u64, u64) -> u64) -> Report {
-  var checker = checks.Checker.new(plan.layers, options.false_alarm_one_in)
+  running = running_part(plan)
+  var checker = checks.Checker.new(running.layers, options.false_alarm_one_in)
   results = parallel.map(Pattern.all, pattern => {
     var own = copy checker
-    own.check(plan.layers, Tally.new(plan, pattern, options.visitors, mix))
+    own.check(running.layers, Tally.new(running, pattern, options.visitors, mix))
     own
   })
 
   for later in take results { checker.merge(later) }
 
-  gaps = checker.gaps(plan.layers, options.visitors)
+  gaps = checker.gaps(running.layers, options.visitors)
   Report { visitors: options.visitors, findings: checker.findings(), gaps }
+}
+
+// The others are deleted, and not just skipped, since a tally has a count for every pair of
+// versions, and retired experiments pile up for as long as a plan lives.
+fn running_part(plan: Plan) -> Plan {
+  layers = plan.layers.map(layer => {
+    Layer { ..layer, experiments: layer.experiments.filter(kept => kept.state == :running) }
+  })
+
+  Plan.new(layers) catch _ { panic("deleting experiments can't add a fault to a plan") }
 }

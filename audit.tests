@@ -1,5 +1,5 @@
-import ./layout { Experiment, Layer, Percent }
-import ./samples { Sketch, experiment, layer, layers_of, shop, weighted }
+import ./layout { Experiment, Layer, Percent, State }
+import ./samples { Sketch, experiment, in_states, layer, layers_of, shop, weighted }
 
 const quick = Options { visitors: 10_000 }
 
@@ -156,4 +156,20 @@ test "patterns that are checked side by side give the findings of one after anot
   }
 
   expect not found.findings.is_empty() and found.findings == checker.findings()
+}
+
+test "a report is the one that it would be without the stopped and retired experiments" {
+  var layers = shop() + [layer("search", [experiment("sort", 0, 90)])]
+  layers[1].experiments[0].salt = "button"
+  (idle, state) = (each(0..4), each(State.stopped, State.retired))
+  states = List.filled_by(4, i => if i == idle { state } else { State.running })
+  var fewer = copy layers
+  name = layers.flat_map(contents => contents.experiments)[idle].name
+  for edit contents in fewer { contents.experiments.retain(kept => kept.name != name) }
+
+  // With so few visitors there are gaps, whose sizes depend on how many checks there are.
+  options = Options { visitors: 500 }
+  found = run(Plan.new(in_states(layers, states)), options)
+  expect found == run(Plan.new(fewer), options) and not found.gaps.is_empty()
+  expect found.findings.is_empty() == (name == "button" or name == "banner")
 }
