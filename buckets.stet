@@ -3,7 +3,9 @@
 pub module
 
 import xxh
-import ./layout { Place, are_named_apart, has_experiment, has_name }
+import ./layout {
+  Place, are_named_apart, has_experiment, has_name, is_in_state, only_state_changed,
+}
 import ./mixer
 import ./product
 import ./router { Router, assignments_for, version_for }
@@ -212,6 +214,93 @@ pub fn Plan.widen(edit self, experiment: Str, share: Percent) fails Refusal {
   @routers[place.layer] = Router.new(layer)
   @shortcuts.update_traffic(place.layer, layer)
   @layers[place.layer] = layer
+}
+
+// Takes an experiment away from its visitors, and holds its spans so that they enter no other in
+// its layer. It may be stopped already.
+pub fn Plan.stop(edit self, experiment: Str) fails Refusal {
+  claim if not has_experiment(old @layers, experiment) {
+    fails :unknown_experiment(experiment)
+  } else if is_in_state(old @layers, experiment, :retired) {
+    fails :wrong_state(WrongState { experiment, state: :retired })
+  } else {
+    succeeds and only_state_changed(@layers, old @layers, experiment, :stopped)
+  }
+
+  claim if fails { identical(self, old self) }
+
+  @change_state(experiment, :stopped)
+}
+
+// Gives a stopped experiment the visitors and versions that it had. It may be running already.
+pub fn Plan.resume(edit self, experiment: Str) fails Refusal {
+  claim if not has_experiment(old @layers, experiment) {
+    fails :unknown_experiment(experiment)
+  } else if is_in_state(old @layers, experiment, :retired) {
+    fails :wrong_state(WrongState { experiment, state: :retired })
+  } else {
+    succeeds and only_state_changed(@layers, old @layers, experiment, :running)
+  }
+
+  claim if fails { identical(self, old self) }
+
+  @change_state(experiment, :running)
+}
+
+// Ends a stopped experiment for good, and makes its spans vacant. It stays in the plan, so pages
+// may still ask for it. It may be retired already.
+pub fn Plan.retire(edit self, experiment: Str) fails Refusal {
+  claim if not has_experiment(old @layers, experiment) {
+    fails :unknown_experiment(experiment)
+  } else if is_in_state(old @layers, experiment, :running) {
+    fails :wrong_state(WrongState { experiment, state: :running })
+  } else {
+    succeeds and only_state_changed(@layers, old @layers, experiment, :retired)
+  }
+
+  claim if fails { identical(self, old self) }
+
+  @change_state(experiment, :retired)
+}
+
+fn Plan.change_state(edit self, experiment: Str, state: State) fails Refusal {
+  claim if not has_experiment(old @layers, experiment) { fails :unknown_experiment(experiment) }
+  claim every layer in old @layers {
+    every asked in layer.experiments {
+      if asked.name == experiment {
+        if can_become(asked.state, state) {
+          succeeds
+        } else {
+          fails :wrong_state(WrongState { experiment, state: asked.state })
+        }
+      }
+    }
+  }
+
+  claim if fails { identical(self, old self) }
+  claim if succeeds { only_state_changed(@layers, old @layers, experiment, state) }
+
+  proof names_are_found(@shortcuts, @layers, experiment)
+  place = @shortcuts.place(@address(experiment))
+  proof layout.name_is_unique(@layers, place)
+  var layer = copy @layers[place.layer]
+  edit changed = layer.experiments[place.experiment]
+  if not can_become(changed.state, state) {
+    fail :wrong_state(WrongState { experiment, state: changed.state })
+  }
+
+  if changed.state == state { return }
+  changed.state = state
+  if state == :retired { changed.traffic.clear() }
+  @routers[place.layer] = Router.new(layer)
+  @shortcuts.update_traffic(place.layer, layer)
+  @layers[place.layer] = layer
+}
+
+table can_become(from: State, to: State) -> Bool {
+  :running | :retired             => false
+  :retired | :running or :stopped => false
+  _        | _                    => true
 }
 
 // Answers for the few visitors whom the shortcuts are unsure of.

@@ -193,6 +193,35 @@ pub spec fn Layer.is_widened(self, earlier: Layer, name: Str, share: Percent) ->
     }
 }
 
+pub spec fn is_in_state(layers: [Layer], name: Str, state: State) -> Bool {
+  any layer in layers {
+    any experiment in layer.experiments { experiment.name == name and experiment.state == state }
+  }
+}
+
+// Whether the experiment called `name` is now in `state`, and nothing else has changed, except that
+// it has lost its traffic if it was just retired.
+pub spec fn only_state_changed(layers: [Layer], earlier: [Layer], name: Str, state: State) -> Bool {
+  layers.size == earlier.size
+    and every i, layer in layers { layer.has_changed_state(earlier[i], name, state) }
+}
+
+pub spec fn Layer.has_changed_state(self, earlier: Layer, name: Str, state: State) -> Bool {
+  @name == earlier.name
+    and @salt == earlier.salt
+    and @experiments.size == earlier.experiments.size
+    and every i, experiment in @experiments {
+      was = earlier.experiments[i]
+      if was.name != name or was.state == state {
+        experiment == was
+      } else if state == :retired {
+        experiment == Experiment { ..was, state, traffic: [] }
+      } else {
+        experiment == Experiment { ..was, state }
+      }
+    }
+}
+
 pub proof fn name_is_unique(layers: [Layer], place: Place) {
   require are_named_apart(layers), 0 <= place.layer < layers.size
   require 0 <= place.experiment < layers[place.layer].experiments.size

@@ -91,7 +91,8 @@ pub fn Shortcuts.new(layers: [Layer]) -> Shortcuts {
   Shortcuts { lanes, routes, addresses: Directory.new(addresses, nowhere) }
 }
 
-// Follows a change to a layer's traffic. Nothing else about the layer may have changed.
+// Follows a change to the traffic or states of a layer's experiments. Nothing else about the layer
+// may have changed.
 pub fn Shortcuts.update_traffic(edit self, position: Int, layer: Layer) {
   claim @routes == old @routes and identical(@addresses, old @addresses)
   claim @lanes.size == old @lanes.size

@@ -1,0 +1,153 @@
+// Follows two experiments in a checkout through launches, stops, resumptions and retirements.
+
+import json { Json }
+import ./audit { Topic }
+import ./buckets {
+  Experiment, Group, Layer, Overlap, Percent, Plan, Span, State, Version, WrongState,
+}
+
+fn span(from: Percent, to: Percent) -> Span { Span { from, to } }
+fn even(a: Str, b: Str) -> List<Version> { [Version { name: a }, Version { name: b }] }
+
+fn checkout() -> Layer {
+  button = Experiment {
+    name: "button",
+    salt: "button-2027-01",
+    traffic: [span(0, 20)],
+    versions: [Version { name: "blue", weight: 3 }, Version { name: "green", weight: 1 }],
+  }
+
+  banner = Experiment {
+    name: "banner",
+    salt: "banner-2027-01",
+    traffic: [span(20, 50)],
+    versions: even("text", "photo"),
+  }
+
+  Layer { name: "checkout", salt: "checkout-2027", experiments: [button, banner] }
+}
+
+// Returns how many of visitors 0 to 9,999 get each version.
+fn counts(plan: Plan) -> Map<Text, Int> {
+  var found = Map<Text, Int>()
+  for visitor in u64(0)..10_000 {
+    for entry in plan.assign(visitor) { found.increment(entry.version) }
+  }
+
+  found
+}
+
+const button_counts: List<(Text, Int)> = [("blue", 1476), ("green", 469)]
+const banner_counts: List<(Text, Int)> = [("text", 1576), ("photo", 1486)]
+
+fn button_is(state: State) -> WrongState { WrongState { experiment: "button", state } }
+
+test "a stopped experiment has nobody, and gets its visitors back after a neighbor widens" {
+  var plan = Plan.new([checkout()])
+  plan.stop("button")
+  plan.stop("button")
+  expect plan.assign(6) == [] and plan.group(0, 6) is none and plan.version("button", 6) is none
+  expect plan.group(0, 5) == Group { experiment: 1, version: 1 }
+
+  plan.widen("banner", 60)
+  wide_counts: List<(Text, Int)> = [("text", 3094), ("photo", 2972)]
+  expect plan.layers[0].experiments[1].traffic == [span(20, 50), span(50, 80)]
+  expect counts(plan) == Map.of_pairs(wide_counts)
+
+  plan.resume("button")
+  expect counts(plan) == Map.of_pairs(button_counts + wide_counts)
+  expect plan.version("button", 6) == "green"
+}
+
+test "a running experiment can't be retired, and resuming it changes nothing" {
+  var plan = Plan.new([checkout()])
+  expect plan.retire("button") fails :wrong_state(button_is(:running))
+  plan.resume("button")
+  expect plan.layers == [checkout()]
+}
+
+test "a retired experiment stays in the plan, and never runs again" {
+  var plan = Plan.new([checkout()])
+  plan.stop("button")
+  plan.retire("button")
+  var expected = checkout()
+  expected.experiments[0] = Experiment { ..expected.experiments[0], traffic: [], state: :retired }
+  expect plan.layers == [expected] and plan.version("button", 6) is none
+
+  expect plan.resume("button") fails :wrong_state(button_is(:retired))
+  expect plan.stop("button") fails :wrong_state(button_is(:retired))
+  expect plan.widen("button", 20) fails :wrong_state(button_is(:retired))
+  plan.retire("button")
+  expect plan.layers == [expected] and counts(plan) == Map.of_pairs(banner_counts)
+}
+
+test "an unknown experiment can't be stopped, resumed or retired" {
+  var plan = Plan.new([checkout()])
+  expect plan.stop("buton") fails :unknown_experiment("buton")
+  expect plan.resume("buton") fails :unknown_experiment("buton")
+  expect plan.retire("buton") fails :unknown_experiment("buton")
+  expect plan.layers == [checkout()]
+}
+
+data Saved is Json { layers: List<Layer> }
+
+fn load(saved: Str) -> List<Layer> { json.decode_strict<Saved>(saved).layers }
+
+test "a stopped experiment is still stopped, and holds its spans, once it's saved and loaded" {
+  var first = Plan.new([checkout()])
+  first.stop("button")
+  var layers = load(json.encode(Saved { layers: first.layers }))
+  var plan = Plan.new(layers)
+  expect plan.layers[0].experiments[0].state == :stopped
+  expect counts(plan) == Map.of_pairs(banner_counts)
+  plan.resume("button")
+  expect counts(plan) == Map.of_pairs(button_counts + banner_counts)
+
+  layers[0].experiments.push(Experiment {
+    name: "price",
+    salt: "price-2027-02",
+    traffic: [span(10, 15)],
+    versions: even("low", "high"),
+  })
+
+  expect Plan.new(layers) fails :overlap(Overlap { first: "button", second: "price", at: 10 })
+}
+
+// The package wrote this before experiments had states.
+const saved_without_states = `{"layers":[{"name":"checkout","salt":"checkout-2027","experiments":[`
+  + `{"name":"button","salt":"button-2027-01","traffic":[{"from":0.00,"to":20.00}],`
+  + `"versions":[{"name":"blue","weight":3},{"name":"green","weight":1}]},`
+  + `{"name":"banner","salt":"banner-2027-01","traffic":[{"from":20.00,"to":50.00}],`
+  + `"versions":[{"name":"text","weight":1},{"name":"photo","weight":1}]}]}]}`
+
+test "layers that were saved without states have every experiment running" {
+  plan = Plan.new(load(saved_without_states))
+  expect plan.layers == [checkout()] and counts(plan) == Map.of_pairs(button_counts + banner_counts)
+}
+
+test "a strict reader refuses a misspelled weight or state" {
+  saved = json.encode(Saved { layers: [checkout()] })
+  (right, wrong) = each(("weight", "wieght"), ("state", "stat"))
+  expect load(saved) == [checkout()]
+  expect load(saved.replace(right, wrong)) fails json.Error { .. }
+}
+
+test "a link is reported only while both experiments run" {
+  filter = Experiment {
+    name: "filter",
+    salt: "button-2027-01",
+    traffic: [span(0, 50)],
+    versions: even("off", "on"),
+  }
+
+  var plan =
+    Plan.new([checkout(), Layer { name: "search", salt: "search-2027", experiments: [filter] }])
+  first = audit.run(plan)
+  expect first.verdict() == :flawed
+  expect first.findings.map(finding => finding.topic) == [Topic.link("button", "filter")]
+
+  plan.stop("filter")
+  expect "{audit.run(plan)}" == "fair, after 10 patterns of 1000000 visitors"
+  plan.resume("filter")
+  expect audit.run(plan) == first
+}
