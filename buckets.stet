@@ -4,7 +4,7 @@ pub module
 
 import xxh
 import ./layout {
-  Place, are_named_apart, has_experiment, has_name, is_in_state, only_state_changed,
+  Place, are_named_apart, has_experiment, has_layer, has_name, is_in_state, only_state_changed,
 }
 import ./mixer
 import ./product
@@ -21,6 +21,7 @@ pub type Version = layout.Version
 pub type State = layout.State
 pub type Experiment = layout.Experiment
 pub type Layer = layout.Layer
+pub type Room = layout.Room
 pub type Overlap = layout.Overlap
 pub type WrongState = layout.WrongState
 pub type Refusal = layout.Refusal
@@ -179,8 +180,10 @@ pub fn Plan.widen(edit self, experiment: Str, share: Percent) fails Refusal {
           fails :wrong_state(WrongState { experiment, state: asked.state })
         } else if share.units < asked.slots() {
           fails :narrowed(experiment)
-        } else if layer.slots() - asked.slots() + share.units > 10_000 {
+        } else if layer.slots_in(:running) - asked.slots() + share.units > 10_000 {
           fails :overfilled(layer.name)
+        } else if layer.slots() - asked.slots() + share.units > 10_000 {
+          fails :room_held(layer.name)
         } else {
           succeeds
         }
@@ -207,10 +210,10 @@ pub fn Plan.widen(edit self, experiment: Str, share: Percent) fails Refusal {
 
   if share < widened.share() { fail :narrowed(experiment) }
 
-  slots = @routers[place.layer].slots
-  room = slots.vacant_spans(share - widened.share()) else fail :overfilled(layer.name)
-  widened.traffic.extend(room)
-  proof vacant_spans_fit(slots, @layers[place.layer], layer, place.experiment, room)
+  spans = @vacant_spans(place.layer, share - widened.share())
+  widened.traffic.extend(spans)
+  spec slots = @routers[place.layer].slots
+  proof vacant_spans_fit(slots, @layers[place.layer], layer, place.experiment, spans)
   @routers[place.layer] = Router.new(layer)
   @shortcuts.update_traffic(place.layer, layer)
   @layers[place.layer] = layer
@@ -261,6 +264,40 @@ pub fn Plan.retire(edit self, experiment: Str) fails Refusal {
   claim if fails { identical(self, old self) }
 
   @change_state(experiment, :retired)
+}
+
+// Returns how much of a layer is running, held by stopped experiments, and vacant.
+pub fn Plan.room(self, layer: Str) -> Room fails Refusal {
+  claim if has_layer(@layers, layer) { succeeds } else { fails :unknown_layer(layer) }
+  claim if succeeds {
+    result.running.units + result.held.units + result.vacant.units == 10_000
+  }
+
+  claim if succeeds {
+    every asked in @layers {
+      if asked.name == layer {
+        result.running.units == asked.slots_in(:running)
+          and result.held.units == asked.slots_in(:stopped)
+          and result.vacant.units == 10_000 - asked.slots()
+      }
+    }
+  }
+
+  found = @layers[@layer_position(layer)]
+  (running, held) = (found.share_in(:running), found.share_in(:stopped))
+  Room { running, held, vacant: 100 - running - held }
+}
+
+fn Plan.layer_position(self, name: Str) -> Int fails Refusal {
+  @layers.find_where(layer => layer.name == name) else fail :unknown_layer(name)
+}
+
+// Returns a layer's lowest vacant spans that add up to `share`, or says why it lacks the room.
+fn Plan.vacant_spans(self, position: Int, share: Percent) -> List<Span> fails Refusal {
+  if @routers[position].slots.vacant_spans(share) is some(spans) { return spans }
+  layer = @layers[position]
+  if share <= 100 - layer.share_in(:running) { fail :room_held(layer.name) }
+  fail :overfilled(layer.name)
 }
 
 fn Plan.change_state(edit self, experiment: Str, state: State) fails Refusal {

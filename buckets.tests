@@ -96,4 +96,6 @@ test "a refusal says what's wrong" {
   expect "{Refusal.wrong_state(WrongState { experiment: "a", state: :retired })}"
     == "that can't be done to a, which is retired"
   expect "{Refusal.retired_with_traffic("a")}" == "a is retired, but still has traffic"
+  expect "{Refusal.unknown_layer("cart")}" == "the plan has no layer named cart"
+  expect "{Refusal.room_held("home")}" == "stopped experiments hold the room in layer home"
 }

@@ -44,6 +44,20 @@ pub fn Layer.share(self) -> Percent {
   Percent.units(@experiments.sum(experiment => experiment.share().units))
 }
 
+// How a layer is divided. Stopped experiments have the `held` share, and the three add up to 100%.
+pub data Room { running: Percent, held: Percent, vacant: Percent }
+
+// Returns how much of the layer its experiments in one state have.
+internal fn Layer.share_in(self, state: State) -> Percent {
+  claim result.units == @slots_in(state)
+
+  Percent.units(@experiments.sum(experiment => if experiment.state == state {
+    experiment.share().units
+  } else {
+    0
+  }))
+}
+
 // The two experiments are the same one if it overlaps itself.
 pub data Overlap { first: Text, second: Text, at: Percent }
 
@@ -61,6 +75,8 @@ pub type Refusal =
   | narrowed(Text)
   | wrong_state(WrongState)
   | retired_with_traffic(Text)
+  | unknown_layer(Text)
+  | room_held(Text)
 
 pub Refusal is Shown {
   fn text(self) -> Text {
@@ -74,6 +90,8 @@ pub Refusal is Shown {
       :narrowed(experiment) => "{experiment} already has more traffic than that"
       :wrong_state(found) => "that can't be done to {found.experiment}, which is {found.state.name}"
       :retired_with_traffic(experiment) => "{experiment} is retired, but still has traffic"
+      :unknown_layer(name) => "the plan has no layer named {name}"
+      :room_held(layer) => "stopped experiments hold the room in layer {layer}"
     }
   }
 }
@@ -128,6 +146,10 @@ pub spec fn Layer.slots(self) -> Int { @experiments.sum(experiment => experiment
 pub spec fn Experiment.slots(self) -> Int { total_slots(@traffic) }
 pub spec fn total_slots(spans: [Span]) -> Int { spans.sum(span => span.to.units - span.from.units) }
 
+pub spec fn Layer.slots_in(self, state: State) -> Int {
+  @experiments.sum(experiment => if experiment.state == state { experiment.slots() } else { 0 })
+}
+
 // Whether no two layers share a name, nor two experiments anywhere, nor two versions of one.
 pub spec fn are_named_apart(layers: [Layer]) -> Bool {
   every i, layer in layers {
@@ -144,6 +166,10 @@ pub spec fn Experiment.has_versions_named_apart(self) -> Bool {
   every i, version in @versions {
     every j in 0..i { @versions[j].name != version.name }
   }
+}
+
+pub spec fn has_layer(layers: [Layer], name: Str) -> Bool {
+  any layer in layers { layer.name == name }
 }
 
 pub spec fn has_experiment(layers: [Layer], name: Str) -> Bool {

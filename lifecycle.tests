@@ -3,7 +3,7 @@
 import json { Json }
 import ./audit { Topic }
 import ./buckets {
-  Experiment, Group, Layer, Overlap, Percent, Plan, Span, State, Version, WrongState,
+  Experiment, Group, Layer, Overlap, Percent, Plan, Room, Span, State, Version, WrongState,
 }
 
 fn span(from: Percent, to: Percent) -> Span { Span { from, to } }
@@ -48,6 +48,7 @@ test "a stopped experiment has nobody, and gets its visitors back after a neighb
   plan.stop("button")
   expect plan.assign(6) == [] and plan.group(0, 6) is none and plan.version("button", 6) is none
   expect plan.group(0, 5) == Group { experiment: 1, version: 1 }
+  expect plan.room("checkout") == Room { running: 30, held: 20, vacant: 50 }
 
   plan.widen("banner", 60)
   wide_counts: List<(Text, Int)> = [("text", 3094), ("photo", 2972)]
@@ -57,6 +58,26 @@ test "a stopped experiment has nobody, and gets its visitors back after a neighb
   plan.resume("button")
   expect counts(plan) == Map.of_pairs(button_counts + wide_counts)
   expect plan.version("button", 6) == "green"
+}
+
+test "a widening is told when stopped experiments hold the room that it needs" {
+  var plan = Plan.new([checkout()])
+  plan.stop("button")
+  before = copy plan.layers
+  expect plan.widen("banner", each(80.01, 100)) fails :room_held("checkout")
+  expect plan.widen("banner", 100.01) fails :overfilled("checkout")
+  expect plan.widen("button", 20) fails :wrong_state(button_is(:stopped))
+  expect plan.layers == before
+
+  plan.widen("banner", 80)
+  expect plan.room("checkout") == Room { running: 80, held: 20, vacant: 0 }
+}
+
+test "each layer has its own room, and an unknown one has none" {
+  plan = Plan.new([Layer { name: "cart", salt: "cart", experiments: [] }, checkout()])
+  expect plan.room("cart") == Room { running: 0, held: 0, vacant: 100 }
+  expect plan.room("checkout") == Room { running: 50, held: 0, vacant: 50 }
+  expect plan.room("button") fails :unknown_layer("button")
 }
 
 test "a running experiment can't be retired, and resuming it changes nothing" {
