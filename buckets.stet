@@ -4,7 +4,8 @@ pub module
 
 import xxh
 import ./layout {
-  Place, are_named_apart, has_experiment, has_layer, has_name, is_in_state, only_state_changed,
+  Place, are_named_apart, has_experiment, has_layer, has_name, has_salt, is_in_state,
+  only_state_changed,
 }
 import ./mixer
 import ./product
@@ -20,6 +21,7 @@ pub type Span = layout.Span
 pub type Version = layout.Version
 pub type State = layout.State
 pub type Experiment = layout.Experiment
+pub type Launch = layout.Launch
 pub type Layer = layout.Layer
 pub type Room = layout.Room
 pub type Overlap = layout.Overlap
@@ -165,6 +167,57 @@ pub inline fn Plan.group(self, layer: Int, visitor: u64) -> Group? {
   found
 }
 
+// Adds a running experiment to the end of a layer, in its lowest vacant spans. A refusal changes
+// nothing. As with `widen`, save `@layers` afterward.
+pub fn Plan.launch(edit self, layer: Str, launch: Launch) fails Refusal {
+  // It's refused for the first of these reasons that applies, and for no other.
+  claim if not has_layer(old @layers, layer) {
+    fails :unknown_layer(layer)
+  } else if has_experiment(old @layers, launch.name) {
+    fails :repeated_name(launch.name)
+  } else if not launch.experiment().has_versions_named_apart() {
+    fails :repeated_name(_)
+  } else if not launch.experiment().has_weight() {
+    fails :no_weight(launch.name)
+  } else if has_salt(old @layers, launch.salt) {
+    fails :repeated_salt(_)
+  } else if launch.share < 0 {
+    fails :negative_share(launch.name)
+  } else {
+    every asked in old @layers {
+      if asked.name == layer {
+        if asked.slots_in(:running) + launch.share.units > 10_000 {
+          fails :overfilled(layer)
+        } else if asked.slots() + launch.share.units > 10_000 {
+          fails :room_held(layer)
+        } else {
+          succeeds
+        }
+      }
+    }
+  }
+
+  claim if fails { identical(self, old self) }
+  claim @layers.size == old @layers.size
+  claim if succeeds {
+    every i, was in old @layers {
+      if was.name == layer { @layers[i].has_launched(was, launch) } else { @layers[i] == was }
+    }
+  }
+
+  position = @layer_position(layer)
+  var added = launch.experiment()
+  @check_newcomer(added)
+  if launch.share < 0 { fail :negative_share(launch.name) }
+  added.traffic = @vacant_spans(position, launch.share)
+
+  var grown = copy @layers[position]
+  grown.experiments.push(added)
+  @routers[position] = Router.new(grown)
+  @layers[position] = grown
+  @shortcuts = Shortcuts.new(@layers)  // The routes of all later layers have new numbers.
+}
+
 // Raises a running experiment's traffic to `share` of its layer, by adding the lowest vacant spans
 // to those that it has. A refusal changes nothing.
 //
@@ -286,6 +339,18 @@ pub fn Plan.room(self, layer: Str) -> Room fails Refusal {
   found = @layers[@layer_position(layer)]
   (running, held) = (found.share_in(:running), found.share_in(:stopped))
   Room { running, held, vacant: 100 - running - held }
+}
+
+// Stopped and retired experiments count too, since their names and salts stay in use.
+fn Plan.check_newcomer(self, newcomer: Experiment) fails Refusal {
+  if @shortcuts.find(newcomer.name) is not none { fail :repeated_name(newcomer.name) }
+  check_version_names(newcomer)
+  if newcomer.versions.all(version => version.weight == 0) { fail :no_weight(newcomer.name) }
+  for layer in @layers {
+    for other in layer.experiments {
+      if other.salt == newcomer.salt { fail :repeated_salt(other.name) }
+    }
+  }
 }
 
 fn Plan.layer_position(self, name: Str) -> Int fails Refusal {

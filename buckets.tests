@@ -98,4 +98,6 @@ test "a refusal says what's wrong" {
   expect "{Refusal.retired_with_traffic("a")}" == "a is retired, but still has traffic"
   expect "{Refusal.unknown_layer("cart")}" == "the plan has no layer named cart"
   expect "{Refusal.room_held("home")}" == "stopped experiments hold the room in layer home"
+  expect "{Refusal.repeated_salt("a")}" == "a already has that salt"
+  expect "{Refusal.negative_share("a")}" == "a asks for a share below 0%"
 }

@@ -23,6 +23,14 @@ pub data Experiment {
   state: State = :running,
 }
 
+// A new experiment, which asks for a share of its layer and leaves the plan to choose the spans.
+pub data Launch { name: Text, salt: Text, versions: List<Version>, share: Percent }
+
+// Returns the experiment as it is before it has any traffic.
+internal fn Launch.experiment(self) -> Experiment {
+  Experiment { name: @name, salt: @salt, traffic: [], versions: @versions }
+}
+
 // Experiments that exclude each other. The salt decides where in the layer each visitor falls.
 pub data Layer { name: Text, salt: Text, experiments: List<Experiment> }
 
@@ -77,6 +85,8 @@ pub type Refusal =
   | retired_with_traffic(Text)
   | unknown_layer(Text)
   | room_held(Text)
+  | repeated_salt(Text)  // This names the experiment that already has the salt.
+  | negative_share(Text)
 
 pub Refusal is Shown {
   fn text(self) -> Text {
@@ -92,6 +102,8 @@ pub Refusal is Shown {
       :retired_with_traffic(experiment) => "{experiment} is retired, but still has traffic"
       :unknown_layer(name) => "the plan has no layer named {name}"
       :room_held(layer) => "stopped experiments hold the room in layer {layer}"
+      :repeated_salt(experiment) => "{experiment} already has that salt"
+      :negative_share(experiment) => "{experiment} asks for a share below 0%"
     }
   }
 }
@@ -180,6 +192,12 @@ pub spec fn has_name(experiments: [Experiment], name: Str) -> Bool {
   any experiment in experiments { experiment.name == name }
 }
 
+pub spec fn has_salt(layers: [Layer], salt: Str) -> Bool {
+  any layer in layers {
+    any experiment in layer.experiments { experiment.salt == salt }
+  }
+}
+
 // The total weight of an experiment's first `count` versions.
 pub spec fn Experiment.weight_before(self, count: Int) -> Int {
   @versions.first_items(max(count, 0)).sum(version => version.weight)
@@ -217,6 +235,20 @@ pub spec fn Layer.is_widened(self, earlier: Layer, name: Str, share: Percent) ->
           experiment.traffic == was.traffic
         }
     }
+}
+
+// Whether the layer has one more experiment, which is last and is as `launch` asked, and nothing
+// else has changed.
+pub spec fn Layer.has_launched(self, earlier: Layer, launch: Launch) -> Bool {
+  @name == earlier.name
+    and @salt == earlier.salt
+    and @experiments.last() is some(added)
+    and @experiments == earlier.experiments + [added]
+    and added.name == launch.name
+    and added.salt == launch.salt
+    and added.versions == launch.versions
+    and added.state == :running
+    and added.slots() == launch.share.units
 }
 
 pub spec fn is_in_state(layers: [Layer], name: Str, state: State) -> Bool {

@@ -3,7 +3,7 @@
 import json { Json }
 import ./audit { Topic }
 import ./buckets {
-  Experiment, Group, Layer, Overlap, Percent, Plan, Room, Span, State, Version, WrongState,
+  Experiment, Group, Launch, Layer, Overlap, Percent, Plan, Room, Span, State, Version, WrongState,
 }
 
 fn span(from: Percent, to: Percent) -> Span { Span { from, to } }
@@ -27,6 +27,10 @@ fn checkout() -> Layer {
   Layer { name: "checkout", salt: "checkout-2027", experiments: [button, banner] }
 }
 
+fn price(share: Percent) -> Launch {
+  Launch { name: "price", salt: "price-2027-02", versions: even("low", "high"), share }
+}
+
 // Returns how many of visitors 0 to 9,999 get each version.
 fn counts(plan: Plan) -> Map<Text, Int> {
   var found = Map<Text, Int>()
@@ -41,6 +45,91 @@ const button_counts: List<(Text, Int)> = [("blue", 1476), ("green", 469)]
 const banner_counts: List<(Text, Int)> = [("text", 1576), ("photo", 1486)]
 
 fn button_is(state: State) -> WrongState { WrongState { experiment: "button", state } }
+
+test "a launch takes the lowest vacant spans, and moves nobody" {
+  var plan = Plan.new([checkout()])
+  expect plan.version("button", 6) == "green" and plan.version("banner", 5) == "photo"
+  plan.launch("checkout", price(25))
+  expect plan.layers[0].experiments[2].traffic == [span(50, 75)]
+  price_counts: List<(Text, Int)> = [("low", 1288), ("high", 1245)]
+  expect counts(plan) == Map.of_pairs(button_counts + banner_counts + price_counts)
+  expect plan.version("price", 2) == "high"
+  expect plan.room("checkout") == Room { running: 75, held: 0, vacant: 25 }
+}
+
+test "a launch may have no traffic, even in a full layer" {
+  var plan = Plan.new([checkout()])
+  plan.widen("banner", 80)
+  plan.launch("checkout", price(0))
+  expect plan.layers[0].experiments[2].traffic == [] and plan.version("price", 2) is none
+}
+
+test "a launch is told when stopped experiments hold the room that it needs" {
+  var plan = Plan.new([checkout()])
+  plan.stop("button")
+  before = copy plan.layers
+  expect plan.launch("checkout", price(each(50.01, 70))) fails :room_held("checkout")
+  expect plan.launch(
+    "checkout",
+    price(each(70.01, Percent.units(Int.max_value()))),
+  ) fails :overfilled("checkout")
+  expect plan.layers == before
+
+  plan.launch("checkout", price(50))
+  expect plan.layers[0].experiments[2].traffic == [span(50, 100)]
+}
+
+test "a launch takes the spans that a retired experiment left" {
+  var plan = Plan.new([checkout()])
+  plan.stop("button")
+  plan.retire("button")
+  plan.launch("checkout", price(25))
+  expect plan.layers[0].experiments[2].traffic == [span(0, 20), span(50, 55)]
+  price_counts: List<(Text, Int)> = [("low", 1236), ("high", 1210)]
+  expect counts(plan) == Map.of_pairs(banner_counts + price_counts)
+  expect plan.group(0, 6) == Group { experiment: 2, version: 1 }
+  expect plan.version("price", 6) == "high" and plan.version("button", 6) is none
+  expect plan.room("checkout") == Room { running: 55, held: 0, vacant: 45 }
+}
+
+test "a retired experiment's name and salt stay in use" {
+  var plan = Plan.new([checkout()])
+  plan.stop("button")
+  plan.retire("button")
+  again = Launch { ..price(90), name: "button", salt: "button-2027-01" }
+  expect plan.launch("cart", again) fails :unknown_layer("cart")
+  expect plan.launch("checkout", again) fails :repeated_name("button")
+  expect plan.launch("checkout", Launch { ..again, name: "button2" }) fails :repeated_salt("button")
+}
+
+test "a launch with every fault is refused for each in turn" {
+  twin = Experiment { ..checkout().experiments[1], name: "twin" }
+  layers: List<Layer> = [checkout(), Layer { name: "home", salt: "home", experiments: [twin] }]
+  var plan = Plan.new(layers)
+  unused = Version { name: "low", weight: 0 }
+  var launch = Launch {
+    name: "button",
+    salt: twin.salt,
+    versions: [unused, unused],
+    share: each(-0.01, Percent.units(Int.min_value())),
+  }
+
+  expect plan.launch("cart", launch) fails :unknown_layer("cart")
+  expect plan.launch("home", launch) fails :repeated_name("button")
+  launch.name = "price"
+  expect plan.launch("home", launch) fails :repeated_name("low")
+  launch.versions.truncate(each(0, 1))
+  expect plan.launch("home", launch) fails :no_weight("price")
+  launch.versions = even("low", "high")
+  expect plan.launch("home", launch) fails :repeated_salt("banner")
+  launch.salt = "home"  // A layer's salt isn't an experiment's.
+  expect plan.launch("home", launch) fails :negative_share("price")
+  launch.share = 70.01
+  expect plan.launch("home", launch) fails :overfilled("home")
+  expect plan.layers == layers
+  launch.share = 70
+  plan.launch("home", launch)
+}
 
 test "a stopped experiment has nobody, and gets its visitors back after a neighbor widens" {
   var plan = Plan.new([checkout()])
