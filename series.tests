@@ -1,0 +1,213 @@
+// Makes any series of calls on a plan, and compares it with a plain model that tracks who owns each
+// whole percent of a layer.
+
+import json { Json }
+import ./buckets { Launch, Layer, Percent, Plan, Refusal, Room, State, Version, WrongState }
+import ./plain
+import ./samples { shop }
+
+// There are few names, so that calls often meet. The plan starts with the first three experiments,
+// and never has a cart. An experiment's salt is one of these names too.
+type Name = button | shipping | banner | price | sort
+type Page = checkout | home | cart
+type Share = Int where -1 <= it <= 101
+
+type Call =
+  | launch(Page, Name, Name, Share)
+  | widen(Name, Share)
+  | stop(Name)
+  | resume(Name)
+  | retire(Name)
+  | save_and_load
+
+data Saved is Json { layers: List<Layer> }
+
+fn make(edit plan: Plan, call: Call) -> Refusal? {
+  versions: List<Version> = [Version { name: "old" }, Version { name: "new", weight: 2 }]
+  {
+    match call {
+      :launch(page, name, salt, share) => plan.launch(page.name, Launch {
+        name: name.name,
+        salt: salt.name,
+        versions,
+        share: Percent(share),
+      })
+      :widen(name, share) => plan.widen(name.name, Percent(share))
+      :stop(name) => plan.stop(name.name)
+      :resume(name) => plan.resume(name.name)
+      :retire(name) => plan.retire(name.name)
+      :save_and_load => {
+        saved = json.encode(Saved { layers: plan.layers })
+        loaded = json.try_decode<Saved>(saved) else panic("saved layers can be read")
+        plan = Plan.new(loaded.layers)
+      }
+    }
+  } catch refusal {
+    return refusal
+  }
+
+  none
+}
+
+data Entry { layer: Text, name: Text, salt: Text, state: State, percents: Set<Int> }
+data Model { entries: List<Entry> }
+
+fn Model.of(layers: [Layer]) -> Model {
+  var entries = List<Entry>()
+  for layer in layers {
+    for experiment in layer.experiments {
+      percents = Set.of(List.filled_by(100, at => at).filter(at => {
+        experiment.traffic.any(span => span.from <= Percent(at) < span.to)
+      }))
+
+      (name, salt, state) = (experiment.name[..], experiment.salt[..], experiment.state)
+      entries.push(Entry { layer: layer.name, name, salt, state, percents })
+    }
+  }
+
+  Model { entries }
+}
+
+fn Model.make(edit self, call: Call) -> Refusal? {
+  match call {
+    :launch(page, name, salt, share) => {
+      if page == :cart { return :unknown_layer("cart") }
+      if @entries.any(entry => entry.name == name.name) { return :repeated_name(name.name) }
+      if @entries.first_where(entry => entry.salt == salt.name) is some(first) {
+        return :repeated_salt(first.name)
+      }
+
+      if share < 0 { return :negative_share(name.name) }
+      if @lack_of_room(page.name, share) is some(refusal) { return refusal }
+      percents = Set.of(@vacant(page.name)[..share])
+      @entries.push(Entry {
+        layer: page.name,
+        name: name.name,
+        salt: salt.name,
+        state: :running,
+        percents,
+      })
+
+      @entries.sort_by(entry => entry.layer == "home")
+    }
+    :widen(name, _) | :stop(name) | :resume(name) | :retire(name) => {
+      at = @entries.find_where(entry => entry.name == name.name)
+        else return :unknown_experiment(name.name)
+      return @change(at, call)
+    }
+    :save_and_load => {}
+  }
+
+  none
+}
+
+fn Model.change(edit self, at: Int, call: Call) -> Refusal? {
+  entry = copy @entries[at]
+  match (call, entry.state) {
+    (:widen(_, share), :running) => {
+      extra = share - entry.percents.size
+      if extra < 0 { return :narrowed(entry.name) }
+      if @lack_of_room(entry.layer, extra) is some(refusal) { return refusal }
+      gained = @vacant(entry.layer)
+      @entries[at].percents.extend(gained[..extra])
+    }
+    (:stop(_), :running | :stopped) => @entries[at].state = :stopped
+    (:resume(_), :running | :stopped) => @entries[at].state = :running
+    (:retire(_), :stopped | :retired) => @entries[at] = Entry {
+      ..entry,
+      state: :retired,
+      percents: Set(),
+    }
+    else => return :wrong_state(WrongState { experiment: entry.name, state: entry.state })
+  }
+
+  none
+}
+
+fn Model.vacant(self, layer: Str) -> List<Int> {
+  List.filled_by(100, at => at).filter(at => {
+    not @entries.any(entry => entry.layer == layer and entry.percents.has(at))
+  })
+}
+
+fn Model.taken(self, layer: Str, state: State) -> Int {
+  @entries
+    .filter(entry => entry.layer == layer and entry.state == state)
+    .sum(entry => entry.percents.size)
+}
+
+fn Model.lack_of_room(self, layer: Str, wanted: Int) -> Refusal? {
+  vacant = @vacant(layer).size
+  if wanted <= vacant { return none }
+  if wanted <= vacant + @taken(layer, :stopped) { :room_held(layer) } else { :overfilled(layer) }
+}
+
+// Each series starts with the button in any state, since few would get it there by themselves.
+fn with_opening(state: State, calls: [Call]) -> List<Call> {
+  opening: List<Call> = [:stop(:button), :retire(:button)]
+  opening[..Int(state)] + calls
+}
+
+fn shown(plan: Plan, visitor: u64) -> List<Text> {
+  plan.assign(visitor).map(entry => "{entry.experiment}={entry.version}")
+}
+
+test "any series of calls does what the model does" (state: State, calls: List<Call>) {
+  var plan = Plan.new(shop()), model = Model.of(shop())
+  for call in with_opening(state, calls) {
+    expect make(edit plan, call) == model.make(call)
+    expect Model.of(plan.layers) == model
+    for layer in plan.layers {
+      expect plan.room(layer.name) == Room {
+        running: Percent(model.taken(layer.name, :running)),
+        held: Percent(model.taken(layer.name, :stopped)),
+        vacant: Percent(model.vacant(layer.name).size),
+      }
+    }
+
+    for visitor in u64(0)..20 {
+      expect shown(plan, visitor) == plain.assign(plan.layers, visitor)
+    }
+  }
+}
+
+test "a stopped experiment's visitors enter nothing else, and then get their versions back" (
+  calls: List<Call>,
+) {
+  start = Plan.new(shop())
+  visitors = List.filled_by(50, n => u64(n))
+  members = visitors.filter(visitor => start.version("button", visitor) is not none)
+  var plan = copy start
+  plan.stop("button")
+  for call in calls {
+    if call is :resume(:button) | :retire(:button) { continue }
+    _ = make(edit plan, call)
+    expect members.all(visitor => plan.group(0, visitor) is none)
+  }
+
+  plan.resume("button")
+  for visitor in visitors {
+    expect plan.version("button", visitor) == start.version("button", visitor)
+  }
+}
+
+test "a call changes no experiment's visitors but its own" (state: State, calls: List<Call>) {
+  var plan = Plan.new(shop())
+  for call in with_opening(state, calls) {
+    before = copy plan
+    is_refused = make(edit plan, call) is not none
+    expect not is_refused or plan.layers == before.layers
+    target: Str? = match call {
+      :launch(_, name, _, _) | :widen(name, _) | :stop(name) | :resume(name) | :retire(name) =>
+        name.name
+      :save_and_load => none
+    }
+
+    for other in before.layers.flat_map(layer => layer.experiments) {
+      if other.name == target { continue }
+      for visitor in u64(0)..20 {
+        expect plan.version(other.name, visitor) == before.version(other.name, visitor)
+      }
+    }
+  }
+}
