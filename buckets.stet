@@ -343,6 +343,19 @@ pub fn Plan.room(self, layer: Str) -> Room fails Refusal {
 
 // Stopped and retired experiments count too, since their names and salts stay in use.
 fn Plan.check_newcomer(self, newcomer: Experiment) fails Refusal {
+  claim if has_experiment(@layers, newcomer.name) {
+    fails :repeated_name(newcomer.name)
+  } else if not newcomer.has_versions_named_apart() {
+    fails :repeated_name(_)
+  } else if not newcomer.has_weight() {
+    fails :no_weight(newcomer.name)
+  } else if has_salt(@layers, newcomer.salt) {
+    fails :repeated_salt(_)
+  } else {
+    succeeds
+  }
+
+  proof names_are_found(@shortcuts, @layers, newcomer.name)
   if @shortcuts.find(newcomer.name) is not none { fail :repeated_name(newcomer.name) }
   check_version_names(newcomer)
   if newcomer.versions.all(version => version.weight == 0) { fail :no_weight(newcomer.name) }
@@ -487,7 +500,7 @@ fn check_names(layers: [Layer]) fails Refusal {
 }
 
 fn check_version_names(experiment: Experiment) fails Refusal {
-  claim succeeds == experiment.has_versions_named_apart()
+  claim if experiment.has_versions_named_apart() { succeeds } else { fails :repeated_name(_) }
 
   var names = Set<Text>()
   for i, version in experiment.versions {
