@@ -1,12 +1,14 @@
 // The package's laws, each of which is about several calls. This file is only here for its proofs.
 
+import json { Json }
 import ./auditing/numbering { has_group, is_member, number_of }
 import ./auditing/patterns { Pattern }
 import ./auditing/tally { Tally, overlap_is_counted, size_is_counted }
-import ./buckets { Assignment, Group, Percent, Plan }
-import ./layout { Experiment, Layer, Place, has_experiment }
+import ./buckets { Assignment, Group, Launch, Percent, Plan }
+import ./layout { Experiment, Layer, Place, State, has_experiment }
 import ./mixer
-import ./router { assignment_for, belongs, version_for }
+import ./router { assignment_for, belongs, draw, version_for }
+import ./slots { slot_count }
 
 // Two plans that are made from the same layers agree about every visitor.
 pub proof fn same_plan_same_versions(a: Plan, b: Plan, layer: Int, visitor: u64) {
@@ -176,6 +178,134 @@ pub fn widen_keeps_what_was_shown(
       plan.version(asked, visitor) == shown
     }
   )
+}
+
+// Nobody is shown an experiment that's stopped or retired.
+pub proof fn only_running_is_shown(plan: Plan, place: Place, visitor: u64) {
+  require has_place(plan.layers, place)
+
+  spec idle = plan.layers[place.layer].experiments[place.experiment]
+
+  require idle.state != :running
+
+  claim plan.version(idle.name, visitor) is none
+  claim plan.group(place.layer, visitor)?.experiment != place.experiment
+}
+
+// The visitors in a stopped experiment's spans enter nothing in its layer.
+pub proof fn held_visitors_enter_nothing(plan: Plan, place: Place, visitor: u64) {
+  require has_place(plan.layers, place)
+
+  spec layer = plan.layers[place.layer]
+  spec stopped = layer.experiments[place.experiment]
+
+  require stopped.state == :stopped
+  require stopped.covers(draw(visitor, mixer.layer_key(layer.salt), slot_count))
+
+  claim plan.group(place.layer, visitor) is none
+  claim every other in layer.experiments { plan.version(other.name, visitor) is none }
+
+  prove every i, other in layer.experiments { version_for(layer, other, visitor) is none } by {
+    if i != place.experiment { router.is_in_no_other(layer, place.experiment, i, visitor) }
+  }
+}
+
+// Every way to change a plan. The Text is a layer's name for a launch, and else an experiment's.
+pub type Call =
+  | launch(Text, Launch)
+  | widen(Text, Percent)
+  | stop(Text)
+  | resume(Text)
+  | retire(Text)
+  | save_and_load
+
+// No call changes who's in an experiment that it doesn't name, or their versions.
+pub fn calls_move_nobody_else(
+  edit plan: Plan,
+  call: Call,
+  place: Place,
+  visitor: u64,
+) -> ProofOnly<Bool> {
+  proved require has_place(plan.layers, place)
+  claim result
+
+  spec before = plan
+  spec name = before.layers[place.layer].experiments[place.experiment].name
+  make(edit plan, call, proof_only(place))
+  proof_only(call.names(name) or plan.version(name, visitor) == before.version(name, visitor))
+}
+
+// An experiment that's stopped and later resumed has just the visitors and versions that it had,
+// whatever is done to the others meanwhile. Until then, its visitors enter nothing in its layer.
+pub fn resuming_restores_visitors(
+  edit plan: Plan,
+  name: Str,
+  place: Place,
+  meanwhile: [Call],
+  visitor: u64,
+) -> ProofOnly<Bool> {
+  proved require has_place(plan.layers, place)
+
+  spec layer = (old plan).layers[place.layer]
+  spec paused = layer.experiments[place.experiment]
+
+  proved require paused.name == name and paused.state == :running
+  proved require every call in meanwhile { not call.names(name) }
+
+  claim succeeds and result
+
+  spec shown = plan.version(name, visitor)
+  plan.stop(name)
+  for call in meanwhile {
+    invariant has_place(plan.layers, place) and plan.layers[place.layer].salt == layer.salt
+    invariant plan.layers[place.layer].experiments[place.experiment]
+      == Experiment { ..paused, state: :stopped }
+
+    make(edit plan, call, proof_only(place))
+  }
+
+  spec while_stopped = plan.group(place.layer, visitor)
+  plan.resume(name)
+  proof_only(plan.version(name, visitor) == shown and (shown is none or while_stopped is none))
+}
+
+data Saved is Json { layers: List<Layer> }
+
+// Makes a call, which may be refused. `other` is where any one experiment is.
+fn make(edit plan: Plan, call: Call, other: ProofOnly<Place>) {
+  proved require has_place(plan.layers, other)
+
+  spec layer = (old plan).layers[other.layer]
+  claim has_place(plan.layers, other) and plan.layers[other.layer].salt == layer.salt
+  claim call.names(layer.experiments[other.experiment].name)
+    or plan.layers[other.layer].experiments[other.experiment] == layer.experiments[other.experiment]
+
+  {
+    match call {
+      :launch(layer_name, launch) => plan.launch(layer_name, launch)
+      :widen(name, share) => plan.widen(name, share)
+      :stop(name) => plan.stop(name)
+      :resume(name) => plan.resume(name)
+      :retire(name) => plan.retire(name)
+      :save_and_load => {
+        loaded = json.try_decode<Saved>(json.encode(Saved { layers: plan.layers }))
+        prove loaded is not none
+        if loaded is some(saved) { plan = Plan.new(saved.layers) }
+      }
+    }
+  } catch _ {}
+}
+
+// A launch names no experiment that's already in the plan, unless it's refused.
+spec fn Call.names(self, experiment: Str) -> Bool {
+  match self {
+    :widen(name, _) | :stop(name) | :resume(name) | :retire(name) => name == experiment
+    :launch(_, _) | :save_and_load => false
+  }
+}
+
+spec fn has_place(layers: [Layer], place: Place) -> Bool {
+  0 <= place.layer < layers.size and 0 <= place.experiment < layers[place.layer].experiments.size
 }
 
 // The audit's count for a group is the number of its made-up visitors whom the plan puts there.
