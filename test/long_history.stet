@@ -14,7 +14,7 @@ fn after_calls(take history: List<Experiment>) -> Plan {
   ])
 
   for (layer, name) in [("home", "a"), ("cart", "b"), ("cart", "c"), ("cart", "d")] {
-    plan.launch(layer, Launch { name, salt: name, versions, share: 30 })
+    plan.launch(layer, Launch { name, salt: name, versions: copy versions, share: 30 })
     plan.stop(name)
   }
 
