@@ -19,6 +19,7 @@ import ./slots { vacant_spans_fit }
 pub type Percent = layout.Percent
 pub type Span = layout.Span
 pub type Version = layout.Version
+pub type Pin = layout.Pin
 pub type State = layout.State
 pub type Experiment = layout.Experiment
 pub type Launch = layout.Launch
@@ -26,6 +27,7 @@ pub type Layer = layout.Layer
 pub type Room = layout.Room
 pub type Overlap = layout.Overlap
 pub type WrongState = layout.WrongState
+pub type Tie = layout.Tie
 pub type Refusal = layout.Refusal
 pub type Assignment = layout.Assignment
 pub type Group = router.Group
@@ -303,8 +305,8 @@ pub fn Plan.resume(edit self, experiment: Str) fails Refusal {
   @change_state(experiment, :running)
 }
 
-// Ends a stopped experiment for good, and makes its spans vacant. It stays in the plan, so pages
-// may still ask for it. It may be retired already.
+// Ends a stopped experiment for good, makes its spans vacant and drops its pins. It stays in the
+// plan, so pages may still ask for it. It may be retired already.
 pub fn Plan.retire(edit self, experiment: Str) fails Refusal {
   claim if not has_experiment(old @layers, experiment) {
     fails :unknown_experiment(experiment)
@@ -406,7 +408,11 @@ fn Plan.change_state(edit self, experiment: Str, state: State) fails Refusal {
 
   if changed.state == state { return }
   changed.state = state
-  if state == :retired { changed.traffic.clear() }
+  if state == :retired {
+    changed.traffic.clear()
+    changed.pins.clear()
+  }
+
   @routers[place.layer] = Router.new(layer)
   @shortcuts.update_traffic(place.layer, layer)
   @layers[place.layer] = layer

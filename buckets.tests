@@ -100,4 +100,8 @@ test "a refusal says what's wrong" {
   expect "{Refusal.room_held("home")}" == "stopped experiments hold the room in layer home"
   expect "{Refusal.repeated_salt("a")}" == "a already has that salt"
   expect "{Refusal.negative_share("a")}" == "a asks for a share below 0%"
+  expect "{Refusal.unknown_version("red")}" == "the experiment has no version named red"
+  tie = Tie { visitor: 7, experiment: "a" }
+  expect "{Refusal.already_pinned(tie)}" == "visitor 7 is already pinned in a"
+  expect "{Refusal.retired_with_pins("a")}" == "a is retired, but still has pins"
 }

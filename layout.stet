@@ -9,8 +9,11 @@ pub data Span { from: Percent, to: Percent }
 // One version of a page, which is shown to `weight` parts of its experiment's visitors.
 pub data Version { name: Text, weight: u32 = 1 }
 
-// Only a running experiment has visitors. A stopped one holds its spans, so that it can have the
-// same visitors back. A retired one has no traffic, and only keeps its name and salt in use.
+// A visitor who gets the named version, whatever their hashes say.
+pub data Pin { visitor: u64, version: Text }
+
+// Only a running experiment has visitors. A stopped one holds its spans and pins, so that it can
+// have the same visitors back. A retired one has neither, and only keeps its name and salt in use.
 pub type State = running | stopped | retired
 
 // An experiment says which parts of its layer it takes, and not just how much, so that changing or
@@ -21,6 +24,7 @@ pub data Experiment {
   traffic: List<Span>,
   versions: List<Version>,
   state: State = :running,
+  pins: List<Pin> = [],
 }
 
 // A new experiment, which asks for a share of its layer and leaves the plan to choose the spans.
@@ -72,6 +76,9 @@ pub data Overlap { first: Text, second: Text, at: Percent }
 // An experiment, and the state that rules out what was asked of it.
 pub data WrongState { experiment: Text, state: State }
 
+// A visitor, and the experiment that has their pin or their place.
+pub data Tie { visitor: u64, experiment: Text }
+
 // Each Text is the name of the layer, experiment or version that's at fault.
 pub type Refusal =
   | overfilled(Text)
@@ -87,6 +94,9 @@ pub type Refusal =
   | room_held(Text)
   | repeated_salt(Text)  // This names the experiment that already has the salt.
   | negative_share(Text)
+  | unknown_version(Text)
+  | already_pinned(Tie)
+  | retired_with_pins(Text)
 
 pub Refusal is Shown {
   fn text(self) -> Text {
@@ -104,6 +114,9 @@ pub Refusal is Shown {
       :room_held(layer) => "stopped experiments hold the room in layer {layer}"
       :repeated_salt(experiment) => "{experiment} already has that salt"
       :negative_share(experiment) => "{experiment} asks for a share below 0%"
+      :unknown_version(name) => "the experiment has no version named {name}"
+      :already_pinned(tie) => "visitor {tie.visitor} is already pinned in {tie.experiment}"
+      :retired_with_pins(experiment) => "{experiment} is retired, but still has pins"
     }
   }
 }
@@ -112,9 +125,6 @@ pub Refusal is Shown {
 pub spec fn Experiment.covers(self, slot: Int) -> Bool {
   any span in @traffic { span.from.units <= slot < span.to.units }
 }
-
-// Whether the visitors at a position enter the experiment.
-pub spec fn Experiment.admits(self, slot: Int) -> Bool { @state == :running and @covers(slot) }
 
 // Whether a layer's experiments all lie within 100%, and ask for no more than that between them.
 // A retired one may ask for nothing.
@@ -149,9 +159,36 @@ pub spec fn Experiment.has_weight(self) -> Bool {
   any version in @versions { version.weight > 0 }
 }
 
+pub spec fn Experiment.has_version(self, name: Str) -> Bool {
+  any version in @versions { version.name == name }
+}
+
+pub spec fn has_pin(pins: [Pin], visitor: u64) -> Bool {
+  any pin in pins { pin.visitor == visitor }
+}
+
+pub spec fn is_pinned(experiments: [Experiment], visitor: u64) -> Bool {
+  any experiment in experiments { has_pin(experiment.pins, visitor) }
+}
+
+// Whether each pin names a version of an experiment that isn't retired, and no visitor has two.
+pub spec fn have_sound_pins(experiments: [Experiment]) -> Bool {
+  every i, experiment in experiments {
+    every m, pin in experiment.pins {
+      experiment.state != :retired
+        and experiment.has_version(pin.version)
+        and not has_pin(experiment.pins[..m], pin.visitor)
+        and not is_pinned(experiments[..i], pin.visitor)
+    }
+  }
+}
+
 // Whether a layer has no fault, apart from any in its names.
 pub spec fn Layer.is_sound(self) -> Bool {
-  @fits() and @is_exclusive() and every experiment in @experiments { experiment.has_weight() }
+  @fits()
+    and @is_exclusive()
+    and have_sound_pins(@experiments)
+    and every experiment in @experiments { experiment.has_weight() }
 }
 
 pub spec fn Layer.slots(self) -> Int { @experiments.sum(experiment => experiment.slots()) }
@@ -258,7 +295,7 @@ pub spec fn is_in_state(layers: [Layer], name: Str, state: State) -> Bool {
 }
 
 // Whether the experiment called `name` is now in `state`, and nothing else has changed, except that
-// it has lost its traffic if it was just retired.
+// it has lost its traffic and pins if it was just retired.
 pub spec fn only_state_changed(layers: [Layer], earlier: [Layer], name: Str, state: State) -> Bool {
   layers.size == earlier.size
     and every i, layer in layers { layer.has_changed_state(earlier[i], name, state) }
@@ -273,7 +310,7 @@ pub spec fn Layer.has_changed_state(self, earlier: Layer, name: Str, state: Stat
       if was.name != name or was.state == state {
         experiment == was
       } else if state == :retired {
-        experiment == Experiment { ..was, state, traffic: [] }
+        experiment == Experiment { ..was, state, traffic: [], pins: [] }
       } else {
         experiment == Experiment { ..was, state }
       }

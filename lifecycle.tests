@@ -6,10 +6,10 @@ import ./buckets {
   Experiment, Group, Launch, Layer, Overlap, Percent, Plan, Room, Span, State, Version, WrongState,
 }
 
-fn span(from: Percent, to: Percent) -> Span { Span { from, to } }
-fn even(a: Str, b: Str) -> List<Version> { [Version { name: a }, Version { name: b }] }
+pub fn span(from: Percent, to: Percent) -> Span { Span { from, to } }
+pub fn even(a: Str, b: Str) -> List<Version> { [Version { name: a }, Version { name: b }] }
 
-fn checkout() -> Layer {
+pub fn checkout() -> Layer {
   button = Experiment {
     name: "button",
     salt: "button-2027-01",
@@ -32,7 +32,7 @@ fn price(share: Percent) -> Launch {
 }
 
 // Returns how many of visitors 0 to 9,999 get each version.
-fn counts(plan: Plan) -> Map<Text, Int> {
+pub fn counts(plan: Plan) -> Map<Text, Int> {
   var found = Map<Text, Int>()
   for visitor in u64(0)..10_000 {
     for entry in plan.assign(visitor) { found.increment(entry.version) }
@@ -41,10 +41,10 @@ fn counts(plan: Plan) -> Map<Text, Int> {
   found
 }
 
-const button_counts: List<(Text, Int)> = [("blue", 1476), ("green", 469)]
-const banner_counts: List<(Text, Int)> = [("text", 1576), ("photo", 1486)]
+pub const button_counts: List<(Text, Int)> = [("blue", 1476), ("green", 469)]
+pub const banner_counts: List<(Text, Int)> = [("text", 1576), ("photo", 1486)]
 
-fn button_is(state: State) -> WrongState { WrongState { experiment: "button", state } }
+pub fn button_is(state: State) -> WrongState { WrongState { experiment: "button", state } }
 
 test "a launch takes the lowest vacant spans, and moves nobody" {
   var plan = Plan.new([checkout()])
@@ -201,7 +201,7 @@ test "an unknown experiment can't be stopped, resumed or retired" {
 
 data Saved is Json { layers: List<Layer> }
 
-fn load(saved: Str) -> List<Layer> { json.decode_strict<Saved>(saved).layers }
+pub fn load(saved: Str) -> List<Layer> { json.decode_strict<Saved>(saved).layers }
 
 test "a stopped experiment is still stopped, and holds its spans, once it's saved and loaded" {
   var first = Plan.new([checkout()])

@@ -4,14 +4,20 @@
 import xxh
 import ./layout { Experiment, Layer, Percent }
 
-// Returns "experiment=version" for every running experiment whose traffic includes the visitor.
+// Returns "experiment=version" for every running experiment that pins the visitor, and in a layer
+// where none pins them, for every one whose traffic includes them.
 pub fn assign(layers: [Layer], visitor: u64) -> List<Text> {
   var shown = List<Text>()
   for layer in layers {
     at = Percent.units(draw(visitor, xxh.xxh64(layer.salt, 1), 10_000))
+    is_pinned = layer.experiments.any(other => other.pins.any(pin => pin.visitor == visitor))
     for experiment in layer.experiments {
       if experiment.state != :running { continue }
-      if experiment.traffic.any(span => span.from <= at < span.to) {
+      for pin in experiment.pins {
+        if pin.visitor == visitor { shown.push("{experiment.name}={pin.version}") }
+      }
+
+      if not is_pinned and experiment.traffic.any(span => span.from <= at < span.to) {
         shown.push("{experiment.name}={version(experiment, visitor)}")
       }
     }

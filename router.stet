@@ -2,15 +2,21 @@
 
 part proofs/router
 
-import ./layout { Assignment, Experiment, Layer, Refusal }
+import ./layout { Assignment, Experiment, Layer, Refusal, has_pin, is_pinned }
 import ./mixer
+import ./pins { PinTable }
 import ./slots { Slot, SlotTable, slot_count }
 import ./split { Split }
 
 // The position of an experiment in its layer, and of a version in that experiment.
 pub data Group { experiment: Int, version: Int }
 
-pub type Router { key: u64, pub readonly slots: SlotTable, routes: List<Route> }
+pub type Router {
+  key: u64,
+  pub readonly slots: SlotTable,
+  pub readonly pins: PinTable,
+  routes: List<Route>,
+}
 
 type Route { key: u64, split: Split, is_running: Bool }
 
@@ -30,12 +36,16 @@ pub fn Router.new(layer: Layer) -> Router fails Refusal {
     })
   }
 
-  Router { key: mixer.layer_key(layer.salt), slots, routes }
+  Router { key: mixer.layer_key(layer.salt), slots, pins: PinTable.new(layer), routes }
 }
 
 // One hash decides the experiment, and a second decides the version. The second doesn't depend on
-// the experiment's traffic, which is why widening it moves nobody.
+// the experiment's traffic, which is why widening it moves nobody. A pin overrides both.
 pub inline fn Router.group(self, visitor: u64, mix: pure fn(u64, u64) -> u64) -> Group? {
+  if @pins.group(visitor) is some(pinned) {
+    return if @routes[pinned.experiment].is_running { pinned } else { none }
+  }
+
   slot = Slot(mixer.ticket(mix(visitor, @key), slot_count))
   experiment = try @slots.owner(slot)
   route = @routes[experiment]
@@ -46,8 +56,22 @@ pub inline fn Router.group(self, visitor: u64, mix: pure fn(u64, u64) -> u64) ->
 // Whether a visitor belongs in a group, going only by the layer as it was written.
 pub spec fn belongs(layer: Layer, visitor: u64, group: Group) -> Bool {
   layer.experiments.get(group.experiment) is some(experiment)
-    and experiment.admits(draw(visitor, mixer.layer_key(layer.salt), slot_count))
+    and enters(layer, experiment, visitor)
     and shows(experiment, visitor, group.version)
+}
+
+pub spec fn enters(layer: Layer, experiment: Experiment, visitor: u64) -> Bool {
+  experiment.state == :running and owns(layer, experiment, visitor)
+}
+
+// Whether a visitor is one of an experiment's own, even if it's stopped.
+pub spec fn owns(layer: Layer, experiment: Experiment, visitor: u64) -> Bool {
+  has_pin(experiment.pins, visitor)
+    or (not is_pinned(layer.experiments, visitor) and experiment.covers(place_in(layer, visitor)))
+}
+
+pub spec fn place_in(layer: Layer, visitor: u64) -> Int {
+  draw(visitor, mixer.layer_key(layer.salt), slot_count)
 }
 
 // Whether `found` is a group that the visitor belongs in, or is none and there's no such group.
@@ -59,6 +83,14 @@ pub spec fn is_group_of(layer: Layer, visitor: u64, found: Group?) -> Bool {
 }
 
 pub spec fn shows(experiment: Experiment, visitor: u64, version: Int) -> Bool {
+  match experiment.pins.first_where(pin => pin.visitor == visitor) {
+    some(pin) => experiment.versions.find_where(tried => tried.name == pin.version) == version
+    none => draws(experiment, visitor, version)
+  }
+}
+
+// Whether a visitor's draw falls in a version's weight.
+pub spec fn draws(experiment: Experiment, visitor: u64, version: Int) -> Bool {
   total = experiment.weight_before(experiment.versions.size)
   ticket = draw(visitor, mixer.experiment_key(experiment.salt), total)
   0 <= version < experiment.versions.size
@@ -68,7 +100,7 @@ pub spec fn shows(experiment: Experiment, visitor: u64, version: Int) -> Bool {
 // The name of the version that a visitor should see, if they're in this experiment of the layer.
 pub spec fn version_for(layer: Layer, experiment: Experiment, visitor: u64) -> Str? {
   opaque
-  if not experiment.admits(draw(visitor, mixer.layer_key(layer.salt), slot_count)) { return none }
+  if not enters(layer, experiment, visitor) { return none }
   version =
     try range_list(0, experiment.versions.size).find_where(at => shows(experiment, visitor, at))
   experiment.versions[version].name
@@ -97,6 +129,7 @@ pub spec fn draw(visitor: u64, key: u64, count: Int) -> Int {
 pub spec fn Router.describes(self, layer: Layer) -> Bool {
   @key == mixer.layer_key(layer.salt)
     and @slots.describes(layer)
+    and @pins.describes(layer)
     and @routes.size == layer.experiments.size
     and every i, route in @routes { route.describes(layer.experiments[i]) }
 }

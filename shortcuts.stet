@@ -2,7 +2,8 @@
 //
 // The hashes that share their top bits are a cell. Most cells lie wholly within one experiment or
 // one version, and hold that answer. One that straddles a boundary is marked as unsure, and its few
-// visitors are left to the layer's Router.
+// visitors are left to the layer's Router. So is a cell that has a pinned visitor, which spares
+// everyone in the other cells from looking for a pin.
 
 part proofs/shortcuts
 
@@ -91,8 +92,8 @@ pub fn Shortcuts.new(layers: [Layer]) -> Shortcuts {
   Shortcuts { lanes, routes, addresses: Directory.new(addresses, nowhere) }
 }
 
-// Follows a change to the traffic or states of a layer's experiments. Nothing else about the layer
-// may have changed.
+// Follows a change to the traffic, states or pins of a layer's experiments. Nothing else about the
+// layer may have changed.
 pub fn Shortcuts.update_traffic(edit self, position: Int, layer: Layer) {
   claim @routes == old @routes and identical(@addresses, old @addresses)
   claim @lanes.size == old @lanes.size
@@ -205,7 +206,12 @@ fn Lane.new(layer: Layer, position: Size, first_route: Size) -> Lane {
     }
   }
 
-  Lane { key: mixer.stir(mixer.layer_key(layer.salt)), first_route, marks }
+  key = mixer.stir(mixer.layer_key(layer.salt))
+  for experiment in layer.experiments {
+    for pin in experiment.pins { marks[lane_cell(mixer.stir(pin.visitor), key)] = doubt }
+  }
+
+  Lane { key, first_route, marks }
 }
 
 inline fn Lane.mark(self, visitor: Stirred) -> Mark { @marks[lane_cell(visitor, @key)] }

@@ -1,6 +1,6 @@
-import ./buckets { Percent, Plan, Span, State }
+import ./buckets { Percent, Pin, Plan, Span, State }
 import ./plain
-import ./samples { Sketch, experiment, in_states, layer, layers_of, shop, weighted }
+import ./samples { Owner, Sketch, experiment, in_states, layer, layers_of, shop, weighted }
 
 // Whether `assign`, `group` and `version` all give the plain version's answer.
 fn agrees(plan: Plan, visitor: u64) -> Bool {
@@ -49,6 +49,33 @@ test "so do those beside a stopped or retired experiment" (sketch: Sketch, state
   layers = layers_of([sketch]) + shop()
   plan = Plan.new(in_states(layers, states))
   for visitor in layers.flat_map(borderline_visitors) { expect agrees(plan, visitor) }
+}
+
+test "so do pinned visitors, and those who share their cells" (
+  sketch: Sketch,
+  states: [State; 4],
+  pins: List<(Owner, u64)>,
+) {
+  var layers = in_states(layers_of([sketch]) + shop(), states), visitors = List<u64>()
+  for (position, visitor) in pins {
+    if visitors.has(visitor) { continue }
+    visitors.push(visitor)
+    for edit contents in layers {
+      edit owner = contents.experiments.get(position) else continue
+      version = owner.versions[visitors.size % owner.versions.size].name
+      if owner.state != :retired { owner.pins.push(Pin { visitor, version }) }
+    }
+  }
+
+  plan = Plan.new(layers)
+  for visitor in visitors {
+    expect agrees(plan, visitor)
+    for contents in layers {
+      key = mixer.layer_key(contents.salt)
+      cell = lane_cell(mixer.stir(visitor), mixer.stir(key))
+      for near in plain.visitors_around(cell, lane_cells, key) { expect agrees(plan, near) }
+    }
+  }
 }
 
 test "a boundary may fall between two cells, or inside one" {

@@ -2,8 +2,7 @@
 
 import ../layout { Experiment, Layer }
 import ../mixer
-import ../router { Group, belongs, draw, is_group_of, shows }
-import ../slots { slot_count }
+import ../router { Group, belongs, enters, is_group_of, place_in, shows }
 
 // Whether a mixer is the one that assigns real visitors.
 pub spec fn is_own_mixer(mix: pure fn(u64, u64) -> u64) -> Bool {
@@ -24,8 +23,7 @@ pub spec fn number_in(layer: Layer, visitor: u64) -> Int {
 
   claim -1 <= result < group_count(layer.experiments)
 
-  slot = draw(visitor, mixer.layer_key(layer.salt), slot_count)
-  index = layer.experiments.find_where(experiment => experiment.admits(slot)) else return -1
+  index = layer.experiments.find_where(tried => enters(layer, tried, visitor)) else return -1
   experiment = layer.experiments[index]
   version = range_list(0, experiment.versions.size).find_where(at => shows(experiment, visitor, at))
     else return -1
@@ -117,9 +115,9 @@ pub proof fn number_follows_group(layer: Layer, visitor: u64, found: Group?) {
     none => number_in(layer, visitor) == -1
   }
 
-  slot = draw(visitor, mixer.layer_key(layer.salt), slot_count)
-  prove layout.is_taken_at_most_once(layer.experiments, slot)
-  if layer.experiments.find_where(experiment => experiment.admits(slot)) is some(index) {
+  prove layout.is_taken_at_most_once(layer.experiments, place_in(layer, visitor))
+
+  if layer.experiments.find_where(tried => enters(layer, tried, visitor)) is some(index) {
     experiment = layer.experiments[index]
     first = range_list(0, experiment.versions.size).find_where(at => shows(experiment, visitor, at))
     if found is some(group) {
