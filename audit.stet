@@ -8,7 +8,7 @@ import ./auditing/checks
 import ./auditing/patterns
 import ./auditing/report
 import ./auditing/tally { Tally }
-import ./buckets { Layer, Plan }
+import ./buckets { Experiment, Layer, Plan }
 import ./mixer
 
 pub type Pattern = patterns.Pattern
@@ -26,7 +26,8 @@ pub data Options {
   false_alarm_one_in: Int where it >= 1 = 1000,
 }
 
-// The same plan and options always give the same report. It only covers the running experiments.
+// The same plan and options always give the same report. It only covers the running experiments,
+// and ignores pins.
 pub fn run(plan: Plan, options: Options = Options {}) -> Report {
   run_with_mixer(plan, options, mixer.mix)
 }
@@ -49,11 +50,15 @@ pub fn run_with_mixer(plan: Plan, options: Options, mix: pure fn(u64, u64) -> u6
 }
 
 // The others are deleted, and not just skipped, since a tally has a count for every pair of
-// versions, and retired experiments pile up for as long as a plan lives.
+// versions, and retired experiments pile up for as long as a plan lives. Pins are deleted too,
+// since a made-up visitor may have a tester's number.
 fn running_part(plan: Plan) -> Plan {
   layers = plan.layers.map(layer => {
-    Layer { ..layer, experiments: layer.experiments.filter(kept => kept.state == :running) }
+    running = layer.experiments.filter(kept => kept.state == :running)
+    Layer { ..layer, experiments: running.map(kept => Experiment { ..kept, pins: [] }) }
   })
 
-  Plan.new(layers) catch _ { panic("deleting experiments can't add a fault to a plan") }
+  Plan.new(layers) catch _ {
+    panic("deleting experiments and pins can't add a fault to a plan")
+  }
 }

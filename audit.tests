@@ -1,4 +1,4 @@
-import ./layout { Experiment, Layer, Percent, State }
+import ./layout { Experiment, Layer, Percent, Pin, State }
 import ./samples { Sketch, experiment, in_states, layer, layers_of, shop, weighted }
 
 const quick = Options { visitors: 10_000 }
@@ -172,4 +172,13 @@ test "a report is the one that it would be without the stopped and retired exper
   found = run(Plan.new(in_states(layers, states)), options)
   expect found == run(Plan.new(fewer), options) and not found.gaps.is_empty()
   expect found.findings.is_empty() == (name == "button" or name == "banner")
+}
+
+test "a report is the one that it would be without the pins, even if they're of its visitors" {
+  var layers = shop()
+  layers[1].experiments[0].salt = each("banner", "button")
+  options = Options { visitors: 2000 }
+  expected = run(Plan.new(layers), options)
+  layers[0].experiments[0].pins = List.filled_by(2000, n => Pin { visitor: u64(n), version: "new" })
+  expect run(Plan.new(layers), options) == expected
 }
