@@ -254,15 +254,9 @@ pub fn Plan.widen(edit self, experiment: Str, share: Percent) fails Refusal {
     every i, layer in @layers { layer.is_widened((old @layers)[i], experiment, share) }
   }
 
-  proof names_are_found(@shortcuts, @layers, experiment)
-  place = @shortcuts.place(@address(experiment))
-  proof layout.name_is_unique(@layers, place)
+  place = @running_place(experiment)
   var layer = copy @layers[place.layer]  // The plan is only changed once nothing can fail.
   edit widened = layer.experiments[place.experiment]
-  if widened.state != :running {
-    fail :wrong_state(WrongState { experiment, state: widened.state })
-  }
-
   if share < widened.share() { fail :narrowed(experiment) }
 
   spans = @vacant_spans(place.layer, share - widened.share())
@@ -321,6 +315,42 @@ pub fn Plan.retire(edit self, experiment: Str) fails Refusal {
   @change_state(experiment, :retired)
 }
 
+// Gives a visitor one version of a running experiment, whatever their place and its weight, and
+// replaces any pin that they have in it. They leave any other experiment in its layer. A refusal
+// changes nothing.
+pub fn Plan.pin(edit self, experiment: Str, visitor: u64, version: Str) fails Refusal {
+  place = @running_place(experiment)
+  var layer = copy @layers[place.layer]
+  edit changed = layer.experiments[place.experiment]
+  if not changed.versions.any(tried => tried.name == version) { fail :unknown_version(version) }
+  if changed.pins.find_where(pin => pin.visitor == visitor) is some(at) {
+    changed.pins[at].version = version
+  } else {
+    @check_unpinned(place.layer, visitor)
+    @check_not_held(place.layer, visitor)
+    changed.pins.push(Pin { visitor, version })
+  }
+
+  @routers[place.layer] = Router.new(layer)
+  @shortcuts.update_traffic(place.layer, layer)
+  @layers[place.layer] = layer
+}
+
+// Removes a visitor's pin from a running experiment. They may have none there. A refusal changes
+// nothing.
+pub fn Plan.unpin(edit self, experiment: Str, visitor: u64) fails Refusal {
+  place = @running_place(experiment)
+  var layer = copy @layers[place.layer]
+  edit changed = layer.experiments[place.experiment]
+  at = changed.pins.find_where(pin => pin.visitor == visitor) else return
+  @check_not_held(place.layer, visitor)
+  _ = changed.pins.remove(at)
+
+  @routers[place.layer] = Router.new(layer)
+  @shortcuts.update_traffic(place.layer, layer)
+  @layers[place.layer] = layer
+}
+
 // Returns how much of a layer is running, held by stopped experiments, and vacant.
 pub fn Plan.room(self, layer: Str) -> Room fails Refusal {
   claim if has_layer(@layers, layer) { succeeds } else { fails :unknown_layer(layer) }
@@ -366,6 +396,29 @@ fn Plan.check_newcomer(self, newcomer: Experiment) fails Refusal {
       if other.salt == newcomer.salt { fail :repeated_salt(other.name) }
     }
   }
+}
+
+// A pin in a stopped experiment counts too, since it may be resumed.
+fn Plan.check_unpinned(self, layer: Int, visitor: u64) fails Refusal {
+  group = @routers[layer].pins.group(visitor) else return
+  experiment = @layers[layer].experiments[group.experiment].name
+  fail :already_pinned(Tie { visitor, experiment })
+}
+
+// A stopped experiment has to resume with just the visitors that it had, so those whose places it
+// holds can't gain or lose a pin in its layer.
+fn Plan.check_not_held(self, layer: Int, visitor: u64) fails Refusal {
+  owner = @layers[layer].experiments[@routers[layer].place_owner(visitor, mixer.mix) else return]
+  if owner.state == :stopped { fail :visitor_held(Tie { visitor, experiment: owner.name }) }
+}
+
+fn Plan.running_place(self, experiment: Str) -> Place fails Refusal {
+  proof names_are_found(@shortcuts, @layers, experiment)
+  place = @shortcuts.place(@address(experiment))
+  proof layout.name_is_unique(@layers, place)
+  state = @layers[place.layer].experiments[place.experiment].state
+  if state != :running { fail :wrong_state(WrongState { experiment, state }) }
+  place
 }
 
 fn Plan.layer_position(self, name: Str) -> Int fails Refusal {

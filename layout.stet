@@ -97,6 +97,7 @@ pub type Refusal =
   | unknown_version(Text)
   | already_pinned(Tie)
   | retired_with_pins(Text)
+  | visitor_held(Tie)
 
 pub Refusal is Shown {
   fn text(self) -> Text {
@@ -117,6 +118,7 @@ pub Refusal is Shown {
       :unknown_version(name) => "the experiment has no version named {name}"
       :already_pinned(tie) => "visitor {tie.visitor} is already pinned in {tie.experiment}"
       :retired_with_pins(experiment) => "{experiment} is retired, but still has pins"
+      :visitor_held(tie) => "{tie.experiment} is stopped, and holds visitor {tie.visitor}'s place"
     }
   }
 }

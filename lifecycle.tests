@@ -201,6 +201,7 @@ test "an unknown experiment can't be stopped, resumed or retired" {
 
 data Saved is Json { layers: List<Layer> }
 
+pub fn save(layers: [Layer]) -> Text { json.encode(Saved { layers }) }
 pub fn load(saved: Str) -> List<Layer> { json.decode_strict<Saved>(saved).layers }
 
 test "a stopped experiment is still stopped, and holds its spans, once it's saved and loaded" {

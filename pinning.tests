@@ -1,8 +1,13 @@
 // Pins testers to versions in the checkout that lifecycle.tests follows. Without pins, visitor 6
 // gets button's green, and visitors 2 and 7 get nothing.
 
-import ./buckets { Assignment, Group, Layer, Pin, Plan, State, Tie }
-import ./lifecycle { banner_counts, button_counts, checkout, counts, load }
+import ./audit
+import ./buckets {
+  Assignment, Experiment, Group, Launch, Layer, Pin, Plan, Room, State, Tie, Version,
+}
+import ./lifecycle {
+  banner_counts, button_counts, button_is, checkout, counts, even, load, save, span,
+}
 
 fn with_pins(button: [Pin], banner: [Pin] = []) -> List<Layer> {
   var layer = checkout()
@@ -13,6 +18,170 @@ fn with_pins(button: [Pin], banner: [Pin] = []) -> List<Layer> {
 
 fn pin(visitor: u64, version: Str) -> Pin { Pin { visitor, version } }
 fn tie(visitor: u64, experiment: Str) -> Tie { Tie { visitor, experiment } }
+
+fn shown(plan: Plan, visitor: u64) -> List<Text> {
+  plan.assign(visitor).map(entry => "{entry.experiment}={entry.version}")
+}
+
+fn with_draft(a: Str, b: Str) -> List<Version> {
+  even(a, b) + [Version { name: "draft", weight: 0 }]
+}
+
+test "a pinned visitor gets their version by every way of asking, until they're unpinned" {
+  var plan = Plan.new([checkout()])
+  plan.pin("button", 6, "blue")
+  expect plan.version("button", 6) == "blue" and shown(plan, 6) == ["button=blue"]
+  expect plan.group(0, 6) == Group { experiment: 0, version: 0 }
+  pinned_counts: List<(Text, Int)> = [("blue", 1477), ("green", 468)]
+  expect counts(plan) == Map.of_pairs(pinned_counts + banner_counts)
+
+  plan.unpin("button", 6)
+  plan.unpin("button", 6)
+  expect plan.version("button", 6) == "green" and plan.layers == [checkout()]
+}
+
+test "a pin outside the spans takes no room, and pinning again replaces it" {
+  var plan = Plan.new([checkout()])
+  plan.pin("banner", 7, "photo")
+  expect counts(plan).get("photo") == 1487
+  plan.pin("banner", 7, "text")
+  pinned_counts: List<(Text, Int)> = [("text", 1577), ("photo", 1486)]
+  expect counts(plan) == Map.of_pairs(button_counts + pinned_counts)
+  expect plan.layers == with_pins([], [pin(7, "text")])
+  expect plan.room("checkout") == Room { running: 50, held: 0, vacant: 50 }
+
+  plan.unpin("banner", 7)
+  expect shown(plan, 7) == []
+}
+
+test "testers preview an experiment at 0%, and keep their versions when it's widened" {
+  var plan = Plan.new([checkout()])
+  versions = with_draft("low", "high")
+  plan.launch("checkout", Launch { name: "price", salt: "price-2027-02", versions, share: 0 })
+  plan.pin("price", 2, "low")
+  plan.pin("price", 7, "draft")
+  preview_counts: List<(Text, Int)> = [("low", 1), ("draft", 1)]
+  expect counts(plan) == Map.of_pairs(button_counts + banner_counts + preview_counts)
+
+  plan.widen("price", 25)
+  expect plan.version("price", 2) == "low"
+  wide_counts: List<(Text, Int)> = [("low", 1289), ("high", 1244), ("draft", 1)]
+  expect counts(plan) == Map.of_pairs(button_counts + banner_counts + wide_counts)
+
+  plan.unpin("price", 2)
+  expect plan.version("price", 2) == "high"
+}
+
+test "a stopped experiment keeps its pins and shows nobody, and retiring drops them" {
+  var plan = Plan.new([checkout()])
+  plan.pin("button", 7, "blue")
+  plan.stop("button")
+  expect shown(plan, 7) == [] and plan.version("button", 7) is none and plan.group(0, 7) is none
+  expect plan.unpin("button", 7) fails :wrong_state(button_is(:stopped))
+  plan.resume("button")
+  expect shown(plan, 7) == ["button=blue"]
+
+  plan.stop("button")
+  plan.retire("button")
+  expect plan.layers[0].experiments[0].pins == [] and shown(plan, 7) == []
+  expect plan.pin("button", 7, "blue") fails :wrong_state(button_is(:retired))
+  expect plan.unpin("button", 7) fails :wrong_state(button_is(:retired))
+}
+
+test "a pin is refused for an unknown experiment, then its state, and then the version" {
+  var plan = Plan.new([checkout()])
+  expect plan.pin("buton", 7, "blue") fails :unknown_experiment("buton")
+  expect plan.unpin("buton", 7) fails :unknown_experiment("buton")
+  expect plan.pin("button", 7, "photo") fails :unknown_version("photo")
+  expect plan.layers == [checkout()]
+
+  plan.stop("button")
+  before = copy plan.layers
+  expect plan.pin("button", 7, "photo") fails :wrong_state(button_is(:stopped))
+  expect plan.layers == before
+}
+
+test "the last visitor's pin is saved and loaded exactly, and checked" {
+  var first = Plan.new([checkout()])
+  first.pin("button", 18446744073709551615, "green")
+  saved = save(first.layers)
+  plan = Plan.new(load(saved))
+  expect shown(plan, 18446744073709551615) == ["button=green"]
+  expect shown(plan, 18446744073709551614) == []
+
+  written = `{"visitor":18446744073709551615,"version":"green"}`
+  changed = saved.replace(written, written.replace("green", "red"))
+  expect Plan.new(load(changed)) fails :unknown_version("red")
+  doubled = saved.replace(written, "{written},{written}")
+  expect Plan.new(load(doubled)) fails :already_pinned(tie(18446744073709551615, "button"))
+}
+
+test "a visitor may be pinned in each layer, and the audit doesn't notice" {
+  filter = Experiment {
+    name: "filter",
+    salt: "filter-2027-01",
+    traffic: [span(0, 50)],
+    versions: with_draft("off", "on"),
+  }
+
+  var plan =
+    Plan.new([checkout(), Layer { name: "search", salt: "search-2027", experiments: [filter] }])
+  expect shown(plan, 7) == ["filter=on"]
+  expect "{audit.run(plan)}" == "fair, after 10 patterns of 1000000 visitors"
+  plan.pin("button", 7, "blue")
+  plan.pin("filter", 7, "draft")
+  expect shown(plan, 7) == ["button=blue", "filter=draft"]
+  expect "{audit.run(plan)}" == "fair, after 10 patterns of 1000000 visitors"
+}
+
+test "a second pin in a layer is refused, even if the first is in a stopped experiment" {
+  var plan = Plan.new(with_pins([pin(7, "blue")]))
+  if each(false, true) { plan.stop("button") }
+  before = copy plan.layers
+  expect plan.pin("banner", 7, "text") fails :already_pinned(tie(7, "button"))
+  plan.unpin("banner", 7)
+  expect plan.layers == before
+}
+
+test "a pinned visitor stays where they are when another experiment takes their place" {
+  var plan = Plan.new(with_pins([pin(7, "blue")]))
+  if each(false, true) {
+    plan.widen("banner", 80)
+  } else {
+    versions = even("low", "high")
+    plan.launch("checkout", Launch { name: "price", salt: "price", versions, share: 50 })
+  }
+
+  expect shown(plan, 7) == ["button=blue"]
+  plan.stop("button")
+  expect shown(plan, 7) == []
+}
+
+test "a visitor whose place is held can't gain or lose a pin, but may change its version" {
+  var plan = Plan.new([checkout()])
+  plan.stop("button")
+  expect plan.pin("banner", 6, "text") fails :visitor_held(tie(6, "button"))
+  plan.unpin("banner", 6)
+
+  plan.resume("button")
+  plan.pin("banner", 6, "text")
+  plan.stop("button")
+  expect plan.unpin("banner", 6) fails :visitor_held(tie(6, "button"))
+  plan.pin("banner", 6, "photo")
+  expect shown(plan, 6) == ["banner=photo"]
+
+  plan.resume("button")
+  plan.unpin("banner", 6)
+  expect shown(plan, 6) == ["button=green"]
+}
+
+test "pins stay in the order that they were made" {
+  var plan = Plan.new([checkout()])
+  for visitor in [u64(9), 2, 7, 6] { plan.pin("button", visitor, "blue") }
+  plan.pin("button", 2, "green")
+  plan.unpin("button", 9)
+  expect plan.layers == with_pins([pin(2, "green"), pin(7, "blue"), pin(6, "blue")])
+}
 
 test "a visitor who's pinned in another experiment's spans is only in the pin's" {
   plan = Plan.new(with_pins([], [pin(6, "photo")]))

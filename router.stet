@@ -46,11 +46,15 @@ pub inline fn Router.group(self, visitor: u64, mix: pure fn(u64, u64) -> u64) ->
     return if @routes[pinned.experiment].is_running { pinned } else { none }
   }
 
-  slot = Slot(mixer.ticket(mix(visitor, @key), slot_count))
-  experiment = try @slots.owner(slot)
+  experiment = try @place_owner(visitor, mix)
   route = @routes[experiment]
   if not route.is_running { return none }
   Group { experiment, version: route.split.version(mix(visitor, route.key)) }
+}
+
+// Returns the experiment whose spans include a visitor's place, whatever its state and their pins.
+pub inline fn Router.place_owner(self, visitor: u64, mix: pure fn(u64, u64) -> u64) -> Int? {
+  @slots.owner(Slot(mixer.ticket(mix(visitor, @key), slot_count)))
 }
 
 // Whether a visitor belongs in a group, going only by the layer as it was written.
