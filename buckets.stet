@@ -300,7 +300,8 @@ pub fn Plan.resume(edit self, experiment: Str) fails Refusal {
 }
 
 // Ends a stopped experiment for good, makes its spans vacant and drops its pins. It stays in the
-// plan, so pages may still ask for it. It may be retired already.
+// plan, so pages may still ask for it. It may be retired already. It's refused if a visitor would
+// enter another experiment without their pin.
 pub fn Plan.retire(edit self, experiment: Str) fails Refusal {
   claim if not has_experiment(old @layers, experiment) {
     fails :unknown_experiment(experiment)
@@ -412,6 +413,17 @@ fn Plan.check_not_held(self, layer: Int, visitor: u64) fails Refusal {
   if owner.state == :stopped { fail :visitor_held(Tie { visitor, experiment: owner.name }) }
 }
 
+// Retiring one experiment mustn't add a visitor to another, even once that one is resumed.
+fn Plan.check_pins_can_drop(self, place: Place) fails Refusal {
+  experiments = @layers[place.layer].experiments[..]
+  for pin in experiments[place.experiment].pins {
+    owner = @routers[place.layer].place_owner(pin.visitor, mixer.mix) else continue
+    if owner != place.experiment {
+      fail :would_enter(Tie { visitor: pin.visitor, experiment: experiments[owner].name })
+    }
+  }
+}
+
 fn Plan.running_place(self, experiment: Str) -> Place fails Refusal {
   proof names_are_found(@shortcuts, @layers, experiment)
   place = @shortcuts.place(@address(experiment))
@@ -462,6 +474,7 @@ fn Plan.change_state(edit self, experiment: Str, state: State) fails Refusal {
   if changed.state == state { return }
   changed.state = state
   if state == :retired {
+    @check_pins_can_drop(place)
     changed.traffic.clear()
     changed.pins.clear()
   }

@@ -175,6 +175,34 @@ test "a visitor whose place is held can't gain or lose a pin, but may change its
   expect shown(plan, 6) == ["button=green"]
 }
 
+test "an experiment isn't retired while dropping a pin would put its visitor in another" {
+  var plan = Plan.new(with_pins([], [pin(7, "text"), pin(6, "text")]))
+  if each(false, true) { plan.stop("button") }
+  plan.stop("banner")
+  before = copy plan.layers
+  expect plan.retire("banner") fails :would_enter(tie(6, "button"))
+  expect plan.layers == before
+
+  plan.resume("button")
+  plan.resume("banner")
+  plan.unpin("banner", 6)
+  plan.stop("banner")
+  plan.retire("banner")
+  expect counts(plan) == Map.of_pairs(button_counts)
+}
+
+test "an experiment is retired with pins in its own spans, and leaves others' pins there" {
+  // Visitor 5's place is in banner's spans.
+  var plan = Plan.new(with_pins([], [pin(5, "text"), pin(6, "text")]))
+  plan.stop("button")
+  plan.retire("button")
+  expect shown(plan, 6) == ["banner=text"]
+
+  plan.stop("banner")
+  plan.retire("banner")
+  expect counts(plan).is_empty()
+}
+
 test "pins stay in the order that they were made" {
   var plan = Plan.new([checkout()])
   for visitor in [u64(9), 2, 7, 6] { plan.pin("button", visitor, "blue") }
