@@ -9,7 +9,7 @@ import ./layout { Experiment, Layer, Percent }
 pub fn assign(layers: [Layer], visitor: u64) -> List<Text> {
   var shown = List<Text>()
   for layer in layers {
-    at = Percent.units(draw(visitor, xxh.xxh64(layer.salt, 1), 10_000))
+    at = place(layer.salt, visitor)
     is_pinned = layer.experiments.any(other => other.pins.any(pin => pin.visitor == visitor))
     for experiment in layer.experiments {
       if experiment.state != :running { continue }
@@ -24,6 +24,10 @@ pub fn assign(layers: [Layer], visitor: u64) -> List<Text> {
   }
 
   shown
+}
+
+pub fn place(salt: Str, visitor: u64) -> Percent {
+  Percent.units(draw(visitor, xxh.xxh64(salt, 1), 10_000))
 }
 
 fn version(experiment: Experiment, visitor: u64) -> Text {

@@ -2,7 +2,7 @@
 // whole percent of a layer.
 
 import json { Json }
-import ./buckets { Launch, Layer, Percent, Plan, Refusal, Room, State, Version, WrongState }
+import ./buckets { Launch, Layer, Percent, Plan, Refusal, Room, State, Tie, Version, WrongState }
 import ./plain
 import ./samples { shop }
 
@@ -11,6 +11,8 @@ import ./samples { shop }
 type Name = button | shipping | banner | price | sort
 type Page = checkout | home | cart
 type Share = Int where -1 <= it <= 101
+type Tester = u64 where it <= 4
+type Choice = old | new | v0
 
 type Call =
   | launch(Page, Name, Name, Share)
@@ -18,6 +20,8 @@ type Call =
   | stop(Name)
   | resume(Name)
   | retire(Name)
+  | pin(Name, Tester, Choice)
+  | unpin(Name, Tester)
   | save_and_load
 
 data Saved is Json { layers: List<Layer> }
@@ -36,6 +40,8 @@ fn make(edit plan: Plan, call: Call) -> Refusal? {
       :stop(name) => plan.stop(name.name)
       :resume(name) => plan.resume(name.name)
       :retire(name) => plan.retire(name.name)
+      :pin(name, visitor, choice) => plan.pin(name.name, visitor, choice.name)
+      :unpin(name, visitor) => plan.unpin(name.name, visitor)
       :save_and_load => {
         saved = json.encode(Saved { layers: plan.layers })
         loaded = json.try_decode<Saved>(saved) else panic("saved layers can be read")
@@ -49,7 +55,15 @@ fn make(edit plan: Plan, call: Call) -> Refusal? {
   none
 }
 
-data Entry { layer: Text, name: Text, salt: Text, state: State, percents: Set<Int> }
+data Entry {
+  layer: Text,
+  name: Text,
+  salt: Text,
+  state: State,
+  percents: Set<Int>,
+  pins: Map<u64, Text> = Map(),
+}
+
 data Model { entries: List<Entry> }
 
 fn Model.of(layers: [Layer]) -> Model {
@@ -61,7 +75,8 @@ fn Model.of(layers: [Layer]) -> Model {
       }))
 
       (name, salt, state) = (experiment.name[..], experiment.salt[..], experiment.state)
-      entries.push(Entry { layer: layer.name, name, salt, state, percents })
+      pins = Map.of(experiment.pins, pin => (pin.visitor, pin.version))
+      entries.push(Entry { layer: layer.name, name, salt, state, percents, pins })
     }
   }
 
@@ -90,7 +105,12 @@ fn Model.make(edit self, call: Call) -> Refusal? {
 
       @entries.sort_by(entry => entry.layer == "home")
     }
-    :widen(name, _) | :stop(name) | :resume(name) | :retire(name) => {
+    :widen(name, _)
+        | :stop(name)
+        | :resume(name)
+        | :retire(name)
+        | :pin(name, _, _)
+        | :unpin(name, _) => {
       at = @entries.find_where(entry => entry.name == name.name)
         else return :unknown_experiment(name.name)
       return @change(at, call)
@@ -113,15 +133,50 @@ fn Model.change(edit self, at: Int, call: Call) -> Refusal? {
     }
     (:stop(_), :running | :stopped) => @entries[at].state = :stopped
     (:resume(_), :running | :stopped) => @entries[at].state = :running
-    (:retire(_), :stopped | :retired) => @entries[at] = Entry {
-      ..entry,
-      state: :retired,
-      percents: Set(),
+    (:retire(_), :stopped | :retired) => {
+      for visitor, _ in entry.pins {
+        if @place_owner(entry.layer, visitor) is some(owner) and owner.name != entry.name {
+          return :would_enter(Tie { visitor, experiment: owner.name })
+        }
+      }
+
+      @entries[at] = Entry { ..entry, state: :retired, percents: Set(), pins: Map() }
+    }
+    (:pin(_, visitor, choice), :running) => {
+      // Only the shipping experiment has other versions than "old" and "new".
+      if (choice == :v0) != (entry.name == "shipping") { return :unknown_version(choice.name) }
+      if not entry.pins.has(visitor) {
+        if @entries.first_where(other => other.layer == entry.layer and other.pins.has(visitor))
+            is some(first) {
+          return :already_pinned(Tie { visitor, experiment: first.name })
+        }
+
+        if @hold_on(entry.layer, visitor) is some(refusal) { return refusal }
+      }
+
+      @entries[at].pins[visitor] = choice.name
+    }
+    (:unpin(_, visitor), :running) => {
+      if not entry.pins.has(visitor) { return none }
+      if @hold_on(entry.layer, visitor) is some(refusal) { return refusal }
+      @entries[at].pins.retain((other, _) => other != visitor)
     }
     else => return :wrong_state(WrongState { experiment: entry.name, state: entry.state })
   }
 
   none
+}
+
+// Each layer's salt is its name.
+fn Model.place_owner(self, layer: Str, visitor: u64) -> read Entry? {
+  percent = plain.place(layer, visitor).units / 100
+  @entries.first_where(entry => entry.layer == layer and entry.percents.has(percent))
+}
+
+fn Model.hold_on(self, layer: Str, visitor: u64) -> Refusal? {
+  owner = try @place_owner(layer, visitor)
+  if owner.state != :stopped { return none }
+  :visitor_held(Tie { visitor, experiment: owner.name })
 }
 
 fn Model.vacant(self, layer: Str) -> List<Int> {
@@ -148,12 +203,26 @@ fn with_opening(state: State, calls: [Call]) -> List<Call> {
   opening[..Int(state)] + calls
 }
 
+// Nor would they often meet a pin. Visitors 1 to 3 have their places in the button's spans, and
+// visitor 4 in shipping's.
+fn pinned_shop(pins: [Bool; 3]) -> Plan {
+  var plan = Plan.new(shop())
+  if pins[0] { plan.pin("button", 2, "new") }
+  if pins[1] { plan.pin("shipping", 3, "v0") }
+  if pins[2] { plan.pin("button", 4, "old") }
+  plan
+}
+
 fn shown(plan: Plan, visitor: u64) -> List<Text> {
   plan.assign(visitor).map(entry => "{entry.experiment}={entry.version}")
 }
 
-test "any series of calls does what the model does" (state: State, calls: List<Call>) {
-  var plan = Plan.new(shop()), model = Model.of(shop())
+test "any series of calls does what the model does" (
+  pins: [Bool; 3],
+  state: State,
+  calls: List<Call>,
+) {
+  var plan = pinned_shop(pins), model = Model.of(plan.layers)
   for call in with_opening(state, calls) {
     expect make(edit plan, call) == model.make(call)
     expect Model.of(plan.layers) == model
@@ -172,9 +241,10 @@ test "any series of calls does what the model does" (state: State, calls: List<C
 }
 
 test "a stopped experiment's visitors enter nothing else, and then get their versions back" (
+  pins: [Bool; 3],
   calls: List<Call>,
 ) {
-  start = Plan.new(shop())
+  start = pinned_shop(pins)
   visitors = List.filled_by(50, n => u64(n))
   members = visitors.filter(visitor => start.version("button", visitor) is not none)
   var plan = copy start
@@ -191,8 +261,12 @@ test "a stopped experiment's visitors enter nothing else, and then get their ver
   }
 }
 
-test "a call changes no experiment's visitors but its own" (state: State, calls: List<Call>) {
-  var plan = Plan.new(shop())
+test "a call only changes the experiment or the tester that it names" (
+  pins: [Bool; 3],
+  state: State,
+  calls: List<Call>,
+) {
+  var plan = pinned_shop(pins)
   for call in with_opening(state, calls) {
     before = copy plan
     is_refused = make(edit plan, call) is not none
@@ -200,14 +274,33 @@ test "a call changes no experiment's visitors but its own" (state: State, calls:
     target: Str? = match call {
       :launch(_, name, _, _) | :widen(name, _) | :stop(name) | :resume(name) | :retire(name) =>
         name.name
-      :save_and_load => none
+      :pin(_, _, _) | :unpin(_, _) | :save_and_load => none
     }
+
+    tester: u64? = if call is :pin(_, visitor, _) | :unpin(_, visitor) { visitor } else { none }
 
     for other in before.layers.flat_map(layer => layer.experiments) {
       if other.name == target { continue }
       for visitor in u64(0)..20 {
+        if visitor == tester { continue }
         expect plan.version(other.name, visitor) == before.version(other.name, visitor)
       }
+    }
+  }
+}
+
+test "a pinned visitor gets their version after any calls that leave it running and pinned" (
+  tester: Tester,
+  calls: List<Call>,
+) {
+  var plan = Plan.new(shop())
+  plan.pin("shipping", tester, "v0")
+  for call in calls {
+    if call is :stop(:shipping) or call == :unpin(:shipping, tester) { continue }
+    _ = make(edit plan, call)
+    expect plan.version("shipping", tester) == "v0"
+    for other in plan.layers[0].experiments {
+      expect other.name == "shipping" or plan.version(other.name, tester) is none
     }
   }
 }
