@@ -1,5 +1,6 @@
 // Finds a pinned visitor's group in a layer.
 
+import hint
 import sorted { SortedMap }
 import ./layout { Experiment, Layer, Refusal, Tie, has_pin, have_sound_pins, is_pinned }
 import ./router { Group, shows }
@@ -31,7 +32,10 @@ pub fn PinTable.new(layer: Layer) -> PinTable fails Refusal {
 }
 
 // The group's experiment may be stopped.
-pub fn PinTable.group(self, visitor: u64) -> Group? { @groups.get(visitor) }
+pub fn PinTable.group(self, visitor: u64) -> Group? {
+  hint.no_inline()  // A copy of the search would slow the audit's inner loop.
+  @groups.get(visitor)
+}
 
 pub spec fn PinTable.describes(self, layer: Layer) -> Bool {
   every visitor: u64 {
