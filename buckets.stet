@@ -4,12 +4,13 @@ pub module
 
 import xxh
 import ./layout {
-  Place, are_named_apart, has_experiment, has_layer, has_name, has_salt, is_in_state,
-  only_state_changed,
+  Place, are_named_apart, has_experiment, has_layer, has_name, has_salt, is_in_state, has_pin,
+  is_pinned, only_pin_changed, only_state_changed,
 }
 import ./mixer
+import ./pins
 import ./product
-import ./router { Router, assignments_for, version_for }
+import ./router { Router, assignments_for, borrows_visitors, is_borrowed, is_held, version_for }
 import ./shortcuts {
   Address, Shortcuts, answers_are_right, bank_size, marks_are_right, names_are_found, vacant,
   vacant_marks_are_right, versions_are_right,
@@ -307,6 +308,8 @@ pub fn Plan.retire(edit self, experiment: Str) fails Refusal {
     fails :unknown_experiment(experiment)
   } else if is_in_state(old @layers, experiment, :running) {
     fails :wrong_state(WrongState { experiment, state: :running })
+  } else if borrows_visitors(old @layers, experiment) {
+    fails :would_enter(_)
   } else {
     succeeds and only_state_changed(@layers, old @layers, experiment, :retired)
   }
@@ -320,6 +323,33 @@ pub fn Plan.retire(edit self, experiment: Str) fails Refusal {
 // replaces any pin that they have in it. They leave any other experiment in its layer. A refusal
 // changes nothing.
 pub fn Plan.pin(edit self, experiment: Str, visitor: u64, version: Str) fails Refusal {
+  // It's refused for the first of these reasons that applies, and for no other.
+  claim if not has_experiment(old @layers, experiment) { fails :unknown_experiment(experiment) }
+  claim every layer in old @layers {
+    every asked in layer.experiments {
+      if asked.name == experiment {
+        if asked.state != :running {
+          fails :wrong_state(WrongState { experiment, state: asked.state })
+        } else if not asked.has_version(version) {
+          fails :unknown_version(version)
+        } else if has_pin(asked.pins, visitor) {
+          succeeds
+        } else if is_pinned(layer.experiments, visitor) {
+          fails :already_pinned(_)
+        } else if is_held(layer, visitor) {
+          fails :visitor_held(_)
+        } else {
+          succeeds
+        }
+      }
+    }
+  }
+
+  claim if fails { identical(self, old self) }
+  claim if succeeds {
+    only_pin_changed(@layers, old @layers, experiment, visitor, version)
+  }
+
   place = @running_place(experiment)
   var layer = copy @layers[place.layer]
   edit changed = layer.experiments[place.experiment]
@@ -332,6 +362,7 @@ pub fn Plan.pin(edit self, experiment: Str, visitor: u64, version: Str) fails Re
     changed.pins.push(Pin { visitor, version })
   }
 
+  proof pins.one_changes(@layers[place.layer], layer, place.experiment, visitor, version)
   @routers[place.layer] = Router.new(layer)
   @shortcuts.update_traffic(place.layer, layer)
   @layers[place.layer] = layer
@@ -340,6 +371,28 @@ pub fn Plan.pin(edit self, experiment: Str, visitor: u64, version: Str) fails Re
 // Removes a visitor's pin from a running experiment. They may have none there. A refusal changes
 // nothing.
 pub fn Plan.unpin(edit self, experiment: Str, visitor: u64) fails Refusal {
+  claim if not has_experiment(old @layers, experiment) { fails :unknown_experiment(experiment) }
+  claim every layer in old @layers {
+    every asked in layer.experiments {
+      if asked.name == experiment {
+        if asked.state != :running {
+          fails :wrong_state(WrongState { experiment, state: asked.state })
+        } else if not has_pin(asked.pins, visitor) {
+          succeeds and identical(self, old self)
+        } else if is_held(layer, visitor) {
+          fails :visitor_held(_)
+        } else {
+          succeeds
+        }
+      }
+    }
+  }
+
+  claim if fails { identical(self, old self) }
+  claim if succeeds {
+    only_pin_changed(@layers, old @layers, experiment, visitor, none)
+  }
+
   place = @running_place(experiment)
   var layer = copy @layers[place.layer]
   edit changed = layer.experiments[place.experiment]
@@ -347,6 +400,7 @@ pub fn Plan.unpin(edit self, experiment: Str, visitor: u64) fails Refusal {
   @check_not_held(place.layer, visitor)
   _ = changed.pins.remove(at)
 
+  proof pins.one_changes(@layers[place.layer], layer, place.experiment, visitor, none)
   @routers[place.layer] = Router.new(layer)
   @shortcuts.update_traffic(place.layer, layer)
   @layers[place.layer] = layer
@@ -401,6 +455,13 @@ fn Plan.check_newcomer(self, newcomer: Experiment) fails Refusal {
 
 // A pin in a stopped experiment counts too, since it may be resumed.
 fn Plan.check_unpinned(self, layer: Int, visitor: u64) fails Refusal {
+  require 0 <= layer < @layers.size
+  claim if is_pinned(@layers[layer].experiments, visitor) {
+    fails :already_pinned(_)
+  } else {
+    succeeds
+  }
+
   group = @routers[layer].pins.group(visitor) else return
   experiment = @layers[layer].experiments[group.experiment].name
   fail :already_pinned(Tie { visitor, experiment })
@@ -409,16 +470,34 @@ fn Plan.check_unpinned(self, layer: Int, visitor: u64) fails Refusal {
 // A stopped experiment has to resume with just the visitors that it had, so those whose places it
 // holds can't gain or lose a pin in its layer.
 fn Plan.check_not_held(self, layer: Int, visitor: u64) fails Refusal {
+  require 0 <= layer < @layers.size
+  claim if is_held(@layers[layer], visitor) { fails :visitor_held(_) } else { succeeds }
+
   owner = @layers[layer].experiments[@routers[layer].place_owner(visitor, mixer.mix) else return]
   if owner.state == :stopped { fail :visitor_held(Tie { visitor, experiment: owner.name }) }
 }
 
 // Retiring one experiment mustn't add a visitor to another, even once that one is resumed.
 fn Plan.check_pins_can_drop(self, place: Place) fails Refusal {
+  require 0 <= place.layer < @layers.size
+  require 0 <= place.experiment < @layers[place.layer].experiments.size
+
+  spec layer = @layers[place.layer]
+  spec ending = layer.experiments[place.experiment]
+  claim if any pin in ending.pins { is_borrowed(layer, ending, pin.visitor) } {
+    fails :would_enter(_)
+  } else {
+    succeeds
+  }
+
   experiments = @layers[place.layer].experiments[..]
-  for pin in experiments[place.experiment].pins {
+  for at, pin in experiments[place.experiment].pins {
+    invariant every done in ending.pins[..at] { not is_borrowed(layer, ending, done.visitor) }
+
     owner = @routers[place.layer].place_owner(pin.visitor, mixer.mix) else continue
     if owner != place.experiment {
+      prove experiments[owner].covers(router.place_in(layer, pin.visitor))
+      prove is_borrowed(layer, ending, pin.visitor)
       fail :would_enter(Tie { visitor: pin.visitor, experiment: experiments[owner].name })
     }
   }
@@ -450,10 +529,12 @@ fn Plan.change_state(edit self, experiment: Str, state: State) fails Refusal {
   claim every layer in old @layers {
     every asked in layer.experiments {
       if asked.name == experiment {
-        if can_become(asked.state, state) {
-          succeeds
-        } else {
+        if not can_become(asked.state, state) {
           fails :wrong_state(WrongState { experiment, state: asked.state })
+        } else if state == :retired and borrows_visitors(old @layers, experiment) {
+          fails :would_enter(_)
+        } else {
+          succeeds
         }
       }
     }
@@ -500,6 +581,7 @@ fn Plan.exact_group(self, layer: Int, visitor: u64) -> Group? {
   claim product.count() <= 6
   claim never panics
 
+  proof router.router_is_exact(@routers[layer], @layers[layer], visitor)
   @routers[layer].group(visitor, mixer.mix)
 }
 

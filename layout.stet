@@ -171,6 +171,11 @@ pub spec fn has_pin(pins: [Pin], visitor: u64) -> Bool {
   any pin in pins { pin.visitor == visitor }
 }
 
+// The name of the version that a visitor is pinned to.
+pub spec fn pinned_version(pins: [Pin], visitor: u64) -> Str? {
+  pins[try pins.find_where(pin => pin.visitor == visitor)].version
+}
+
 pub spec fn is_pinned(experiments: [Experiment], visitor: u64) -> Bool {
   any experiment in experiments { has_pin(experiment.pins, visitor) }
 }
@@ -249,6 +254,7 @@ pub spec fn Experiment.includes(self, earlier: Experiment) -> Bool {
   @salt == earlier.salt
     and @versions == earlier.versions
     and @state == earlier.state
+    and @pins == earlier.pins
     and every slot in 0..10_000 { not earlier.covers(slot) or @covers(slot) }
 }
 
@@ -270,6 +276,7 @@ pub spec fn Layer.is_widened(self, earlier: Layer, name: Str, share: Percent) ->
         and experiment.salt == was.salt
         and experiment.versions == was.versions
         and experiment.state == was.state
+        and experiment.pins == was.pins
         and if was.name == name {
           experiment.slots() == share.units
         } else {
@@ -289,6 +296,7 @@ pub spec fn Layer.has_launched(self, earlier: Layer, launch: Launch) -> Bool {
     and added.salt == launch.salt
     and added.versions == launch.versions
     and added.state == :running
+    and added.pins.size == 0
     and added.slots() == launch.share.units
 }
 
@@ -317,6 +325,44 @@ pub spec fn Layer.has_changed_state(self, earlier: Layer, name: Str, state: Stat
         experiment == Experiment { ..was, state, traffic: [], pins: [] }
       } else {
         experiment == Experiment { ..was, state }
+      }
+    }
+}
+
+// Whether the experiment called `name` now pins a visitor to `version`, or doesn't pin them if
+// that's none, and nothing else has changed.
+pub spec fn only_pin_changed(
+  layers: [Layer],
+  earlier: [Layer],
+  name: Str,
+  visitor: u64,
+  version: Str?,
+) -> Bool {
+  layers.size == earlier.size
+    and every i, layer in layers { layer.has_changed_pin(earlier[i], name, visitor, version) }
+}
+
+pub spec fn Layer.has_changed_pin(
+  self,
+  earlier: Layer,
+  name: Str,
+  visitor: u64,
+  version: Str?,
+) -> Bool {
+  @name == earlier.name
+    and @salt == earlier.salt
+    and @experiments.size == earlier.experiments.size
+    and every i, experiment in @experiments {
+      was = earlier.experiments[i]
+      if was.name != name {
+        experiment == was
+      } else {
+        experiment == Experiment { ..was, pins: experiment.pins }
+          and pinned_version(experiment.pins, visitor) == version
+          and every other: u64 {
+            other == visitor
+              or pinned_version(experiment.pins, other) == pinned_version(was.pins, other)
+          }
       }
     }
 }

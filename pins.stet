@@ -1,8 +1,12 @@
 // Finds a pinned visitor's group in a layer.
 
+part proofs/pins
+
 import hint
 import sorted { SortedMap }
-import ./layout { Experiment, Layer, Refusal, Tie, has_pin, have_sound_pins, is_pinned }
+import ./layout {
+  Experiment, Layer, Pin, Refusal, Tie, has_pin, have_sound_pins, is_pinned, pinned_version,
+}
 import ./router { Group, shows }
 
 // A Map would hash the visitor, and assignment has no multiplications to spare for that.
@@ -15,7 +19,31 @@ pub fn PinTable.new(layer: Layer) -> PinTable fails Refusal {
 
   var groups = SortedMap<u64, Group>.new()
   for position, experiment in layer.experiments {
-    for pin in experiment.pins {
+    invariant groups.is_valid() and have_sound_pins(layer.experiments[..position])
+    invariant every visitor: u64 {
+      is_entry(groups.get(visitor), visitor, layer.experiments[..position])
+    }
+
+    spec before = groups
+    for index, pin in experiment.pins {
+      invariant groups.is_valid()
+      invariant every m in 0..index {
+        experiment.state != :retired
+          and experiment.has_version(experiment.pins[m].version)
+          and not has_pin(experiment.pins[..m], experiment.pins[m].visitor)
+          and not is_pinned(layer.experiments[..position], experiment.pins[m].visitor)
+      }
+
+      invariant every visitor: u64 {
+        if has_pin(experiment.pins[..index], visitor) {
+          groups.get(visitor) is some(group)
+            and group.experiment == position
+            and shows(experiment, visitor, group.version)
+        } else {
+          groups.get(visitor) == before.get(visitor)
+        }
+      }
+
       if experiment.state == :retired { fail :retired_with_pins(experiment.name) }
       version = experiment.versions.find_where(tried => tried.name == pin.version)
         else fail :unknown_version(pin.version)
@@ -38,12 +66,14 @@ pub fn PinTable.group(self, visitor: u64) -> Group? {
 }
 
 pub spec fn PinTable.describes(self, layer: Layer) -> Bool {
-  every visitor: u64 {
-    match @group(visitor) {
-      some(group) => layer.experiments.get(group.experiment) is some(experiment)
-        and has_pin(experiment.pins, visitor)
-        and shows(experiment, visitor, group.version)
-      none => not is_pinned(layer.experiments, visitor)
-    }
+  every visitor: u64 { is_entry(@groups.get(visitor), visitor, layer.experiments) }
+}
+
+spec fn is_entry(found: Group?, visitor: u64, experiments: [Experiment]) -> Bool {
+  match found {
+    some(group) => experiments.get(group.experiment) is some(experiment)
+      and has_pin(experiment.pins, visitor)
+      and shows(experiment, visitor, group.version)
+    none => not is_pinned(experiments, visitor)
   }
 }

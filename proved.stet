@@ -5,10 +5,11 @@ import ./auditing/numbering { has_group, is_member, number_of }
 import ./auditing/patterns { Pattern }
 import ./auditing/tally { Tally, overlap_is_counted, size_is_counted }
 import ./buckets { Assignment, Group, Launch, Percent, Plan }
-import ./layout { Experiment, Layer, Place, State, has_experiment }
+import ./layout {
+  Experiment, Layer, Place, State, has_experiment, has_pin, is_pinned, only_state_changed,
+}
 import ./mixer
-import ./router { assignment_for, belongs, draw, version_for }
-import ./slots { slot_count }
+import ./router { assignment_for, belongs, borrows_visitors, owns, place_in, version_for }
 
 // Two plans that are made from the same layers agree about every visitor.
 pub proof fn same_plan_same_versions(a: Plan, b: Plan, layer: Int, visitor: u64) {
@@ -23,10 +24,13 @@ pub proof fn one_group_in_a_layer(plan: Plan, layer: Int, visitor: u64, a: Group
   require belongs(plan.layers[layer], visitor, a), belongs(plan.layers[layer], visitor, b)
 
   claim a == b and plan.group(layer, visitor) == a
+
+  router.has_one_group(plan.layers[layer], visitor, a, b)
 }
 
 // However else two plans differ, a visitor stays in their version of an experiment that has lost
-// none of its traffic. `from` and `to` say where the experiment is in each.
+// none of its traffic, unless they've gained a pin. `from` and `to` say where the experiment is in
+// each.
 pub proof fn widening_keeps_versions(
   before: Plan,
   from: Place,
@@ -40,6 +44,7 @@ pub proof fn widening_keeps_versions(
   require before.layers[from.layer].experiments.get(from.experiment) is some(narrow)
     and after.layers[to.layer].experiments.get(to.experiment) is some(wide)
     and wide.includes(narrow)
+  require gains_no_pin(before.layers[from.layer], after.layers[to.layer], visitor)
   require before.group(from.layer, visitor) == Group { experiment: from.experiment, version }
 
   claim after.group(to.layer, visitor) == Group { experiment: to.experiment, version }
@@ -90,7 +95,7 @@ pub proof fn version_agrees_with_assign(plan: Plan, name: Str, shown: Str, visit
 }
 
 proof fn assignment_has_version(layer: Layer, wanted: Assignment, visitor: u64) {
-  require layer.is_exclusive()
+  require layer.is_sound()
   claim (assignment_for(layer, visitor) == wanted) == any experiment in layer.experiments {
     experiment.name == wanted.experiment
       and version_for(layer, experiment, visitor) == wanted.version
@@ -114,7 +119,7 @@ pub proof fn one_version_in_a_layer(plan: Plan, position: Int, a: Int, b: Int, v
 }
 
 // However else two plans differ, a visitor sees the same version of an experiment that has lost
-// none of its traffic.
+// none of its traffic, unless they've gained a pin.
 pub proof fn widening_keeps_names(before: Plan, from: Place, after: Plan, to: Place, visitor: u64) {
   require 0 <= from.layer < before.layers.size, 0 <= to.layer < after.layers.size
 
@@ -128,6 +133,7 @@ pub proof fn widening_keeps_names(before: Plan, from: Place, after: Plan, to: Pl
   spec wide = new_layer.experiments[to.experiment]
 
   require old_layer.salt == new_layer.salt, wide.includes(narrow)
+  require gains_no_pin(old_layer, new_layer, visitor)
 
   claim if before.version(narrow.name, visitor) is some(shown) {
     after.version(wide.name, visitor) == shown
@@ -144,9 +150,14 @@ proof fn version_survives(
   visitor: u64,
 ) {
   require old_layer.salt == new_layer.salt, wide.includes(narrow)
+  require gains_no_pin(old_layer, new_layer, visitor)
   claim if version_for(old_layer, narrow, visitor) is some(shown) {
     version_for(new_layer, wide, visitor) == shown
   }
+}
+
+spec fn gains_no_pin(before: Layer, after: Layer, visitor: u64) -> Bool {
+  is_pinned(before.experiments, visitor) or not is_pinned(after.experiments, visitor)
 }
 
 proof fn layers_keep_versions(before: [Layer], after: [Layer], visitor: u64) {
@@ -192,7 +203,8 @@ pub proof fn only_running_is_shown(plan: Plan, place: Place, visitor: u64) {
   claim plan.group(place.layer, visitor)?.experiment != place.experiment
 }
 
-// The visitors in a stopped experiment's spans enter nothing in its layer.
+// A stopped experiment's visitors enter nothing in its layer. They're those whom it pins, and those
+// in its spans whom no other pins.
 pub proof fn held_visitors_enter_nothing(plan: Plan, place: Place, visitor: u64) {
   require has_place(plan.layers, place)
 
@@ -200,7 +212,7 @@ pub proof fn held_visitors_enter_nothing(plan: Plan, place: Place, visitor: u64)
   spec stopped = layer.experiments[place.experiment]
 
   require stopped.state == :stopped
-  require stopped.covers(draw(visitor, mixer.layer_key(layer.salt), slot_count))
+  require owns(layer, stopped, visitor)
 
   claim plan.group(place.layer, visitor) is none
   claim every other in layer.experiments { plan.version(other.name, visitor) is none }
@@ -231,7 +243,7 @@ pub fn calls_move_nobody_else(
 
   spec before = plan
   spec name = before.layers[place.layer].experiments[place.experiment].name
-  make(edit plan, call, proof_only(place))
+  make(edit plan, call, proof_only(place), visitor)
   proof_only(call.names(name) or plan.version(name, visitor) == before.version(name, visitor))
 }
 
@@ -256,29 +268,37 @@ pub fn resuming_restores_visitors(
 
   spec shown = plan.version(name, visitor)
   plan.stop(name)
+  proof states_keep_owners((old plan).layers, plan.layers, name, :stopped, place, visitor)
   for call in meanwhile {
     invariant has_place(plan.layers, place) and plan.layers[place.layer].salt == layer.salt
     invariant plan.layers[place.layer].experiments[place.experiment]
       == Experiment { ..paused, state: :stopped }
+    invariant owns_at(plan.layers, place, visitor) == owns(layer, paused, visitor)
 
-    make(edit plan, call, proof_only(place))
+    make(edit plan, call, proof_only(place), visitor)
   }
 
   spec while_stopped = plan.group(place.layer, visitor)
+  spec stopped = plan
+  proof if shown is not none { held_visitors_enter_nothing(stopped, place, visitor) }
   plan.resume(name)
+  proof states_keep_owners(stopped.layers, plan.layers, name, :running, place, visitor)
+  proof versions_follow_owners(old plan, plan, place, visitor)
   proof_only(plan.version(name, visitor) == shown and (shown is none or while_stopped is none))
 }
 
 data Saved is Json { layers: List<Layer> }
 
 // Makes a call, which may be refused. `other` is where any one experiment is.
-fn make(edit plan: Plan, call: Call, other: ProofOnly<Place>) {
+fn make(edit plan: Plan, call: Call, other: ProofOnly<Place>, visitor: u64) {
   proved require has_place(plan.layers, other)
 
   spec layer = (old plan).layers[other.layer]
   claim has_place(plan.layers, other) and plan.layers[other.layer].salt == layer.salt
   claim call.names(layer.experiments[other.experiment].name)
     or plan.layers[other.layer].experiments[other.experiment] == layer.experiments[other.experiment]
+  claim call.names(layer.experiments[other.experiment].name)
+    or owns_at(plan.layers, other, visitor) == owns_at((old plan).layers, other, visitor)
 
   {
     match call {
@@ -286,7 +306,12 @@ fn make(edit plan: Plan, call: Call, other: ProofOnly<Place>) {
       :widen(name, share) => plan.widen(name, share)
       :stop(name) => plan.stop(name)
       :resume(name) => plan.resume(name)
-      :retire(name) => plan.retire(name)
+      :retire(name) => {
+        plan.retire(name)
+        proof if layer.experiments[other.experiment].name != name {
+          states_keep_owners((old plan).layers, plan.layers, name, :retired, other, visitor)
+        }
+      }
       :save_and_load => {
         loaded = json.try_decode<Saved>(json.encode(Saved { layers: plan.layers }))
         prove loaded is not none
@@ -296,12 +321,63 @@ fn make(edit plan: Plan, call: Call, other: ProofOnly<Place>) {
   } catch _ {}
 }
 
+// Retiring drops pins, but only those whose visitors are then in no other experiment's spans.
+proof fn states_keep_owners(
+  before: [Layer],
+  after: [Layer],
+  name: Str,
+  state: State,
+  place: Place,
+  visitor: u64,
+) {
+  require has_place(before, place), before[place.layer].is_sound()
+  require only_state_changed(after, before, name, state)
+
+  spec layer = before[place.layer]
+  spec asked = layer.experiments[place.experiment]
+
+  require state != :retired or (asked.name != name and not borrows_visitors(before, name))
+
+  claim owns_at(after, place, visitor) == owns_at(before, place, visitor)
+
+  prove after[place.layer].has_changed_state(layer, name, state)
+  prove layout.is_taken_at_most_once(layer.experiments, place_in(layer, visitor))
+  if layer.experiments.find_where(other => has_pin(other.pins, visitor)) is some(at) {
+    pinner = layer.experiments[at]
+    if state == :retired and pinner.name == name {
+      prove not router.is_borrowed(layer, pinner, visitor)
+      prove not asked.covers(place_in(layer, visitor))
+    } else {
+      prove has_pin(after[place.layer].experiments[at].pins, visitor)
+    }
+  } else {
+    prove not is_pinned(after[place.layer].experiments, visitor)
+  }
+}
+
+proof fn versions_follow_owners(before: Plan, after: Plan, place: Place, visitor: u64) {
+  require has_place(before.layers, place), has_place(after.layers, place)
+
+  spec asked = before.layers[place.layer].experiments[place.experiment]
+
+  require after.layers[place.layer].experiments[place.experiment] == asked
+  require owns_at(after.layers, place, visitor) == owns_at(before.layers, place, visitor)
+
+  claim after.version(asked.name, visitor) == before.version(asked.name, visitor)
+}
+
 // A launch names no experiment that's already in the plan, unless it's refused.
 spec fn Call.names(self, experiment: Str) -> Bool {
   match self {
     :widen(name, _) | :stop(name) | :resume(name) | :retire(name) => name == experiment
     :launch(_, _) | :save_and_load => false
   }
+}
+
+spec fn owns_at(layers: [Layer], place: Place, visitor: u64) -> Bool {
+  require has_place(layers, place)
+
+  owns(layers[place.layer], layers[place.layer].experiments[place.experiment], visitor)
 }
 
 spec fn has_place(layers: [Layer], place: Place) -> Bool {

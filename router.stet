@@ -2,7 +2,7 @@
 
 part proofs/router
 
-import ./layout { Assignment, Experiment, Layer, Refusal, has_pin, is_pinned }
+import ./layout { Assignment, Experiment, Layer, Refusal, has_pin, is_pinned, pinned_version }
 import ./mixer
 import ./pins { PinTable }
 import ./slots { Slot, SlotTable, slot_count }
@@ -78,6 +78,27 @@ pub spec fn place_in(layer: Layer, visitor: u64) -> Int {
   draw(visitor, mixer.layer_key(layer.salt), slot_count)
 }
 
+// Whether a visitor's place is in a stopped experiment's spans.
+pub spec fn is_held(layer: Layer, visitor: u64) -> Bool {
+  any owner in layer.experiments {
+    owner.state == :stopped and owner.covers(place_in(layer, visitor))
+  }
+}
+
+// Whether the experiment called `name` pins a visitor whose place is in another's spans.
+pub spec fn borrows_visitors(layers: [Layer], name: Str) -> Bool {
+  any layer in layers {
+    any asked in layer.experiments {
+      asked.name == name and any pin in asked.pins { is_borrowed(layer, asked, pin.visitor) }
+    }
+  }
+}
+
+pub spec fn is_borrowed(layer: Layer, experiment: Experiment, visitor: u64) -> Bool {
+  place = place_in(layer, visitor)
+  not experiment.covers(place) and any owner in layer.experiments { owner.covers(place) }
+}
+
 // Whether `found` is a group that the visitor belongs in, or is none and there's no such group.
 pub spec fn is_group_of(layer: Layer, visitor: u64, found: Group?) -> Bool {
   match found {
@@ -87,8 +108,8 @@ pub spec fn is_group_of(layer: Layer, visitor: u64, found: Group?) -> Bool {
 }
 
 pub spec fn shows(experiment: Experiment, visitor: u64, version: Int) -> Bool {
-  match experiment.pins.first_where(pin => pin.visitor == visitor) {
-    some(pin) => experiment.versions.find_where(tried => tried.name == pin.version) == version
+  match pinned_version(experiment.pins, visitor) {
+    some(name) => experiment.versions.find_where(tried => tried.name == name) == version
     none => draws(experiment, visitor, version)
   }
 }

@@ -8,10 +8,10 @@
 part proofs/shortcuts
 
 import ./directory { Directory }
-import ./layout { Assignment, Experiment, Layer, Place, Span, has_experiment }
+import ./layout { Assignment, Experiment, Layer, Pin, Place, Span, has_experiment, is_pinned }
 import ./mixer { Stirred }
 import ./product
-import ./router { Group, assignment_for, belongs, draw, shows, version_for }
+import ./router { Group, assignment_for, belongs, draw, draws, version_for }
 import ./slots { slot_count }
 
 // With more bits, fewer visitors are unsure, but less of the tables stays in the cache.
@@ -207,8 +207,20 @@ fn Lane.new(layer: Layer, position: Size, first_route: Size) -> Lane {
   }
 
   key = mixer.stir(mixer.layer_key(layer.salt))
-  for experiment in layer.experiments {
-    for pin in experiment.pins { marks[lane_cell(mixer.stir(pin.visitor), key)] = doubt }
+  spec painted = marks
+  for index, experiment in layer.experiments {
+    invariant every cell in 0..lane_cells { marks[cell] == painted[cell] or marks[cell] == doubt }
+    invariant every done in layer.experiments[..index] {
+      doubts_pins(marks, key, position, done.pins)
+    }
+
+    spec before = marks
+    for at, pin in experiment.pins {
+      invariant every cell in 0..lane_cells { marks[cell] == before[cell] or marks[cell] == doubt }
+      invariant doubts_pins(marks, key, position, experiment.pins[..at])
+
+      marks[lane_cell(mixer.stir(pin.visitor), key)] = doubt
+    }
   }
 
   Lane { key, first_route, marks }
@@ -338,11 +350,21 @@ spec fn are_listed(experiments: [Experiment], addresses: [(Str, Address)]) -> Bo
 }
 
 spec fn Lane.describes(self, layer: Layer, position: Int) -> Bool {
-  @key == mixer.stir(mixer.layer_key(layer.salt)) and every cell in 0..lane_cells {
-    is_true_mark(@marks[cell], cell, @first_route, position, layer.experiments)
-      and if @marks[cell] == vacant {
-        every experiment in layer.experiments { is_absent(experiment, cell) }
-      }
+  @key == mixer.stir(mixer.layer_key(layer.salt))
+    and (every experiment in layer.experiments {
+      doubts_pins(@marks, @key, position, experiment.pins)
+    })
+    and every cell in 0..lane_cells {
+      is_true_mark(@marks[cell], cell, @first_route, position, layer.experiments)
+        and if @marks[cell] == vacant {
+          every experiment in layer.experiments { is_absent(experiment, cell) }
+        }
+    }
+}
+
+spec fn doubts_pins(marks: [Mark; lane_cells], key: Stirred, position: Int, pins: [Pin]) -> Bool {
+  every pin in pins {
+    marks[lane_cell(mixer.stir(pin.visitor), key)] == unsure + position % bank_size
   }
 }
 

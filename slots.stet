@@ -4,6 +4,7 @@
 import ./layout {
   Experiment, Layer, Overlap, Percent, Refusal, Span, is_taken_at_most_once, total_slots,
 }
+import ./pins
 
 pub const slot_count = 10_000
 
@@ -214,9 +215,10 @@ pub proof fn vacant_spans_fit(
 
   require after.experiments == before.experiments.with_item_at(grown, wide)
   require wide.traffic == narrow.traffic + spans, wide.versions == narrow.versions
-  require wide.state == :running
+  require wide.state == :running, wide.pins == narrow.pins
 
   claim after.is_sound() and wide.slots() == narrow.slots() + total_slots(spans)
 
   prove every slot in 0..slot_count { is_taken_at_most_once(after.experiments, slot) }
+  pins.stay_sound(before.experiments, after.experiments, grown)
 }

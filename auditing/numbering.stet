@@ -95,7 +95,7 @@ pub proof fn members_follow_group(
   visitor: u64,
   found: Group?,
 ) {
-  require has_group(layers, layer, group), layers[layer].is_exclusive()
+  require has_group(layers, layer, group), layers[layer].is_sound()
   require is_group_of(layers[layer], visitor, found)
 
   claim is_member(layers, visitor, number_of(layers, layer, group)) == (found == group)
@@ -105,7 +105,7 @@ pub proof fn members_follow_group(
 }
 
 pub proof fn number_follows_group(layer: Layer, visitor: u64, found: Group?) {
-  require layer.is_exclusive()
+  require layer.is_sound()
   require is_group_of(layer, visitor, found)
 
   claim match found {

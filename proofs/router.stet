@@ -4,7 +4,7 @@ part of router
 
 // Going by names gives the same answer as going by positions.
 pub proof fn version_follows_group(layer: Layer, index: Int, visitor: u64, found: Group?) {
-  require layer.is_exclusive(), 0 <= index < layer.experiments.size
+  require layer.is_sound(), 0 <= index < layer.experiments.size
   require is_group_of(layer, visitor, found)
 
   spec experiment = layer.experiments[index]
@@ -28,7 +28,7 @@ pub proof fn version_follows_group(layer: Layer, index: Int, visitor: u64, found
 }
 
 pub proof fn assignment_follows_group(layer: Layer, visitor: u64, found: Group?) {
-  require layer.is_exclusive()
+  require layer.is_sound()
   require is_group_of(layer, visitor, found)
 
   claim match found {
@@ -54,17 +54,38 @@ pub proof fn shows_one_version(experiment: Experiment, visitor: u64, a: Int, b: 
 }
 
 pub proof fn is_in_no_other(layer: Layer, entered: Int, other: Int, visitor: u64) {
-  spec slot = draw(visitor, mixer.layer_key(layer.salt), slot_count)
-
-  require layer.is_exclusive(),
+  require layer.is_sound(),
     0 <= entered < layer.experiments.size,
     0 <= other < layer.experiments.size
-  require layer.experiments[entered].covers(slot), other != entered
+  require owns(layer, layer.experiments[entered], visitor), other != entered
 
+  claim not owns(layer, layer.experiments[other], visitor)
   claim version_for(layer, layer.experiments[other], visitor) is none
+
+  prove layout.is_taken_at_most_once(layer.experiments, place_in(layer, visitor))
 }
 
 pub proof fn router_is_right(router: Router, layer: Layer, visitor: u64) {
-  require router.describes(layer)
+  require router.describes(layer), layer.is_sound()
   claim is_group_of(layer, visitor, router.group(visitor, mixer.mix))
+}
+
+pub proof fn router_is_exact(router: Router, layer: Layer, visitor: u64) {
+  require router.describes(layer), layer.is_sound()
+  claim every group: Group {
+    (router.group(visitor, mixer.mix) == group) == belongs(layer, visitor, group)
+  } by {
+    router_is_right(router, layer, visitor)
+    if router.group(visitor, mixer.mix) is some(found) and belongs(layer, visitor, group) {
+      has_one_group(layer, visitor, found, group)
+    }
+  }
+}
+
+pub proof fn has_one_group(layer: Layer, visitor: u64, a: Group, b: Group) {
+  require layer.is_sound(), belongs(layer, visitor, a), belongs(layer, visitor, b)
+  claim a == b
+
+  if a.experiment != b.experiment { is_in_no_other(layer, a.experiment, b.experiment, visitor) }
+  shows_one_version(layer.experiments[a.experiment], visitor, a.version, b.version)
 }

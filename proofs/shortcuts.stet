@@ -10,7 +10,7 @@ pub proof fn marks_are_right(
   layer: Int,
   visitor: u64,
 ) {
-  require shortcuts.describes(layers), 0 <= layer < layers.size, layers[layer].is_exclusive()
+  require shortcuts.describes(layers), 0 <= layer < layers.size, layers[layer].is_sound()
   require start % bank_size == 0, start <= layer < start + bank_size
 
   spec mark = shortcuts.lanes[layer].mark(mixer.stir(visitor))
@@ -39,7 +39,7 @@ pub proof fn vacant_marks_are_right(
   visitor: u64,
 ) {
   require shortcuts.describes(layers), 0 <= from <= to <= layers.size
-  require every layer in layers { layer.is_exclusive() }
+  require every layer in layers { layer.is_sound() }
   decreases to - from
   claim router.assignments_for(layers[..to], visitor)
     == router.assignments_for(layers[..from], visitor)
@@ -69,6 +69,7 @@ pub proof fn answers_are_right(shortcuts: Shortcuts, layers: [Layer], layer: Int
   mixer.top_bits_match(visitor, key, lane_bits)
   lane = shortcuts.lanes[layer]
   mark = lane.mark(mixer.stir(visitor))
+  prove unsure <= mark < vacant or not is_pinned(layers[layer].experiments, visitor)
   if mark < unsure {
     experiment = layers[layer].experiments[mark - lane.first_route]
     prove experiment.covers(draw(visitor, key, slot_count))
@@ -142,7 +143,7 @@ pub proof fn versions_are_right(
   visitor: u64,
 ) {
   require shortcuts.describes(layers), shortcuts.find(name) == address
-  require every layer in layers { layer.is_exclusive() }
+  require every layer in layers { layer.is_sound() }
 
   spec place = shortcuts.place(address)
   spec expected =
@@ -165,6 +166,7 @@ pub proof fn versions_are_right(
     slot = draw(visitor, mixer.layer_key(layer.salt), slot_count)
     mixer.top_bits_match(visitor, mixer.layer_key(layer.salt), lane_bits)
     prove layer.experiments[mark - lane.first_route].covers(slot)
+    prove not is_pinned(layer.experiments, visitor)
     if mark != address.route {
       router.is_in_no_other(layer, mark - lane.first_route, place.experiment, visitor)
     } else if shortcuts.group(address.lane, visitor) is :inside(group) {
@@ -176,7 +178,7 @@ pub proof fn versions_are_right(
 proof fn version_is_right(route: Route, experiment: Experiment, visitor: u64) {
   require route.describes(experiment)
   claim route.version(mixer.stir(visitor)) == unsure_version
-    or shows(experiment, visitor, route.version(mixer.stir(visitor)))
+    or draws(experiment, visitor, route.version(mixer.stir(visitor)))
 
   key = mixer.experiment_key(experiment.salt)
   mixer.top_bits_match(visitor, key, route_bits)
