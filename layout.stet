@@ -173,6 +173,8 @@ pub spec fn has_pin(pins: [Pin], visitor: u64) -> Bool {
 
 // The name of the version that a visitor is pinned to.
 pub spec fn pinned_version(pins: [Pin], visitor: u64) -> Str? {
+  claim (result is not none) == has_pin(pins, visitor)
+
   pins[try pins.find_where(pin => pin.visitor == visitor)].version
 }
 

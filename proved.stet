@@ -1,15 +1,20 @@
 // The package's laws, each of which is about several calls. This file is only here for its proofs.
 
+part proofs/proved
+
 import json { Json }
 import ./auditing/numbering { has_group, is_member, number_of }
 import ./auditing/patterns { Pattern }
 import ./auditing/tally { Tally, overlap_is_counted, size_is_counted }
 import ./buckets { Assignment, Group, Launch, Percent, Plan }
 import ./layout {
-  Experiment, Layer, Place, State, has_experiment, has_pin, is_pinned, only_state_changed,
+  Experiment, Layer, Pin, Place, State, has_experiment, has_pin, is_pinned, only_pin_changed,
+  only_state_changed, pinned_version,
 }
 import ./mixer
-import ./router { assignment_for, belongs, borrows_visitors, owns, place_in, version_for }
+import ./router {
+  assignment_for, assignments_for, belongs, borrows_visitors, is_held, owns, place_in, version_for,
+}
 
 // Two plans that are made from the same layers agree about every visitor.
 pub proof fn same_plan_same_versions(a: Plan, b: Plan, layer: Int, visitor: u64) {
@@ -229,9 +234,12 @@ pub type Call =
   | stop(Text)
   | resume(Text)
   | retire(Text)
+  | pin(Text, u64, Text)
+  | unpin(Text, u64)
   | save_and_load
 
-// No call changes who's in an experiment that it doesn't name, or their versions.
+// No call changes who's in an experiment that it doesn't name, or their versions, apart from the
+// one visitor whom it pins or unpins.
 pub fn calls_move_nobody_else(
   edit plan: Plan,
   call: Call,
@@ -244,7 +252,11 @@ pub fn calls_move_nobody_else(
   spec before = plan
   spec name = before.layers[place.layer].experiments[place.experiment].name
   make(edit plan, call, proof_only(place), visitor)
-  proof_only(call.names(name) or plan.version(name, visitor) == before.version(name, visitor))
+  proof_only(
+    call.names(name)
+      or call.repins(visitor)
+      or plan.version(name, visitor) == before.version(name, visitor)
+  )
 }
 
 // An experiment that's stopped and later resumed has just the visitors and versions that it had,
@@ -287,6 +299,93 @@ pub fn resuming_restores_visitors(
   proof_only(plan.version(name, visitor) == shown and (shown is none or while_stopped is none))
 }
 
+// A running experiment shows each pinned visitor their version, whatever its spans and weights.
+pub proof fn pins_are_shown(plan: Plan, place: Place, pin: Pin) {
+  require has_place(plan.layers, place)
+
+  spec layer = plan.layers[place.layer]
+  spec pinner = layer.experiments[place.experiment]
+
+  require pinner.state == :running, pinner.pins.has(pin)
+
+  claim plan.version(pinner.name, pin.visitor) == pin.version
+  claim plan.group(place.layer, pin.visitor) is some(group)
+    and group.experiment == place.experiment
+    and pinner.versions[group.version].name == pin.version
+
+  prove pinned_version(pinner.pins, pin.visitor) == pin.version
+  prove pinner.has_version(pin.version)
+  if pinner.versions.find_where(tried => tried.name == pin.version) is some(version) {
+    found = Group { experiment: place.experiment, version }
+    prove belongs(layer, pin.visitor, found)
+    router.version_follows_group(layer, place.experiment, pin.visitor, found)
+  }
+}
+
+// A pin that's accepted is shown at once, after a call of `widen`, and once it's saved and loaded.
+pub fn pins_last(
+  edit plan: Plan,
+  name: Str,
+  place: Place,
+  pin: Pin,
+  widened: Str,
+  share: Percent,
+) -> ProofOnly<Bool> {
+  proved require has_place(plan.layers, place)
+  proved require plan.layers[place.layer].experiments[place.experiment].name == name
+  claim result
+
+  plan.pin(name, pin.visitor, pin.version) catch _ { return proof_only(true) }
+  spec pinned = plan
+  proof pins_are_shown(pinned, place, pin)
+  plan.widen(widened, share) catch _ {}
+  spec wide = plan
+  proof pins_are_shown(wide, place, pin)
+  make(edit plan, :save_and_load, proof_only(place), pin.visitor)
+  proof pins_are_shown(plan, place, pin)
+  proof_only(
+    pinned.version(name, pin.visitor) == pin.version
+      and wide.version(name, pin.visitor) == pin.version
+      and plan.version(name, pin.visitor) == pin.version
+  )
+}
+
+// Pinning one visitor, or unpinning them if `version` is none, changes nothing for any other.
+pub fn pins_move_nobody_else(
+  edit plan: Plan,
+  name: Str,
+  tester: u64,
+  version: Str?,
+  visitor: u64,
+) -> ProofOnly<Bool> {
+  proved require visitor != tester
+  claim result
+
+  spec before = plan
+  {
+    match version {
+      some(chosen) => plan.pin(name, tester, chosen)
+      none => plan.unpin(name, tester)
+    }
+  } catch _ {
+    return proof_only(identical(plan, before))
+  }
+
+  prove every i, layer in plan.layers { gives_the_same(before.layers[i], layer, visitor) } by {
+    others_keep_versions(before.layers[i], layer, name, tester, version, visitor)
+  }
+
+  proof plans_give_the_same(before, plan, visitor)
+  proof_only(
+    plan.assign(visitor) == before.assign(visitor) and every i,
+    layer in before.layers {
+      plan.group(i, visitor) == before.group(i, visitor) and every asked in layer.experiments {
+        plan.version(asked.name, visitor) == before.version(asked.name, visitor)
+      }
+    },
+  )
+}
+
 data Saved is Json { layers: List<Layer> }
 
 // Makes a call, which may be refused. `other` is where any one experiment is.
@@ -298,6 +397,7 @@ fn make(edit plan: Plan, call: Call, other: ProofOnly<Place>, visitor: u64) {
   claim call.names(layer.experiments[other.experiment].name)
     or plan.layers[other.layer].experiments[other.experiment] == layer.experiments[other.experiment]
   claim call.names(layer.experiments[other.experiment].name)
+    or (call.repins(visitor) and layer.experiments[other.experiment].state != :stopped)
     or owns_at(plan.layers, other, visitor) == owns_at((old plan).layers, other, visitor)
 
   {
@@ -312,6 +412,14 @@ fn make(edit plan: Plan, call: Call, other: ProofOnly<Place>, visitor: u64) {
           states_keep_owners((old plan).layers, plan.layers, name, :retired, other, visitor)
         }
       }
+      :pin(name, tester, version) => {
+        plan.pin(name, tester, version)
+        proof pins_keep_owners(layer, plan.layers[other.layer], name, tester, version, visitor)
+      }
+      :unpin(name, tester) => {
+        plan.unpin(name, tester)
+        proof pins_keep_owners(layer, plan.layers[other.layer], name, tester, none, visitor)
+      }
       :save_and_load => {
         loaded = json.try_decode<Saved>(json.encode(Saved { layers: plan.layers }))
         prove loaded is not none
@@ -321,57 +429,17 @@ fn make(edit plan: Plan, call: Call, other: ProofOnly<Place>, visitor: u64) {
   } catch _ {}
 }
 
-// Retiring drops pins, but only those whose visitors are then in no other experiment's spans.
-proof fn states_keep_owners(
-  before: [Layer],
-  after: [Layer],
-  name: Str,
-  state: State,
-  place: Place,
-  visitor: u64,
-) {
-  require has_place(before, place), before[place.layer].is_sound()
-  require only_state_changed(after, before, name, state)
-
-  spec layer = before[place.layer]
-  spec asked = layer.experiments[place.experiment]
-
-  require state != :retired or (asked.name != name and not borrows_visitors(before, name))
-
-  claim owns_at(after, place, visitor) == owns_at(before, place, visitor)
-
-  prove after[place.layer].has_changed_state(layer, name, state)
-  prove layout.is_taken_at_most_once(layer.experiments, place_in(layer, visitor))
-  if layer.experiments.find_where(other => has_pin(other.pins, visitor)) is some(at) {
-    pinner = layer.experiments[at]
-    if state == :retired and pinner.name == name {
-      prove not router.is_borrowed(layer, pinner, visitor)
-      prove not asked.covers(place_in(layer, visitor))
-    } else {
-      prove has_pin(after[place.layer].experiments[at].pins, visitor)
-    }
-  } else {
-    prove not is_pinned(after[place.layer].experiments, visitor)
-  }
-}
-
-proof fn versions_follow_owners(before: Plan, after: Plan, place: Place, visitor: u64) {
-  require has_place(before.layers, place), has_place(after.layers, place)
-
-  spec asked = before.layers[place.layer].experiments[place.experiment]
-
-  require after.layers[place.layer].experiments[place.experiment] == asked
-  require owns_at(after.layers, place, visitor) == owns_at(before.layers, place, visitor)
-
-  claim after.version(asked.name, visitor) == before.version(asked.name, visitor)
-}
-
 // A launch names no experiment that's already in the plan, unless it's refused.
 spec fn Call.names(self, experiment: Str) -> Bool {
   match self {
     :widen(name, _) | :stop(name) | :resume(name) | :retire(name) => name == experiment
+    :pin(name, _, _) | :unpin(name, _) => name == experiment
     :launch(_, _) | :save_and_load => false
   }
+}
+
+spec fn Call.repins(self, visitor: u64) -> Bool {
+  self is :pin(_, tester, _) | :unpin(_, tester) and tester == visitor
 }
 
 spec fn owns_at(layers: [Layer], place: Place, visitor: u64) -> Bool {
