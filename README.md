@@ -30,11 +30,11 @@ fair, after 10 patterns of 1000000 visitors
 ```
 
 ## Plans
-A plan is a list of layers. Experiments in one layer exclude each other, and those in different layers overlap independently. Each experiment names the spans of its layer that it takes, in steps of 0.01%, so changing or removing one never moves another. Give every layer and experiment a salt of its own, and don't change a salt, or an experiment's versions or weights, while it runs.
+A plan is a list of layers. Experiments in one layer exclude each other, and those in different layers overlap independently. Each experiment names the spans of its layer that it takes, in steps of 0.01%, so changing or removing one never moves another's spans. Give every layer and experiment a salt of its own, and don't change a salt, or an experiment's versions or weights, while it runs.
 
 | Call | What it does | Time |
 |-|-|-|
-| `Plan.new(layers)` | Checks the layers. It refuses an overfilled layer, overlapping or backward spans, an experiment with no weight, a retired one with traffic, and a repeated name. | |
+| `Plan.new(layers)` | Checks the layers. It refuses an overfilled layer, overlapping or backward spans, an experiment with no weight, a retired one with traffic, a repeated name, and a [bad pin](#pins). | |
 | `plan.version(name, visitor)` | Returns the name of the version to show, or none. It fails for an unknown experiment. | 5 to 15 ns |
 | `plan.assign(visitor)` | Lists every experiment that the visitor is in, with its version. | 20 ns, and 4 to 7 for each further layer |
 | `plan.group(layer, visitor)` | Returns the positions of the visitor's experiment and version in one layer, or none. | 5 ns |
@@ -42,7 +42,9 @@ A plan is a list of layers. Experiments in one layer exclude each other, and tho
 | `plan.widen(name, share)` | Raises a running experiment to `share` percent of its layer, from the vacant spans. | |
 | `plan.stop(name)` | Shows an experiment to nobody, and holds its spans. | |
 | `plan.resume(name)` | Gives a stopped experiment its visitors back. | |
-| `plan.retire(name)` | Ends a stopped experiment for good, and makes its spans vacant. | |
+| `plan.retire(name)` | Ends a stopped experiment for good, makes its spans vacant and drops its pins. | |
+| `plan.pin(name, visitor, version)` | Gives one visitor a version of a running experiment, and replaces any pin that they have in it. | |
+| `plan.unpin(name, visitor)` | Removes that pin, if there is one. | |
 | `plan.room(layer)` | Returns a named layer's `running`, `held` and `vacant` shares, which add up to 100. | |
 
 The times are from bench/main.stet, on one core of a shared machine. A plan takes about 6 KB for each layer, and under 1 KB for each experiment. bench/shop.stet is a large shop's load: it asks a plan of 25 layers and 119 experiments about 10 million visitors, and then audits it. That takes about 2 s on four cores, and 3 MB.
@@ -51,7 +53,7 @@ To widen an experiment, extend its span or add another, or call `widen`.
 
 A visitor has a place in each layer, and a draw for their version. Each is `splitmix.mix(visitor ^ key) * count >> 64`. For the place, the key is the XXH64 of the layer's salt with seed 1, and the count is 10,000. For the version, it's that of the experiment's salt with seed 2, and the count is the total weight. The mixer isn't cryptographic, so someone who knows the salts and picks their own number can pick their version.
 
-A layer usually takes at most four multiplications, two for each hash, whose top bits are looked up in a table. The few visitors who are near a boundary between spans or versions are worked out in full, for at most ten in all. `version` also has to find its experiment, which takes three more, and for a name of over 24 bytes, up to one more for each eight. With hundreds of versions in an experiment, or thousands of spans in a layer, most visitors are near one, and a call takes 25 to 35 ns a layer.
+A layer usually takes at most four multiplications, two for each hash, whose top bits are looked up in a table. The few visitors who are near a boundary between spans or versions are worked out in full, for at most ten in all. `version` also has to find its experiment, which takes three more, and for a name of over 24 bytes, up to one more for each eight. With hundreds of versions in an experiment, or thousands of spans in a layer, most visitors are near one, and a call takes 25 to 35 ns a layer. Each pin has one in 2,048 of its layer's visitors worked out in full too, so with thousands of pins in a layer most are, and a call takes about 50 ns.
 
 ## An experiment's life
 ```stet
@@ -102,10 +104,10 @@ retired: none, with 0.00% running and 0.00% held
 
 Each experiment in `plan.layers` has a `state`, which is `running` if it's left out.
 
-| State | Its spans | `stop` | `resume` | `retire` | `widen` |
+| State | Its spans | `stop` | `resume` | `retire` | `widen`, `pin`, `unpin` |
 |-|-|-|-|-|-|
-| `running` | Have its visitors | Stops it | Changes nothing | Refused | Widens it |
-| `stopped` | Are held, and their visitors enter nothing in the layer | Changes nothing | Runs it | Retires it | Refused |
+| `running` | Have its visitors | Stops it | Changes nothing | Refused | Changes it |
+| `stopped` | Are held, and their visitors enter nothing in the layer | Changes nothing | Runs it | Retires it, unless [a pin prevents that](#pins) | Refused |
 | `retired` | It has none | Refused | Refused | Changes nothing | Refused |
 
 Those refusals are `wrong_state`, with the experiment's name and state. Pages may go on asking for a stopped or retired experiment, and get none. It keeps its position, and its name and salt stay in use.
@@ -113,12 +115,65 @@ Those refusals are `wrong_state`, with the experiment's name and state. Pages ma
 A launch is refused for the first of these that applies: `unknown_layer`, `repeated_name` for the experiment and then for a version, `no_weight`, `repeated_salt` with the first experiment that has it, `negative_share`, and too little room. A launch or a widening that lacks the room is `room_held` if it would fit with the held spans too, and otherwise `overfilled`. No refusal changes anything.
 
 ### Saving the layers
-After each change, save `plan.layers` and start from that next time, since it records the states and which spans were taken. It's plain data, so a record of yours that holds it can be `Json`. Layers that were saved before experiments had states still load, with every experiment running.
+After each change, save `plan.layers` and start from that next time, since it records the states, the pins and which spans were taken. It's plain data, so a record of yours that holds it can be `Json`. Layers that were saved before experiments had states still load, with every experiment running, and so do those without pins. A pin's visitor is a JSON number of up to 20 digits, which JavaScript and some other tools would round.
 
-Read them with `json.decode_strict`, as above, which refuses a field that it doesn't know. `json.decode` skips one, so a misspelled "weight" would silently be 1, and a misspelled "state" would be running. Update every program that reads the layers before you stop an experiment, since one with an older copy of this package would skip "state" too, and go on showing it.
+Read them with `json.decode_strict`, as above, which refuses a field that it doesn't know. `json.decode` skips one, so a misspelled "weight" would silently be 1, and a misspelled "state" would be running. Update every program that reads the layers before you save them with a newer copy of this package. With `json.decode`, an older one would skip "state" and "pins" too, and go on showing a stopped experiment. With `json.decode_strict`, it would refuse the layers, which have "pins" even if there are none.
+
+## Pins
+A pin lets a tester see a version on the real site. It works outside the experiment's spans, and for a version that weighs 0.
+
+```stet
+import shop/buckets { Launch, Layer, Plan, Version }
+
+fn show(step: Str, plan: Plan, tester: u64) {
+  Console.print("{step}: {plan.version("price", tester) else "none"}")
+}
+
+fn main() {
+  var plan = Plan.new([Layer { name: "checkout", salt: "checkout-2027", experiments: [] }])
+  plan.launch("checkout", Launch {
+    name: "price",
+    salt: "price-2027-02",
+    versions: [Version { name: "low" }, Version { name: "high" }],
+    share: 0,  // Nobody but a pinned visitor gets it yet.
+  })
+
+  tester: u64 = 2
+  show("launched", plan, tester)
+  for version in ["low", "high"] {
+    plan.pin("price", tester, version)
+    show("pinned", plan, tester)
+  }
+
+  plan.unpin("price", tester)
+  show("unpinned", plan, tester)
+}
+```
+```text
+launched: none
+pinned: low
+pinned: high
+unpinned: none
+```
+
+Each experiment in `plan.layers` lists its `pins`, as `Pin { visitor, version }`. They take no room. A pinned visitor is in no other experiment of that layer, even if their place is in its spans. A stopped experiment keeps its pins, and those visitors enter nothing in the layer until it's resumed.
+
+`pin` and `unpin` are refused for the first of these that applies. Unpinning a visitor who has no pin there only meets the first two.
+
+| Refusal | When |
+|-|-|
+| `unknown_experiment` | No experiment has that name. |
+| `wrong_state` | It isn't running. |
+| `unknown_version` | It lacks the version to pin. |
+| `already_pinned` | Another experiment in the layer pins the visitor, even a stopped one. Nobody may be in two. |
+| `visitor_held` | The visitor would gain or lose a pin while their place is in a stopped experiment's spans. That one has to resume with just the visitors that it had. |
+
+**Unpin testers before you stop an experiment for good.** Retiring never changes who's in another experiment, so it's refused, as `would_enter`, while a pinned visitor's place is in another's spans. If that happens, resume it, unpin them, stop it and retire it. Nobody sees it again if you only save and use the plan after that.
+
+`Plan.new` refuses a visitor who's pinned twice in a layer (`already_pinned`), a pin to a version that its experiment lacks (`unknown_version`), and a retired experiment with pins (`retired_with_pins`).
 
 ## Audits
-`audit.run(plan)` makes up a million visitors in each of ten patterns, such as counters, round numbers and timestamps. It checks each experiment's traffic and split, and every pair of experiments in different layers, both version by version and as a whole. Stopped and retired experiments are left out, as if they'd been deleted. The report prints as text, and its `verdict()` is one of these:
+`audit.run(plan)` makes up a million visitors in each of ten patterns, such as counters, round numbers and timestamps. It checks each experiment's traffic and split, and every pair of experiments in different layers, both version by version and as a whole. Stopped and retired experiments are left out, as if they'd been deleted, and so are pins. The report prints as text, and its `verdict()` is one of these:
 
 - `flawed`: `findings` has counts that chance doesn't explain, as in "button and banner are linked: 0 visitors got button=green and banner=photo, where 1034.7 were expected".
 - `inconclusive`: nothing was found, but `gaps` lists checks whose groups were too small to judge, and how many visitors each needs. Those who are left out of an experiment count as a group, so a very small holdout needs many visitors too.
@@ -132,40 +187,45 @@ An audit's time and memory grow with the number of pairs. It runs the patterns s
 These hold for every plan and visitor. They're claims in buckets.stet, and the laws in proved.stet.
 
 **Assignment**
-- A visitor is in just the running experiment whose spans include their place, and gets just the version whose weight includes their draw. `group` gives their positions, `version` the right name, and `assign` every experiment and version, in the order of the layers.
+- A visitor who has no pin in a layer is in just the running experiment whose spans include their place, and gets just the version whose weight includes their draw. One who has a pin gets just that experiment and version if it's running, and otherwise nothing in the layer. `group` gives their positions, `version` the right name, and `assign` every experiment and version, in the order of the layers.
 - So two plans made from the same layers give a visitor the same versions, `version` and `assign` always agree, and nobody is in two experiments in one layer.
 - `version` finds every experiment by its name, and fails for any other name.
 - `version` and `assign` never panic. Nor does `group` for a layer that exists, and it never allocates.
 - For any one salt, no two visitors have the same hash.
 
 **Plans and widening**
-- `Plan.new` accepts just the layers that have none of these faults: a span that runs backward or lies outside 0 to 100%, spans that overlap or add up to more than 100%, an experiment with no weight, a retired one with traffic, or a repeated name. A stopped experiment's spans count like any others.
+- `Plan.new` accepts just the layers that have none of these faults: a span that runs backward or lies outside 0 to 100%, spans that overlap or add up to more than 100%, an experiment with no weight, a retired one with traffic or pins, a visitor who's pinned twice in a layer, a pin to a version that its experiment lacks, or a repeated name. A stopped experiment's spans and pins count like any others.
 - `widen` gives the named experiment exactly the share that was asked for, keeps all of its old traffic, and changes nothing else in `plan.layers`. It's refused just when the name is unknown, the experiment isn't running, the share is smaller, the room is held or the layer would be overfilled. It then says which, and changes nothing.
-- A call of `widen` moves nobody who's in any experiment. Widening one by hand never changes the version of anyone in it.
+- A call of `widen` moves nobody who's in any experiment. Widening one by hand never changes the version of anyone in it, if the layer's pins are left alone.
 
 **Launching, stopping, resuming and retiring**
 - `launch` adds a running experiment to the end of the named layer, with just the name, salt, versions and share that were asked for, and changes nothing else in `plan.layers`. It's refused for just the reasons above, in that order, and then changes nothing.
-- `stop`, `resume` and `retire` do what the table above says. They change nothing in `plan.layers` but that experiment's state, and its traffic when it's retired.
-- Nobody is shown a stopped or retired experiment, and the visitors in a stopped one's spans enter nothing in its layer.
+- `stop`, `resume` and `retire` do what the table of states says. They change nothing in `plan.layers` but that experiment's state, and its traffic and pins when it's retired.
+- Nobody is shown a stopped or retired experiment, and the visitors in a stopped one's spans enter nothing in its layer, unless another experiment pins them.
 - None of these calls, nor `widen`, nor saving the layers as JSON and loading them, changes who's in another experiment, or their versions.
-- An experiment that's stopped and later resumed has just the visitors and versions that it had, after any series of those calls on the others.
+- An experiment that's stopped and later resumed has just the visitors and versions that it had, after any series of those calls, `pin` and `unpin` on the others.
 - After any series of calls, a plan still has none of the faults that `Plan.new` refuses, so no layer is overfilled and nobody is in two of its experiments.
 - `room` gives the shares of a layer's running and stopped experiments, and what's left of 100%. It fails just for an unknown layer.
+
+**Pins**
+- `pin` and `unpin` set or remove that visitor's pin in that experiment. Every other visitor's pin, and the rest of `plan.layers`, stay as they were. They're refused for just the reasons above, in that order, and then change nothing. Nor does unpinning a visitor who has no pin there.
+- Pinning or unpinning a visitor never changes what `version`, `assign` or `group` gives any other.
+- A pinned visitor gets their version, and keeps it when any experiment is widened, and when the layers are saved as JSON and loaded.
 
 **Multiplications**
 - `group`, `version` and `assign` take at most ten for a layer, and four if the tables are sure of the visitor. For `assign`, that's if they're sure in every layer. Finding a name adds no more than is said above, and none of these calls hashes a salt.
 - The claims count the multiplications that go through product.stet. A script looks for a hash being multiplied in another way, but a plain `*` wouldn't be noticed, and nor are those that the compiler adds to find an item in a list.
 
 **The audit's counts**
-- With the package's own mixer, how many visitors get each version, and how many also get each version in another layer, are just what asking `group` about each made-up visitor would give. That's for the plan that's left once the stopped and retired experiments are deleted. The proof doesn't cover that deletion, or what's concluded from the counts.
+- With the package's own mixer, how many visitors get each version, and how many also get each version in another layer, are just what asking `group` about each made-up visitor would give. That's for the plan that's left once the pins and the stopped and retired experiments are deleted. The proof doesn't cover that deletion, or what's concluded from the counts.
 - No pattern repeats a visitor, and a report's verdict is `fair` just when it has no findings and no gaps.
 
 ## What's only tested
 - That a salt's key stays the same from release to release, by known answers. The claims take the keys as given.
 - That real visitors, who are numbered in patterns, get each share and weight evenly and independently.
 - That the tables are sure of nearly every visitor in an ordinary plan, and that finding a name takes few steps.
-- Which refusal `Plan.new` gives, which repeated version or salt's owner a refused launch names, and that `launch` and `widen` take the lowest vacant spans. Series of calls are compared with a plain model.
-- That layers which were saved without states still load, that `json.decode_strict` refuses a misspelled field, and that stopped and retired experiments make no difference to an audit.
+- Which refusal `Plan.new` gives, which repeated version or salt's owner a refused launch names, which visitor and experiment a refusal about a pin names, the order of an experiment's pins, and that `launch` and `widen` take the lowest vacant spans. Series of calls are compared with a plain model.
+- That layers which were saved without states or pins still load, that `json.decode_strict` refuses a misspelled field, and that pins and stopped and retired experiments make no difference to an audit.
 - The audit's judgments: which counts it looks at, its sums for whole experiments, its limit for false alarms, and its findings and gaps. Its reports are compared with a slow, plain audit that asks `assign` about each visitor, and its statistics with exact sums. It's also run on planted faults and on fair plans.
 - The audit's counts with a mixer of your own, which are compared with a plain count.
 
