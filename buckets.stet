@@ -497,13 +497,25 @@ fn Plan.check_pins_can_drop(self, place: Place) fails Refusal {
     owner = @routers[place.layer].place_owner(pin.visitor, mixer.mix) else continue
     if owner != place.experiment {
       prove experiments[owner].covers(router.place_in(layer, pin.visitor))
-      prove is_borrowed(layer, ending, pin.visitor)
       fail :would_enter(Tie { visitor: pin.visitor, experiment: experiments[owner].name })
     }
   }
 }
 
 fn Plan.running_place(self, experiment: Str) -> Place fails Refusal {
+  claim if not has_experiment(@layers, experiment) { fails :unknown_experiment(experiment) }
+  claim every i, layer in @layers {
+    every j, asked in layer.experiments {
+      if asked.name == experiment {
+        if asked.state == :running {
+          succeeds and result == Place { layer: i, experiment: j }
+        } else {
+          fails :wrong_state(WrongState { experiment, state: asked.state })
+        }
+      }
+    }
+  }
+
   proof names_are_found(@shortcuts, @layers, experiment)
   place = @shortcuts.place(@address(experiment))
   proof layout.name_is_unique(@layers, place)

@@ -19,7 +19,6 @@ pub fn PinTable.new(layer: Layer) -> PinTable fails Refusal {
 
   var groups = SortedMap<u64, Group>.new()
   for position, experiment in layer.experiments {
-    invariant groups.is_valid() and have_sound_pins(layer.experiments[..position])
     invariant every visitor: u64 {
       is_entry(groups.get(visitor), visitor, layer.experiments[..position])
     }

@@ -282,6 +282,7 @@ pub fn resuming_restores_visitors(
   plan.stop(name)
   proof states_keep_owners((old plan).layers, plan.layers, name, :stopped, place, visitor)
   for call in meanwhile {
+    // The stopped experiment stays where it is, as it is, and with the same visitors.
     invariant has_place(plan.layers, place) and plan.layers[place.layer].salt == layer.salt
     invariant plan.layers[place.layer].experiments[place.experiment]
       == Experiment { ..paused, state: :stopped }
@@ -313,11 +314,9 @@ pub proof fn pins_are_shown(plan: Plan, place: Place, pin: Pin) {
     and group.experiment == place.experiment
     and pinner.versions[group.version].name == pin.version
 
-  prove pinned_version(pinner.pins, pin.visitor) == pin.version
   prove pinner.has_version(pin.version)
   if pinner.versions.find_where(tried => tried.name == pin.version) is some(version) {
     found = Group { experiment: place.experiment, version }
-    prove belongs(layer, pin.visitor, found)
     router.version_follows_group(layer, place.experiment, pin.visitor, found)
   }
 }
@@ -422,7 +421,7 @@ fn make(edit plan: Plan, call: Call, other: ProofOnly<Place>, visitor: u64) {
       }
       :save_and_load => {
         loaded = json.try_decode<Saved>(json.encode(Saved { layers: plan.layers }))
-        prove loaded is not none
+        prove loaded is not none  // So the laws never skip a load.
         if loaded is some(saved) { plan = Plan.new(saved.layers) }
       }
     }

@@ -207,9 +207,7 @@ fn Lane.new(layer: Layer, position: Size, first_route: Size) -> Lane {
   }
 
   key = mixer.stir(mixer.layer_key(layer.salt))
-  spec painted = marks
   for index, experiment in layer.experiments {
-    invariant every cell in 0..lane_cells { marks[cell] == painted[cell] or marks[cell] == doubt }
     invariant every done in layer.experiments[..index] {
       doubts_pins(marks, key, position, done.pins)
     }

@@ -4,7 +4,6 @@
 import ./layout {
   Experiment, Layer, Overlap, Percent, Refusal, Span, is_taken_at_most_once, total_slots,
 }
-import ./pins
 
 pub const slot_count = 10_000
 
@@ -220,5 +219,4 @@ pub proof fn vacant_spans_fit(
   claim after.is_sound() and wide.slots() == narrow.slots() + total_slots(spans)
 
   prove every slot in 0..slot_count { is_taken_at_most_once(after.experiments, slot) }
-  pins.stay_sound(before.experiments, after.experiments, grown)
 }

@@ -16,12 +16,6 @@ pub proof fn stay_sound(before: [Experiment], after: [Experiment], index: Int) {
   }
 
   claim have_sound_pins(after)
-
-  prove every i in 0..after.size {
-    every j in 0..i {
-      every pin in after[i].pins { not has_pin(after[j].pins, pin.visitor) }
-    }
-  }
 }
 
 // Setting or removing one visitor's pin leaves the layer sound, and the other pins as they were.
@@ -44,9 +38,7 @@ pub proof fn one_changes(before: Layer, after: Layer, index: Int, visitor: u64, 
     other == visitor or pinned_version(changed.pins, other) == pinned_version(was.pins, other)
   }
 
-  list_changes(changed.pins, was.pins, visitor, version)
   stay_sound(before.experiments, after.experiments, index)
-  prove after.fits()
   prove every slot in 0..10_000 { layout.is_taken_at_most_once(after.experiments, slot) }
 }
 
@@ -56,20 +48,5 @@ pub spec fn is_edited(pins: [Pin], earlier: [Pin], visitor: u64, version: Str?) 
     (none, some(name)) => pins == earlier + [Pin { visitor, version: name }]
     (some(at), none) => pins == earlier[..at] + earlier[at + 1..]
     (none, none) => pins == earlier
-  }
-}
-
-proof fn list_changes(pins: [Pin], earlier: [Pin], visitor: u64, version: Str?) {
-  require is_edited(pins, earlier, visitor, version)
-  require every m, pin in earlier { not has_pin(earlier[..m], pin.visitor) }
-
-  claim every m, pin in pins { not has_pin(pins[..m], pin.visitor) }
-  claim every pin in pins {
-    if pin.visitor == visitor { pin.version == version } else { earlier.has(pin) }
-  }
-
-  claim pinned_version(pins, visitor) == version
-  claim every other: u64 {
-    other == visitor or pinned_version(pins, other) == pinned_version(earlier, other)
   }
 }

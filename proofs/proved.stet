@@ -27,12 +27,7 @@ proof fn states_keep_owners(
     pinner = layer.experiments[at]
     if state == :retired and pinner.name == name {
       prove not router.is_borrowed(layer, pinner, visitor)
-      prove not asked.covers(place_in(layer, visitor))
-    } else {
-      prove has_pin(after[place.layer].experiments[at].pins, visitor)
     }
-  } else {
-    prove not is_pinned(after[place.layer].experiments, visitor)
   }
 }
 
@@ -58,21 +53,10 @@ proof fn pins_keep_owners(
     }
   }
 
-  prove every i, was in before.experiments {
-    pinned_version(after.experiments[i].pins, visitor)
-      == if was.name == name and visitor == tester {
-        version
-      } else {
-        pinned_version(was.pins, visitor)
-      }
-  }
-
   if visitor != tester or is_held(before, tester) {
     prove every i, was in before.experiments {
       has_pin(after.experiments[i].pins, visitor) == has_pin(was.pins, visitor)
     }
-
-    prove is_pinned(after.experiments, visitor) == is_pinned(before.experiments, visitor)
   }
 }
 
@@ -150,6 +134,5 @@ proof fn lists_are_the_same(before: [Layer], after: [Layer], visitor: u64) {
   if before.size > 0 {
     last = before.size - 1
     lists_are_the_same(before[..last], after[..last], visitor)
-    prove before == before[..last] + [before[last]] and after == after[..last] + [after[last]]
   }
 }

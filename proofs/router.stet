@@ -61,8 +61,6 @@ pub proof fn is_in_no_other(layer: Layer, entered: Int, other: Int, visitor: u64
 
   claim not owns(layer, layer.experiments[other], visitor)
   claim version_for(layer, layer.experiments[other], visitor) is none
-
-  prove layout.is_taken_at_most_once(layer.experiments, place_in(layer, visitor))
 }
 
 pub proof fn router_is_right(router: Router, layer: Layer, visitor: u64) {
