@@ -2,7 +2,6 @@
 
 part proofs/pins
 
-import hint
 import sorted { SortedMap }
 import ./layout {
   Experiment, Layer, Pin, Refusal, Tie, has_pin, have_sound_pins, is_pinned, pinned_version,
@@ -60,7 +59,7 @@ pub fn PinTable.new(layer: Layer) -> PinTable fails Refusal {
 
 // The group's experiment may be stopped.
 pub fn PinTable.group(self, visitor: u64) -> Group? {
-  hint.no_inline()  // A copy of the search would slow the audit's inner loop.
+  if @groups.is_empty() { return none }  // This makes the audit's inner loop a little faster.
   @groups.get(visitor)
 }
 

@@ -42,13 +42,11 @@ pub fn Router.new(layer: Layer) -> Router fails Refusal {
 // One hash decides the experiment, and a second decides the version. The second doesn't depend on
 // the experiment's traffic, which is why widening it moves nobody. A pin overrides both.
 pub inline fn Router.group(self, visitor: u64, mix: pure fn(u64, u64) -> u64) -> Group? {
-  if @pins.group(visitor) is some(pinned) {
-    return if @routes[pinned.experiment].is_running { pinned } else { none }
-  }
-
-  experiment = try @place_owner(visitor, mix)
+  pinned = @pins.group(visitor)
+  experiment = try (pinned?.experiment else @place_owner(visitor, mix))
   route = @routes[experiment]
   if not route.is_running { return none }
+  if pinned is not none { return pinned }
   Group { experiment, version: route.split.version(mix(visitor, route.key)) }
 }
 
