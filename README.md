@@ -53,7 +53,7 @@ To widen an experiment, extend its span or add another, or call `widen`.
 
 A visitor has a place in each layer, and a draw for their version. Each is `splitmix.mix(visitor ^ key) * count >> 64`. For the place, the key is the XXH64 of the layer's salt with seed 1, and the count is 10,000. For the version, it's that of the experiment's salt with seed 2, and the count is the total weight. The mixer isn't cryptographic, so someone who knows the salts and picks their own number can pick their version.
 
-A layer usually takes at most four multiplications, two for each hash, whose top bits are looked up in a table. The few visitors who are near a boundary between spans or versions are worked out in full, for at most ten in all. `version` also has to find its experiment, which takes three more, and for a name of over 24 bytes, up to one more for each eight. With hundreds of versions in an experiment, or thousands of spans in a layer, most visitors are near one, and a call takes 25 to 35 ns a layer. Each pin has one in 2,048 of its layer's visitors worked out in full too, so with thousands of pins in a layer most are, and a call takes about 50 ns.
+A layer usually takes at most four multiplications, two for each hash, whose top bits are looked up in a table. The few visitors who are near a boundary between spans or versions are worked out in full, for at most ten in all. `version` also has to find its experiment, which takes three more, and for a name of over 24 bytes, up to one more for each eight. With hundreds of versions in an experiment, or thousands of spans in a layer, most visitors are near one, and a call takes 25 to 35 ns a layer. Each pin adds about one in 2,048 of its layer's visitors to those who are worked out in full, so with thousands of pins in a layer most are, and a call takes about 50 ns.
 
 ## An experiment's life
 ```stet
@@ -168,7 +168,7 @@ Each experiment in `plan.layers` lists its `pins`, as `Pin { visitor, version }`
 | `already_pinned` | Another experiment in the layer pins the visitor, even a stopped one. Nobody may be in two. |
 | `visitor_held` | The visitor would gain or lose a pin while their place is in a stopped experiment's spans. That one has to resume with just the visitors that it had. |
 
-**Unpin testers before you stop an experiment for good.** Retiring never changes who's in another experiment, so it's refused, as `would_enter`, while a pinned visitor's place is in another's spans. If that happens, resume it, unpin them, stop it and retire it. Nobody sees it again if you only save and use the plan after that.
+**Unpin testers before you stop an experiment for good.** Retiring never changes who's in another experiment, so it's refused, as `would_enter`, while a pinned visitor's place is in another's spans. If that happens, resume it, unpin them, stop it and retire it. If the other is stopped too, it has to be running for the unpin. No visitor sees those steps if you only save and use the plan after the last.
 
 `Plan.new` refuses a visitor who's pinned twice in a layer (`already_pinned`), a pin to a version that its experiment lacks (`unknown_version`), and a retired experiment with pins (`retired_with_pins`).
 
