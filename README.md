@@ -173,21 +173,23 @@ Each experiment in `plan.layers` lists its `pins`, as `Pin { visitor, version }`
 `Plan.new` refuses a visitor who's pinned twice in a layer (`already_pinned`), a pin to a version that its experiment lacks (`unknown_version`), and a retired experiment with pins (`retired_with_pins`).
 
 ## Audits
-`audit.run(plan)` makes up a million visitors in each of ten patterns, such as counters, round numbers and timestamps. It checks each experiment's traffic and split, and every pair of experiments in different layers, both version by version and as a whole. Stopped and retired experiments are left out, as if they'd been deleted, and so are pins. The report prints as text, and its `verdict()` is one of these:
+`audit.run(plan)` makes up a million visitors in each of ten patterns, such as counters, round numbers and timestamps. It checks each experiment's traffic and split, and every pair of experiments in different layers, both version by version and as a whole. Stopped and retired experiments are left out, as if they'd been deleted, and so are pins. An experiment at 0% has no visitors, so to check it before it goes live, widen it in a copy of the plan and audit that. The report prints as text, and its `verdict()` is one of these:
 
 - `flawed`: `findings` has counts that chance doesn't explain, as in "button and banner are linked: 0 visitors got button=green and banner=photo, where 1034.7 were expected".
 - `inconclusive`: nothing was found, but `gaps` lists checks whose groups were too small to judge, and how many visitors each needs. Those who are left out of an experiment count as a group, so a very small holdout needs many visitors too.
-- `fair`: neither. A bias that's smaller than the sample can show may remain: at a million visitors, that's an even split that's off by about 0.3 points. Each version is judged by itself, so a slight tilt that's spread over many versions may remain too.
+- `fair`: neither. A bias that's smaller than the sample can show may remain, and a small experiment can hide a large one. At a million visitors, an even split may be off by about 0.3 points at a share of 100%, by 1 at 1%, and by 15 at 0.01%. Each version is judged by itself, so a slight tilt that's spread over many versions may remain too.
 
 `audit.Options { visitors, false_alarm_one_in }` sets the sample's size, and how seldom a fair plan may be called flawed, which is one in 1,000 by default, however large the plan. `audit.run_with_mixer` tries a plan with a mixer of your own.
 
 An audit's time and memory grow with the number of pairs. It runs the patterns side by side, with a tally for each core, and `STET_CORES` limits how many it uses. The report is the same on any number. At the default size and on four cores, it takes about 0.2 s for 10 layers of 4 experiments, and 1 s for 50.
 
 ## What's proved
-These hold for every plan and visitor. They're claims in buckets.stet, and the laws in proved.stet.
+These hold for every plan and visitor. Most are claims in buckets.stet, or laws in proved.stet. A visitor's *place* in a layer and *draw* in an experiment are the two hashed numbers that are described under [Plans](#plans).
 
 **Assignment**
-- A visitor who has no pin in a layer is in just the running experiment whose spans include their place, and gets just the version whose weight includes their draw. One who has a pin gets just that experiment and version if it's running, and otherwise nothing in the layer. `group` gives their positions, `version` the right name, and `assign` every experiment and version, in the order of the layers.
+- A visitor who has no pin in a layer is in the running experiment whose spans include their place, if there is one. They get the version that their draw falls on.
+- A visitor who has a pin gets its experiment and version while that's running, and nothing else in the layer.
+- `group`, `version` and `assign` each give just those answers, and `assign` lists them in the order of the layers.
 - So two plans made from the same layers give a visitor the same versions, `version` and `assign` always agree, and nobody is in two experiments in one layer.
 - `version` finds every experiment by its name, and fails for any other name.
 - `version` and `assign` never panic. Nor does `group` for a layer that exists, and it never allocates.
@@ -199,33 +201,36 @@ These hold for every plan and visitor. They're claims in buckets.stet, and the l
 - A call of `widen` moves nobody who's in any experiment. Widening one by hand never changes the version of anyone in it, if the layer's pins are left alone.
 
 **Launching, stopping, resuming and retiring**
-- `launch` adds a running experiment to the end of the named layer, with just the name, salt, versions and share that were asked for, and changes nothing else in `plan.layers`. It's refused for just the reasons above, in that order, and then changes nothing.
+- `launch` adds a running experiment to the end of the named layer, with just the name, salt, versions and share that were asked for, and changes nothing else in `plan.layers`. It's refused for just [the reasons listed](#an-experiments-life), in that order, and then changes nothing.
 - `stop`, `resume` and `retire` do what the table of states says. They change nothing in `plan.layers` but that experiment's state, and its traffic and pins when it's retired.
 - Nobody is shown a stopped or retired experiment, and the visitors in a stopped one's spans enter nothing in its layer, unless another experiment pins them.
-- None of these calls, nor `widen`, nor saving the layers as JSON and loading them, changes who's in another experiment, or their versions.
-- An experiment that's stopped and later resumed has just the visitors and versions that it had, after any series of those calls, `pin` and `unpin` on the others.
+- Launching, widening, stopping, resuming or retiring an experiment never changes who's in any other, or their versions. Saving the layers as JSON and loading them moves nobody.
+- An experiment that's stopped and later resumed has just the visitors and versions that it had, whatever calls were made on the others meanwhile, and even if the layers were saved and loaded.
 - After any series of calls, a plan still has none of the faults that `Plan.new` refuses, so no layer is overfilled and nobody is in two of its experiments.
 - `room` gives the shares of a layer's running and stopped experiments, and what's left of 100%. It fails just for an unknown layer.
 
 **Pins**
-- `pin` and `unpin` set or remove that visitor's pin in that experiment. Every other visitor's pin, and the rest of `plan.layers`, stay as they were. They're refused for just the reasons above, in that order, and then change nothing. Nor does unpinning a visitor who has no pin there.
+- `pin` and `unpin` set or remove that visitor's pin in that experiment. Every other visitor's pin, and the rest of `plan.layers`, stay as they were. They're refused for just [the reasons listed](#pins), in that order, and then change nothing. Unpinning a visitor who has no pin there changes nothing either.
 - Pinning or unpinning a visitor never changes what `version`, `assign` or `group` gives any other.
-- A pinned visitor gets their version, and keeps it when any experiment is widened, and when the layers are saved as JSON and loaded.
+- While their experiment runs, a pinned visitor keeps their version when any experiment is widened, and when the layers are saved as JSON and loaded.
 
 **Multiplications**
-- `group`, `version` and `assign` take at most ten for a layer, and four if the tables are sure of the visitor. For `assign`, that's if they're sure in every layer. Finding a name adds no more than is said above, and none of these calls hashes a salt.
-- The claims count the multiplications that go through product.stet. A script looks for a hash being multiplied in another way, but a plain `*` wouldn't be noticed, and nor are those that the compiler adds to find an item in a list.
+- `group`, `version` and `assign` take at most ten for each layer that they look at, and never hash a salt. They take at most four for each if the lookup tables have the visitor's answer in all of those layers.
+- Finding an experiment by name adds at most three, and for a name of over 24 bytes, one more for each eight.
+- Only the multiplications that go through product.stet are counted, and a script checks that the package multiplies hashes in no other way. Neither would notice a plain `*`, one inside another library, or one that the compiler adds to find an item in a list.
 
 **The audit's counts**
-- With the package's own mixer, how many visitors get each version, and how many also get each version in another layer, are just what asking `group` about each made-up visitor would give. That's for the plan that's left once the pins and the stopped and retired experiments are deleted. The proof doesn't cover that deletion, or what's concluded from the counts.
+- The audit's counting step agrees with `group`, when it uses the package's own mixer. It finds just how many made-up visitors get each version, and each pair of versions in different layers. What `audit.run` gives that step, and the report that it makes from the counts, are only tested.
 - No pattern repeats a visitor, and a report's verdict is `fair` just when it has no findings and no gaps.
 
 ## What's only tested
 - That a salt's key stays the same from release to release, by known answers. The claims take the keys as given.
 - That real visitors, who are numbered in patterns, get each share and weight evenly and independently.
-- That the tables are sure of nearly every visitor in an ordinary plan, and that finding a name takes few steps.
+- That the lookup tables have the answer for nearly every visitor in an ordinary plan, and that finding a name takes few steps.
 - Which refusal `Plan.new` gives, which repeated version or salt's owner a refused launch names, which visitor and experiment a refusal about a pin names, the order of an experiment's pins, and that `launch` and `widen` take the lowest vacant spans. Series of calls are compared with a plain model.
-- That layers which were saved without states or pins still load, that `json.decode_strict` refuses a misspelled field, and that pins and stopped and retired experiments make no difference to an audit.
+- That `json.decode_strict` reads back what was saved, and refuses a misspelled field. The proofs about saving load with `json.try_decode`.
+- That layers which were saved without states or pins still load.
+- That an audit counts the right plan, patterns and number of visitors, and that pins and stopped and retired experiments make no difference to it.
 - The audit's judgments: which counts it looks at, its sums for whole experiments, its limit for false alarms, and its findings and gaps. Its reports are compared with a slow, plain audit that asks `assign` about each visitor, and its statistics with exact sums. It's also run on planted faults and on fair plans.
 - The audit's counts with a mixer of your own, which are compared with a plain count.
 
