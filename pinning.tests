@@ -27,6 +27,14 @@ fn with_draft(a: Str, b: Str) -> List<Version> {
   even(a, b) + [Version { name: "draft", weight: 0 }]
 }
 
+// Returns the checkout with a third experiment, price, which has no traffic.
+pub fn with_price() -> Layer {
+  versions = with_draft("low", "high")
+  var layer = checkout()
+  layer.experiments.push(Experiment { name: "price", salt: "price-2027-02", traffic: [], versions })
+  layer
+}
+
 test "a pinned visitor gets their version by every way of asking, until they're unpinned" {
   var plan = Plan.new([checkout()])
   plan.pin("button", 6, "blue")
@@ -189,6 +197,35 @@ test "an experiment isn't retired while dropping a pin would put its visitor in 
   plan.stop("banner")
   plan.retire("banner")
   expect counts(plan) == Map.of_pairs(button_counts)
+}
+
+test "a previewed experiment is retired, and its testers get what they would with no pin" {
+  var plan = Plan.new([with_price()])
+  for visitor in u64(5)..=7 { plan.pin("price", visitor, "draft") }
+  plan.stop("price")
+  for visitor in u64(5)..=7 { expect shown(plan, visitor) == [] }
+  expect counts(plan)
+    == Map.of_pairs([("blue", 1476), ("green", 468), ("text", 1576), ("photo", 1485)])
+
+  plan.retire("price")
+  expect plan.layers[0].experiments[2].pins == []
+  expect shown(plan, 5) == ["banner=photo"] and shown(plan, 6) == ["button=green"]
+  expect shown(plan, 7) == [] and counts(plan) == Map.of_pairs(button_counts + banner_counts)
+}
+
+test "a retired experiment's tester enters a stopped one that has their place, once it's resumed" {
+  var plan = Plan.new([with_price()])
+  plan.pin("price", 7, "draft")
+  plan.stop("price")
+  plan.widen("banner", 80)
+  expect counts(plan).get("text") == 4092 and counts(plan).get("photo") == 3962
+
+  plan.stop("banner")
+  plan.retire("price")
+  expect shown(plan, 7) == []
+  plan.resume("banner")
+  expect shown(plan, 7) == ["banner=text"]
+  expect counts(plan).get("text") == 4093 and counts(plan).get("photo") == 3962
 }
 
 test "an experiment is retired with pins in its own spans, and leaves others' pins there" {
