@@ -300,6 +300,22 @@ pub fn resuming_restores_visitors(
   proof_only(plan.version(name, visitor) == shown and (shown is none or while_stopped is none))
 }
 
+// Any experiment can be ended, whoever it pins and whatever the others have taken.
+pub fn any_experiment_can_end(edit plan: Plan, name: Str, place: Place) {
+  proved require has_place(plan.layers, place)
+
+  spec ending = (old plan).layers[place.layer].experiments[place.experiment]
+
+  proved require ending.name == name and ending.state != :retired
+
+  claim succeeds and has_place(plan.layers, place)
+  claim plan.layers[place.layer].experiments[place.experiment]
+    == Experiment { ..ending, state: :retired, traffic: [], pins: [] }
+
+  plan.stop(name)
+  plan.retire(name)
+}
+
 // A running experiment shows each pinned visitor their version, whatever its spans and weights.
 pub proof fn pins_are_shown(plan: Plan, place: Place, pin: Pin) {
   require has_place(plan.layers, place)

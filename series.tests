@@ -304,3 +304,21 @@ test "a pinned visitor gets their version after any calls that leave it running 
     }
   }
 }
+
+test "after any calls, any experiment can be ended, and visitors get what they would without it" (
+  pins: [Bool; 3],
+  state: State,
+  calls: List<Call>,
+) {
+  var plan = pinned_shop(pins)
+  for call in with_opening(state, calls) { _ = make(edit plan, call) }
+  for ending in plan.layers.flat_map(layer => layer.experiments) {
+    var ended = copy plan, without = copy plan.layers
+    if ending.state == :running { ended.stop(ending.name) }
+    ended.retire(ending.name)
+    for edit layer in without { layer.experiments.retain(kept => kept.name != ending.name) }
+    for visitor in u64(0)..20 {
+      expect shown(ended, visitor) == plain.assign(without, visitor)
+    }
+  }
+}
