@@ -2,8 +2,7 @@
 
 ## Open questions
 - **What if a visitor is pinned in two experiments of one layer?** The ticket would show them both, which breaks rule 3. So the second pin is refused, even if the first is in a stopped experiment, and so are layers that have both. The alternative is for the new pin to replace the other, which someone may still be using.
-- **May rules 8 and 9 leave out pinned visitors?** The ticket doesn't say so, and so they're kept, by two refusals that it doesn't list. If testers needn't count, both can go.
-  - An experiment can't be retired while one of its pinned visitors has their place in another's spans, since dropping the pin would put them in that one. It has to be resumed to unpin them, and then stopped again.
+- **May rule 8 leave out pinned visitors?** It's kept by a refusal that the ticket doesn't list.
   - A visitor whose place is in a stopped experiment's spans can't gain or lose a pin in that layer, since it would resume with other visitors than it had.
 
 ## Rules that must always hold
@@ -14,12 +13,13 @@
 5. Each experiment gets its share of visitors, and each version its weight, however the visitors are numbered. Pinned visitors get their pins instead.
 6. Assigning a visitor takes only a few multiplications: usually four for each layer, and never more than ten. Finding an experiment by name takes three, and for a name of over 24 bytes, up to one more for each eight.
 7. The audit reports lopsided splits and linked experiments, seldom accuses a fair plan, and never passes what it had too few visitors to check.
-8. While an experiment is stopped, its visitors enter nothing in its layer. Once it's resumed, it has just the visitors and versions that it had, whatever calls were made on other experiments, and even if the layers were saved and loaded meanwhile.
-9. Launching, stopping, resuming or retiring an experiment never changes who's in any other, or their versions.
+8. While an experiment is stopped, its visitors enter nothing in its layer. Once it's resumed, it has just the visitors and versions that it had, whatever calls were made on other experiments, and even if the layers were saved and loaded meanwhile. This leaves out just a visitor whose own pin in that layer is added or dropped.
+9. No call changes what a visitor gets in any other experiment, unless it adds or drops that visitor's own pin in that layer.
 10. No series of calls overfills a layer, or puts anyone in two of its experiments.
 11. A refused call changes nothing, and no call changes an experiment's position.
 12. Pinning or unpinning a visitor never changes what any other visitor gets.
 13. A pinned visitor keeps their version when the experiment is widened, and when the layers are saved and loaded.
+14. Any experiment can be stopped and then retired. Those whom it pinned then get what they would with no pin.
 
 ## Other rules
 - Layer and experiment names are unique in a plan, and version names in an experiment. Names never affect assignment.

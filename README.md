@@ -107,7 +107,7 @@ Each experiment in `plan.layers` has a `state`, which is `running` if it's left 
 | State | Its spans | `stop` | `resume` | `retire` | `widen`, `pin`, `unpin` |
 |-|-|-|-|-|-|
 | `running` | Have its visitors | Stops it | Changes nothing | Refused | Changes it |
-| `stopped` | Are held, and their visitors enter nothing in the layer | Changes nothing | Runs it | Retires it, unless [a pin prevents that](#pins) | Refused |
+| `stopped` | Are held, and their visitors enter nothing in the layer | Changes nothing | Runs it | Retires it | Refused |
 | `retired` | It has none | Refused | Refused | Changes nothing | Refused |
 
 Those refusals are `wrong_state`, with the experiment's name and state. Pages may go on asking for a stopped or retired experiment, and get none. It keeps its position, and its name and salt stay in use.
@@ -168,7 +168,7 @@ Each experiment in `plan.layers` lists its `pins`, as `Pin { visitor, version }`
 | `already_pinned` | Another experiment in the layer pins the visitor, even a stopped one. Nobody may be in two. |
 | `visitor_held` | The visitor would gain or lose a pin while their place is in a stopped experiment's spans. That one has to resume with just the visitors that it had. |
 
-**Unpin testers before you stop an experiment for good.** Retiring never changes who's in another experiment, so it's refused, as `would_enter`, while a pinned visitor's place is in another's spans. If that happens, resume it, unpin them, stop it and retire it. If the other is stopped too, it has to be running for the unpin. No visitor sees those steps if you only save and use the plan after the last.
+Retiring an experiment drops its pins. Those visitors then get what they would with no pin, so they may enter another experiment in the layer.
 
 `Plan.new` refuses a visitor who's pinned twice in a layer (`already_pinned`), a pin to a version that its experiment lacks (`unknown_version`), and a retired experiment with pins (`retired_with_pins`).
 
@@ -204,8 +204,9 @@ These hold for every plan and visitor. Most are claims in buckets.stet, or laws 
 - `launch` adds a running experiment to the end of the named layer, with just the name, salt, versions and share that were asked for, and changes nothing else in `plan.layers`. It's refused for just [the reasons listed](#an-experiments-life), in that order, and then changes nothing.
 - `stop`, `resume` and `retire` do what the table of states says. They change nothing in `plan.layers` but that experiment's state, and its traffic and pins when it's retired.
 - Nobody is shown a stopped or retired experiment, and the visitors in a stopped one's spans enter nothing in its layer, unless another experiment pins them.
-- Launching, widening, stopping, resuming or retiring an experiment never changes who's in any other, or their versions. Saving the layers as JSON and loading them moves nobody.
-- An experiment that's stopped and later resumed has just the visitors and versions that it had, whatever calls were made on the others meanwhile, and even if the layers were saved and loaded.
+- Launching, widening, stopping, resuming or retiring an experiment never changes who's in any other, or their versions, apart from those whose pins are dropped by retiring it. Saving the layers as JSON and loading them moves nobody.
+- An experiment that's stopped and later resumed has just the visitors and versions that it had, whatever calls were made on the others meanwhile, and even if the layers were saved and loaded. That leaves out a visitor whose own pin in its layer was added or dropped meanwhile.
+- Any experiment can be stopped and then retired, whoever it pins.
 - After any series of calls, a plan still has none of the faults that `Plan.new` refuses, so no layer is overfilled and nobody is in two of its experiments.
 - `room` gives the shares of a layer's running and stopped experiments, and what's left of 100%. It fails just for an unknown layer.
 

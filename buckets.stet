@@ -10,7 +10,7 @@ import ./layout {
 import ./mixer
 import ./pins
 import ./product
-import ./router { Router, assignments_for, borrows_visitors, is_borrowed, is_held, version_for }
+import ./router { Router, assignments_for, is_held, version_for }
 import ./shortcuts {
   Address, Shortcuts, answers_are_right, bank_size, marks_are_right, names_are_found, vacant,
   vacant_marks_are_right, versions_are_right,
@@ -301,15 +301,13 @@ pub fn Plan.resume(edit self, experiment: Str) fails Refusal {
 }
 
 // Ends a stopped experiment for good, makes its spans vacant and drops its pins. It stays in the
-// plan, so pages may still ask for it. It may be retired already. It's refused if a visitor would
-// enter another experiment without their pin.
+// plan, so pages may still ask for it. Those whom it pinned get what they would with no pin. It
+// may be retired already.
 pub fn Plan.retire(edit self, experiment: Str) fails Refusal {
   claim if not has_experiment(old @layers, experiment) {
     fails :unknown_experiment(experiment)
   } else if is_in_state(old @layers, experiment, :running) {
     fails :wrong_state(WrongState { experiment, state: :running })
-  } else if borrows_visitors(old @layers, experiment) {
-    fails :would_enter(_)
   } else {
     succeeds and only_state_changed(@layers, old @layers, experiment, :retired)
   }
@@ -477,31 +475,6 @@ fn Plan.check_not_held(self, layer: Int, visitor: u64) fails Refusal {
   if owner.state == :stopped { fail :visitor_held(Tie { visitor, experiment: owner.name }) }
 }
 
-// Retiring one experiment mustn't add a visitor to another, even once that one is resumed.
-fn Plan.check_pins_can_drop(self, place: Place) fails Refusal {
-  require 0 <= place.layer < @layers.size
-  require 0 <= place.experiment < @layers[place.layer].experiments.size
-
-  spec layer = @layers[place.layer]
-  spec ending = layer.experiments[place.experiment]
-  claim if any pin in ending.pins { is_borrowed(layer, ending, pin.visitor) } {
-    fails :would_enter(_)
-  } else {
-    succeeds
-  }
-
-  experiments = @layers[place.layer].experiments[..]
-  for at, pin in experiments[place.experiment].pins {
-    invariant every done in ending.pins[..at] { not is_borrowed(layer, ending, done.visitor) }
-
-    owner = @routers[place.layer].place_owner(pin.visitor, mixer.mix) else continue
-    if owner != place.experiment {
-      prove experiments[owner].covers(router.place_in(layer, pin.visitor))
-      fail :would_enter(Tie { visitor: pin.visitor, experiment: experiments[owner].name })
-    }
-  }
-}
-
 fn Plan.running_place(self, experiment: Str) -> Place fails Refusal {
   claim if not has_experiment(@layers, experiment) { fails :unknown_experiment(experiment) }
   claim every i, layer in @layers {
@@ -541,12 +514,10 @@ fn Plan.change_state(edit self, experiment: Str, state: State) fails Refusal {
   claim every layer in old @layers {
     every asked in layer.experiments {
       if asked.name == experiment {
-        if not can_become(asked.state, state) {
-          fails :wrong_state(WrongState { experiment, state: asked.state })
-        } else if state == :retired and borrows_visitors(old @layers, experiment) {
-          fails :would_enter(_)
-        } else {
+        if can_become(asked.state, state) {
           succeeds
+        } else {
+          fails :wrong_state(WrongState { experiment, state: asked.state })
         }
       }
     }
@@ -567,7 +538,6 @@ fn Plan.change_state(edit self, experiment: Str, state: State) fails Refusal {
   if changed.state == state { return }
   changed.state = state
   if state == :retired {
-    @check_pins_can_drop(place)
     changed.traffic.clear()
     changed.pins.clear()
   }

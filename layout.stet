@@ -98,7 +98,6 @@ pub type Refusal =
   | already_pinned(Tie)
   | retired_with_pins(Text)
   | visitor_held(Tie)
-  | would_enter(Tie)
 
 pub Refusal is Shown {
   fn text(self) -> Text {
@@ -120,7 +119,6 @@ pub Refusal is Shown {
       :already_pinned(tie) => "visitor {tie.visitor} is already pinned in {tie.experiment}"
       :retired_with_pins(experiment) => "{experiment} is retired, but still has pins"
       :visitor_held(tie) => "{tie.experiment} is stopped, and holds visitor {tie.visitor}'s place"
-      :would_enter(tie) => "visitor {tie.visitor} would enter {tie.experiment}, so unpin them first"
     }
   }
 }

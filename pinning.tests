@@ -183,19 +183,12 @@ test "a visitor whose place is held can't gain or lose a pin, but may change its
   expect shown(plan, 6) == ["button=green"]
 }
 
-test "an experiment isn't retired while dropping a pin would put its visitor in another" {
+test "a retired experiment's tester goes back to a neighbor, whether it's running or stopped" {
   var plan = Plan.new(with_pins([], [pin(7, "text"), pin(6, "text")]))
   if each(false, true) { plan.stop("button") }
   plan.stop("banner")
-  before = copy plan.layers
-  expect plan.retire("banner") fails :would_enter(tie(6, "button"))
-  expect plan.layers == before
-
-  plan.resume("button")
-  plan.resume("banner")
-  plan.unpin("banner", 6)
-  plan.stop("banner")
   plan.retire("banner")
+  plan.resume("button")
   expect counts(plan) == Map.of_pairs(button_counts)
 }
 

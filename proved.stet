@@ -12,9 +12,7 @@ import ./layout {
   only_state_changed, pinned_version,
 }
 import ./mixer
-import ./router {
-  assignment_for, assignments_for, belongs, borrows_visitors, is_held, owns, place_in, version_for,
-}
+import ./router { assignment_for, assignments_for, belongs, owns, version_for }
 
 // Two plans that are made from the same layers agree about every visitor.
 pub proof fn same_plan_same_versions(a: Plan, b: Plan, layer: Int, visitor: u64) {
@@ -238,8 +236,8 @@ pub type Call =
   | unpin(Text, u64)
   | save_and_load
 
-// No call changes who's in an experiment that it doesn't name, or their versions, apart from the
-// one visitor whom it pins or unpins.
+// No call changes who's in an experiment that it doesn't name, or their versions, apart from a
+// visitor whose own pin in that layer it adds or drops.
 pub fn calls_move_nobody_else(
   edit plan: Plan,
   call: Call,
@@ -252,15 +250,15 @@ pub fn calls_move_nobody_else(
   spec before = plan
   spec name = before.layers[place.layer].experiments[place.experiment].name
   make(edit plan, call, proof_only(place), visitor)
-  proof_only(
-    call.names(name)
-      or call.repins(visitor)
-      or plan.version(name, visitor) == before.version(name, visitor)
-  )
+  spec may_move =
+    call.names(name) or call.repins(before.layers[place.layer], plan.layers[place.layer], visitor)
+  proof if not may_move { versions_follow_pins(before, plan, place, visitor) }
+  proof_only(may_move or plan.version(name, visitor) == before.version(name, visitor))
 }
 
 // An experiment that's stopped and later resumed has just the visitors and versions that it had,
 // whatever is done to the others meanwhile. Until then, its visitors enter nothing in its layer.
+// That leaves out a visitor whose own pin in that layer is added or dropped meanwhile.
 pub fn resuming_restores_visitors(
   edit plan: Plan,
   name: Str,
@@ -280,24 +278,33 @@ pub fn resuming_restores_visitors(
 
   spec shown = plan.version(name, visitor)
   plan.stop(name)
-  proof states_keep_owners((old plan).layers, plan.layers, name, :stopped, place, visitor)
+  proof states_keep_pins((old plan).layers, plan.layers, name, :stopped, place, visitor)
+  spec var is_repinned = false
   for call in meanwhile {
     // The stopped experiment stays where it is, as it is, and with the same visitors.
     invariant has_place(plan.layers, place) and plan.layers[place.layer].salt == layer.salt
     invariant plan.layers[place.layer].experiments[place.experiment]
       == Experiment { ..paused, state: :stopped }
-    invariant owns_at(plan.layers, place, visitor) == owns(layer, paused, visitor)
+    invariant is_repinned or is_pinned_alike(layer, plan.layers[place.layer], visitor)
 
+    spec before = plan.layers[place.layer]
     make(edit plan, call, proof_only(place), visitor)
+    spec is_repinned = is_repinned or call.repins(before, plan.layers[place.layer], visitor)
   }
 
   spec while_stopped = plan.group(place.layer, visitor)
   spec stopped = plan
-  proof if shown is not none { held_visitors_enter_nothing(stopped, place, visitor) }
+  proof if not is_repinned and shown is not none {
+    held_visitors_enter_nothing(stopped, place, visitor)
+  }
+
   plan.resume(name)
-  proof states_keep_owners(stopped.layers, plan.layers, name, :running, place, visitor)
-  proof versions_follow_owners(old plan, plan, place, visitor)
-  proof_only(plan.version(name, visitor) == shown and (shown is none or while_stopped is none))
+  proof states_keep_pins(stopped.layers, plan.layers, name, :running, place, visitor)
+  proof if not is_repinned { versions_follow_pins(old plan, plan, place, visitor) }
+  proof_only(
+    is_repinned
+      or (plan.version(name, visitor) == shown and (shown is none or while_stopped is none))
+  )
 }
 
 // Any experiment can be ended, whoever it pins and whatever the others have taken.
@@ -411,9 +418,7 @@ fn make(edit plan: Plan, call: Call, other: ProofOnly<Place>, visitor: u64) {
   claim has_place(plan.layers, other) and plan.layers[other.layer].salt == layer.salt
   claim call.names(layer.experiments[other.experiment].name)
     or plan.layers[other.layer].experiments[other.experiment] == layer.experiments[other.experiment]
-  claim call.names(layer.experiments[other.experiment].name)
-    or (call.repins(visitor) and layer.experiments[other.experiment].state != :stopped)
-    or owns_at(plan.layers, other, visitor) == owns_at((old plan).layers, other, visitor)
+  claim call.may_repin(visitor) or is_pinned_alike(layer, plan.layers[other.layer], visitor)
 
   {
     match call {
@@ -421,19 +426,14 @@ fn make(edit plan: Plan, call: Call, other: ProofOnly<Place>, visitor: u64) {
       :widen(name, share) => plan.widen(name, share)
       :stop(name) => plan.stop(name)
       :resume(name) => plan.resume(name)
-      :retire(name) => {
-        plan.retire(name)
-        proof if layer.experiments[other.experiment].name != name {
-          states_keep_owners((old plan).layers, plan.layers, name, :retired, other, visitor)
-        }
-      }
+      :retire(name) => plan.retire(name)
       :pin(name, tester, version) => {
         plan.pin(name, tester, version)
-        proof pins_keep_owners(layer, plan.layers[other.layer], name, tester, version, visitor)
+        proof others_stay_pinned(layer, plan.layers[other.layer], name, tester, version, visitor)
       }
       :unpin(name, tester) => {
         plan.unpin(name, tester)
-        proof pins_keep_owners(layer, plan.layers[other.layer], name, tester, none, visitor)
+        proof others_stay_pinned(layer, plan.layers[other.layer], name, tester, none, visitor)
       }
       :save_and_load => {
         loaded = json.try_decode<Saved>(json.encode(Saved { layers: plan.layers }))
@@ -453,14 +453,22 @@ spec fn Call.names(self, experiment: Str) -> Bool {
   }
 }
 
-spec fn Call.repins(self, visitor: u64) -> Bool {
-  self is :pin(_, tester, _) | :unpin(_, tester) and tester == visitor
+// Whether the call added or dropped a visitor's pin in a layer.
+spec fn Call.repins(self, before: Layer, after: Layer, visitor: u64) -> Bool {
+  @may_repin(visitor) and not is_pinned_alike(before, after, visitor)
 }
 
-spec fn owns_at(layers: [Layer], place: Place, visitor: u64) -> Bool {
-  require has_place(layers, place)
+// Retiring drops the experiment's own pins, as `Plan.retire` claims.
+spec fn Call.may_repin(self, visitor: u64) -> Bool {
+  match self {
+    :pin(_, tester, _) | :unpin(_, tester) => tester == visitor
+    :retire(_) => true
+    :launch(_, _) | :widen(_, _) | :stop(_) | :resume(_) | :save_and_load => false
+  }
+}
 
-  owns(layers[place.layer], layers[place.layer].experiments[place.experiment], visitor)
+spec fn is_pinned_alike(before: Layer, after: Layer, visitor: u64) -> Bool {
+  is_pinned(after.experiments, visitor) == is_pinned(before.experiments, visitor)
 }
 
 spec fn has_place(layers: [Layer], place: Place) -> Bool {

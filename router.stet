@@ -83,20 +83,6 @@ pub spec fn is_held(layer: Layer, visitor: u64) -> Bool {
   }
 }
 
-// Whether the experiment called `name` pins a visitor whose place is in another's spans.
-pub spec fn borrows_visitors(layers: [Layer], name: Str) -> Bool {
-  any layer in layers {
-    any asked in layer.experiments {
-      asked.name == name and any pin in asked.pins { is_borrowed(layer, asked, pin.visitor) }
-    }
-  }
-}
-
-pub spec fn is_borrowed(layer: Layer, experiment: Experiment, visitor: u64) -> Bool {
-  place = place_in(layer, visitor)
-  not experiment.covers(place) and any owner in layer.experiments { owner.covers(place) }
-}
-
 // Whether `found` is a group that the visitor belongs in, or is none and there's no such group.
 pub spec fn is_group_of(layer: Layer, visitor: u64, found: Group?) -> Bool {
   match found {

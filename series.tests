@@ -133,14 +133,11 @@ fn Model.change(edit self, at: Int, call: Call) -> Refusal? {
     }
     (:stop(_), :running | :stopped) => @entries[at].state = :stopped
     (:resume(_), :running | :stopped) => @entries[at].state = :running
-    (:retire(_), :stopped | :retired) => {
-      for visitor, _ in entry.pins {
-        if @place_owner(entry.layer, visitor) is some(owner) and owner.name != entry.name {
-          return :would_enter(Tie { visitor, experiment: owner.name })
-        }
-      }
-
-      @entries[at] = Entry { ..entry, state: :retired, percents: Set(), pins: Map() }
+    (:retire(_), :stopped | :retired) => @entries[at] = Entry {
+      ..entry,
+      state: :retired,
+      percents: Set(),
+      pins: Map(),
     }
     (:pin(_, visitor, choice), :running) => {
       // Only the shipping experiment has other versions than "old" and "new".
@@ -217,6 +214,23 @@ fn shown(plan: Plan, visitor: u64) -> List<Text> {
   plan.assign(visitor).map(entry => "{entry.experiment}={entry.version}")
 }
 
+fn is_pinned(layer: Layer, visitor: u64) -> Bool {
+  layer.experiments.any(experiment => experiment.pins.any(pin => pin.visitor == visitor))
+}
+
+// Whether a call was meant to add or drop a visitor's pin in a layer, and did.
+fn repins(call: Call, before: Layer, after: Layer, visitor: u64) -> Bool {
+  is_meant = match call {
+    :pin(_, tester, _) | :unpin(_, tester) => tester == visitor
+    :retire(name) => before.experiments.any(ended => {
+      ended.name == name.name and ended.pins.any(pin => pin.visitor == visitor)
+    })
+    else => false
+  }
+
+  is_meant and is_pinned(before, visitor) != is_pinned(after, visitor)
+}
+
 test "any series of calls does what the model does" (
   pins: [Bool; 3],
   state: State,
@@ -245,14 +259,16 @@ test "a stopped experiment's visitors enter nothing else, and then get their ver
   calls: List<Call>,
 ) {
   start = pinned_shop(pins)
-  visitors = List.filled_by(50, n => u64(n))
-  members = visitors.filter(visitor => start.version("button", visitor) is not none)
-  var plan = copy start
+  var visitors = List.filled_by(50, n => u64(n)), plan = copy start
   plan.stop("button")
   for call in calls {
     if call is :resume(:button) | :retire(:button) { continue }
+    before = copy plan.layers[0]
     _ = make(edit plan, call)
-    expect members.all(visitor => plan.group(0, visitor) is none)
+    visitors.retain(visitor => not repins(call, before, plan.layers[0], visitor))
+    for visitor in visitors {
+      expect start.version("button", visitor) is none or plan.group(0, visitor) is none
+    }
   }
 
   plan.resume("button")
@@ -261,7 +277,7 @@ test "a stopped experiment's visitors enter nothing else, and then get their ver
   }
 }
 
-test "a call only changes the experiment or the tester that it names" (
+test "a call only changes the experiment that it names, and those whose pins it adds or drops" (
   pins: [Bool; 3],
   state: State,
   calls: List<Call>,
@@ -277,13 +293,17 @@ test "a call only changes the experiment or the tester that it names" (
       :pin(_, _, _) | :unpin(_, _) | :save_and_load => none
     }
 
-    tester: u64? = if call is :pin(_, visitor, _) | :unpin(_, visitor) { visitor } else { none }
-
-    for other in before.layers.flat_map(layer => layer.experiments) {
-      if other.name == target { continue }
+    for i, layer in before.layers {
       for visitor in u64(0)..20 {
-        if visitor == tester { continue }
-        expect plan.version(other.name, visitor) == before.version(other.name, visitor)
+        if repins(call, layer, plan.layers[i], visitor) { continue }
+        for other in layer.experiments {
+          if other.name == target { continue }
+          if call is :pin(name, tester, _) and name.name == other.name and tester == visitor {
+            continue
+          }
+
+          expect plan.version(other.name, visitor) == before.version(other.name, visitor)
+        }
       }
     }
   }

@@ -2,8 +2,7 @@
 
 part of proved
 
-// Retiring drops pins, but only those whose visitors are then in no other experiment's spans.
-proof fn states_keep_owners(
+proof fn states_keep_pins(
   before: [Layer],
   after: [Layer],
   name: Str,
@@ -11,28 +10,15 @@ proof fn states_keep_owners(
   place: Place,
   visitor: u64,
 ) {
-  require has_place(before, place), before[place.layer].is_sound()
-  require only_state_changed(after, before, name, state)
+  require has_place(before, place), only_state_changed(after, before, name, state)
+  require state != :retired
 
-  spec layer = before[place.layer]
-  spec asked = layer.experiments[place.experiment]
+  claim is_pinned_alike(before[place.layer], after[place.layer], visitor)
 
-  require state != :retired or (asked.name != name and not borrows_visitors(before, name))
-
-  claim owns_at(after, place, visitor) == owns_at(before, place, visitor)
-
-  prove after[place.layer].has_changed_state(layer, name, state)
-  prove layout.is_taken_at_most_once(layer.experiments, place_in(layer, visitor))
-  if layer.experiments.find_where(other => has_pin(other.pins, visitor)) is some(at) {
-    pinner = layer.experiments[at]
-    if state == :retired and pinner.name == name {
-      prove not router.is_borrowed(layer, pinner, visitor)
-    }
-  }
+  prove after[place.layer].has_changed_state(before[place.layer], name, state)
 }
 
-// A pin only moves its own visitor, and neither from nor to a stopped experiment.
-proof fn pins_keep_owners(
+proof fn others_stay_pinned(
   before: Layer,
   after: Layer,
   name: Str,
@@ -41,32 +27,25 @@ proof fn pins_keep_owners(
   visitor: u64,
 ) {
   require after.has_changed_pin(before, name, tester, version)
-  require every was in before.experiments {
-    was.name != name
-      or has_pin(was.pins, tester) == (version is not none)
-      or not is_held(before, tester)
-  }
 
-  claim every asked in before.experiments {
-    if visitor != tester or asked.state == :stopped {
-      owns(after, asked, visitor) == owns(before, asked, visitor)
-    }
-  }
+  claim visitor == tester or is_pinned_alike(before, after, visitor)
 
-  if visitor != tester or is_held(before, tester) {
+  if visitor != tester {
     prove every i, was in before.experiments {
       has_pin(after.experiments[i].pins, visitor) == has_pin(was.pins, visitor)
     }
   }
 }
 
-proof fn versions_follow_owners(before: Plan, after: Plan, place: Place, visitor: u64) {
+proof fn versions_follow_pins(before: Plan, after: Plan, place: Place, visitor: u64) {
   require has_place(before.layers, place), has_place(after.layers, place)
 
-  spec asked = before.layers[place.layer].experiments[place.experiment]
+  spec layer = before.layers[place.layer]
+  spec asked = layer.experiments[place.experiment]
 
+  require after.layers[place.layer].salt == layer.salt
   require after.layers[place.layer].experiments[place.experiment] == asked
-  require owns_at(after.layers, place, visitor) == owns_at(before.layers, place, visitor)
+  require is_pinned_alike(layer, after.layers[place.layer], visitor)
 
   claim after.version(asked.name, visitor) == before.version(asked.name, visitor)
 }
