@@ -183,6 +183,39 @@ test "a visitor whose place is held can't gain or lose a pin, but may change its
   expect shown(plan, 6) == ["button=green"]
 }
 
+test "a visitor whose place is in a stopped experiment is pinned to its neighbor, and unpinned" {
+  var plan = Plan.new([with_price()])
+  plan.stop("button")
+  plan.pin("price", 6, "draft")
+  expect shown(plan, 6) == ["price=draft"]
+  plan.resume("button")
+  expect shown(plan, 6) == ["price=draft"]
+  expect counts(plan).get("blue") == 1476 and counts(plan).get("green") == 468
+
+  plan.stop("button")
+  plan.unpin("price", 6)
+  expect shown(plan, 6) == []
+  plan.resume("button")
+  expect shown(plan, 6) == ["button=green"] and counts(plan).get("green") == 469
+}
+
+test "a tester is unpinned from a stopped experiment, and can then be pinned to another" {
+  var plan = Plan.new([with_price()])
+  plan.pin("button", 7, "blue")
+  plan.stop("button")
+  expect plan.pin("price", 7, "draft") fails :already_pinned(tie(7, "button"))
+  expect plan.pin("button", 7, "green") fails :wrong_state(button_is(:stopped))
+
+  plan.unpin("button", 7)
+  plan.unpin("button", 7)
+  expect plan.layers[0].experiments[0].state == :stopped
+  plan.pin("price", 7, "draft")
+  expect shown(plan, 7) == ["price=draft"]
+
+  plan.retire("button")
+  expect plan.unpin("button", 7) fails :wrong_state(button_is(:retired))
+}
+
 test "a retired experiment's tester goes back to a neighbor, whether it's running or stopped" {
   var plan = Plan.new(with_pins([], [pin(7, "text"), pin(6, "text")]))
   if each(false, true) { plan.stop("button") }
