@@ -372,6 +372,37 @@ pub fn pins_last(
   )
 }
 
+// No pin is ever stuck, whatever state its experiment and the others are in.
+pub fn any_pin_can_be_removed(edit plan: Plan, name: Str, place: Place, tester: u64) {
+  proved require has_place(plan.layers, place)
+
+  spec pinner = (old plan).layers[place.layer].experiments[place.experiment]
+
+  proved require pinner.name == name and has_pin(pinner.pins, tester)
+
+  claim succeeds and has_place(plan.layers, place)
+  claim not is_pinned(plan.layers[place.layer].experiments, tester)
+
+  plan.unpin(name, tester)
+}
+
+// A visitor who has no pin in a layer can preview any version of any experiment that runs there.
+pub fn anyone_can_preview(edit plan: Plan, name: Str, place: Place, pin: Pin) -> ProofOnly<Bool> {
+  proved require has_place(plan.layers, place)
+
+  spec layer = (old plan).layers[place.layer]
+  spec asked = layer.experiments[place.experiment]
+
+  proved require asked.name == name and asked.state == :running and asked.has_version(pin.version)
+  proved require not is_pinned(layer.experiments, pin.visitor)
+
+  claim succeeds and result
+
+  plan.pin(name, pin.visitor, pin.version)
+  proof pins_are_shown(plan, place, pin)
+  proof_only(plan.version(name, pin.visitor) == pin.version)
+}
+
 // Pinning one visitor, or unpinning them if `version` is none, changes nothing for any other.
 pub fn pins_move_nobody_else(
   edit plan: Plan,

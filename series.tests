@@ -342,3 +342,24 @@ test "after any calls, any experiment can be ended, and visitors get what they w
     }
   }
 }
+
+test "after any calls, a tester can be unpinned, and then preview any running experiment" (
+  pins: [Bool; 3],
+  state: State,
+  calls: List<Call>,
+  tester: Tester,
+) {
+  var plan = pinned_shop(pins)
+  for call in with_opening(state, calls) { _ = make(edit plan, call) }
+  experiments = plan.layers.flat_map(layer => layer.experiments)
+  for pinner in experiments {
+    if pinner.pins.any(pin => pin.visitor == tester) { plan.unpin(pinner.name, tester) }
+  }
+
+  for previewed in experiments.filter(experiment => experiment.state == :running) {
+    version = previewed.versions[0].name
+    plan.pin(previewed.name, tester, version)
+    expect plan.version(previewed.name, tester) == version
+    plan.unpin(previewed.name, tester)
+  }
+}
