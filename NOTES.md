@@ -1,9 +1,7 @@
 # Notes
 
 ## Open questions
-- **What if a visitor is pinned in two experiments of one layer?** The ticket would show them both, which breaks rule 3. So the second pin is refused, even if the first is in a stopped experiment, and so are layers that have both. The alternative is for the new pin to replace the other, which someone may still be using.
-- **May rule 8 leave out pinned visitors?** It's kept by a refusal that the ticket doesn't list.
-  - A visitor whose place is in a stopped experiment's spans can't gain or lose a pin in that layer, since it would resume with other visitors than it had.
+None.
 
 ## Rules that must always hold
 1. The same visitor and plan always give the same versions, on every machine and in every release.
@@ -20,6 +18,7 @@
 12. Pinning or unpinning a visitor never changes what any other visitor gets.
 13. A pinned visitor keeps their version when the experiment is widened, and when the layers are saved and loaded.
 14. Any experiment can be stopped and then retired. Those whom it pinned then get what they would with no pin.
+15. Any pin can be removed, and a visitor who has none in a layer can be pinned to any experiment that's running there.
 
 ## Other rules
 - Layer and experiment names are unique in a plan, and version names in an experiment. Names never affect assignment.

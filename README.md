@@ -44,7 +44,7 @@ A plan is a list of layers. Experiments in one layer exclude each other, and tho
 | `plan.resume(name)` | Gives a stopped experiment its visitors back. | |
 | `plan.retire(name)` | Ends a stopped experiment for good, makes its spans vacant and drops its pins. | |
 | `plan.pin(name, visitor, version)` | Gives one visitor a version of a running experiment, and replaces any pin that they have in it. | |
-| `plan.unpin(name, visitor)` | Removes that pin, if there is one. | |
+| `plan.unpin(name, visitor)` | Removes that pin, if there is one, even if the experiment is stopped. | |
 | `plan.room(layer)` | Returns a named layer's `running`, `held` and `vacant` shares, which add up to 100. | |
 
 The times are from bench/main.stet, on one core of a shared machine. A plan takes about 6 KB for each layer, and under 1 KB for each experiment. bench/shop.stet is a large shop's load: it asks a plan of 25 layers and 119 experiments about 10 million visitors, and then audits it. That takes about 2 s on four cores, and 3 MB.
@@ -104,11 +104,11 @@ retired: none, with 0.00% running and 0.00% held
 
 Each experiment in `plan.layers` has a `state`, which is `running` if it's left out.
 
-| State | Its spans | `stop` | `resume` | `retire` | `widen`, `pin`, `unpin` |
-|-|-|-|-|-|-|
-| `running` | Have its visitors | Stops it | Changes nothing | Refused | Changes it |
-| `stopped` | Are held, and their visitors enter nothing in the layer | Changes nothing | Runs it | Retires it | Refused |
-| `retired` | It has none | Refused | Refused | Changes nothing | Refused |
+| State | Its spans | `stop` | `resume` | `retire` | `widen`, `pin` | `unpin` |
+|-|-|-|-|-|-|-|
+| `running` | Have its visitors | Stops it | Changes nothing | Refused | Changes it | Changes it |
+| `stopped` | Are held, and their visitors enter nothing in the layer | Changes nothing | Runs it | Retires it | Refused | Changes it |
+| `retired` | It has none | Refused | Refused | Changes nothing | Refused | Refused |
 
 Those refusals are `wrong_state`, with the experiment's name and state. Pages may go on asking for a stopped or retired experiment, and get none. It keeps its position, and its name and salt stay in use.
 
@@ -156,19 +156,18 @@ pinned: high
 unpinned: none
 ```
 
-Each experiment in `plan.layers` lists its `pins`, as `Pin { visitor, version }`. They take no room. A pinned visitor is in no other experiment of that layer, even if their place is in its spans. A stopped experiment keeps its pins, and those visitors enter nothing in the layer until it's resumed.
+Each experiment in `plan.layers` lists its `pins`, as `Pin { visitor, version }`. They take no room. A pinned visitor is in no other experiment of that layer, even if their place is in its spans. A stopped experiment keeps its pins, and those visitors enter nothing in the layer until it's resumed or they're unpinned.
 
-`pin` and `unpin` are refused for the first of these that applies. Unpinning a visitor who has no pin there only meets the first two.
+`pin` is refused for the first of these that applies, and `unpin` only for the first two.
 
 | Refusal | When |
 |-|-|
 | `unknown_experiment` | No experiment has that name. |
-| `wrong_state` | It isn't running. |
+| `wrong_state` | It's retired, or for `pin`, it's stopped. |
 | `unknown_version` | It lacks the version to pin. |
 | `already_pinned` | Another experiment in the layer pins the visitor, even a stopped one. Nobody may be in two. |
-| `visitor_held` | The visitor would gain or lose a pin while their place is in a stopped experiment's spans. That one has to resume with just the visitors that it had. |
 
-Retiring an experiment drops its pins. Those visitors then get what they would with no pin, so they may enter another experiment in the layer.
+Retiring an experiment drops its pins. A visitor who loses a pin gets what they would with none, so they may enter another experiment in the layer. A stopped experiment resumes with the pins as they are then, so it may gain or lose a tester, but nobody else.
 
 `Plan.new` refuses a visitor who's pinned twice in a layer (`already_pinned`), a pin to a version that its experiment lacks (`unknown_version`), and a retired experiment with pins (`retired_with_pins`).
 
@@ -205,13 +204,14 @@ These hold for every plan and visitor. Most are claims in buckets.stet, or laws 
 - `stop`, `resume` and `retire` do what the table of states says. They change nothing in `plan.layers` but that experiment's state, and its traffic and pins when it's retired.
 - Nobody is shown a stopped or retired experiment, and the visitors in a stopped one's spans enter nothing in its layer, unless another experiment pins them.
 - Launching, widening, stopping, resuming or retiring an experiment never changes who's in any other, or their versions, apart from those whose pins are dropped by retiring it. Saving the layers as JSON and loading them moves nobody.
-- An experiment that's stopped and later resumed has just the visitors and versions that it had, whatever calls were made on the others meanwhile, and even if the layers were saved and loaded. That leaves out a visitor whose own pin in its layer was added or dropped meanwhile.
+- An experiment that's stopped and later resumed has just the visitors and versions that it had, whatever calls were made on the others meanwhile, whoever was unpinned from it, and even if the layers were saved and loaded. That leaves out a visitor whose own pin in its layer was added or dropped meanwhile.
 - Any experiment can be stopped and then retired, whoever it pins.
 - After any series of calls, a plan still has none of the faults that `Plan.new` refuses, so no layer is overfilled and nobody is in two of its experiments.
 - `room` gives the shares of a layer's running and stopped experiments, and what's left of 100%. It fails just for an unknown layer.
 
 **Pins**
 - `pin` and `unpin` set or remove that visitor's pin in that experiment. Every other visitor's pin, and the rest of `plan.layers`, stay as they were. They're refused for just [the reasons listed](#pins), in that order, and then change nothing. Unpinning a visitor who has no pin there changes nothing either.
+- Any pin can be removed, and a visitor who has none in a layer can be pinned to any version of any experiment that's running there.
 - Pinning or unpinning a visitor never changes what `version`, `assign` or `group` gives any other.
 - While their experiment runs, a pinned visitor keeps their version when any experiment is widened, and when the layers are saved as JSON and loaded.
 

@@ -10,7 +10,7 @@ import ./layout {
 import ./mixer
 import ./pins
 import ./product
-import ./router { Router, assignments_for, is_held, version_for }
+import ./router { Router, assignments_for, version_for }
 import ./shortcuts {
   Address, Shortcuts, answers_are_right, bank_size, marks_are_right, names_are_found, vacant,
   vacant_marks_are_right, versions_are_right,
@@ -334,8 +334,6 @@ pub fn Plan.pin(edit self, experiment: Str, visitor: u64, version: Str) fails Re
           succeeds
         } else if is_pinned(layer.experiments, visitor) {
           fails :already_pinned(_)
-        } else if is_held(layer, visitor) {
-          fails :visitor_held(_)
         } else {
           succeeds
         }
@@ -356,7 +354,6 @@ pub fn Plan.pin(edit self, experiment: Str, visitor: u64, version: Str) fails Re
     changed.pins[at].version = version
   } else {
     @check_unpinned(place.layer, visitor)
-    @check_not_held(place.layer, visitor)
     changed.pins.push(Pin { visitor, version })
   }
 
@@ -366,19 +363,17 @@ pub fn Plan.pin(edit self, experiment: Str, visitor: u64, version: Str) fails Re
   @layers[place.layer] = layer
 }
 
-// Removes a visitor's pin from a running experiment. They may have none there. A refusal changes
-// nothing.
+// Removes a visitor's pin from a running or stopped experiment. They may have none there. A refusal
+// changes nothing.
 pub fn Plan.unpin(edit self, experiment: Str, visitor: u64) fails Refusal {
   claim if not has_experiment(old @layers, experiment) { fails :unknown_experiment(experiment) }
   claim every layer in old @layers {
     every asked in layer.experiments {
       if asked.name == experiment {
-        if asked.state != :running {
-          fails :wrong_state(WrongState { experiment, state: asked.state })
+        if asked.state == :retired {
+          fails :wrong_state(WrongState { experiment, state: :retired })
         } else if not has_pin(asked.pins, visitor) {
           succeeds and identical(self, old self)
-        } else if is_held(layer, visitor) {
-          fails :visitor_held(_)
         } else {
           succeeds
         }
@@ -391,11 +386,16 @@ pub fn Plan.unpin(edit self, experiment: Str, visitor: u64) fails Refusal {
     only_pin_changed(@layers, old @layers, experiment, visitor, none)
   }
 
-  place = @running_place(experiment)
+  proof names_are_found(@shortcuts, @layers, experiment)
+  place = @shortcuts.place(@address(experiment))
+  proof layout.name_is_unique(@layers, place)
   var layer = copy @layers[place.layer]
   edit changed = layer.experiments[place.experiment]
+  if changed.state == :retired {
+    fail :wrong_state(WrongState { experiment, state: :retired })
+  }
+
   at = changed.pins.find_where(pin => pin.visitor == visitor) else return
-  @check_not_held(place.layer, visitor)
   _ = changed.pins.remove(at)
 
   proof pins.one_changes(@layers[place.layer], layer, place.experiment, visitor, none)
@@ -463,16 +463,6 @@ fn Plan.check_unpinned(self, layer: Int, visitor: u64) fails Refusal {
   group = @routers[layer].pins.group(visitor) else return
   experiment = @layers[layer].experiments[group.experiment].name
   fail :already_pinned(Tie { visitor, experiment })
-}
-
-// A stopped experiment has to resume with just the visitors that it had, so those whose places it
-// holds can't gain or lose a pin in its layer.
-fn Plan.check_not_held(self, layer: Int, visitor: u64) fails Refusal {
-  require 0 <= layer < @layers.size
-  claim if is_held(@layers[layer], visitor) { fails :visitor_held(_) } else { succeeds }
-
-  owner = @layers[layer].experiments[@routers[layer].place_owner(visitor, mixer.mix) else return]
-  if owner.state == :stopped { fail :visitor_held(Tie { visitor, experiment: owner.name }) }
 }
 
 fn Plan.running_place(self, experiment: Str) -> Place fails Refusal {

@@ -104,5 +104,4 @@ test "a refusal says what's wrong" {
   tie = Tie { visitor: 7, experiment: "a" }
   expect "{Refusal.already_pinned(tie)}" == "visitor 7 is already pinned in a"
   expect "{Refusal.retired_with_pins("a")}" == "a is retired, but still has pins"
-  expect "{Refusal.visitor_held(tie)}" == "a is stopped, and holds visitor 7's place"
 }

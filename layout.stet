@@ -76,7 +76,7 @@ pub data Overlap { first: Text, second: Text, at: Percent }
 // An experiment, and the state that rules out what was asked of it.
 pub data WrongState { experiment: Text, state: State }
 
-// A visitor, and the experiment that has their pin or their place.
+// A visitor, and the experiment that has their pin.
 pub data Tie { visitor: u64, experiment: Text }
 
 // Each Text is the name of the layer, experiment or version that's at fault.
@@ -97,7 +97,6 @@ pub type Refusal =
   | unknown_version(Text)
   | already_pinned(Tie)
   | retired_with_pins(Text)
-  | visitor_held(Tie)
 
 pub Refusal is Shown {
   fn text(self) -> Text {
@@ -118,7 +117,6 @@ pub Refusal is Shown {
       :unknown_version(name) => "the experiment has no version named {name}"
       :already_pinned(tie) => "visitor {tie.visitor} is already pinned in {tie.experiment}"
       :retired_with_pins(experiment) => "{experiment} is retired, but still has pins"
-      :visitor_held(tie) => "{tie.experiment} is stopped, and holds visitor {tie.visitor}'s place"
     }
   }
 }

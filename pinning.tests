@@ -85,7 +85,6 @@ test "a stopped experiment keeps its pins and shows nobody, and retiring drops t
   plan.pin("button", 7, "blue")
   plan.stop("button")
   expect shown(plan, 7) == [] and plan.version("button", 7) is none and plan.group(0, 7) is none
-  expect plan.unpin("button", 7) fails :wrong_state(button_is(:stopped))
   plan.resume("button")
   expect shown(plan, 7) == ["button=blue"]
 
@@ -165,22 +164,27 @@ test "a pinned visitor stays where they are when another experiment takes their 
   expect shown(plan, 7) == []
 }
 
-test "a visitor whose place is held can't gain or lose a pin, but may change its version" {
+test "a visitor whose place is held may gain a pin, change its version and lose it" {
   var plan = Plan.new([checkout()])
   plan.stop("button")
-  expect plan.pin("banner", 6, "text") fails :visitor_held(tie(6, "button"))
   plan.unpin("banner", 6)
-
-  plan.resume("button")
   plan.pin("banner", 6, "text")
-  plan.stop("button")
-  expect plan.unpin("banner", 6) fails :visitor_held(tie(6, "button"))
   plan.pin("banner", 6, "photo")
   expect shown(plan, 6) == ["banner=photo"]
 
-  plan.resume("button")
   plan.unpin("banner", 6)
+  plan.resume("button")
   expect shown(plan, 6) == ["button=green"]
+}
+
+test "a stopped experiment resumes without the pins that it lost, and with the others" {
+  var plan = Plan.new(with_pins([pin(5, "blue"), pin(6, "blue"), pin(7, "blue")]))
+  plan.stop("button")
+  plan.unpin("button", 5)
+  plan.unpin("button", 6)
+  expect shown(plan, 5) == ["banner=photo"] and shown(plan, 6) == [] and shown(plan, 7) == []
+  plan.resume("button")
+  expect shown(plan, 6) == ["button=green"] and shown(plan, 7) == ["button=blue"]
 }
 
 test "a visitor whose place is in a stopped experiment is pinned to its neighbor, and unpinned" {

@@ -8,8 +8,8 @@ import ./auditing/patterns { Pattern }
 import ./auditing/tally { Tally, overlap_is_counted, size_is_counted }
 import ./buckets { Assignment, Group, Launch, Percent, Plan }
 import ./layout {
-  Experiment, Layer, Pin, Place, State, has_experiment, has_pin, is_pinned, only_pin_changed,
-  only_state_changed, pinned_version,
+  Experiment, Layer, Pin, Place, State, has_experiment, has_pin, have_sound_pins, is_pinned,
+  only_pin_changed, only_state_changed, pinned_version,
 }
 import ./mixer
 import ./router { assignment_for, assignments_for, belongs, owns, version_for }
@@ -257,8 +257,9 @@ pub fn calls_move_nobody_else(
 }
 
 // An experiment that's stopped and later resumed has just the visitors and versions that it had,
-// whatever is done to the others meanwhile. Until then, its visitors enter nothing in its layer.
-// That leaves out a visitor whose own pin in that layer is added or dropped meanwhile.
+// whatever is done to the others meanwhile, and whoever is unpinned from it. Until then, its
+// visitors enter nothing in its layer. That leaves out a visitor whose own pin in that layer is
+// added or dropped meanwhile.
 pub fn resuming_restores_visitors(
   edit plan: Plan,
   name: Str,
@@ -272,7 +273,7 @@ pub fn resuming_restores_visitors(
   spec paused = layer.experiments[place.experiment]
 
   proved require paused.name == name and paused.state == :running
-  proved require every call in meanwhile { not call.names(name) }
+  proved require every call in meanwhile { not call.names(name) or call is :unpin(_, _) }
 
   claim succeeds and result
 
@@ -281,10 +282,15 @@ pub fn resuming_restores_visitors(
   proof states_keep_pins((old plan).layers, plan.layers, name, :stopped, place, visitor)
   spec var is_repinned = false
   for call in meanwhile {
-    // The stopped experiment stays where it is, as it is, and with the same visitors.
+    // The stopped experiment stays where it is, and as it is but for the pins that it loses.
     invariant has_place(plan.layers, place) and plan.layers[place.layer].salt == layer.salt
-    invariant plan.layers[place.layer].experiments[place.experiment]
-      == Experiment { ..paused, state: :stopped }
+    invariant only_pins_differ(
+      Experiment { ..paused, state: :stopped },
+      plan.layers[place.layer].experiments[place.experiment],
+    )
+    invariant is_repinned
+      or pinned_version(plan.layers[place.layer].experiments[place.experiment].pins, visitor)
+        == pinned_version(paused.pins, visitor)
     invariant is_repinned or is_pinned_alike(layer, plan.layers[place.layer], visitor)
 
     spec before = plan.layers[place.layer]
@@ -384,6 +390,13 @@ pub fn any_pin_can_be_removed(edit plan: Plan, name: Str, place: Place, tester: 
   claim not is_pinned(plan.layers[place.layer].experiments, tester)
 
   plan.unpin(name, tester)
+  proof last_pin_goes(
+    (old plan).layers[place.layer],
+    plan.layers[place.layer],
+    name,
+    tester,
+    place.experiment,
+  )
 }
 
 // A visitor who has no pin in a layer can preview any version of any experiment that runs there.
@@ -450,6 +463,13 @@ fn make(edit plan: Plan, call: Call, other: ProofOnly<Place>, visitor: u64) {
   claim call.names(layer.experiments[other.experiment].name)
     or plan.layers[other.layer].experiments[other.experiment] == layer.experiments[other.experiment]
   claim call.may_repin(visitor) or is_pinned_alike(layer, plan.layers[other.layer], visitor)
+  claim if call is :unpin(_, _) {
+    was = layer.experiments[other.experiment]
+    now = plan.layers[other.layer].experiments[other.experiment]
+    only_pins_differ(was, now)
+      and (call.repins(layer, plan.layers[other.layer], visitor)
+        or pinned_version(now.pins, visitor) == pinned_version(was.pins, visitor))
+  }
 
   {
     match call {
@@ -465,6 +485,10 @@ fn make(edit plan: Plan, call: Call, other: ProofOnly<Place>, visitor: u64) {
       :unpin(name, tester) => {
         plan.unpin(name, tester)
         proof others_stay_pinned(layer, plan.layers[other.layer], name, tester, none, visitor)
+        spec was = layer.experiments[other.experiment]
+        proof if was.name == name and has_pin(was.pins, tester) {
+          last_pin_goes(layer, plan.layers[other.layer], name, tester, other.experiment)
+        }
       }
       :save_and_load => {
         loaded = json.try_decode<Saved>(json.encode(Saved { layers: plan.layers }))
@@ -500,6 +524,10 @@ spec fn Call.may_repin(self, visitor: u64) -> Bool {
 
 spec fn is_pinned_alike(before: Layer, after: Layer, visitor: u64) -> Bool {
   is_pinned(after.experiments, visitor) == is_pinned(before.experiments, visitor)
+}
+
+spec fn only_pins_differ(before: Experiment, after: Experiment) -> Bool {
+  after == Experiment { ..before, pins: after.pins }
 }
 
 spec fn has_place(layers: [Layer], place: Place) -> Bool {

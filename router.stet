@@ -51,7 +51,7 @@ pub inline fn Router.group(self, visitor: u64, mix: pure fn(u64, u64) -> u64) ->
 }
 
 // Returns the experiment whose spans include a visitor's place, whatever its state and their pins.
-pub inline fn Router.place_owner(self, visitor: u64, mix: pure fn(u64, u64) -> u64) -> Int? {
+inline fn Router.place_owner(self, visitor: u64, mix: pure fn(u64, u64) -> u64) -> Int? {
   @slots.owner(Slot(mixer.ticket(mix(visitor, @key), slot_count)))
 }
 
@@ -74,13 +74,6 @@ pub spec fn owns(layer: Layer, experiment: Experiment, visitor: u64) -> Bool {
 
 pub spec fn place_in(layer: Layer, visitor: u64) -> Int {
   draw(visitor, mixer.layer_key(layer.salt), slot_count)
-}
-
-// Whether a visitor's place is in a stopped experiment's spans.
-pub spec fn is_held(layer: Layer, visitor: u64) -> Bool {
-  any owner in layer.experiments {
-    owner.state == :stopped and owner.covers(place_in(layer, visitor))
-  }
 }
 
 // Whether `found` is a group that the visitor belongs in, or is none and there's no such group.

@@ -147,33 +147,16 @@ fn Model.change(edit self, at: Int, call: Call) -> Refusal? {
             is some(first) {
           return :already_pinned(Tie { visitor, experiment: first.name })
         }
-
-        if @hold_on(entry.layer, visitor) is some(refusal) { return refusal }
       }
 
       @entries[at].pins[visitor] = choice.name
     }
-    (:unpin(_, visitor), :running) => {
-      if not entry.pins.has(visitor) { return none }
-      if @hold_on(entry.layer, visitor) is some(refusal) { return refusal }
+    (:unpin(_, visitor), :running | :stopped) =>
       @entries[at].pins.retain((other, _) => other != visitor)
-    }
     else => return :wrong_state(WrongState { experiment: entry.name, state: entry.state })
   }
 
   none
-}
-
-// Each layer's salt is its name.
-fn Model.place_owner(self, layer: Str, visitor: u64) -> read Entry? {
-  percent = plain.place(layer, visitor).units / 100
-  @entries.first_where(entry => entry.layer == layer and entry.percents.has(percent))
-}
-
-fn Model.hold_on(self, layer: Str, visitor: u64) -> Refusal? {
-  owner = try @place_owner(layer, visitor)
-  if owner.state != :stopped { return none }
-  :visitor_held(Tie { visitor, experiment: owner.name })
 }
 
 fn Model.vacant(self, layer: Str) -> List<Int> {

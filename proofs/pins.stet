@@ -27,7 +27,7 @@ pub proof fn one_changes(before: Layer, after: Layer, index: Int, visitor: u64, 
   spec changed = after.experiments[index]
 
   require after.experiments == before.experiments.with_item_at(index, changed)
-  require changed == Experiment { ..was, pins: changed.pins }, was.state == :running
+  require changed == Experiment { ..was, pins: changed.pins }, was.state != :retired
   require if version is some(name) { was.has_version(name) }
   require has_pin(was.pins, visitor) or not is_pinned(before.experiments, visitor)
   require is_edited(changed.pins, was.pins, visitor, version)

@@ -37,17 +37,33 @@ proof fn others_stay_pinned(
   }
 }
 
+// A visitor has at most one pin in a layer, so without that one they have none.
+proof fn last_pin_goes(before: Layer, after: Layer, name: Str, tester: u64, index: Int) {
+  require have_sound_pins(before.experiments), after.has_changed_pin(before, name, tester, none)
+  require 0 <= index < before.experiments.size, before.experiments[index].name == name
+  require has_pin(before.experiments[index].pins, tester)
+
+  claim not is_pinned(after.experiments, tester)
+
+  prove every i, was in before.experiments { i == index or not has_pin(was.pins, tester) }
+  prove every now in after.experiments { not has_pin(now.pins, tester) }
+}
+
 proof fn versions_follow_pins(before: Plan, after: Plan, place: Place, visitor: u64) {
   require has_place(before.layers, place), has_place(after.layers, place)
 
   spec layer = before.layers[place.layer]
   spec asked = layer.experiments[place.experiment]
+  spec now = after.layers[place.layer].experiments[place.experiment]
 
-  require after.layers[place.layer].salt == layer.salt
-  require after.layers[place.layer].experiments[place.experiment] == asked
+  require after.layers[place.layer].salt == layer.salt and only_pins_differ(asked, now)
+  require pinned_version(now.pins, visitor) == pinned_version(asked.pins, visitor)
   require is_pinned_alike(layer, after.layers[place.layer], visitor)
 
   claim after.version(asked.name, visitor) == before.version(asked.name, visitor)
+
+  prove has_pin(now.pins, visitor) == has_pin(asked.pins, visitor)
+  prove version_for(after.layers[place.layer], now, visitor) == version_for(layer, asked, visitor)
 }
 
 spec fn gives_the_same(before: Layer, after: Layer, visitor: u64) -> Bool {
