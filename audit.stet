@@ -9,6 +9,7 @@ import ./auditing/patterns
 import ./auditing/report
 import ./auditing/tally { Tally }
 import ./buckets { Experiment, Layer, Plan }
+import ./layout { has_copied_salt }
 import ./mixer
 
 pub type Pattern = patterns.Pattern
@@ -29,12 +30,16 @@ pub data Options {
 // The same plan and options always give the same report. It only covers the running experiments,
 // and ignores pins.
 pub fn run(plan: Plan, options: Options = Options {}) -> Report {
+  claim if has_copied_salt(plan.layers) { result.verdict() == :flawed }
+
   run_with_mixer(plan, options, mixer.mix)
 }
 
 // Audits the plan as if it used another mixer. `mix` is given a visitor and a key that's made from
 // a salt, and returns a hash whose high bits choose the bucket.
 pub fn run_with_mixer(plan: Plan, options: Options, mix: pure fn(u64, u64) -> u64) -> Report {
+  claim if has_copied_salt(plan.layers) { result.verdict() == :flawed }
+
   running = running_part(plan)
   var checker = checks.Checker.new(running.layers, options.false_alarm_one_in)
   results = parallel.map(Pattern.all, pattern => {

@@ -1,9 +1,11 @@
 // Audits plans in which someone has copied a salt.
 
 import ./audit
-import ./buckets { Experiment, Layer, Plan }
+import ./buckets { Experiment, Layer, Percent, Plan, State }
 import ./lifecycle { checkout }
+import ./mixer
 import ./pinning { with_price }
+import ./samples { experiment }
 
 const fair = "fair, after 10 patterns of 1000000 visitors"
 const flawed = "flawed, after 10 patterns of 1000000 visitors"
@@ -46,4 +48,63 @@ test "a copy of a retired experiment is reported until it's retired too" {
   expect lines(plan) == [flawed, shared]
   plan.retire("button2")
   expect lines(plan) == [fair]
+}
+
+// There are few salts, so that they often meet, and layers and experiments draw from the same ones.
+type Salt = red | green | blue | gray | pink
+data LayerOutline { salt: Salt, experiments: List<Outline> } where experiments.size <= 4
+data Outline { salt: Salt, state: State, has_traffic: Bool }
+type FewLayers = List<LayerOutline> where it.size <= 5
+
+// The names count down, so that the plan's order isn't that of the alphabet.
+fn layers_of(outlines: [LayerOutline]) -> List<Layer> {
+  List.filled_by(outlines.size, i => {
+    experiments = List.filled_by(outlines[i].experiments.size, j => {
+      Outline { salt, state, has_traffic } = outlines[i].experiments[j]
+      share = if has_traffic and state != :retired { 25 } else { 0 }
+      base = experiment("test {9 - i}.{9 - j}", Percent(25 * j), Percent(25 * j + share))
+      Experiment { ..base, salt: salt.name, state }
+    })
+
+    Layer { name: "layer {9 - i}", salt: outlines[i].salt.name, experiments }
+  })
+}
+
+// Returns the lines that a report should have about salts.
+fn plain_lines(layers: [Layer]) -> List<Text> {
+  var expected = List<Text>()
+  for layer in layers {
+    names = layers.filter(other => other.salt == layer.salt).map(other => other.name)
+    if names.size > 1 and names[0] == layer.name {
+      expected.push("- these layers share a salt: {names.join(", ")}")
+    }
+  }
+
+  experiments = layers.flat_map(layer => layer.experiments)
+  for first in experiments {
+    twins = experiments.filter(other => other.salt == first.salt)
+    if twins.size > 1
+        and twins[0].name == first.name
+        and twins.any(twin => twin.state != :retired) {
+      expected.push("- these experiments share a salt: {twins.map(twin => twin.name).join(", ")}")
+    }
+  }
+
+  expected
+}
+
+test "any report begins with just its plan's shared salts, whatever the sample and the mixer" (
+  outlines: FewLayers,
+  visitors: u8,
+  lost_bits: u64,
+) {
+  plan = Plan.new(layers_of(outlines))
+  options = audit.Options { visitors }
+  found =
+    audit.run_with_mixer(plan, options, (visitor, key) => mixer.mix(visitor, key) & ~lost_bits)
+  printed = "{found}".lines().map(line => Text(line))
+  expected = plain_lines(plan.layers)
+  expect printed.filter(line => line.contains("salt")) == expected
+  expect printed[1..1 + expected.size] == expected
+  expect expected.is_empty() or found.verdict() == :flawed
 }

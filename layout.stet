@@ -242,6 +242,19 @@ pub spec fn has_salt(layers: [Layer], salt: Str) -> Bool {
   }
 }
 
+// Whether two layers share a salt, or an experiment that isn't retired shares one with another.
+// It tells them apart by name, as a plan does.
+pub spec fn has_copied_salt(layers: [Layer]) -> Bool {
+  any layer in layers {
+    any other in layers {
+      (other.name != layer.name and other.salt == layer.salt) or any live in layer.experiments {
+        live.state != :retired
+          and any twin in other.experiments { twin.name != live.name and twin.salt == live.salt }
+      }
+    }
+  }
+}
+
 // The total weight of an experiment's first `count` versions.
 pub spec fn Experiment.weight_before(self, count: Int) -> Int {
   @versions.first_items(max(count, 0)).sum(version => version.weight)
