@@ -19,6 +19,7 @@ None.
 13. A pinned visitor keeps their version when the experiment is widened, and when the layers are saved and loaded.
 14. Any experiment can be stopped and then retired. Those whom it pinned then get what they would with no pin.
 15. Any pin can be removed, and a visitor who has none in a layer can be pinned to any experiment that's running there.
+16. An audit never says "fair" while two layers share a salt, or while an experiment that isn't retired shares one with another experiment.
 
 ## Other rules
 - Layer and experiment names are unique in a plan, and version names in an experiment. Names never affect assignment.
@@ -27,7 +28,7 @@ None.
 - An experiment lists its pins in the order that they were made, and a replaced one keeps its position.
 - `widen` takes the lowest vacant spans first. It accepts the share that an experiment already has, and refuses a smaller one.
 - Spans rest only while their experiment is stopped. Retiring it, or deleting it by hand, frees them at once, so the next one to take them gets the same visitors.
-- Only `launch` refuses a repeated salt, and it only looks at experiments' salts. `Plan.new` accepts one, and the audit reports the links that it causes.
+- Only `launch` refuses a repeated salt, and it only looks at experiments' salts. `Plan.new` accepts one, and the audit reports it.
 - Only calls are held to the order of states. `Plan.new` can't know what came before, so it accepts layers in which a state or a pin was changed by hand.
 - An audit has at most 2^32 - 1 visitors in each pattern. A gap may ask for more, as one between two A/B tests of 0.01% does, and then it can't be closed.
 - An audit gives one finding for each topic, with its strongest evidence from any pattern. An experiment that's too small to judge is listed as a gap in its split, which stands for its traffic too.

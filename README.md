@@ -1,6 +1,6 @@
 # buckets
 
-A Stet package that assigns visitors to page experiments by salted hashing, so that nobody has to store who saw what. It also audits a plan for lopsided splits and hidden links between experiments.
+A Stet package that assigns visitors to page experiments by salted hashing, so that nobody has to store who saw what. It also audits a plan for lopsided splits, hidden links between experiments and copied salts.
 
 Add it to a program with `stet add PATH/TO/THIS/FOLDER shop/buckets`. To see it at work first, build the demo with `stet build demo/main.stet -o tmp/demo`, and run `tmp/demo`.
 
@@ -172,11 +172,21 @@ Retiring an experiment drops its pins. A visitor who loses a pin gets what they 
 `Plan.new` refuses a visitor who's pinned twice in a layer (`already_pinned`), a pin to a version that its experiment lacks (`unknown_version`), and a retired experiment with pins (`retired_with_pins`).
 
 ## Audits
-`audit.run(plan)` makes up a million visitors in each of ten patterns, such as counters, round numbers and timestamps. It checks each experiment's traffic and split, and every pair of experiments in different layers, both version by version and as a whole. Stopped and retired experiments are left out, as if they'd been deleted, and so are pins. An experiment at 0% has no visitors, so to check it before it goes live, widen it in a copy of the plan and audit that. The report prints as text, and its `verdict()` is one of these:
+`audit.run(plan)` makes up a million visitors in each of ten patterns, such as counters, round numbers and timestamps. It checks each experiment's traffic and split, and every pair of experiments in different layers, both version by version and as a whole. Stopped and retired experiments are left out of those counts, as if they'd been deleted, and so are pins. An experiment at 0% has no visitors, so to check its counts before it goes live, widen it in a copy of the plan and audit that. The audit also looks for shared salts, whatever the states and shares. The report prints as text, and its `verdict()` is one of these:
 
-- `flawed`: `findings` has counts that chance doesn't explain, as in "button and banner are linked: 0 visitors got button=green and banner=photo, where 1034.7 were expected".
+- `flawed`: `findings` has a shared salt, or counts that chance doesn't explain.
 - `inconclusive`: nothing was found, but `gaps` lists checks whose groups were too small to judge, and how many visitors each needs. Those who are left out of an experiment count as a group, so a very small holdout needs many visitors too.
 - `fair`: neither. A bias that's smaller than the sample can show may remain, and a small experiment can hide a large one. At a million visitors, an even split may be off by about 0.3 points at a share of 100%, by 1 at 1%, and by 15 at 0.01%. Each version is judged by itself, so a slight tilt that's spread over many versions may remain too.
+
+Each finding is one of these cases, and they come in this order:
+
+| Finding | There's one for | It prints as |
+|-|-|-|
+| `layer_salt(names)` | Each salt that two or more layers share. | these layers share a salt: checkout, search |
+| `experiment_salt(names)` | Each salt that two or more experiments share, unless all of them are retired. | these experiments share a salt: button, button2 |
+| `miscount(Miscount { topic, evidence })` | Each traffic, split or pair whose counts are off, the most certain first. | button and banner are linked: 0 visitors got button=green and banner=photo, where 1034.7 were expected |
+
+Salts come in the order of their first use, and `names` lists all who have one, in the plan's order. A layer and an experiment may have the same salt.
 
 `audit.Options { visitors, false_alarm_one_in }` sets the sample's size, and how seldom a fair plan may be called flawed, which is one in 1,000 by default, however large the plan. `audit.run_with_mixer` tries a plan with a mixer of your own.
 
@@ -220,7 +230,8 @@ These hold for every plan and visitor. Most are claims in buckets.stet, or laws 
 - Finding an experiment by name adds at most three, and for a name of over 24 bytes, one more for each eight.
 - Only the multiplications that go through product.stet are counted, and a script checks that the package multiplies hashes in no other way. Neither would notice a plain `*`, one inside another library, or one that the compiler adds to find an item in a list.
 
-**The audit's counts**
+**The audit**
+- `audit.run` calls a plan `flawed` if two layers share a salt, or an experiment that isn't retired shares one with another, whatever the shares or the sample.
 - The audit's counting step agrees with `group`, when it uses the package's own mixer. It finds just how many made-up visitors get each version, and each pair of versions in different layers. What `audit.run` gives that step, and the report that it makes from the counts, are only tested.
 - No pattern repeats a visitor, and a report's verdict is `fair` just when it has no findings and no gaps.
 
@@ -231,7 +242,8 @@ These hold for every plan and visitor. Most are claims in buckets.stet, or laws 
 - Which refusal `Plan.new` gives, which repeated version or salt's owner a refused launch names, which visitor and experiment a refusal about a pin names, the order of an experiment's pins, and that `launch` and `widen` take the lowest vacant spans. Series of calls are compared with a plain model.
 - That `json.decode_strict` reads back what was saved, and refuses a misspelled field. The proofs about saving load with `json.try_decode`.
 - That layers which were saved without states or pins still load.
-- That an audit counts the right plan, patterns and number of visitors, and that pins and stopped and retired experiments make no difference to it.
+- That an audit counts the right plan, patterns and number of visitors, and that pins and stopped and retired experiments make no difference to its counts.
+- Which findings an audit gives about salts, their names and their order, and that it gives none if no salt is shared. They're compared with a plain search, with other mixers too.
 - The audit's judgments: which counts it looks at, its sums for whole experiments, its limit for false alarms, and its findings and gaps. Its reports are compared with a slow, plain audit that asks `assign` about each visitor, and its statistics with exact sums. It's also run on planted faults and on fair plans.
 - The audit's counts with a mixer of your own, which are compared with a plain count.
 

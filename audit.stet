@@ -1,5 +1,5 @@
-// Runs made-up visitors through a plan, and reports lopsided splits and hidden links between
-// experiments.
+// Runs made-up visitors through a plan, and reports lopsided splits, hidden links between
+// experiments and copied salts.
 
 pub module
 
@@ -7,6 +7,7 @@ import parallel
 import ./auditing/checks
 import ./auditing/patterns
 import ./auditing/report
+import ./auditing/salts
 import ./auditing/tally { Tally }
 import ./buckets { Experiment, Layer, Plan }
 import ./layout { has_copied_salt }
@@ -15,6 +16,7 @@ import ./mixer
 pub type Pattern = patterns.Pattern
 pub type Topic = report.Topic
 pub type Finding = report.Finding
+pub type Miscount = report.Miscount
 pub type Evidence = report.Evidence
 pub type Gap = report.Gap
 pub type Verdict = report.Verdict
@@ -23,12 +25,12 @@ pub type Report = report.Report
 pub data Options {
   // How many visitors to make up for each pattern. More of them can show smaller faults.
   visitors: u32 = 1_000_000,
-  // With a perfect mixer, at most one plan in this many would get a finding, however large it is.
+  // With a perfect mixer, at most one plan in this many would get a miscount, however large it is.
   false_alarm_one_in: Int where it >= 1 = 1000,
 }
 
-// The same plan and options always give the same report. It only covers the running experiments,
-// and ignores pins.
+// The same plan and options always give the same report. It looks for shared salts in the whole
+// plan, but only counts the running experiments' visitors, and ignores pins.
 pub fn run(plan: Plan, options: Options = Options {}) -> Report {
   claim if has_copied_salt(plan.layers) { result.verdict() == :flawed }
 
@@ -50,8 +52,9 @@ pub fn run_with_mixer(plan: Plan, options: Options, mix: pure fn(u64, u64) -> u6
 
   for later in take results { checker.merge(later) }
 
+  findings = salts.findings(plan.layers) + checker.findings()
   gaps = checker.gaps(running.layers, options.visitors)
-  Report { visitors: options.visitors, findings: checker.findings(), gaps }
+  Report { visitors: options.visitors, findings, gaps }
 }
 
 // The others are deleted, and not just skipped, since a tally has a count for every pair of

@@ -1,9 +1,19 @@
 import ./layout { Experiment, Layer, Percent, Pin, State }
-import ./samples { Sketch, experiment, in_states, layer, layers_of, shop, weighted }
+import ./samples { Sketch, experiment, in_states, layer, layers_of, miscounts, shop, weighted }
 
 const quick = Options { visitors: 10_000 }
 
-fn topics(found: Report) -> Set<Topic> { Set.of(found.findings.map(finding => finding.topic)) }
+fn topics(found: Report) -> Set<Topic> { Set.of(miscounts(found).map(miscount => miscount.topic)) }
+
+// Audits with a mixer that takes one key for another. That gives the counts of a copied salt, and
+// leaves the verdict to them.
+fn run_with_twin_keys(plan: Plan, options: Options, twin: u64, original: u64) -> Report {
+  run_with_mixer(
+    plan,
+    options,
+    (visitor, key) => mixer.mix(visitor, if key == twin { original } else { key }),
+  )
+}
 
 test "the package's own mixer is fair" { expect run(Plan.new(shop()), quick).verdict() == :fair }
 
@@ -14,7 +24,7 @@ test "a mixer that favors one version is reported" {
     if key == skewed and hash % 8 == 0 { 0 } else { hash }
   })
 
-  [finding] = found.findings else panic("there should be one finding")
+  [:miscount(finding)] = found.findings else panic("there should be one finding")
   expect finding.topic == :split("shipping") and finding.evidence.group == "shipping=v0"
   expect finding.evidence.seen > 750 and finding.evidence.expected.is_near(500.0, 30.0)
 }
@@ -27,14 +37,14 @@ test "a mixer that starves an experiment is reported, and its versions aren't bl
   })
 
   expect topics(found) == Set.of([Topic.traffic("banner")])
-  expect found.findings[0].evidence.expected == 5000.0
+  expect miscounts(found)[0].evidence.expected == 5000.0
 }
 
 test "a mixer that's only bad for patterned numbers is reported" {
   plan = Plan.new([layer("home", [experiment("banner", 0, 100)])])
   found = run_with_mixer(plan, quick, (visitor, key) => mixer.mix(visitor & 0xffff_ffff, key))
   expect topics(found) == Set.of([Topic.split("banner")])
-  expect found.findings[0].evidence.pattern is :high_half | :reversed
+  expect miscounts(found)[0].evidence.pattern is :high_half | :reversed
 }
 
 test "paused experiments, unused versions and empty plans are fair" {
@@ -55,7 +65,7 @@ test "two layers that share a salt link their experiments, whether they attract 
   found =
     run(Plan.new([layer("first", [experiment("a", 0, 20)]), layer("spare", []), second]), quick)
   expect topics(found) == Set.of([Topic.link("a", "b")])
-  evidence = found.findings[0].evidence
+  evidence = miscounts(found)[0].evidence
   expect (F64(evidence.seen) > evidence.expected) == (from == 0)
 }
 
@@ -72,7 +82,7 @@ test "experiments that leave out the same visitors are linked, even with many ve
 test "a salt that's repeated in one layer, or by a layer and its experiment, links nothing" {
   var layers = shop()
   for edit repeated in layers[0].experiments { repeated.salt = "checkout" }
-  expect run(Plan.new(layers), quick).findings == []
+  expect run(Plan.new(layers), quick).findings == [Finding.experiment_salt(["button", "shipping"])]
 }
 
 test "a mixer that only adds its key has even splits, but links experiments" {
@@ -94,14 +104,15 @@ test "fair plans are accused no more often than the options allow" {
 }
 
 test "a link that's too thin to see isn't passed, and shows with the visitors that are asked for" {
-  twin = Experiment { ..experiment("b", 0, 5), salt: "a" }
-  plan = Plan.new([layer("first", [experiment("a", 0, 5)]), layer("second", [twin])])
-  early = run(plan, Options { visitors: 2000 })
+  plan =
+    Plan.new([layer("first", [experiment("a", 0, 5)]), layer("second", [experiment("b", 0, 5)])])
+  (twin, original) = (mixer.experiment_key("b"), mixer.experiment_key("a"))
+  early = run_with_twin_keys(plan, Options { visitors: 2000 }, twin, original)
   expect early.verdict() == :inconclusive
   expect early.gaps.map(gap => gap.topic) == [Topic.link("a", "b")]
 
   needed = early.gaps[0].visitors_needed.to_int() else panic("it's a whole number")
-  later = run(plan, Options { visitors: u32(needed) })
+  later = run_with_twin_keys(plan, Options { visitors: u32(needed) }, twin, original)
   expect later.gaps == [] and topics(later) == Set.of([Topic.link("a", "b")])
 }
 
@@ -118,8 +129,9 @@ test "a holdout that's too small to judge leaves the traffic unchecked" {
 }
 
 test "two small holdouts that can never meet aren't passed as independent" {
-  second = Layer { ..layer("second", [experiment("b", 1, 100)]), salt: "first" }
-  found = run(Plan.new([layer("first", [experiment("a", 0, 99)]), second]), quick)
+  plan =
+    Plan.new([layer("first", [experiment("a", 0, 99)]), layer("second", [experiment("b", 1, 100)])])
+  found = run_with_twin_keys(plan, quick, mixer.layer_key("second"), mixer.layer_key("first"))
   expect found.verdict() == :inconclusive
   expect found.gaps.map(gap => gap.topic) == [Topic.link("a", "b")]
 }
@@ -155,12 +167,13 @@ test "patterns that are checked side by side give the findings of one after anot
     )
   }
 
-  expect not found.findings.is_empty() and found.findings == checker.findings()
+  expect not miscounts(found).is_empty()
+  expect found.findings == [Finding.experiment_salt(["button", "banner"])] + checker.findings()
 }
 
-test "a report is the one that it would be without the stopped and retired experiments" {
-  var layers = shop() + [layer("search", [experiment("sort", 0, 90)])]
-  layers[1].experiments[0].salt = "button"
+test "with no salt shared, a report is as it would be without stopped and retired experiments" {
+  layers = shop() + [layer("search", [experiment("sort", 0, 90)])]
+  (twin, original) = (mixer.experiment_key("banner"), mixer.experiment_key("button"))
   (idle, state) = (each(0..4), each(State.stopped, State.retired))
   states = List.filled_by(4, i => if i == idle { state } else { State.running })
   var fewer = copy layers
@@ -169,9 +182,25 @@ test "a report is the one that it would be without the stopped and retired exper
 
   // With so few visitors there are gaps, whose sizes depend on how many checks there are.
   options = Options { visitors: 500 }
-  found = run(Plan.new(in_states(layers, states)), options)
-  expect found == run(Plan.new(fewer), options) and not found.gaps.is_empty()
+  found = run_with_twin_keys(Plan.new(in_states(layers, states)), options, twin, original)
+  expect found == run_with_twin_keys(Plan.new(fewer), options, twin, original)
+  expect not found.gaps.is_empty()
   expect found.findings.is_empty() == (name == "button" or name == "banner")
+}
+
+test "a shared salt adds its finding, and leaves the others and the gaps as they are" {
+  var layers = shop()
+  options = Options { visitors: each(0, 500, 2000) }
+  counted = run_with_twin_keys(
+    Plan.new(layers),
+    options,
+    mixer.experiment_key("banner"),
+    mixer.experiment_key("button"),
+  )
+  layers[1].experiments[0].salt = "button"
+  findings: List<Finding> = [:experiment_salt(["button", "banner"])]
+  expect run(Plan.new(layers), options)
+    == Report { ..counted, findings: findings + counted.findings }
 }
 
 test "a report is the one that it would be without the pins, even if they're of its visitors" {

@@ -5,7 +5,7 @@ import ./audit { Options, Pattern, Topic }
 import ./auditing/surprise { Crossing }
 import ./buckets { Experiment, Layer, Percent, Plan, Version }
 import ./mixer
-import ./samples { Sketch, experiment, layer, layers_of, shop, weighted }
+import ./samples { Sketch, experiment, layer, layers_of, miscounts, shop, weighted }
 
 data Count { topic: Topic, pattern: Pattern, group: Text, seen: Int, expected: F64, surprise: F64 }
 
@@ -89,7 +89,7 @@ fn check_findings(plan: Plan, options: Options) -> Size {
   limit = (2.0 * F64(counts.size) * F64(options.false_alarm_one_in)).log10()
   accusing = counts.filter(count => count.surprise > limit)
 
-  findings = audit.run(plan, options).findings
+  findings = miscounts(audit.run(plan, options))
   topics = Set.of(accusing.map(count => count.topic))
   expect Set.of(findings.map(finding => finding.topic)) == topics and findings.size == topics.size
   for i, finding in findings {
@@ -214,7 +214,7 @@ test "an audit that leaves no gap notices that the rarest version is never shown
     },
   )
 
-  expect found.findings.map(finding => finding.topic) == [Topic.split("a")]
+  expect found.findings is [:miscount(finding)] and finding.topic == :split("a")
 }
 
 test "and that two rare groups never meet" {
@@ -232,5 +232,5 @@ test "and that two rare groups never meet" {
     },
   )
 
-  expect found.findings.any(finding => finding.topic == :link("a", "b"))
+  expect miscounts(found).any(finding => finding.topic == :link("a", "b"))
 }

@@ -1,7 +1,7 @@
 // Follows two experiments in a checkout through launches, stops, resumptions and retirements.
 
 import json { Json }
-import ./audit { Topic }
+import ./audit
 import ./buckets {
   Experiment, Group, Launch, Layer, Overlap, Percent, Plan, Room, Span, State, Version, WrongState,
 }
@@ -243,7 +243,7 @@ test "a strict reader refuses a misspelled weight or state" {
   expect load(saved.replace(right, wrong)) fails json.Error { .. }
 }
 
-test "a link is reported only while both experiments run" {
+test "a link is reported only while both experiments run, but their shared salt still is" {
   filter = Experiment {
     name: "filter",
     salt: "button-2027-01",
@@ -255,10 +255,15 @@ test "a link is reported only while both experiments run" {
     Plan.new([checkout(), Layer { name: "search", salt: "search-2027", experiments: [filter] }])
   first = audit.run(plan)
   expect first.verdict() == :flawed
-  expect first.findings.map(finding => finding.topic) == [Topic.link("button", "filter")]
+  expect first.findings is [:experiment_salt(_), :miscount(link)]
+    and link.topic == :link("button", "filter")
 
   plan.stop("filter")
-  expect "{audit.run(plan)}" == "fair, after 10 patterns of 1000000 visitors"
+  expect "{audit.run(plan)}" == """
+    flawed, after 10 patterns of 1000000 visitors
+    - these experiments share a salt: button, filter
+    """
+
   plan.resume("filter")
   expect audit.run(plan) == first
 }

@@ -4,7 +4,7 @@
 import ./audit { Options, Report, Topic }
 import ./buckets { Percent, Plan }
 import ./mixer
-import ./samples { experiment, layer, weighted }
+import ./samples { experiment, layer, miscounts, weighted }
 
 // An experiment with equal versions, and one of its groups: a version, or those who are left out.
 data Target { percent: Share, versions: VersionCount, is_left_out: Bool }
@@ -50,7 +50,7 @@ fn whole(visitors: F64) -> u32 { u32(visitors.ceil().to_int() else panic("it's f
 
 test "two groups that should share 40 visitors, and share none, are linked" (a: Target, b: Target) {
   found = audit_with_nobody_in([a, b], whole(40.0 / (a.fraction() * b.fraction())))
-  expect found.findings.any(finding => finding.topic == :link("0", "1"))
+  expect miscounts(found).any(finding => finding.topic == :link("0", "1"))
 }
 
 // Returns the fewest visitors with which the audit says that it can judge all of the plan.
@@ -66,10 +66,10 @@ test "an audit that leaves no gap notices that any group is empty" (target: Targ
     :split("0")
   }
 
-  expect found.gaps == [] and found.findings.any(finding => finding.topic == topic)
+  expect found.gaps == [] and miscounts(found).any(finding => finding.topic == topic)
 }
 
 test "and that any two groups never meet" (a: Target, b: Target) {
   found = audit_with_nobody_in([a, b], least_without_gaps([a, b]))
-  expect found.gaps == [] and found.findings.any(finding => finding.topic == :link("0", "1"))
+  expect found.gaps == [] and miscounts(found).any(finding => finding.topic == :link("0", "1"))
 }

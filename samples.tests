@@ -1,5 +1,6 @@
-// Short ways to write the plans that tests use.
+// Short ways to write the plans that tests use, and to read their audits.
 
+import ./auditing/report { Miscount, Report }
 import ./layout { Experiment, Layer, Percent, Span, State, Version }
 
 // Returns an experiment with two equal versions, whose salt is its name.
@@ -67,4 +68,9 @@ fn layer_of(name: Str, sketch: Sketch) -> Layer {
   }
 
   Layer { name, salt: sketch.salt, experiments }
+}
+
+// Returns a report's findings about counts, without those about salts.
+pub fn miscounts(found: Report) -> List<Miscount> {
+  found.findings.filter_map(finding => if finding is :miscount(miscount) { miscount } else { none })
 }

@@ -3,7 +3,7 @@
 import ../layout { Experiment, Layer, Place }
 import ../slots { slot_count }
 import ./patterns { Pattern }
-import ./report { Evidence, Finding, Gap, Topic }
+import ./report { Evidence, Finding, Gap, Miscount, Topic }
 import ./surprise
 import ./tally { Tally }
 
@@ -56,8 +56,10 @@ pub fn Checker.merge(edit self, later: Checker) {
 
 // Returns one finding for each topic that failed, the most certain first.
 pub fn Checker.findings(self) -> List<Finding> {
-  findings = @worst.map((topic, evidence) => Finding { topic, evidence })
-  findings.sorted_by(finding => -finding.evidence.surprise)
+  miscounts = @worst.map((topic, evidence) => Miscount { topic, evidence })
+  miscounts
+    .sorted_by(miscount => -miscount.evidence.surprise)
+    .map(miscount => Finding.miscount(miscount))
 }
 
 // Returns the topics that have a group too small to judge with so few visitors, the neediest first.

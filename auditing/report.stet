@@ -8,8 +8,11 @@ pub type Topic =
   | split(Text)       // Whether its versions are shown in proportion to their weights.
   | link(Text, Text)  // Whether two in different layers are independent.
 
+// A flaw in a plan. Each list names all who have one salt, in the plan's order.
+pub type Finding = layer_salt(List<Text>) | experiment_salt(List<Text>) | miscount(Miscount)
+
 // A topic that failed, with the count that was hardest to put down to chance.
-pub data Finding { topic: Topic, evidence: Evidence }
+pub data Miscount { topic: Topic, evidence: Evidence }
 
 // Of a pattern's visitors, `seen` were in `group`, such as "button=green". Fair chance strays that
 // far from `expected` at most once in 10^surprise tries.
@@ -18,7 +21,8 @@ pub data Evidence { pattern: Pattern, group: Text, seen: Int, expected: F64, sur
 // A topic with a group so small that the audit might have missed even its being empty.
 pub data Gap { topic: Topic, visitors_needed: F64 }
 
-// Findings come with the most certain first, and gaps with the one that needs most visitors.
+// Findings begin with the salts that layers share, then those that experiments do, and then the
+// most certain miscount. Gaps begin with the one that needs most visitors.
 pub data Report { visitors: u32, findings: List<Finding>, gaps: List<Gap> }
 
 pub type Verdict = fair | flawed | inconclusive
@@ -47,6 +51,16 @@ pub Topic is Shown {
 }
 
 pub Finding is Shown {
+  fn text(self) -> Text {
+    match self {
+      :layer_salt(names) => "these layers share a salt: {names.join(", ")}"
+      :experiment_salt(names) => "these experiments share a salt: {names.join(", ")}"
+      :miscount(miscount) => "{miscount}"
+    }
+  }
+}
+
+pub Miscount is Shown {
   fn text(self) -> Text {
     headline = match @topic {
       :traffic(name) => "{name} has the wrong share of traffic"

@@ -5,9 +5,17 @@ test "a report lists its findings, and sums up its gaps" {
     Gap { topic: :split("b"), visitors_needed: 300.0 },
   ]
 
-  report = Report { visitors: 100, findings: [Finding { topic: :split("a"), evidence }], gaps }
+  findings: List<Finding> = [
+    :layer_salt(["x", "y"]),
+    :experiment_salt(["c", "a", "b"]),
+    :miscount(Miscount { topic: :split("a"), evidence }),
+  ]
+
+  report = Report { visitors: 100, findings, gaps }
   expect "{report}" == """
     flawed, after 10 patterns of 100 visitors
+    - these layers share a salt: x, y
+    - these experiments share a salt: c, a, b
     - a is lopsided: 9 visitors got a=new, where 50.0 were expected (even numbers)
     - too few visitors for 2 checks: the independence of a and b needs 9000
     """

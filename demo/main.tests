@@ -11,4 +11,5 @@ test "the demo passes the shop's plan, and catches the copied salt and the weak 
   expect printed.contains("The audit: fair")
   expect printed.contains("With a copied salt: flawed")
     and printed.contains("multiplies once: flawed")
+  expect printed.contains("share a salt: button, banner\n- button and banner are linked")
 }
