@@ -1,9 +1,10 @@
 // Saves pins as JSON, which other tools may read and write before it's loaded.
 
 import json
-import ./buckets { Plan }
+import ./buckets { Pin, Plan }
 import ./lifecycle { load, save }
 import ./pinning { with_price }
+import ./samples { Sketch, layers_of }
 
 const tester: u64 = 1234567890123456789
 
@@ -36,4 +37,28 @@ test "a pin that isn't of a visitor's number is refused" {
 
 test "a strict reader refuses a pin with a field that it doesn't know" {
   expect load(saved_pins().replace(`"6"`, `"6","until":1`)) fails json.Error { .. }
+}
+
+// Holds every number as a float, as JavaScript and many JSON tools do.
+fn round_numbers(edit tree: json.Tree) {
+  match edit tree {
+    :number(number) => tree = json.from_float(number.float() else panic("saved numbers are finite"))
+    :list(items) => for edit item in items { round_numbers(edit item) }
+    :object(fields) => fields.edit_each((_, value) => round_numbers(edit value))
+    :null | :bool(_) | :text(_) => {}
+  }
+}
+
+test "any layers with any pins are the same after a tool that rounds numbers has written them" (
+  sketches: [Sketch; 2],
+  testers: Set<u64>,
+) {
+  var layers = layers_of(sketches) + [with_price()]
+  for visitor in testers {
+    layers[2].experiments[2].pins.push(Pin { visitor, version: "draft" })
+  }
+
+  var tree = json.parse(save(layers)).tree()
+  round_numbers(edit tree)
+  expect load(tree.json()) == layers
 }
