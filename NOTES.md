@@ -16,7 +16,7 @@ None.
 10. No series of calls overfills a layer, or puts anyone in two of its experiments.
 11. A refused call changes nothing, and no call changes an experiment's position.
 12. Pinning or unpinning a visitor never changes what any other visitor gets.
-13. A pinned visitor keeps their version when the experiment is widened, and when the layers are saved and loaded.
+13. A pinned visitor keeps their version when the experiment is widened, and when the layers are saved and loaded, even if a JSON tool that rounds long numbers rewrites them.
 14. Any experiment can be stopped and then retired. Those whom it pinned then get what they would with no pin.
 15. Any pin can be removed, and a visitor who has none in a layer can be pinned to any experiment that's running there.
 16. An audit never says "fair" while two layers share a salt, or while an experiment that isn't retired shares one with another experiment.

@@ -115,9 +115,11 @@ Those refusals are `wrong_state`, with the experiment's name and state. Pages ma
 A launch is refused for the first of these that applies: `unknown_layer`, `repeated_name` for the experiment and then for a version, `no_weight`, `repeated_salt` with the first experiment that has it, `negative_share`, and too little room. A launch or a widening that lacks the room is `room_held` if it would fit with the held spans too, and otherwise `overfilled`. No refusal changes anything.
 
 ### Saving the layers
-After each change, save `plan.layers` and start from that next time, since it records the states, the pins and which spans were taken. It's plain data, so a record of yours that holds it can be `Json`. Layers that were saved before experiments had states still load, with every experiment running, and so do those without pins. A pin's visitor is a JSON number of up to 20 digits, which JavaScript and some other tools would round.
+After each change, save `plan.layers` and start from that next time, since it records the states, the pins and which spans were taken. It's plain data, so a record of yours that holds it can be `Json`. Layers that were saved before experiments had states still load, with every experiment running, and so do those without pins. A pin's visitor is written in quotes, as in `"visitor":"6"`, since JavaScript and some other tools round long numbers. It's read with or without them.
 
-Read them with `json.decode_strict`, as above, which refuses a field that it doesn't know. `json.decode` skips one, so a misspelled "weight" would silently be 1, and a misspelled "state" would be running. Update every program that reads the layers before you save them with a newer copy of this package. With `json.decode`, an older one would skip "state" and "pins" too, and go on showing a stopped experiment. With `json.decode_strict`, it would refuse the layers, which have "pins" even if there are none.
+**Pins that were saved as `Bytes` by a copy of this package that wrote visitors without quotes no longer load,** and nor do the layers that hold them. Load those with that copy, and save them as JSON, which this one reads. Layers without pins still load from `Bytes`. Only JSON and `Bytes` have been tried, so convert pins in any other format in the same way.
+
+Read them with `json.decode_strict`, as above, which refuses a field that it doesn't know. `json.decode` skips one, so a misspelled "weight" would silently be 1, and a misspelled "state" would be running. Update every program that reads the layers before you save them with a newer copy of this package. With `json.decode`, an older one would skip "state" and "pins" too, and go on showing a stopped experiment. With `json.decode_strict`, it would refuse the layers, which have "pins" even if there are none. One that has pins but writes visitors without quotes refuses a short number that's in quotes.
 
 ## Pins
 A pin lets a tester see a version on the real site. It works outside the experiment's spans, and for a version that weighs 0.
@@ -241,7 +243,8 @@ These hold for every plan and visitor. Most are claims in buckets.stet, or laws 
 - That the lookup tables have the answer for nearly every visitor in an ordinary plan, and that finding a name takes few steps.
 - Which refusal `Plan.new` gives, which repeated version or salt's owner a refused launch names, which visitor and experiment a refusal about a pin names, the order of an experiment's pins, and that `launch` and `widen` take the lowest vacant spans. Series of calls are compared with a plain model.
 - That `json.decode_strict` reads back what was saved, and refuses a misspelled field. The proofs about saving load with `json.try_decode`.
-- That layers which were saved without states or pins still load.
+- That layers which were saved without states or pins, or with visitors that aren't in quotes, still load.
+- That a pin's visitor is written in quotes, and that saved layers survive a tool that rounds numbers.
 - That an audit counts the right plan, patterns and number of visitors, and that pins and stopped and retired experiments make no difference to its counts.
 - Which findings an audit gives about salts, their names and their order, and that it gives none if no salt is shared. They're compared with a plain search, with other mixers too.
 - The audit's judgments: which counts it looks at, its sums for whole experiments, its limit for false alarms, and its findings and gaps. Its reports are compared with a slow, plain audit that asks `assign` about each visitor, and its statistics with exact sums. It's also run on planted faults and on fair plans.

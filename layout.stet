@@ -12,6 +12,20 @@ pub data Version { name: Text, weight: u32 = 1 }
 // A visitor who gets the named version, whatever their hashes say.
 pub data Pin { visitor: u64, version: Text }
 
+// Many JSON tools round a long number, which would move a pin to someone else. An i128 is written
+// in quotes, and read with or without them. A json.QuotedInt is too, but can't hold every visitor.
+pub data SavedPin { visitor: i128, version: Text }
+
+pub Pin is StandIn {
+  fn stand_in(self) -> SavedPin { SavedPin { visitor: i128(@visitor), version: @version } }
+
+  rejection = "must have a visitor from 0 to 18446744073709551615"
+
+  fn from_stand_in(take saved: SavedPin) -> Pin? {
+    Pin { visitor: try u64.of(saved.visitor), version: saved.version }
+  }
+}
+
 // Only a running experiment has visitors. A stopped one holds its spans and pins, so that it can
 // have the same visitors back. A retired one has neither, and only keeps its name and salt in use.
 pub type State = running | stopped | retired

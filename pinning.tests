@@ -116,7 +116,7 @@ test "the last visitor's pin is saved and loaded exactly, and checked" {
   expect shown(plan, 18446744073709551615) == ["button=green"]
   expect shown(plan, 18446744073709551614) == []
 
-  written = `{"visitor":18446744073709551615,"version":"green"}`
+  written = `{"visitor":"18446744073709551615","version":"green"}`
   changed = saved.replace(written, written.replace("green", "red"))
   expect Plan.new(load(changed)) fails :unknown_version("red")
   doubled = saved.replace(written, "{written},{written}")
