@@ -136,6 +136,17 @@ test "two small holdouts that can never meet aren't passed as independent" {
   expect found.gaps.map(gap => gap.topic) == [Topic.link("a", "b")]
 }
 
+test "a report says when a gap needs more visitors than an audit can have" {
+  (share, needs): (Percent, Str) =
+    each((0.01, "10089230203, which is more than an audit can have"), (0.03, "3363076735"))
+
+  plan = Plan.new([layer("x", [experiment("a", 0, share)]), layer("y", [experiment("b", 0, 0.01)])])
+  expect "{run(plan)}" == """
+    inconclusive, after 10 patterns of 1000000 visitors
+    - too few visitors for 1 check: the independence of a and b needs {needs}
+    """
+}
+
 test "an audit of nobody is inconclusive" {
   expect run(Plan.new(shop()), Options { visitors: 0 }).verdict() == :inconclusive
 }
