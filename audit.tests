@@ -1,3 +1,4 @@
+import json { Json }
 import ./layout { Experiment, Layer, Percent, Pin, State }
 import ./samples { Sketch, experiment, in_states, layer, layers_of, miscounts, shop, weighted }
 
@@ -145,6 +146,24 @@ test "a report says when a gap needs more visitors than an audit can have" {
     inconclusive, after 10 patterns of 1000000 visitors
     - too few visitors for 1 check: the independence of a and b needs {needs}
     """
+}
+
+data Request is Json { options: Options }
+
+test "the number that a report asks for fits in the options, or else it says so" (
+  far: u64,
+  near: i8,
+) {
+  needed = each(F64(far), F64((1 << 32) + Int(near)), 4294967295.0, 4294967296.0)
+  gaps: List<Gap> = [
+    Gap { topic: :split("a"), visitors_needed: needed },
+    Gap { topic: :split("b"), visitors_needed: needed / 2.0 },
+  ]
+
+  printed = "{Report { visitors: 0, findings: [], gaps }}"
+  (number, rest) = (printed.cut_text("a needs ").1 else panic("it prints the first gap")).cut(',')
+  fits = json.try_decode<Request>(`{"options":{"visitors":` + number + "}}") is not none
+  expect rest == if fits { none } else { " which is more than an audit can have" }
 }
 
 test "an audit of nobody is inconclusive" {
