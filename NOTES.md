@@ -30,6 +30,5 @@ None.
 - Spans rest only while their experiment is stopped. Retiring it, or deleting it by hand, frees them at once, so the next one to take them gets the same visitors.
 - Only `launch` refuses a repeated salt, and it only looks at experiments' salts. `Plan.new` accepts one, and the audit reports it.
 - Only calls are held to the order of states. `Plan.new` can't know what came before, so it accepts layers in which a state or a pin was changed by hand.
-- An audit has at most 2^32 - 1 visitors in each pattern. A gap may ask for more, as one between two A/B tests of 0.01% does, and then it can't be closed.
 - An audit gives one finding for each topic, with its strongest evidence from any pattern. An experiment that's too small to judge is listed as a gap in its split, which stands for its traffic too.
 - The visitors whom a running experiment leaves out are a group like any other. If there are some, but too few to judge, that's a gap in its traffic or its links.

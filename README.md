@@ -177,7 +177,7 @@ Retiring an experiment drops its pins. A visitor who loses a pin gets what they 
 `audit.run(plan)` makes up a million visitors in each of ten patterns, such as counters, round numbers and timestamps. It checks each experiment's traffic and split, and every pair of experiments in different layers, both version by version and as a whole. Stopped and retired experiments are left out of those counts, as if they'd been deleted, and so are pins. An experiment at 0% has no visitors, so to check its counts before it goes live, widen it in a copy of the plan and audit that. The audit also looks for shared salts, whatever the states and shares. The report prints as text, and its `verdict()` is one of these:
 
 - `flawed`: `findings` has a shared salt, or counts that chance doesn't explain.
-- `inconclusive`: nothing was found, but `gaps` lists checks whose groups were too small to judge, and how many visitors each needs. Those who are left out of an experiment count as a group, so a very small holdout needs many visitors too.
+- `inconclusive`: nothing was found, but `gaps` lists checks whose groups were too small to judge, and how many visitors each needs. Those who are left out of an experiment count as a group, so a very small holdout needs many visitors too. The report prints the gap that needs most. An audit has at most 4,294,967,295 visitors in each pattern, and if that gap needs more, as one between two A/B tests of 0.01% does, its line ends with ", which is more than an audit can have".
 - `fair`: neither. A bias that's smaller than the sample can show may remain, and a small experiment can hide a large one. At a million visitors, an even split may be off by about 0.3 points at a share of 100%, by 1 at 1%, and by 15 at 0.01%. Each version is judged by itself, so a slight tilt that's spread over many versions may remain too.
 
 Each finding is one of these cases, and they come in this order:

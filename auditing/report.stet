@@ -80,6 +80,9 @@ pub Report is Shown {
     if @gaps.first() is some(neediest) {
       out.add("\n- too few visitors for {@gaps.size.with_noun("check", "checks")}: ")
       out.add("{neediest.topic} needs {neediest.visitors_needed.to_fixed(0)}")
+      if neediest.visitors_needed > F64(u32.max_value()) {
+        out.add(", which is more than an audit can have")
+      }
     }
 
     out
