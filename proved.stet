@@ -279,7 +279,6 @@ pub fn resuming_restores_visitors(
 
   spec shown = plan.version(name, visitor)
   plan.stop(name)
-  proof states_keep_pins((old plan).layers, plan.layers, name, :stopped, place, visitor)
   spec var is_repinned = false
   for call in meanwhile {
     // The stopped experiment stays where it is, and as it is but for the pins that it loses.

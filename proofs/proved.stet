@@ -14,8 +14,6 @@ proof fn states_keep_pins(
   require state != :retired
 
   claim is_pinned_alike(before[place.layer], after[place.layer], visitor)
-
-  prove after[place.layer].has_changed_state(before[place.layer], name, state)
 }
 
 proof fn others_stay_pinned(
@@ -44,9 +42,6 @@ proof fn last_pin_goes(before: Layer, after: Layer, name: Str, tester: u64, inde
   require has_pin(before.experiments[index].pins, tester)
 
   claim not is_pinned(after.experiments, tester)
-
-  prove every i, was in before.experiments { i == index or not has_pin(was.pins, tester) }
-  prove every now in after.experiments { not has_pin(now.pins, tester) }
 }
 
 proof fn versions_follow_pins(before: Plan, after: Plan, place: Place, visitor: u64) {
