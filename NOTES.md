@@ -17,7 +17,7 @@ None.
 11. A refused call changes nothing, and no call changes an experiment's position.
 12. Pinning or unpinning a visitor never changes what any other visitor gets.
 13. A pinned visitor keeps their version when the experiment is widened, and when the layers are saved and loaded, even if a JSON tool that rounds long numbers rewrites them.
-14. Any experiment can be stopped and then retired. Those whom it pinned then get what they would with no pin.
+14. Any running or stopped experiment can be ended by `stop` and then `retire`. Those whom it pinned then get what they would with no pin.
 15. Any pin can be removed, and a visitor who has none in a layer can be pinned to any experiment that's running there.
 16. An audit never says "fair" while two layers share a salt, or while an experiment that isn't retired shares one with another experiment.
 
@@ -30,5 +30,5 @@ None.
 - Spans rest only while their experiment is stopped. Retiring it, or deleting it by hand, frees them at once, so the next one to take them gets the same visitors.
 - Only `launch` refuses a repeated salt, and it only looks at experiments' salts. `Plan.new` accepts one, and the audit reports it.
 - Only calls are held to the order of states. `Plan.new` can't know what came before, so it accepts layers in which a state or a pin was changed by hand.
-- An audit gives one finding for each topic, with its strongest evidence from any pattern. An experiment that's too small to judge is listed as a gap in its split, which stands for its traffic too.
+- An audit gives one miscount for each topic, with its strongest evidence from any pattern. An experiment that's too small to judge is listed as a gap in its split, which stands for its traffic too.
 - The visitors whom a running experiment leaves out are a group like any other. If there are some, but too few to judge, that's a gap in its traffic or its links.

@@ -217,7 +217,7 @@ These hold for every plan and visitor. Most are claims in buckets.stet, or laws 
 - Nobody is shown a stopped or retired experiment, and the visitors in a stopped one's spans enter nothing in its layer, unless another experiment pins them.
 - Launching, widening, stopping, resuming or retiring an experiment never changes who's in any other, or their versions, apart from those whose pins are dropped by retiring it. Saving the layers as JSON and loading them moves nobody.
 - An experiment that's stopped and later resumed has just the visitors and versions that it had, whatever calls were made on the others meanwhile, whoever was unpinned from it, and even if the layers were saved and loaded. That leaves out a visitor whose own pin in its layer was added or dropped meanwhile.
-- Any experiment can be stopped and then retired, whoever it pins.
+- Any running or stopped experiment can be ended by `stop` and then `retire`, whoever it pins.
 - After any series of calls, a plan still has none of the faults that `Plan.new` refuses, so no layer is overfilled and nobody is in two of its experiments.
 - `room` gives the shares of a layer's running and stopped experiments, and what's left of 100%. It fails just for an unknown layer.
 
