@@ -12,18 +12,35 @@ pub data Version { name: Text, weight: u32 = 1 }
 // A visitor who gets the named version, whatever their hashes say.
 pub data Pin { visitor: u64, version: Text }
 
-// Many JSON tools round a long number, which would move a pin to someone else. An i128 is written
-// in quotes, and read with or without them. A json.QuotedInt is too, but can't hold every visitor.
-pub data SavedPin { visitor: i128, version: Text }
+// Many JSON tools round a long number, which would move a pin to someone else. So a pin is saved in
+// this form, whose visitor is written in quotes.
+pub data SavedPin { visitor: SavedVisitor, version: Text }
 
 pub Pin is StandIn {
-  fn stand_in(self) -> SavedPin { SavedPin { visitor: i128(@visitor), version: @version } }
-
-  rejection = "must have a visitor from 0 to 18446744073709551615"
+  fn stand_in(self) -> SavedPin {
+    SavedPin { visitor: SavedVisitor { number: @visitor }, version: @version }
+  }
 
   fn from_stand_in(take saved: SavedPin) -> Pin? {
-    Pin { visitor: try u64.of(saved.visitor), version: saved.version }
+    Pin { visitor: saved.visitor.number, version: saved.version }
   }
+}
+
+// A json.QuotedInt can't hold every visitor.
+pub data SavedVisitor { number: u64 }
+
+pub SavedVisitor is Shown, FromText {
+  is_number = true  // JSON reads it without quotes too.
+  misfit = "must be a whole number from 0 to 18446744073709551615"
+
+  fn text(self) -> Text { "{@number}" }
+  fn read(text: Str) -> SavedVisitor? { SavedVisitor { number: try text.to_u64() } }
+}
+
+// Bytes rounds nothing, so there it stays a number.
+pub SavedVisitor is StandIn {
+  fn stand_in(self) -> u64 { @number }
+  fn from_stand_in(take number: u64) -> SavedVisitor? { SavedVisitor { number } }
 }
 
 // Only a running experiment has visitors. A stopped one holds its spans and pins, so that it can
