@@ -263,6 +263,9 @@ pub fn Plan.widen(edit self, experiment: Str, share: Percent) fails Refusal {
   spans = @vacant_spans(place.layer, share - widened.share())
   widened.traffic.extend(spans)
   spec slots = @routers[place.layer].slots
+
+  // The layer has the room, so its running experiments alone have too.
+  prove @layers[place.layer].slots_in(:running) <= @layers[place.layer].slots()
   proof vacant_spans_fit(slots, @layers[place.layer], layer, place.experiment, spans)
   @routers[place.layer] = Router.new(layer)
   @shortcuts.update_traffic(place.layer, layer)
