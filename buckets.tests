@@ -1,9 +1,5 @@
 import ./plain
-import ./samples { Sketch, experiment, layer, layers_of, shop, weighted }
-
-fn shown(plan: Plan, visitor: u64) -> List<Text> {
-  plan.assign(visitor).map(entry => "{entry.experiment}={entry.version}")
-}
+import ./samples { Sketch, experiment, layer, layers_of, shop, shown, weighted }
 
 // These answers came from a separate program in Python. If one changes, so do users' experiments.
 test "known visitors keep their versions from release to release" {

@@ -2,10 +2,8 @@
 
 import ./audit
 import ./buckets { Experiment, Layer, Percent, Plan, State }
-import ./lifecycle { checkout }
 import ./mixer
-import ./pinning { with_price }
-import ./samples { experiment }
+import ./samples { checkout, experiment, with_price }
 
 const fair = "fair, after 10 patterns of 1000000 visitors"
 const flawed = "flawed, after 10 patterns of 1000000 visitors"
@@ -57,7 +55,7 @@ data Outline { salt: Salt, state: State, has_traffic: Bool }
 type FewLayers = List<LayerOutline> where it.size <= 5
 
 // The names count down, so that the plan's order isn't that of the alphabet.
-fn layers_of(outlines: [LayerOutline]) -> List<Layer> {
+fn outlined_layers(outlines: [LayerOutline]) -> List<Layer> {
   List.filled_by(outlines.size, i => {
     experiments = List.filled_by(outlines[i].experiments.size, j => {
       Outline { salt, state, has_traffic } = outlines[i].experiments[j]
@@ -98,7 +96,7 @@ test "any report begins with just its plan's shared salts, whatever the sample a
   visitors: u8,
   lost_bits: u64,
 ) {
-  plan = Plan.new(layers_of(outlines))
+  plan = Plan.new(outlined_layers(outlines))
   options = audit.Options { visitors }
   found =
     audit.run_with_mixer(plan, options, (visitor, key) => mixer.mix(visitor, key) & ~lost_bits)

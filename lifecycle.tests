@@ -1,50 +1,15 @@
 // Follows two experiments in a checkout through launches, stops, resumptions and retirements.
 
-import json { Json }
+import json
 import ./audit
-import ./buckets {
-  Experiment, Group, Launch, Layer, Overlap, Percent, Plan, Room, Span, State, Version, WrongState,
-}
-
-pub fn span(from: Percent, to: Percent) -> Span { Span { from, to } }
-pub fn even(a: Str, b: Str) -> List<Version> { [Version { name: a }, Version { name: b }] }
-
-pub fn checkout() -> Layer {
-  button = Experiment {
-    name: "button",
-    salt: "button-2027-01",
-    traffic: [span(0, 20)],
-    versions: [Version { name: "blue", weight: 3 }, Version { name: "green", weight: 1 }],
-  }
-
-  banner = Experiment {
-    name: "banner",
-    salt: "banner-2027-01",
-    traffic: [span(20, 50)],
-    versions: even("text", "photo"),
-  }
-
-  Layer { name: "checkout", salt: "checkout-2027", experiments: [button, banner] }
+import ./buckets { Experiment, Group, Launch, Layer, Overlap, Percent, Plan, Room, Version }
+import ./samples {
+  banner_counts, button_counts, button_is, checkout, counts, even, load, save, span,
 }
 
 fn price(share: Percent) -> Launch {
   Launch { name: "price", salt: "price-2027-02", versions: even("low", "high"), share }
 }
-
-// Returns how many of visitors 0 to 9,999 get each version.
-pub fn counts(plan: Plan) -> Map<Text, Int> {
-  var found = Map<Text, Int>()
-  for visitor in u64(0)..10_000 {
-    for entry in plan.assign(visitor) { found.increment(entry.version) }
-  }
-
-  found
-}
-
-pub const button_counts: List<(Text, Int)> = [("blue", 1476), ("green", 469)]
-pub const banner_counts: List<(Text, Int)> = [("text", 1576), ("photo", 1486)]
-
-pub fn button_is(state: State) -> WrongState { WrongState { experiment: "button", state } }
 
 test "a launch takes the lowest vacant spans, and moves nobody" {
   var plan = Plan.new([checkout()])
@@ -199,15 +164,10 @@ test "an unknown experiment can't be stopped, resumed or retired" {
   expect plan.layers == [checkout()]
 }
 
-data Saved is Json { layers: List<Layer> }
-
-pub fn save(layers: [Layer]) -> Text { json.encode(Saved { layers }) }
-pub fn load(saved: Str) -> List<Layer> { json.decode_strict<Saved>(saved).layers }
-
 test "a stopped experiment is still stopped, and holds its spans, once it's saved and loaded" {
   var first = Plan.new([checkout()])
   first.stop("button")
-  var layers = load(json.encode(Saved { layers: first.layers }))
+  var layers = load(save(first.layers))
   var plan = Plan.new(layers)
   expect plan.layers[0].experiments[0].state == :stopped
   expect counts(plan) == Map.of_pairs(banner_counts)
@@ -237,7 +197,7 @@ test "layers that were saved without states have every experiment running" {
 }
 
 test "a strict reader refuses a misspelled weight or state" {
-  saved = json.encode(Saved { layers: [checkout()] })
+  saved = save([checkout()])
   (right, wrong) = each(("weight", "wieght"), ("state", "stat"))
   expect load(saved) == [checkout()]
   expect load(saved.replace(right, wrong)) fails json.Error { .. }

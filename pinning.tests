@@ -1,12 +1,12 @@
-// Pins testers to versions in the checkout that lifecycle.tests follows. Without pins, visitor 6
-// gets button's green, and visitors 2 and 7 get nothing.
+// Pins testers to versions in the sample checkout.
 
 import ./audit
 import ./buckets {
   Assignment, Experiment, Group, Launch, Layer, Pin, Plan, Room, State, Tie, Version,
 }
-import ./lifecycle {
-  banner_counts, button_counts, button_is, checkout, counts, even, load, save, span,
+import ./samples {
+  banner_counts, button_counts, button_is, checkout, counts, even, load, save, shown, span,
+  with_draft, with_price,
 }
 
 fn with_pins(button: [Pin], banner: [Pin] = []) -> List<Layer> {
@@ -18,22 +18,6 @@ fn with_pins(button: [Pin], banner: [Pin] = []) -> List<Layer> {
 
 fn pin(visitor: u64, version: Str) -> Pin { Pin { visitor, version } }
 fn tie(visitor: u64, experiment: Str) -> Tie { Tie { visitor, experiment } }
-
-fn shown(plan: Plan, visitor: u64) -> List<Text> {
-  plan.assign(visitor).map(entry => "{entry.experiment}={entry.version}")
-}
-
-fn with_draft(a: Str, b: Str) -> List<Version> {
-  even(a, b) + [Version { name: "draft", weight: 0 }]
-}
-
-// Returns the checkout with a third experiment, price, which has no traffic.
-pub fn with_price() -> Layer {
-  versions = with_draft("low", "high")
-  var layer = checkout()
-  layer.experiments.push(Experiment { name: "price", salt: "price-2027-02", traffic: [], versions })
-  layer
-}
 
 test "a pinned visitor gets their version by every way of asking, until they're unpinned" {
   var plan = Plan.new([checkout()])

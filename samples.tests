@@ -1,7 +1,16 @@
-// Short ways to write the plans that tests use, and to read their audits.
+// What the test files share: short ways to write plans, some sample plans, and ways to read their
+// answers. It has no tests of its own.
 
+import json { Json }
 import ./auditing/report { Miscount, Report }
-import ./layout { Experiment, Layer, Percent, Span, State, Version }
+import ./buckets { Experiment, Layer, Percent, Plan, Span, State, Version, WrongState }
+
+pub fn span(from: Percent, to: Percent) -> Span { Span { from, to } }
+pub fn even(a: Str, b: Str) -> List<Version> { [Version { name: a }, Version { name: b }] }
+
+pub fn with_draft(a: Str, b: Str) -> List<Version> {
+  even(a, b) + [Version { name: "draft", weight: 0 }]
+}
 
 // Returns an experiment with two equal versions, whose salt is its name.
 pub fn experiment(name: Str, from: Percent, to: Percent) -> Experiment {
@@ -40,6 +49,39 @@ pub fn shop() -> List<Layer> {
   [checkout, layer("home", [experiment("banner", 0, 50)])]
 }
 
+// Without pins, visitor 6 gets button's green, 5 gets banner's photo, and 2 and 7 get nothing.
+pub fn checkout() -> Layer {
+  button = Experiment {
+    name: "button",
+    salt: "button-2027-01",
+    traffic: [span(0, 20)],
+    versions: [Version { name: "blue", weight: 3 }, Version { name: "green", weight: 1 }],
+  }
+
+  banner = Experiment {
+    name: "banner",
+    salt: "banner-2027-01",
+    traffic: [span(20, 50)],
+    versions: even("text", "photo"),
+  }
+
+  Layer { name: "checkout", salt: "checkout-2027", experiments: [button, banner] }
+}
+
+// What `counts` gives for the checkout's experiments.
+pub const button_counts: List<(Text, Int)> = [("blue", 1476), ("green", 469)]
+pub const banner_counts: List<(Text, Int)> = [("text", 1576), ("photo", 1486)]
+
+pub fn button_is(state: State) -> WrongState { WrongState { experiment: "button", state } }
+
+// Returns the checkout with a third experiment, price, which has no traffic.
+pub fn with_price() -> Layer {
+  versions = with_draft("low", "high")
+  var layer = checkout()
+  layer.experiments.push(Experiment { name: "price", salt: "price-2027-02", traffic: [], versions })
+  layer
+}
+
 // Tests generate sketches, since a generated Layer would almost always be refused. Each of a
 // layer's pieces follows the one before, and is left vacant if its owner doesn't exist.
 pub data Sketch { salt: Text, experiments: List<ExperimentSketch>, pieces: List<Piece> }
@@ -70,7 +112,29 @@ fn layer_of(name: Str, sketch: Sketch) -> Layer {
   Layer { name, salt: sketch.salt, experiments }
 }
 
+// Returns "experiment=version" for each experiment that a visitor is in.
+pub fn shown(plan: Plan, visitor: u64) -> List<Text> {
+  plan.assign(visitor).map(entry => "{entry.experiment}={entry.version}")
+}
+
+// Returns how many of visitors 0 to 9,999 get each version.
+pub fn counts(plan: Plan) -> Map<Text, Int> {
+  var found = Map<Text, Int>()
+  for visitor in u64(0)..10_000 {
+    for entry in plan.assign(visitor) { found.increment(entry.version) }
+  }
+
+  found
+}
+
 // Returns a report's findings about counts, without those about salts.
 pub fn miscounts(found: Report) -> List<Miscount> {
   found.findings.filter_map(finding => if finding is :miscount(miscount) { miscount } else { none })
 }
+
+pub data Saved { layers: List<Layer> }
+
+pub Saved is Json
+
+pub fn save(layers: [Layer]) -> Text { json.encode(Saved { layers }) }
+pub fn load(saved: Str) -> List<Layer> { json.decode_strict<Saved>(saved).layers }

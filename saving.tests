@@ -2,9 +2,7 @@
 
 import json
 import ./buckets { Pin, Plan }
-import ./lifecycle { load, save }
-import ./pinning { with_price }
-import ./samples { Sketch, layers_of }
+import ./samples { Sketch, layers_of, load, save, with_price }
 
 const tester: u64 = 1234567890123456789
 

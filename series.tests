@@ -1,10 +1,10 @@
 // Makes any series of calls on a plan, and compares it with a plain model that tracks who owns each
 // whole percent of a layer.
 
-import json { Json }
+import json
 import ./buckets { Launch, Layer, Percent, Plan, Refusal, Room, State, Tie, Version, WrongState }
 import ./plain
-import ./samples { shop }
+import ./samples { Saved, save, shop, shown }
 
 // There are few names, so that calls often meet. The plan starts with the first three experiments,
 // and never has a cart. An experiment's salt is one of these names too.
@@ -24,8 +24,6 @@ type Call =
   | unpin(Name, Tester)
   | save_and_load
 
-data Saved is Json { layers: List<Layer> }
-
 fn make(edit plan: Plan, call: Call) -> Refusal? {
   versions: List<Version> = [Version { name: "old" }, Version { name: "new", weight: 2 }]
   {
@@ -43,8 +41,7 @@ fn make(edit plan: Plan, call: Call) -> Refusal? {
       :pin(name, visitor, choice) => plan.pin(name.name, visitor, choice.name)
       :unpin(name, visitor) => plan.unpin(name.name, visitor)
       :save_and_load => {
-        saved = json.encode(Saved { layers: plan.layers })
-        loaded = json.try_decode<Saved>(saved) else panic("saved layers can be read")
+        loaded = json.try_decode<Saved>(save(plan.layers)) else panic("saved layers can be read")
         plan = Plan.new(loaded.layers)
       }
     }
@@ -191,10 +188,6 @@ fn pinned_shop(pins: [Bool; 3]) -> Plan {
   if pins[1] { plan.pin("shipping", 3, "v0") }
   if pins[2] { plan.pin("button", 4, "old") }
   plan
-}
-
-fn shown(plan: Plan, visitor: u64) -> List<Text> {
-  plan.assign(visitor).map(entry => "{entry.experiment}={entry.version}")
 }
 
 fn is_pinned(layer: Layer, visitor: u64) -> Bool {

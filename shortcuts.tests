@@ -1,6 +1,6 @@
 import ./buckets { Percent, Pin, Plan, Span, State }
 import ./plain
-import ./samples { Owner, Sketch, experiment, in_states, layer, layers_of, shop, weighted }
+import ./samples { Owner, Sketch, experiment, in_states, layer, layers_of, shop, shown, weighted }
 
 // Whether `assign`, `group` and `version` all give the plain version's answer.
 fn agrees(plan: Plan, visitor: u64) -> Bool {
@@ -16,9 +16,8 @@ fn agrees(plan: Plan, visitor: u64) -> Bool {
     }
   }
 
-  assigned = plan.assign(visitor).map(entry => "{entry.experiment}={entry.version}")
   expected = plain.assign(plan.layers, visitor)
-  assigned == expected and by_group == expected and by_name == expected
+  shown(plan, visitor) == expected and by_group == expected and by_name == expected
 }
 
 // Returns the visitors on each side of every boundary between spans or between versions.

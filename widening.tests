@@ -1,7 +1,9 @@
-import json { Json }
+import json
 import ./buckets { Experiment, Layer, Percent, Plan, Span, State, WrongState }
 import ./plain
-import ./samples { Owner, Sketch, Width, experiment, in_states, layer, layers_of, shop }
+import ./samples {
+  Owner, Saved, Sketch, Width, experiment, in_states, layer, layers_of, save, shop, shown,
+}
 
 test "an experiment grows around its neighbors" {
   var plan = Plan.new([layer("page", [experiment("a", 5, 10), experiment("b", 10, 30)])])
@@ -40,10 +42,6 @@ test "only a running experiment is widened, whatever the share" {
   expect plan.layers == in_states(shop(), [state])
 }
 
-fn shown(plan: Plan, visitor: u64) -> List<Text> {
-  plan.assign(visitor).map(entry => "{entry.experiment}={entry.version}")
-}
-
 test "widening moves nobody who's in any experiment" (sketch: Sketch, steps: List<(Owner, Width)>) {
   var plan = Plan.new(layers_of([sketch]) + shop())
   for (position, slots) in steps {
@@ -73,13 +71,9 @@ test "widening by hand moves nobody either" (visitor: u64) {
   expect shown(Plan.new(shop()), visitor).all(group => now.has(group))
 }
 
-data Saved { layers: List<Layer> }
-
-Saved is Json
-
 test "a widened plan can be saved and loaded" (visitor: u64) {
   var plan = Plan.new(shop())
   plan.widen("button", 52.25)
-  loaded = Plan.new(json.decode<Saved>(json.encode(Saved { layers: plan.layers })).layers)
+  loaded = Plan.new(json.decode<Saved>(save(plan.layers)).layers)
   expect shown(loaded, visitor) == shown(plan, visitor)
 }
