@@ -1,6 +1,9 @@
 import json { Json }
 import ./layout { Experiment, Layer, Percent, Pin, State }
-import ./samples { Sketch, experiment, in_states, layer, layers_of, miscounts, shop, weighted }
+import ./samples {
+  Sketch, checkout, experiment, in_states, layer, layers_of, miscounts, search_with_filter, shop,
+  weighted,
+}
 
 const quick = Options { visitors: 10_000 }
 
@@ -240,4 +243,12 @@ test "a report is the one that it would be without the pins, even if they're of 
   expected = run(Plan.new(layers), options)
   layers[0].experiments[0].pins = List.filled_by(2000, n => Pin { visitor: u64(n), version: "new" })
   expect run(Plan.new(layers), options) == expected
+}
+
+test "a fair plan is still fair once a visitor is pinned in each layer" {
+  var plan = Plan.new([checkout(), search_with_filter()])
+  expect "{run(plan)}" == "fair, after 10 patterns of 1000000 visitors"
+  plan.pin("button", 7, "blue")
+  plan.pin("filter", 7, "draft")
+  expect "{run(plan)}" == "fair, after 10 patterns of 1000000 visitors"
 }

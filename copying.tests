@@ -3,7 +3,7 @@
 import ./audit
 import ./buckets { Experiment, Layer, Percent, Plan, State }
 import ./mixer
-import ./samples { checkout, experiment, with_price }
+import ./samples { checkout, even, experiment, span, with_price }
 
 const fair = "fair, after 10 patterns of 1000000 visitors"
 const flawed = "flawed, after 10 patterns of 1000000 visitors"
@@ -46,6 +46,31 @@ test "a copy of a retired experiment is reported until it's retired too" {
   expect lines(plan) == [flawed, shared]
   plan.retire("button2")
   expect lines(plan) == [fair]
+}
+
+test "a link is reported only while both experiments run, but their shared salt still is" {
+  filter = Experiment {
+    name: "filter",
+    salt: "button-2027-01",
+    traffic: [span(0, 50)],
+    versions: even("off", "on"),
+  }
+
+  var plan =
+    Plan.new([checkout(), Layer { name: "search", salt: "search-2027", experiments: [filter] }])
+  first = audit.run(plan)
+  expect first.verdict() == :flawed
+  expect first.findings is [:experiment_salt(_), :miscount(link)]
+    and link.topic == :link("button", "filter")
+
+  plan.stop("filter")
+  expect "{audit.run(plan)}" == """
+    flawed, after 10 patterns of 1000000 visitors
+    - these experiments share a salt: button, filter
+    """
+
+  plan.resume("filter")
+  expect audit.run(plan) == first
 }
 
 // There are few salts, so that they often meet, and layers and experiments draw from the same ones.

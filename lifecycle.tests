@@ -1,11 +1,7 @@
 // Follows two experiments in a checkout through launches, stops, resumptions and retirements.
 
-import json
-import ./audit
-import ./buckets { Experiment, Group, Launch, Layer, Overlap, Percent, Plan, Room, Version }
-import ./samples {
-  banner_counts, button_counts, button_is, checkout, counts, even, load, save, span,
-}
+import ./buckets { Experiment, Group, Launch, Layer, Percent, Plan, Room, Version }
+import ./samples { banner_counts, button_counts, button_is, checkout, counts, even, span }
 
 fn price(share: Percent) -> Launch {
   Launch { name: "price", salt: "price-2027-02", versions: even("low", "high"), share }
@@ -162,68 +158,4 @@ test "an unknown experiment can't be stopped, resumed or retired" {
   expect plan.resume("buton") fails :unknown_experiment("buton")
   expect plan.retire("buton") fails :unknown_experiment("buton")
   expect plan.layers == [checkout()]
-}
-
-test "a stopped experiment is still stopped, and holds its spans, once it's saved and loaded" {
-  var first = Plan.new([checkout()])
-  first.stop("button")
-  var layers = load(save(first.layers))
-  var plan = Plan.new(layers)
-  expect plan.layers[0].experiments[0].state == :stopped
-  expect counts(plan) == Map.of_pairs(banner_counts)
-  plan.resume("button")
-  expect counts(plan) == Map.of_pairs(button_counts + banner_counts)
-
-  layers[0].experiments.push(Experiment {
-    name: "price",
-    salt: "price-2027-02",
-    traffic: [span(10, 15)],
-    versions: even("low", "high"),
-  })
-
-  expect Plan.new(layers) fails :overlap(Overlap { first: "button", second: "price", at: 10 })
-}
-
-// The package wrote this before experiments had states.
-const saved_without_states = `{"layers":[{"name":"checkout","salt":"checkout-2027","experiments":[`
-  + `{"name":"button","salt":"button-2027-01","traffic":[{"from":0.00,"to":20.00}],`
-  + `"versions":[{"name":"blue","weight":3},{"name":"green","weight":1}]},`
-  + `{"name":"banner","salt":"banner-2027-01","traffic":[{"from":20.00,"to":50.00}],`
-  + `"versions":[{"name":"text","weight":1},{"name":"photo","weight":1}]}]}]}`
-
-test "layers that were saved without states have every experiment running" {
-  plan = Plan.new(load(saved_without_states))
-  expect plan.layers == [checkout()] and counts(plan) == Map.of_pairs(button_counts + banner_counts)
-}
-
-test "a strict reader refuses a misspelled weight or state" {
-  saved = save([checkout()])
-  (right, wrong) = each(("weight", "wieght"), ("state", "stat"))
-  expect load(saved) == [checkout()]
-  expect load(saved.replace(right, wrong)) fails json.Error { .. }
-}
-
-test "a link is reported only while both experiments run, but their shared salt still is" {
-  filter = Experiment {
-    name: "filter",
-    salt: "button-2027-01",
-    traffic: [span(0, 50)],
-    versions: even("off", "on"),
-  }
-
-  var plan =
-    Plan.new([checkout(), Layer { name: "search", salt: "search-2027", experiments: [filter] }])
-  first = audit.run(plan)
-  expect first.verdict() == :flawed
-  expect first.findings is [:experiment_salt(_), :miscount(link)]
-    and link.topic == :link("button", "filter")
-
-  plan.stop("filter")
-  expect "{audit.run(plan)}" == """
-    flawed, after 10 patterns of 1000000 visitors
-    - these experiments share a salt: button, filter
-    """
-
-  plan.resume("filter")
-  expect audit.run(plan) == first
 }

@@ -1,11 +1,8 @@
 // Pins testers to versions in the sample checkout.
 
-import ./audit
-import ./buckets {
-  Assignment, Experiment, Group, Launch, Layer, Pin, Plan, Room, State, Tie, Version,
-}
+import ./buckets { Assignment, Group, Launch, Layer, Pin, Plan, Room, State, Tie }
 import ./samples {
-  banner_counts, button_counts, button_is, checkout, counts, even, load, save, shown, span,
+  banner_counts, button_counts, button_is, checkout, counts, even, search_with_filter, shown,
   with_draft, with_price,
 }
 
@@ -92,37 +89,12 @@ test "a pin is refused for an unknown experiment, then its state, and then the v
   expect plan.layers == before
 }
 
-test "the last visitor's pin is saved and loaded exactly, and checked" {
-  var first = Plan.new([checkout()])
-  first.pin("button", 18446744073709551615, "green")
-  saved = save(first.layers)
-  plan = Plan.new(load(saved))
-  expect shown(plan, 18446744073709551615) == ["button=green"]
-  expect shown(plan, 18446744073709551614) == []
-
-  written = `{"visitor":"18446744073709551615","version":"green"}`
-  changed = saved.replace(written, written.replace("green", "red"))
-  expect Plan.new(load(changed)) fails :unknown_version("red")
-  doubled = saved.replace(written, "{written},{written}")
-  expect Plan.new(load(doubled)) fails :already_pinned(tie(18446744073709551615, "button"))
-}
-
-test "a visitor may be pinned in each layer, and the audit doesn't notice" {
-  filter = Experiment {
-    name: "filter",
-    salt: "filter-2027-01",
-    traffic: [span(0, 50)],
-    versions: with_draft("off", "on"),
-  }
-
-  var plan =
-    Plan.new([checkout(), Layer { name: "search", salt: "search-2027", experiments: [filter] }])
+test "a visitor may be pinned in each layer" {
+  var plan = Plan.new([checkout(), search_with_filter()])
   expect shown(plan, 7) == ["filter=on"]
-  expect "{audit.run(plan)}" == "fair, after 10 patterns of 1000000 visitors"
   plan.pin("button", 7, "blue")
   plan.pin("filter", 7, "draft")
   expect shown(plan, 7) == ["button=blue", "filter=draft"]
-  expect "{audit.run(plan)}" == "fair, after 10 patterns of 1000000 visitors"
 }
 
 test "a second pin in a layer is refused, even if the first is in a stopped experiment" {
@@ -290,16 +262,4 @@ test "layers are refused for a retired experiment with pins" {
   layers[0].experiments[0].state = :retired
   layers[0].experiments[0].traffic.clear()
   expect Plan.new(layers) fails :retired_with_pins("button")
-}
-
-// The package wrote this before experiments had pins.
-const saved_without_pins = `{"layers":[{"name":"checkout","salt":"checkout-2027","experiments":[`
-  + `{"name":"button","salt":"button-2027-01","traffic":[{"from":0.00,"to":20.00}],`
-  + `"versions":[{"name":"blue","weight":3},{"name":"green","weight":1}],"state":"running"},`
-  + `{"name":"banner","salt":"banner-2027-01","traffic":[{"from":20.00,"to":50.00}],`
-  + `"versions":[{"name":"text","weight":1},{"name":"photo","weight":1}],"state":"running"}]}]}`
-
-test "layers that were saved without pins have none" {
-  plan = Plan.new(load(saved_without_pins))
-  expect plan.layers == [checkout()] and counts(plan) == Map.of_pairs(button_counts + banner_counts)
 }

@@ -82,6 +82,18 @@ pub fn with_price() -> Layer {
   layer
 }
 
+// Returns a layer to go beside the checkout. Visitor 7 gets its filter's "on".
+pub fn search_with_filter() -> Layer {
+  filter = Experiment {
+    name: "filter",
+    salt: "filter-2027-01",
+    traffic: [span(0, 50)],
+    versions: with_draft("off", "on"),
+  }
+
+  Layer { name: "search", salt: "search-2027", experiments: [filter] }
+}
+
 // Tests generate sketches, since a generated Layer would almost always be refused. Each of a
 // layer's pieces follows the one before, and is left vacant if its owner doesn't exist.
 pub data Sketch { salt: Text, experiments: List<ExperimentSketch>, pieces: List<Piece> }

@@ -1,8 +1,86 @@
-// Saves pins as JSON, which other tools may read and write before it's loaded.
+// Saves layers and loads them again. Other tools may read and write them meanwhile, and an older
+// copy of the package may have written them.
 
 import json
-import ./buckets { Pin, Plan }
-import ./samples { Sketch, layers_of, load, save, with_price }
+import ./buckets { Experiment, Overlap, Pin, Plan, Tie }
+import ./samples {
+  Saved, Sketch, banner_counts, button_counts, checkout, counts, even, layers_of, load, save, shop,
+  shown, span, with_price,
+}
+
+test "a widened plan can be saved and loaded" (visitor: u64) {
+  var plan = Plan.new(shop())
+  plan.widen("button", 52.25)
+  loaded = Plan.new(json.decode<Saved>(save(plan.layers)).layers)
+  expect shown(loaded, visitor) == shown(plan, visitor)
+}
+
+test "a stopped experiment is still stopped, and holds its spans, once it's saved and loaded" {
+  var first = Plan.new([checkout()])
+  first.stop("button")
+  var layers = load(save(first.layers))
+  var plan = Plan.new(layers)
+  expect plan.layers[0].experiments[0].state == :stopped
+  expect counts(plan) == Map.of_pairs(banner_counts)
+  plan.resume("button")
+  expect counts(plan) == Map.of_pairs(button_counts + banner_counts)
+
+  layers[0].experiments.push(Experiment {
+    name: "price",
+    salt: "price-2027-02",
+    traffic: [span(10, 15)],
+    versions: even("low", "high"),
+  })
+
+  expect Plan.new(layers) fails :overlap(Overlap { first: "button", second: "price", at: 10 })
+}
+
+test "a strict reader refuses a misspelled weight or state" {
+  saved = save([checkout()])
+  (right, wrong) = each(("weight", "wieght"), ("state", "stat"))
+  expect load(saved) == [checkout()]
+  expect load(saved.replace(right, wrong)) fails json.Error { .. }
+}
+
+// The package wrote this before experiments had states.
+const saved_without_states = `{"layers":[{"name":"checkout","salt":"checkout-2027","experiments":[`
+  + `{"name":"button","salt":"button-2027-01","traffic":[{"from":0.00,"to":20.00}],`
+  + `"versions":[{"name":"blue","weight":3},{"name":"green","weight":1}]},`
+  + `{"name":"banner","salt":"banner-2027-01","traffic":[{"from":20.00,"to":50.00}],`
+  + `"versions":[{"name":"text","weight":1},{"name":"photo","weight":1}]}]}]}`
+
+test "layers that were saved without states have every experiment running" {
+  plan = Plan.new(load(saved_without_states))
+  expect plan.layers == [checkout()] and counts(plan) == Map.of_pairs(button_counts + banner_counts)
+}
+
+// The package wrote this before experiments had pins.
+const saved_without_pins = `{"layers":[{"name":"checkout","salt":"checkout-2027","experiments":[`
+  + `{"name":"button","salt":"button-2027-01","traffic":[{"from":0.00,"to":20.00}],`
+  + `"versions":[{"name":"blue","weight":3},{"name":"green","weight":1}],"state":"running"},`
+  + `{"name":"banner","salt":"banner-2027-01","traffic":[{"from":20.00,"to":50.00}],`
+  + `"versions":[{"name":"text","weight":1},{"name":"photo","weight":1}],"state":"running"}]}]}`
+
+test "layers that were saved without pins have none" {
+  plan = Plan.new(load(saved_without_pins))
+  expect plan.layers == [checkout()] and counts(plan) == Map.of_pairs(button_counts + banner_counts)
+}
+
+test "the last visitor's pin is saved and loaded exactly, and checked" {
+  var first = Plan.new([checkout()])
+  first.pin("button", 18446744073709551615, "green")
+  saved = save(first.layers)
+  plan = Plan.new(load(saved))
+  expect shown(plan, 18446744073709551615) == ["button=green"]
+  expect shown(plan, 18446744073709551614) == []
+
+  written = `{"visitor":"18446744073709551615","version":"green"}`
+  changed = saved.replace(written, written.replace("green", "red"))
+  expect Plan.new(load(changed)) fails :unknown_version("red")
+  last_tie = Tie { visitor: 18446744073709551615, experiment: "button" }
+  doubled = saved.replace(written, "{written},{written}")
+  expect Plan.new(load(doubled)) fails :already_pinned(last_tie)
+}
 
 const tester: u64 = 1234567890123456789
 

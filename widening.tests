@@ -1,9 +1,8 @@
-import json
+// Widens experiments, by calls and by hand.
+
 import ./buckets { Experiment, Layer, Percent, Plan, Span, State, WrongState }
 import ./plain
-import ./samples {
-  Owner, Saved, Sketch, Width, experiment, in_states, layer, layers_of, save, shop, shown,
-}
+import ./samples { Owner, Sketch, Width, experiment, in_states, layer, layers_of, shop, shown }
 
 test "an experiment grows around its neighbors" {
   var plan = Plan.new([layer("page", [experiment("a", 5, 10), experiment("b", 10, 30)])])
@@ -69,11 +68,4 @@ test "widening by hand moves nobody either" (visitor: u64) {
   layers[1].experiments[0].traffic[0].to = 90
   now = shown(Plan.new(layers), visitor)
   expect shown(Plan.new(shop()), visitor).all(group => now.has(group))
-}
-
-test "a widened plan can be saved and loaded" (visitor: u64) {
-  var plan = Plan.new(shop())
-  plan.widen("button", 52.25)
-  loaded = Plan.new(json.decode<Saved>(save(plan.layers)).layers)
-  expect shown(loaded, visitor) == shown(plan, visitor)
 }
