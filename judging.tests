@@ -4,7 +4,6 @@
 import ./audit { Options, Pattern, Topic }
 import ./auditing/surprise { Crossing }
 import ./buckets { Experiment, Layer, Percent, Plan, Version }
-import ./mixer
 import ./samples { Sketch, experiment, layer, layers_of, miscounts, shop, weighted }
 
 data Count { topic: Topic, pattern: Pattern, group: Text, seen: Int, expected: F64, surprise: F64 }
@@ -119,7 +118,7 @@ test "a plan with copied salts gets the findings of a plain audit" {
 }
 
 // With no allowance to spare, chance puts some counts just over the limit and others just under it.
-test "so do fair plans whose counts are near the limit" {
+test "fair plans whose counts are near the limit get the findings of a plain audit" {
   var found = 0
   for round in 0..60 {
     layers = ["a {round}", "b {round}"].map(name => layer(name, [experiment(name, 0, 50)]))
@@ -135,7 +134,7 @@ type FewSketches = [Sketch; 2]
       and sketch.experiments.all(outline => outline.first_weights.size <= 4)
   )
 
-test "so does any plan" (sketches: FewSketches, visitors: u8) {
+test "any plan gets the findings of a plain audit" (sketches: FewSketches, visitors: u8) {
   _ = check_findings(Plan.new(layers_of(sketches)), Options { visitors, false_alarm_one_in: 1 })
 }
 
@@ -187,50 +186,9 @@ test "a plan has a gap for each group and pair that's too small, and no others" 
   check_gaps(Plan.new(layers), each(0, 100, 300, 700, 1500, 3000))
 }
 
-test "so has any plan" (sketches: FewSketches, visitors: u8) {
+test "any plan has a gap for each group and pair that's too small, and no others" (
+  sketches: FewSketches,
+  visitors: u8,
+) {
   check_gaps(Plan.new(shop() + layers_of(sketches)), 10 * u32(visitors))
-}
-
-// Returns the fewest visitors with which the audit says that it can judge all of a plan.
-fn least_without_gaps(plan: Plan) -> u32 {
-  needed = audit.run(plan, Options { visitors: 0 }).gaps[0].visitors_needed
-  visitors = u32(needed.to_int() else panic("it's a whole number"))
-  expect audit.run(plan, Options { visitors: visitors - 1 }).verdict() == :inconclusive
-  expect audit.run(plan, Options { visitors }).verdict() == :fair
-  visitors
-}
-
-test "an audit that leaves no gap notices that the rarest version is never shown" {
-  share: Percent = each(10, 100)
-  weights: List<u32> = each([1, 1], [30, 0, 1], [5, 1, 9])
-  plan = Plan.new([layer("home", [weighted(experiment("a", 0, share), weights)])])
-  rarest = weights.find_last_where(weight => weight == 1) else panic("each has a 1")
-  found = audit.run_with_mixer(
-    plan,
-    Options { visitors: least_without_gaps(plan) },
-    (visitor, key) => {
-      is_robbed = key == mixer.experiment_key("a") and plan.group(0, visitor)?.version == rarest
-      if is_robbed { 0 } else { mixer.mix(visitor, key) }
-    },
-  )
-
-  expect found.findings is [:miscount(finding)] and finding.topic == :split("a")
-}
-
-test "and that two rare groups never meet" {
-  share: Percent = each(30, 100)
-  plan = Plan.new([
-    layer("first", [weighted(experiment("a", 0, share), [4, 1])]),
-    layer("second", [weighted(experiment("b", 0, 40), [2, 1])]),
-  ])
-  found = audit.run_with_mixer(
-    plan,
-    Options { visitors: least_without_gaps(plan) },
-    (visitor, key) => {
-      is_in_both = plan.group(0, visitor)?.version == 1 and plan.group(1, visitor)?.version == 1
-      if is_in_both and key == mixer.experiment_key("b") { 0 } else { mixer.mix(visitor, key) }
-    },
-  )
-
-  expect miscounts(found).any(finding => finding.topic == :link("a", "b"))
 }

@@ -6,7 +6,7 @@ test "hashes don't change from release to release" {
 
 // The claims use the same keys as the code, so only these would notice a salt being trimmed or cut
 // short, or the library changing how it hashes a long one.
-test "nor do the keys of empty, untidy and long salts" {
+test "the keys of empty, untidy and long salts don't change from release to release" {
   expect layer_key("") == 0xd5af_ba13_36a3_be4b and experiment_key("") == 0x5a68_f3b1_643c_966f
   expect layer_key(" Café ") == 0x3a26_5841_492f_e20d
   expect experiment_key(" Café ") == 0xbb64_e8c8_90bf_cd80

@@ -53,13 +53,20 @@ test "two groups that should share 40 visitors, and share none, are linked" (a: 
   expect miscounts(found).any(finding => finding.topic == :link("0", "1"))
 }
 
-// Returns the fewest visitors with which the audit says that it can judge all of the plan.
-fn least_without_gaps(targets: [Target]) -> u32 {
-  whole(audit.run(plan_of(targets), Options { visitors: 0 }).gaps[0].visitors_needed)
+// Returns the fewest visitors with which the audit says that it can judge all of a plan.
+fn least_without_gaps(plan: Plan) -> u32 {
+  needed = audit.run(plan, Options { visitors: 0 }).gaps[0].visitors_needed
+  u32(needed.to_int() else panic("it's a whole number"))
+}
+
+// Expects a plan with no planted fault to pass with so many visitors, and not with one fewer.
+fn check_is_first_fair(plan: Plan, visitors: u32) {
+  expect audit.run(plan, Options { visitors: visitors - 1 }).verdict() == :inconclusive
+  expect audit.run(plan, Options { visitors }).verdict() == :fair
 }
 
 test "an audit that leaves no gap notices that any group is empty" (target: Target) {
-  found = audit_with_nobody_in([target], least_without_gaps([target]))
+  found = audit_with_nobody_in([target], least_without_gaps(plan_of([target])))
   topic: Topic = if target.is_left_out or target.versions == 1 {
     :traffic("0")
   } else {
@@ -69,7 +76,38 @@ test "an audit that leaves no gap notices that any group is empty" (target: Targ
   expect found.gaps == [] and miscounts(found).any(finding => finding.topic == topic)
 }
 
-test "and that any two groups never meet" (a: Target, b: Target) {
-  found = audit_with_nobody_in([a, b], least_without_gaps([a, b]))
+test "an audit that leaves no gap notices that any two groups never meet" (a: Target, b: Target) {
+  found = audit_with_nobody_in([a, b], least_without_gaps(plan_of([a, b])))
   expect found.gaps == [] and miscounts(found).any(finding => finding.topic == :link("0", "1"))
+}
+
+test "an audit that leaves no gap notices that the rarest version is never shown" {
+  share: Percent = each(10, 100)
+  weights: List<u32> = each([1, 1], [30, 0, 1], [5, 1, 9])
+  plan = Plan.new([layer("home", [weighted(experiment("a", 0, share), weights)])])
+  rarest = weights.find_last_where(weight => weight == 1) else panic("each has a 1")
+  visitors = least_without_gaps(plan)
+  check_is_first_fair(plan, visitors)
+  found = audit.run_with_mixer(plan, Options { visitors }, (visitor, key) => {
+    is_robbed = key == mixer.experiment_key("a") and plan.group(0, visitor)?.version == rarest
+    if is_robbed { 0 } else { mixer.mix(visitor, key) }
+  })
+
+  expect found.findings is [:miscount(finding)] and finding.topic == :split("a")
+}
+
+test "an audit that leaves no gap notices that two rare groups never meet" {
+  share: Percent = each(30, 100)
+  plan = Plan.new([
+    layer("first", [weighted(experiment("a", 0, share), [4, 1])]),
+    layer("second", [weighted(experiment("b", 0, 40), [2, 1])]),
+  ])
+  visitors = least_without_gaps(plan)
+  check_is_first_fair(plan, visitors)
+  found = audit.run_with_mixer(plan, Options { visitors }, (visitor, key) => {
+    is_in_both = plan.group(0, visitor)?.version == 1 and plan.group(1, visitor)?.version == 1
+    if is_in_both and key == mixer.experiment_key("b") { 0 } else { mixer.mix(visitor, key) }
+  })
+
+  expect miscounts(found).any(finding => finding.topic == :link("a", "b"))
 }

@@ -44,13 +44,16 @@ test "visitors on each side of a boundary get the plain version's answer" (sketc
   for visitor in borderline_visitors(plan.layers[2]) { expect agrees(plan, visitor) }
 }
 
-test "so do those beside a stopped or retired experiment" (sketch: Sketch, states: [State; 4]) {
+test "visitors beside a stopped or retired experiment get the plain version's answer" (
+  sketch: Sketch,
+  states: [State; 4],
+) {
   layers = layers_of([sketch]) + shop()
   plan = Plan.new(in_states(layers, states))
   for visitor in layers.flat_map(borderline_visitors) { expect agrees(plan, visitor) }
 }
 
-test "so do pinned visitors, and those who share their cells" (
+test "pinned visitors, and those who share their cells, get the plain version's answer" (
   sketch: Sketch,
   states: [State; 4],
   pins: List<(Owner, u64)>,

@@ -62,7 +62,7 @@ test "widening moves nobody who's in any experiment" (sketch: Sketch, steps: Lis
   }
 }
 
-test "widening by hand moves nobody either" (visitor: u64) {
+test "widening by hand moves nobody who's in any experiment" (visitor: u64) {
   var layers = shop()
   layers[0].experiments[0].traffic.insert(0, Span { from: 80, to: 100 })
   layers[1].experiments[0].traffic[0].to = 90

@@ -74,7 +74,7 @@ test "a crossing that's skipped as harmless is under the limit" (
   expect is_never_skipped_wrongly(Crossing { both: a, only_first: b, only_second: c, neither: d })
 }
 
-test "so is one that's near independence, where the bound is tightest" {
+test "a skipped crossing is under the limit even near independence, where the bound is tightest" {
   visitors = each(10, 1000, 1_000_000, 4_000_000_000)
   (first, second) = (visitors / each(2, 5, 300), visitors / each(2, 3, 10_000))
   expected = Int(i128(first) * second / visitors)

@@ -90,13 +90,13 @@ test "any plan's tally matches a plain count" (
   expect matches_plain_count(layers_of(sketches), pattern, visitors, mixer.mix)
 }
 
-test "so does one with more groups than a row has bits" {
+test "a tally with more groups than a row has bits matches a plain count" {
   many = List.filled(each(256, 300), u32(1))
   layers = ["a", "b"].map(name => layer(name, [weighted(experiment(name, 0, 90), many)]))
   expect matches_plain_count(layers + shop(), :sequential, 3000, mixer.mix)
 }
 
-test "so does one whose visitors all land together, over several batches" {
+test "a tally whose visitors all land together, over several batches, matches a plain count" {
   hash: u64 = each(0, u64.max_value() / 5 * 2, u64.max_value() / 5 * 2 + 9, u64.max_value())
   expect matches_plain_count(shop(), :even, 2 * batch_size + 9, (_, _) => hash)
 }
