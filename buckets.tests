@@ -1,5 +1,8 @@
 import ./plain
-import ./samples { Sketch, experiment, layer, layers_of, shop, shown, weighted }
+import ./samples {
+  Sketch, banner_counts, button_counts, counts, experiment, layer, layers_of, shop, shown, weighted,
+  with_price,
+}
 
 // These answers came from a separate program in Python. If one changes, so do users' experiments.
 test "known visitors keep their versions from release to release" {
@@ -46,6 +49,17 @@ test "reordering or removing experiments moves nobody in the others" (visitor: u
   name = each("shipping", "banner")
   (before, after) = (Plan.new(shop()), Plan.new(layers))
   expect after.version(name, visitor) == before.version(name, visitor)
+}
+
+test "other names, and larger weights in the same ratio, move nobody" {
+  long_name = "the colour of the button on the last page ✓"
+  var basket = Layer { ..with_price(), name: "basket" }
+  basket.experiments[0].name = long_name
+  basket.experiments[0].versions[0].weight = 4_294_967_295
+  basket.experiments[0].versions[1].weight = 1_431_655_765
+  plan = Plan.new([basket])
+  expect counts(plan) == Map.of_pairs(button_counts + banner_counts)
+  expect plan.version(long_name, 6) == "green"
 }
 
 test "sequential visitors are divided by traffic and by weight" {

@@ -1,7 +1,7 @@
 // Audits plans in which someone has copied a salt.
 
 import ./audit
-import ./buckets { Experiment, Layer, Percent, Plan, State }
+import ./buckets { Experiment, Layer, Percent, Plan, State, Version }
 import ./mixer
 import ./samples { checkout, even, experiment, span, with_price }
 
@@ -71,6 +71,31 @@ test "a link is reported only while both experiments run, but their shared salt 
 
   plan.resume("filter")
   expect audit.run(plan) == first
+}
+
+fn salted(name: Str, salt: Str, state: State = :running) -> Experiment {
+  Experiment { name, salt, traffic: [], versions: [Version { name: "only" }], state }
+}
+
+test "shared salts are listed in the order of their first use, unless all sharers are retired" {
+  plan = Plan.new([
+    Layer { name: "w", salt: "s2", experiments: [salted("a", "t2"), salted("b", "t1", :retired)] },
+    Layer {
+      name: "x",
+      salt: "s1",
+      experiments: [salted("c", "t3", :retired), salted("d", "t1", :stopped)],
+    },
+    Layer { name: "y", salt: "s1", experiments: [salted("e", "t3", :retired), salted("f", "t2")] },
+    Layer { name: "z", salt: "s2", experiments: [salted("g", "s1"), salted("h", "t2", :retired)] },
+  ])
+
+  expect "{audit.run(plan, audit.Options { visitors: 0 })}" == """
+    flawed, after 10 patterns of 0 visitors
+    - these layers share a salt: w, z
+    - these layers share a salt: x, y
+    - these experiments share a salt: a, f, h
+    - these experiments share a salt: b, d
+    """
 }
 
 // There are few salts, so that they often meet, and layers and experiments draw from the same ones.

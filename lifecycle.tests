@@ -1,7 +1,9 @@
 // Follows two experiments in a checkout through launches, stops, resumptions and retirements.
 
 import ./buckets { Experiment, Group, Launch, Layer, Percent, Plan, Room, Version }
-import ./samples { banner_counts, button_counts, button_is, checkout, counts, even, span }
+import ./samples {
+  banner_counts, button_counts, button_is, checkout, counts, even, font, span, with_price,
+}
 
 fn price(share: Percent) -> Launch {
   Launch { name: "price", salt: "price-2027-02", versions: even("low", "high"), share }
@@ -16,6 +18,21 @@ test "a launch takes the lowest vacant spans, and moves nobody" {
   expect counts(plan) == Map.of_pairs(button_counts + banner_counts + price_counts)
   expect plan.version("price", 2) == "high"
   expect plan.room("checkout") == Room { running: 75, held: 0, vacant: 25 }
+}
+
+test "a launch and then a widening fill the vacant spans between others, from the lowest up" {
+  var layer = with_price()
+  layer.experiments[0].traffic = [span(5, 20)]
+  layer.experiments[1].traffic = [span(30, 45), span(22.5, 25)]
+  var plan = Plan.new([layer])
+  plan.launch("checkout", font(10))
+  expect plan.layers[0].experiments[3].traffic == [span(0, 5), span(20, 22.5), span(25, 27.5)]
+  expect counts(plan).get("serif") == 486 and counts(plan).get("sans") == 511
+
+  plan.widen("price", 3.01)
+  expect plan.layers[0].experiments[2].traffic == [span(27.5, 30), span(45, 45.51)]
+  expect counts(plan).get("low") == 158 and counts(plan).get("high") == 133
+  expect plan.room("checkout") == Room { running: 45.51, held: 0, vacant: 54.49 }
 }
 
 test "a launch may have no traffic, even in a full layer" {

@@ -2,8 +2,8 @@
 
 import ./buckets { Assignment, Group, Launch, Layer, Pin, Plan, Room, State, Tie }
 import ./samples {
-  banner_counts, button_counts, button_is, checkout, counts, even, search_with_filter, shown,
-  with_draft, with_price,
+  banner_counts, button_counts, button_is, checkout, counts, even, font, search_with_filter,
+  search_with_ranking, shown, with_draft, with_price,
 }
 
 fn with_pins(button: [Pin], banner: [Pin] = []) -> List<Layer> {
@@ -95,6 +95,17 @@ test "a visitor may be pinned in each layer" {
   plan.pin("button", 7, "blue")
   plan.pin("filter", 7, "draft")
   expect shown(plan, 7) == ["button=blue", "filter=draft"]
+}
+
+test "a pin in a later layer is still shown after a launch in an earlier one" {
+  var plan = Plan.new([with_price(), search_with_ranking()])
+  expect counts(plan).get("old") == 2011 and counts(plan).get("new") == 2002
+  plan.pin("ranking", 7, "new")
+  plan.launch("checkout", font(50))
+  expect shown(plan, 7) == ["font=serif", "ranking=new"]
+  expect shown(plan, 2) == ["font=sans", "ranking=old"]
+  added: List<(Text, Int)> = [("serif", 2489), ("sans", 2504), ("old", 2011), ("new", 2003)]
+  expect counts(plan) == Map.of_pairs(button_counts + banner_counts + added)
 }
 
 test "a second pin in a layer is refused, even if the first is in a stopped experiment" {

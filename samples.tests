@@ -1,9 +1,10 @@
 // What the test files share: short ways to write plans, some sample plans, and ways to read their
 // answers. It has no tests of its own.
 
+import bytes { Bytes }
 import json { Json }
 import ./auditing/report { Miscount, Report }
-import ./buckets { Experiment, Layer, Percent, Plan, Span, State, Version, WrongState }
+import ./buckets { Experiment, Launch, Layer, Percent, Plan, Span, State, Version, WrongState }
 
 pub fn span(from: Percent, to: Percent) -> Span { Span { from, to } }
 pub fn even(a: Str, b: Str) -> List<Version> { [Version { name: a }, Version { name: b }] }
@@ -94,6 +95,22 @@ pub fn search_with_filter() -> Layer {
   Layer { name: "search", salt: "search-2027", experiments: [filter] }
 }
 
+// Returns another, whose ranking has 2,011 visitors in "old" and 2,002 in "new".
+pub fn search_with_ranking() -> Layer {
+  ranking = Experiment {
+    name: "ranking",
+    salt: "ranking-2027-01",
+    traffic: [span(0, 40)],
+    versions: even("old", "new"),
+  }
+
+  Layer { name: "search", salt: "search-2027", experiments: [ranking] }
+}
+
+pub fn font(share: Percent) -> Launch {
+  Launch { name: "font", salt: "font-2027-03", versions: even("serif", "sans"), share }
+}
+
 // Tests generate sketches, since a generated Layer would almost always be refused. Each of a
 // layer's pieces follows the one before, and is left vacant if its owner doesn't exist.
 pub data Sketch { salt: Text, experiments: List<ExperimentSketch>, pieces: List<Piece> }
@@ -146,7 +163,7 @@ pub fn miscounts(found: Report) -> List<Miscount> {
 
 pub data Saved { layers: List<Layer> }
 
-pub Saved is Json
+pub Saved is Json, Bytes
 
 pub fn save(layers: [Layer]) -> Text { json.encode(Saved { layers }) }
 pub fn load(saved: Str) -> List<Layer> { json.decode_strict<Saved>(saved).layers }

@@ -1,11 +1,13 @@
 // Saves layers and loads them again. Other tools may read and write them meanwhile, and an older
 // copy of the package may have written them.
 
+import bytes
+import codec
 import json
 import ./buckets { Experiment, Overlap, Pin, Plan, Tie }
 import ./samples {
-  Saved, Sketch, banner_counts, button_counts, checkout, counts, even, layers_of, load, save, shop,
-  shown, span, with_price,
+  Saved, Sketch, banner_counts, button_counts, checkout, counts, even, layers_of, load, save,
+  search_with_ranking, shop, shown, span, with_price,
 }
 
 test "a widened plan can be saved and loaded" (visitor: u64) {
@@ -80,6 +82,48 @@ test "the last visitor's pin is saved and loaded exactly, and checked" {
   last_tie = Tie { visitor: 18446744073709551615, experiment: "button" }
   doubled = saved.replace(written, "{written},{written}")
   expect Plan.new(load(doubled)) fails :already_pinned(last_tie)
+}
+
+test "a visitor's pins in two layers are loaded, and retiring one experiment leaves the other's" {
+  var first = Plan.new([with_price(), search_with_ranking()])
+  first.pin("ranking", 6, "new")
+  first.pin("price", 6, "draft")
+  expect shown(first, 6) == ["price=draft", "ranking=new"]
+
+  first.stop("price")
+  var plan = Plan.new(load(save(first.layers)))
+  expect shown(plan, 6) == ["ranking=new"]
+  plan.retire("price")
+  expect shown(plan, 6) == ["button=green", "ranking=new"]
+  expect plan.layers[1].experiments[0].pins == [Pin { visitor: 6, version: "new" }]
+}
+
+// Users have layers in these two forms, so they mustn't change.
+const stopped_as_json = `{"layers":[{"name":"checkout","salt":"checkout-2027","experiments":[`
+  + `{"name":"button","salt":"button-2027-01","traffic":[{"from":0.00,"to":20.00}],`
+  + `"versions":[{"name":"blue","weight":3},{"name":"green","weight":1}],"state":"stopped",`
+  + `"pins":[{"visitor":"18446744073709551615","version":"green"}]}]}]}`
+
+const stopped_as_hex = "81e81ea103df303f788fb548636865636b6f7574a106df304433c74a1a988fb5f8d74662"
+  + "7574746f6ea102610ab81519d00700c0ac9da202df3019ce44626c75650345677265656e"
+  + "014e627574746f6e2d323032372d3031618271bae6e81fffffffffffffffff4567726565"
+  + "6e4d636865636b6f75742d32303237"
+
+test "a stopped experiment with a pin is saved as just this JSON and these bytes, and both load" {
+  var button_alone = checkout()
+  button_alone.experiments.truncate(1)
+  var first = Plan.new([button_alone])
+  first.pin("button", 18446744073709551615, "green")
+  first.stop("button")
+  expect save(first.layers) == stopped_as_json
+  expect codec.hex(bytes.encode(Saved { layers: first.layers })) == stopped_as_hex
+
+  written = codec.from_hex(stopped_as_hex) else panic("it's hexadecimal")
+  decoded = bytes.try_decode<Saved>(written) else panic("saved bytes can be read")
+  var plan = Plan.new(each(load(stopped_as_json), decoded.layers))
+  plan.resume("button")
+  expect shown(plan, 18446744073709551615) == ["button=green"]
+  expect shown(plan, 18446744073709551614) == []
 }
 
 const tester: u64 = 1234567890123456789

@@ -2,7 +2,10 @@
 
 import ./buckets { Experiment, Layer, Percent, Plan, Span, State, WrongState }
 import ./plain
-import ./samples { Owner, Sketch, Width, experiment, in_states, layer, layers_of, shop, shown }
+import ./samples {
+  Owner, Sketch, Width, counts, experiment, in_states, layer, layers_of, shop, shown, span,
+  with_price,
+}
 
 test "an experiment grows around its neighbors" {
   var plan = Plan.new([layer("page", [experiment("a", 5, 10), experiment("b", 10, 30)])])
@@ -10,6 +13,19 @@ test "an experiment grows around its neighbors" {
   expect plan.layers[0].experiments[0].traffic
     == [Span { from: 5, to: 10 }, Span { from: 0, to: 5 }, Span { from: 30, to: 45 }]
   expect plan.layers[0].experiments[1] == experiment("b", 10, 30)
+}
+
+test "widening by one slot adds a span of its own, and just the visitors who are there" {
+  var narrow = with_price()
+  narrow.experiments[0].traffic = [span(0, 15.85)]
+  var plan = Plan.new([narrow])
+  expect shown(plan, 3) == ["button=blue"] and shown(plan, 6) == []
+  expect counts(plan).get("blue") == 1175 and counts(plan).get("green") == 358
+
+  plan.widen("button", 15.86)
+  expect plan.layers[0].experiments[0].traffic == [span(0, 15.85), span(15.85, 15.86)]
+  expect shown(plan, 6) == ["button=green"]
+  expect counts(plan).get("blue") == 1175 and counts(plan).get("green") == 359
 }
 
 test "an experiment can stay as it is, or take all that's left" {
