@@ -4,7 +4,7 @@ pub module
 
 import xxh
 import ./layout {
-  Place, are_named_apart, has_experiment, has_layer, has_name, has_salt, is_in_state, has_pin,
+  Location, are_named_apart, has_experiment, has_layer, has_name, has_salt, is_in_state, has_pin,
   is_pinned, only_pin_changed, only_state_changed,
 }
 import ./mixer
@@ -89,12 +89,12 @@ pub inline fn Plan.version(self, experiment: Str, visitor: u64) -> Str? fails Re
 
   proof names_are_found(@shortcuts, @layers, experiment)
   address = @address(experiment)
-  proof layout.name_is_unique(@layers, @shortcuts.place(address))
+  proof layout.name_is_unique(@layers, @shortcuts.location(address))
   proof versions_are_right(@shortcuts, @layers, experiment, address, visitor)
   match @shortcuts.version(address, visitor) {
     :outside => none
     :inside(name) => name
-    :unsure => @exact_version(@shortcuts.place(address), visitor)
+    :unsure => @exact_version(@shortcuts.location(address), visitor)
   }
 }
 
@@ -255,21 +255,21 @@ pub fn Plan.widen(edit self, experiment: Str, share: Percent) fails Refusal {
     every i, layer in @layers { layer.is_widened((old @layers)[i], experiment, share) }
   }
 
-  place = @running_place(experiment)
-  var layer = copy @layers[place.layer]  // The plan is only changed once nothing can fail.
-  edit widened = layer.experiments[place.experiment]
+  location = @running_location(experiment)
+  var layer = copy @layers[location.layer]  // The plan is only changed once nothing can fail.
+  edit widened = layer.experiments[location.experiment]
   if share < widened.share() { fail :narrowed(experiment) }
 
-  spans = @vacant_spans(place.layer, share - widened.share())
+  spans = @vacant_spans(location.layer, share - widened.share())
   widened.traffic.extend(spans)
-  spec slots = @routers[place.layer].slots
+  spec slots = @routers[location.layer].slots
 
   // The layer has the room, so its running experiments alone have too.
-  prove @layers[place.layer].slots_in(:running) <= @layers[place.layer].slots()
-  proof vacant_spans_fit(slots, @layers[place.layer], layer, place.experiment, spans)
-  @routers[place.layer] = Router.new(layer)
-  @shortcuts.update_traffic(place.layer, layer)
-  @layers[place.layer] = layer
+  prove @layers[location.layer].slots_in(:running) <= @layers[location.layer].slots()
+  proof vacant_spans_fit(slots, @layers[location.layer], layer, location.experiment, spans)
+  @routers[location.layer] = Router.new(layer)
+  @shortcuts.update_traffic(location.layer, layer)
+  @layers[location.layer] = layer
 }
 
 // Takes an experiment away from its visitors, and holds its spans so that they enter no other in
@@ -349,21 +349,21 @@ pub fn Plan.pin(edit self, experiment: Str, visitor: u64, version: Str) fails Re
     only_pin_changed(@layers, old @layers, experiment, visitor, version)
   }
 
-  place = @running_place(experiment)
-  var layer = copy @layers[place.layer]
-  edit changed = layer.experiments[place.experiment]
+  location = @running_location(experiment)
+  var layer = copy @layers[location.layer]
+  edit changed = layer.experiments[location.experiment]
   if not changed.versions.any(tried => tried.name == version) { fail :unknown_version(version) }
   if changed.pins.find_where(pin => pin.visitor == visitor) is some(at) {
     changed.pins[at].version = version
   } else {
-    @check_unpinned(place.layer, visitor)
+    @check_unpinned(location.layer, visitor)
     changed.pins.push(Pin { visitor, version })
   }
 
-  proof pins.one_changes(@layers[place.layer], layer, place.experiment, visitor, version)
-  @routers[place.layer] = Router.new(layer)
-  @shortcuts.update_traffic(place.layer, layer)
-  @layers[place.layer] = layer
+  proof pins.one_changes(@layers[location.layer], layer, location.experiment, visitor, version)
+  @routers[location.layer] = Router.new(layer)
+  @shortcuts.update_traffic(location.layer, layer)
+  @layers[location.layer] = layer
 }
 
 // Removes a visitor's pin from a running or stopped experiment. They may have none there. A refusal
@@ -390,10 +390,10 @@ pub fn Plan.unpin(edit self, experiment: Str, visitor: u64) fails Refusal {
   }
 
   proof names_are_found(@shortcuts, @layers, experiment)
-  place = @shortcuts.place(@address(experiment))
-  proof layout.name_is_unique(@layers, place)
-  var layer = copy @layers[place.layer]
-  edit changed = layer.experiments[place.experiment]
+  location = @shortcuts.location(@address(experiment))
+  proof layout.name_is_unique(@layers, location)
+  var layer = copy @layers[location.layer]
+  edit changed = layer.experiments[location.experiment]
   if changed.state == :retired {
     fail :wrong_state(WrongState { experiment, state: :retired })
   }
@@ -401,10 +401,10 @@ pub fn Plan.unpin(edit self, experiment: Str, visitor: u64) fails Refusal {
   at = changed.pins.find_where(pin => pin.visitor == visitor) else return
   _ = changed.pins.remove(at)
 
-  proof pins.one_changes(@layers[place.layer], layer, place.experiment, visitor, none)
-  @routers[place.layer] = Router.new(layer)
-  @shortcuts.update_traffic(place.layer, layer)
-  @layers[place.layer] = layer
+  proof pins.one_changes(@layers[location.layer], layer, location.experiment, visitor, none)
+  @routers[location.layer] = Router.new(layer)
+  @shortcuts.update_traffic(location.layer, layer)
+  @layers[location.layer] = layer
 }
 
 // Returns how much of a layer is running, held by stopped experiments, and vacant.
@@ -468,13 +468,13 @@ fn Plan.check_unpinned(self, layer: Int, visitor: u64) fails Refusal {
   fail :already_pinned(Tie { visitor, experiment })
 }
 
-fn Plan.running_place(self, experiment: Str) -> Place fails Refusal {
+fn Plan.running_location(self, experiment: Str) -> Location fails Refusal {
   claim if not has_experiment(@layers, experiment) { fails :unknown_experiment(experiment) }
   claim every i, layer in @layers {
     every j, asked in layer.experiments {
       if asked.name == experiment {
         if asked.state == :running {
-          succeeds and result == Place { layer: i, experiment: j }
+          succeeds and result == Location { layer: i, experiment: j }
         } else {
           fails :wrong_state(WrongState { experiment, state: asked.state })
         }
@@ -483,11 +483,11 @@ fn Plan.running_place(self, experiment: Str) -> Place fails Refusal {
   }
 
   proof names_are_found(@shortcuts, @layers, experiment)
-  place = @shortcuts.place(@address(experiment))
-  proof layout.name_is_unique(@layers, place)
-  state = @layers[place.layer].experiments[place.experiment].state
+  location = @shortcuts.location(@address(experiment))
+  proof layout.name_is_unique(@layers, location)
+  state = @layers[location.layer].experiments[location.experiment].state
   if state != :running { fail :wrong_state(WrongState { experiment, state }) }
-  place
+  location
 }
 
 fn Plan.layer_position(self, name: Str) -> Int fails Refusal {
@@ -520,10 +520,10 @@ fn Plan.change_state(edit self, experiment: Str, state: State) fails Refusal {
   claim if succeeds { only_state_changed(@layers, old @layers, experiment, state) }
 
   proof names_are_found(@shortcuts, @layers, experiment)
-  place = @shortcuts.place(@address(experiment))
-  proof layout.name_is_unique(@layers, place)
-  var layer = copy @layers[place.layer]
-  edit changed = layer.experiments[place.experiment]
+  location = @shortcuts.location(@address(experiment))
+  proof layout.name_is_unique(@layers, location)
+  var layer = copy @layers[location.layer]
+  edit changed = layer.experiments[location.experiment]
   if not can_become(changed.state, state) {
     fail :wrong_state(WrongState { experiment, state: changed.state })
   }
@@ -535,9 +535,9 @@ fn Plan.change_state(edit self, experiment: Str, state: State) fails Refusal {
     changed.pins.clear()
   }
 
-  @routers[place.layer] = Router.new(layer)
-  @shortcuts.update_traffic(place.layer, layer)
-  @layers[place.layer] = layer
+  @routers[location.layer] = Router.new(layer)
+  @shortcuts.update_traffic(location.layer, layer)
+  @layers[location.layer] = layer
 }
 
 table can_become(from: State, to: State) -> Bool {
@@ -560,22 +560,22 @@ fn Plan.exact_group(self, layer: Int, visitor: u64) -> Group? {
   @routers[layer].group(visitor, mixer.mix)
 }
 
-fn Plan.exact_version(self, place: Place, visitor: u64) -> Str? {
-  require 0 <= place.layer < @layers.size
-  require 0 <= place.experiment < @layers[place.layer].experiments.size
+fn Plan.exact_version(self, location: Location, visitor: u64) -> Str? {
+  require 0 <= location.layer < @layers.size
+  require 0 <= location.experiment < @layers[location.layer].experiments.size
   claim result == version_for(
-    @layers[place.layer],
-    @layers[place.layer].experiments[place.experiment],
+    @layers[location.layer],
+    @layers[location.layer].experiments[location.experiment],
     visitor,
   )
 
   claim product.count() <= 6
 
-  found = @exact_group(place.layer, visitor)
-  proof router.version_follows_group(@layers[place.layer], place.experiment, visitor, found)
+  found = @exact_group(location.layer, visitor)
+  proof router.version_follows_group(@layers[location.layer], location.experiment, visitor, found)
   group = try found
-  if group.experiment != place.experiment { return none }
-  @assignment(place.layer, group).version
+  if group.experiment != location.experiment { return none }
+  @assignment(location.layer, group).version
 }
 
 fn Plan.exact_assignment(self, layer: Int, visitor: u64) -> Assignment? {

@@ -1,6 +1,6 @@
 // What a plan is made from, and the reasons that one may be refused.
 
-// A share of a layer's visitors, or a position among them, in steps of 0.01%.
+// A share of a layer's visitors, or a place among them, in steps of 0.01%.
 pub type Percent = Decimal(2)
 
 // The part of a layer that starts at `from` and ends just before `to`.
@@ -69,8 +69,8 @@ internal fn Launch.experiment(self) -> Experiment {
 // Experiments that exclude each other. The salt decides where in the layer each visitor falls.
 pub data Layer { name: Text, salt: Text, experiments: List<Experiment> }
 
-// The position of a layer in a plan, and of an experiment in that layer.
-pub data Place { layer: Int, experiment: Int }
+// Where an experiment is: the position of its layer in the plan, and its own in that layer.
+pub data Location { layer: Int, experiment: Int }
 
 // The names of an experiment that a visitor is in, and of the version to show them.
 pub data Assignment { experiment: Str, version: Str }
@@ -152,7 +152,7 @@ pub Refusal is Shown {
   }
 }
 
-// Whether an experiment's traffic includes a position, which is counted in steps of 0.01%.
+// Whether an experiment's traffic includes a slot.
 pub spec fn Experiment.covers(self, slot: Int) -> Bool {
   any span in @traffic { span.from.units <= slot < span.to.units }
 }
@@ -409,14 +409,14 @@ pub spec fn Layer.has_changed_pin(
     }
 }
 
-pub proof fn name_is_unique(layers: [Layer], place: Place) {
-  require are_named_apart(layers), 0 <= place.layer < layers.size
-  require 0 <= place.experiment < layers[place.layer].experiments.size
+pub proof fn name_is_unique(layers: [Layer], location: Location) {
+  require are_named_apart(layers), 0 <= location.layer < layers.size
+  require 0 <= location.experiment < layers[location.layer].experiments.size
 
-  spec name = layers[place.layer].experiments[place.experiment].name
+  spec name = layers[location.layer].experiments[location.experiment].name
   claim every i, layer in layers {
     every j, experiment in layer.experiments {
-      experiment.name != name or (i == place.layer and j == place.experiment)
+      experiment.name != name or (i == location.layer and j == location.experiment)
     }
   }
 }

@@ -8,7 +8,7 @@ import ./auditing/patterns { Pattern }
 import ./auditing/tally { Tally, overlap_is_counted, size_is_counted }
 import ./buckets { Assignment, Group, Launch, Percent, Plan }
 import ./layout {
-  Experiment, Layer, Pin, Place, State, has_experiment, has_pin, have_sound_pins, is_pinned,
+  Experiment, Layer, Pin, Location, State, has_experiment, has_pin, have_sound_pins, is_pinned,
   only_pin_changed, only_state_changed, pinned_version,
 }
 import ./mixer
@@ -36,9 +36,9 @@ pub proof fn one_group_in_a_layer(plan: Plan, layer: Int, visitor: u64, a: Group
 // each.
 pub proof fn widening_keeps_versions(
   before: Plan,
-  from: Place,
+  from: Location,
   after: Plan,
-  to: Place,
+  to: Location,
   visitor: u64,
   version: Int,
 ) {
@@ -70,8 +70,8 @@ pub fn widen_moves_nobody(
   before = plan.group(layer, visitor) else return true
   spec old_plan = plan
   plan.widen(name, share) catch _ {}
-  place = Place { layer, experiment: before.experiment }
-  proof widening_keeps_versions(old_plan, place, plan, place, visitor, before.version)
+  location = Location { layer, experiment: before.experiment }
+  proof widening_keeps_versions(old_plan, location, plan, location, visitor, before.version)
   plan.group(layer, visitor) == before
 }
 
@@ -123,7 +123,13 @@ pub proof fn one_version_in_a_layer(plan: Plan, position: Int, a: Int, b: Int, v
 
 // However else two plans differ, a visitor sees the same version of an experiment that has lost
 // none of its traffic, unless they've gained a pin.
-pub proof fn widening_keeps_names(before: Plan, from: Place, after: Plan, to: Place, visitor: u64) {
+pub proof fn widening_keeps_names(
+  before: Plan,
+  from: Location,
+  after: Plan,
+  to: Location,
+  visitor: u64,
+) {
   require 0 <= from.layer < before.layers.size, 0 <= to.layer < after.layers.size
 
   spec old_layer = before.layers[from.layer]
@@ -195,33 +201,35 @@ pub fn widen_keeps_what_was_shown(
 }
 
 // Nobody is shown an experiment that's stopped or retired.
-pub proof fn only_running_is_shown(plan: Plan, place: Place, visitor: u64) {
-  require has_place(plan.layers, place)
+pub proof fn only_running_is_shown(plan: Plan, location: Location, visitor: u64) {
+  require has_location(plan.layers, location)
 
-  spec idle = plan.layers[place.layer].experiments[place.experiment]
+  spec idle = plan.layers[location.layer].experiments[location.experiment]
 
   require idle.state != :running
 
   claim plan.version(idle.name, visitor) is none
-  claim plan.group(place.layer, visitor)?.experiment != place.experiment
+  claim plan.group(location.layer, visitor)?.experiment != location.experiment
 }
 
 // A stopped experiment's visitors enter nothing in its layer. They're those whom it pins, and those
 // in its spans whom no other pins.
-pub proof fn held_visitors_enter_nothing(plan: Plan, place: Place, visitor: u64) {
-  require has_place(plan.layers, place)
+pub proof fn held_visitors_enter_nothing(plan: Plan, location: Location, visitor: u64) {
+  require has_location(plan.layers, location)
 
-  spec layer = plan.layers[place.layer]
-  spec stopped = layer.experiments[place.experiment]
+  spec layer = plan.layers[location.layer]
+  spec stopped = layer.experiments[location.experiment]
 
   require stopped.state == :stopped
   require owns(layer, stopped, visitor)
 
-  claim plan.group(place.layer, visitor) is none
+  claim plan.group(location.layer, visitor) is none
   claim every other in layer.experiments { plan.version(other.name, visitor) is none }
 
   prove every i, other in layer.experiments { version_for(layer, other, visitor) is none } by {
-    if i != place.experiment { router.is_in_no_other(layer, place.experiment, i, visitor) }
+    if i != location.experiment {
+      router.is_in_no_other(layer, location.experiment, i, visitor)
+    }
   }
 }
 
@@ -241,18 +249,18 @@ pub type Call =
 pub fn calls_move_nobody_else(
   edit plan: Plan,
   call: Call,
-  place: Place,
+  location: Location,
   visitor: u64,
 ) -> ProofOnly<Bool> {
-  proved require has_place(plan.layers, place)
+  proved require has_location(plan.layers, location)
   claim result
 
   spec before = plan
-  spec name = before.layers[place.layer].experiments[place.experiment].name
-  make(edit plan, call, proof_only(place), visitor)
-  spec may_move =
-    call.names(name) or call.repins(before.layers[place.layer], plan.layers[place.layer], visitor)
-  proof if not may_move { versions_follow_pins(before, plan, place, visitor) }
+  spec name = before.layers[location.layer].experiments[location.experiment].name
+  make(edit plan, call, proof_only(location), visitor)
+  spec may_move = call.names(name)
+    or call.repins(before.layers[location.layer], plan.layers[location.layer], visitor)
+  proof if not may_move { versions_follow_pins(before, plan, location, visitor) }
   proof_only(may_move or plan.version(name, visitor) == before.version(name, visitor))
 }
 
@@ -263,14 +271,14 @@ pub fn calls_move_nobody_else(
 pub fn resuming_restores_visitors(
   edit plan: Plan,
   name: Str,
-  place: Place,
+  location: Location,
   meanwhile: [Call],
   visitor: u64,
 ) -> ProofOnly<Bool> {
-  proved require has_place(plan.layers, place)
+  proved require has_location(plan.layers, location)
 
-  spec layer = (old plan).layers[place.layer]
-  spec paused = layer.experiments[place.experiment]
+  spec layer = (old plan).layers[location.layer]
+  spec paused = layer.experiments[location.experiment]
 
   proved require paused.name == name and paused.state == :running
   proved require every call in meanwhile { not call.names(name) or call is :unpin(_, _) }
@@ -282,30 +290,30 @@ pub fn resuming_restores_visitors(
   spec var is_repinned = false
   for call in meanwhile {
     // The stopped experiment stays where it is, and as it is but for the pins that it loses.
-    invariant has_place(plan.layers, place) and plan.layers[place.layer].salt == layer.salt
+    invariant has_location(plan.layers, location) and plan.layers[location.layer].salt == layer.salt
     invariant only_pins_differ(
       Experiment { ..paused, state: :stopped },
-      plan.layers[place.layer].experiments[place.experiment],
+      plan.layers[location.layer].experiments[location.experiment],
     )
     invariant is_repinned
-      or pinned_version(plan.layers[place.layer].experiments[place.experiment].pins, visitor)
+      or pinned_version(plan.layers[location.layer].experiments[location.experiment].pins, visitor)
         == pinned_version(paused.pins, visitor)
-    invariant is_repinned or is_pinned_alike(layer, plan.layers[place.layer], visitor)
+    invariant is_repinned or is_pinned_alike(layer, plan.layers[location.layer], visitor)
 
-    spec before = plan.layers[place.layer]
-    make(edit plan, call, proof_only(place), visitor)
-    spec is_repinned = is_repinned or call.repins(before, plan.layers[place.layer], visitor)
+    spec before = plan.layers[location.layer]
+    make(edit plan, call, proof_only(location), visitor)
+    spec is_repinned = is_repinned or call.repins(before, plan.layers[location.layer], visitor)
   }
 
-  spec while_stopped = plan.group(place.layer, visitor)
+  spec while_stopped = plan.group(location.layer, visitor)
   spec stopped = plan
   proof if not is_repinned and shown is not none {
-    held_visitors_enter_nothing(stopped, place, visitor)
+    held_visitors_enter_nothing(stopped, location, visitor)
   }
 
   plan.resume(name)
-  proof states_keep_pins(stopped.layers, plan.layers, name, :running, place, visitor)
-  proof if not is_repinned { versions_follow_pins(old plan, plan, place, visitor) }
+  proof states_keep_pins(stopped.layers, plan.layers, name, :running, location, visitor)
+  proof if not is_repinned { versions_follow_pins(old plan, plan, location, visitor) }
   proof_only(
     is_repinned
       or (plan.version(name, visitor) == shown and (shown is none or while_stopped is none))
@@ -313,15 +321,15 @@ pub fn resuming_restores_visitors(
 }
 
 // Any experiment can be ended, whoever it pins and whatever the others have taken.
-pub fn any_experiment_can_end(edit plan: Plan, name: Str, place: Place) {
-  proved require has_place(plan.layers, place)
+pub fn any_experiment_can_end(edit plan: Plan, name: Str, location: Location) {
+  proved require has_location(plan.layers, location)
 
-  spec ending = (old plan).layers[place.layer].experiments[place.experiment]
+  spec ending = (old plan).layers[location.layer].experiments[location.experiment]
 
   proved require ending.name == name and ending.state != :retired
 
-  claim succeeds and has_place(plan.layers, place)
-  claim plan.layers[place.layer].experiments[place.experiment]
+  claim succeeds and has_location(plan.layers, location)
+  claim plan.layers[location.layer].experiments[location.experiment]
     == Experiment { ..ending, state: :retired, traffic: [], pins: [] }
 
   plan.stop(name)
@@ -329,23 +337,23 @@ pub fn any_experiment_can_end(edit plan: Plan, name: Str, place: Place) {
 }
 
 // A running experiment shows each pinned visitor their version, whatever its spans and weights.
-pub proof fn pins_are_shown(plan: Plan, place: Place, pin: Pin) {
-  require has_place(plan.layers, place)
+pub proof fn pins_are_shown(plan: Plan, location: Location, pin: Pin) {
+  require has_location(plan.layers, location)
 
-  spec layer = plan.layers[place.layer]
-  spec pinner = layer.experiments[place.experiment]
+  spec layer = plan.layers[location.layer]
+  spec pinner = layer.experiments[location.experiment]
 
   require pinner.state == :running, pinner.pins.has(pin)
 
   claim plan.version(pinner.name, pin.visitor) == pin.version
-  claim plan.group(place.layer, pin.visitor) is some(group)
-    and group.experiment == place.experiment
+  claim plan.group(location.layer, pin.visitor) is some(group)
+    and group.experiment == location.experiment
     and pinner.versions[group.version].name == pin.version
 
   prove pinner.has_version(pin.version)
   if pinner.versions.find_where(tried => tried.name == pin.version) is some(version) {
-    found = Group { experiment: place.experiment, version }
-    router.version_follows_group(layer, place.experiment, pin.visitor, found)
+    found = Group { experiment: location.experiment, version }
+    router.version_follows_group(layer, location.experiment, pin.visitor, found)
   }
 }
 
@@ -353,23 +361,23 @@ pub proof fn pins_are_shown(plan: Plan, place: Place, pin: Pin) {
 pub fn pins_last(
   edit plan: Plan,
   name: Str,
-  place: Place,
+  location: Location,
   pin: Pin,
   widened: Str,
   share: Percent,
 ) -> ProofOnly<Bool> {
-  proved require has_place(plan.layers, place)
-  proved require plan.layers[place.layer].experiments[place.experiment].name == name
+  proved require has_location(plan.layers, location)
+  proved require plan.layers[location.layer].experiments[location.experiment].name == name
   claim result
 
   plan.pin(name, pin.visitor, pin.version) catch _ { return proof_only(true) }
   spec pinned = plan
-  proof pins_are_shown(pinned, place, pin)
+  proof pins_are_shown(pinned, location, pin)
   plan.widen(widened, share) catch _ {}
   spec wide = plan
-  proof pins_are_shown(wide, place, pin)
-  make(edit plan, :save_and_load, proof_only(place), pin.visitor)
-  proof pins_are_shown(plan, place, pin)
+  proof pins_are_shown(wide, location, pin)
+  make(edit plan, :save_and_load, proof_only(location), pin.visitor)
+  proof pins_are_shown(plan, location, pin)
   proof_only(
     pinned.version(name, pin.visitor) == pin.version
       and wide.version(name, pin.visitor) == pin.version
@@ -378,32 +386,37 @@ pub fn pins_last(
 }
 
 // No pin is ever stuck, whatever state its experiment and the others are in.
-pub fn any_pin_can_be_removed(edit plan: Plan, name: Str, place: Place, tester: u64) {
-  proved require has_place(plan.layers, place)
+pub fn any_pin_can_be_removed(edit plan: Plan, name: Str, location: Location, tester: u64) {
+  proved require has_location(plan.layers, location)
 
-  spec pinner = (old plan).layers[place.layer].experiments[place.experiment]
+  spec pinner = (old plan).layers[location.layer].experiments[location.experiment]
 
   proved require pinner.name == name and has_pin(pinner.pins, tester)
 
-  claim succeeds and has_place(plan.layers, place)
-  claim not is_pinned(plan.layers[place.layer].experiments, tester)
+  claim succeeds and has_location(plan.layers, location)
+  claim not is_pinned(plan.layers[location.layer].experiments, tester)
 
   plan.unpin(name, tester)
   proof last_pin_goes(
-    (old plan).layers[place.layer],
-    plan.layers[place.layer],
+    (old plan).layers[location.layer],
+    plan.layers[location.layer],
     name,
     tester,
-    place.experiment,
+    location.experiment,
   )
 }
 
 // A visitor who has no pin in a layer can preview any version of any experiment that runs there.
-pub fn anyone_can_preview(edit plan: Plan, name: Str, place: Place, pin: Pin) -> ProofOnly<Bool> {
-  proved require has_place(plan.layers, place)
+pub fn anyone_can_preview(
+  edit plan: Plan,
+  name: Str,
+  location: Location,
+  pin: Pin,
+) -> ProofOnly<Bool> {
+  proved require has_location(plan.layers, location)
 
-  spec layer = (old plan).layers[place.layer]
-  spec asked = layer.experiments[place.experiment]
+  spec layer = (old plan).layers[location.layer]
+  spec asked = layer.experiments[location.experiment]
 
   proved require asked.name == name and asked.state == :running and asked.has_version(pin.version)
   proved require not is_pinned(layer.experiments, pin.visitor)
@@ -411,7 +424,7 @@ pub fn anyone_can_preview(edit plan: Plan, name: Str, place: Place, pin: Pin) ->
   claim succeeds and result
 
   plan.pin(name, pin.visitor, pin.version)
-  proof pins_are_shown(plan, place, pin)
+  proof pins_are_shown(plan, location, pin)
   proof_only(plan.version(name, pin.visitor) == pin.version)
 }
 
@@ -454,11 +467,11 @@ pub fn pins_move_nobody_else(
 data Saved is Json { layers: List<Layer> }
 
 // Makes a call, which may be refused. `other` is where any one experiment is.
-fn make(edit plan: Plan, call: Call, other: ProofOnly<Place>, visitor: u64) {
-  proved require has_place(plan.layers, other)
+fn make(edit plan: Plan, call: Call, other: ProofOnly<Location>, visitor: u64) {
+  proved require has_location(plan.layers, other)
 
   spec layer = (old plan).layers[other.layer]
-  claim has_place(plan.layers, other) and plan.layers[other.layer].salt == layer.salt
+  claim has_location(plan.layers, other) and plan.layers[other.layer].salt == layer.salt
   claim call.names(layer.experiments[other.experiment].name)
     or plan.layers[other.layer].experiments[other.experiment] == layer.experiments[other.experiment]
   claim call.may_repin(visitor) or is_pinned_alike(layer, plan.layers[other.layer], visitor)
@@ -529,8 +542,9 @@ spec fn only_pins_differ(before: Experiment, after: Experiment) -> Bool {
   after == Experiment { ..before, pins: after.pins }
 }
 
-spec fn has_place(layers: [Layer], place: Place) -> Bool {
-  0 <= place.layer < layers.size and 0 <= place.experiment < layers[place.layer].experiments.size
+spec fn has_location(layers: [Layer], location: Location) -> Bool {
+  0 <= location.layer < layers.size
+    and 0 <= location.experiment < layers[location.layer].experiments.size
 }
 
 // The audit's count for a group is the number of its made-up visitors whom the plan puts there.
@@ -547,7 +561,7 @@ pub fn audit_counts_real_groups(
   counted = Tally.new(plan, pattern, count, mixer.mix)
   proof size_is_counted(counted, plan.layers, pattern.first(count), layer, group)
   proof members_are_real(plan, layer, group)
-  counted.size(Place { layer, experiment: group.experiment }, group.version)
+  counted.size(Location { layer, experiment: group.experiment }, group.version)
 }
 
 // So is its count for two groups in different layers.
@@ -573,9 +587,9 @@ pub fn audit_counts_real_overlaps(
     members_are_real(plan, b_layer, b)
   }
 
-  a_place = Place { layer: a_layer, experiment: a.experiment }
-  b_place = Place { layer: b_layer, experiment: b.experiment }
-  counted.overlap(a_place, a.version, b_place, b.version)
+  a_location = Location { layer: a_layer, experiment: a.experiment }
+  b_location = Location { layer: b_layer, experiment: b.experiment }
+  counted.overlap(a_location, a.version, b_location, b.version)
 }
 
 proof fn members_are_real(plan: Plan, layer: Int, group: Group) {

@@ -72,6 +72,7 @@ pub spec fn owns(layer: Layer, experiment: Experiment, visitor: u64) -> Bool {
     or (not is_pinned(layer.experiments, visitor) and experiment.covers(place_in(layer, visitor)))
 }
 
+// A visitor's place in a layer is the slot that they draw there.
 pub spec fn place_in(layer: Layer, visitor: u64) -> Int {
   draw(visitor, mixer.layer_key(layer.salt), slot_count)
 }

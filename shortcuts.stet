@@ -8,7 +8,7 @@
 part proofs/shortcuts
 
 import ./directory { Directory }
-import ./layout { Assignment, Experiment, Layer, Pin, Place, Span, has_experiment, is_pinned }
+import ./layout { Assignment, Experiment, Layer, Pin, Location, Span, has_experiment, is_pinned }
 import ./mixer { Stirred }
 import ./product
 import ./router { Group, assignment_for, belongs, draw, draws, version_for }
@@ -52,7 +52,7 @@ pub type Lane {
 // that a cell can name are listed, so looking one up also tests whether its cell is sure.
 pub type Route {
   key: Stirred,
-  place: Place,
+  location: Location,
   name: Text,
   version_names: List<Text>,
   pub readonly versions: [u8; route_cells],
@@ -84,7 +84,7 @@ pub fn Shortcuts.new(layers: [Layer]) -> Shortcuts {
 
       address = Address { key: lanes[position].key, lane: position, route: routes.size }
       addresses.push((experiment.name[..], address))
-      routes.push(Route.new(experiment, Place { layer: position, experiment: index }))
+      routes.push(Route.new(experiment, Location { layer: position, experiment: index }))
     }
   }
 
@@ -105,7 +105,7 @@ pub fn Shortcuts.update_traffic(edit self, position: Int, layer: Layer) {
   @lanes[position] = Lane.new(layer, position, @lanes[position].first_route)
 }
 
-// What the tables say about a visitor's place in a layer, or in one experiment.
+// What the tables say about a visitor, in a layer or in one experiment.
 pub type Answer<T> = outside | inside(T) | unsure
 
 pub inline fn Shortcuts.group(self, layer: Int, visitor: u64) -> Answer<Group> {
@@ -115,12 +115,12 @@ pub inline fn Shortcuts.group(self, layer: Int, visitor: u64) -> Answer<Group> {
   route = @marked_routes().get(mark) else return :unsure
   version = route.version(stirred)
   if version == unsure_version { return :unsure }
-  :inside(Group { experiment: route.place.experiment, version })
+  :inside(Group { experiment: route.location.experiment, version })
 }
 
 pub inline fn Shortcuts.find(self, experiment: Str) -> Address? { @addresses.get(experiment) }
 
-pub fn Shortcuts.place(self, address: Address) -> Place { @routes[address.route].place }
+pub fn Shortcuts.location(self, address: Address) -> Location { @routes[address.route].location }
 
 // Answers with the name of a visitor's version of one experiment.
 pub inline fn Shortcuts.version(self, address: Address, visitor: u64) -> Answer<Str> {
@@ -172,7 +172,7 @@ pub inline fn Shortcuts.assignment(self, mark: Mark, visitor: Stirred) -> Assign
 
 // Returns the layer that a mark came from, in the bank that begins at layer `start`.
 pub inline fn Shortcuts.layer(self, mark: Mark, start: Size) -> Int {
-  @marked_routes().get(mark)?.place.layer else start + (mark - unsure)
+  @marked_routes().get(mark)?.location.layer else start + (mark - unsure)
 }
 
 // The routes that a mark can name. In a plan with more, the cells of the rest are unsure.
@@ -230,8 +230,8 @@ inline fn lane_cell(visitor: Stirred, key: Stirred) -> Int {
   Int(mixer.top_bits(visitor, key, lane_bits))
 }
 
-fn Route.new(experiment: Experiment, place: Place) -> Route {
-  claim result.describes(experiment) and result.place == place
+fn Route.new(experiment: Experiment, location: Location) -> Route {
+  claim result.describes(experiment) and result.location == location
 
   total = experiment.versions.sum(version => Int(version.weight))
   named = experiment.versions.first_items(unsure_version)
@@ -247,7 +247,7 @@ fn Route.new(experiment: Experiment, place: Place) -> Route {
 
   Route {
     key: mixer.stir(mixer.experiment_key(experiment.salt)),
-    place,
+    location,
     name: experiment.name,
     version_names: named.map(version => version.name),
     versions,
@@ -326,8 +326,8 @@ spec fn routes_before(lanes: [Lane], layers: [Layer], layer: Int) -> Int {
 
 spec fn has_routes(routes: [Route], first: Int, layer: Int, experiments: [Experiment]) -> Bool {
   0 <= first <= routes.size - experiments.size and every index, experiment in experiments {
-    routes[first + index].place.layer == layer
-      and routes[first + index].place.experiment == index
+    routes[first + index].location.layer == layer
+      and routes[first + index].location.experiment == index
       and routes[first + index].describes(experiment)
   }
 }

@@ -1,13 +1,13 @@
 // Compares a tally with what its plan asked for.
 
-import ../layout { Experiment, Layer, Place }
+import ../layout { Experiment, Layer, Location }
 import ../slots { slot_count }
 import ./patterns { Pattern }
 import ./report { Evidence, Finding, Gap, Miscount, Topic }
 import ./surprise
 import ./tally { Tally }
 
-type Subject { place: Place, experiment: read Experiment }
+type Subject { location: Location, experiment: read Experiment }
 
 // The `size` visitors who got any of an experiment's versions in `from..to`.
 type Cohort { subject: Subject, label: Text, from: Size, to: Size, size: Size }
@@ -41,7 +41,7 @@ pub fn Checker.check(edit self, layers: [Layer], tally: Tally) {
     @check_traffic(tally, subject)
     @check_split(tally, subject)
     for at, earlier in subjects[..position] {
-      if earlier.place.layer == subject.place.layer { continue }
+      if earlier.location.layer == subject.location.layer { continue }
       for a in cohorts[at] {
         for b in cohorts[position] { @check_link(tally, a, b, harmless) }
       }
@@ -85,7 +85,7 @@ pub fn Checker.gaps(self, layers: [Layer], visitors: u32) -> List<Gap> {
 
     for a, earlier in running[..b] {
       share = smallest[a] * smallest[b]
-      if earlier.place.layer != subject.place.layer and share < least_share {
+      if earlier.location.layer != subject.location.layer and share < least_share {
         topic = Topic.link(earlier.experiment.name, name)
         gaps.push(Gap { topic, visitors_needed: (enough / share).ceil() })
       }
@@ -117,7 +117,7 @@ fn Checker.check_split(edit self, tally: Tally, subject: Subject) {
   experiment = subject.experiment
   (entered, total) = (entrants(tally, subject), total_weight(experiment))
   for index, version in experiment.versions {
-    seen = tally.size(subject.place, index)
+    seen = tally.size(subject.location, index)
     level = surprise.of_count(seen, entered, version.weight, total)
     if level > @limit {
       expected = F64(entered) * F64(version.weight) / F64(total)
@@ -139,7 +139,7 @@ fn Checker.check_link(edit self, tally: Tally, a: Cohort, b: Cohort, harmless: F
   var seen = 0
   for a_version in a.from..a.to {
     for b_version in b.from..b.to {
-      seen += tally.overlap(a.subject.place, a_version, b.subject.place, b_version)
+      seen += tally.overlap(a.subject.location, a_version, b.subject.location, b_version)
     }
   }
 
@@ -172,7 +172,7 @@ fn subjects_of(layers: [Layer]) -> List<Subject> {
   var subjects = List<Subject>()
   for layer, contents in layers {
     for index, experiment in contents.experiments {
-      subjects.push(Subject { place: Place { layer, experiment: index }, experiment })
+      subjects.push(Subject { location: Location { layer, experiment: index }, experiment })
     }
   }
 
@@ -185,7 +185,7 @@ fn cohorts_of(tally: Tally, subject: Subject) -> List<Cohort> {
   (name, versions) = (subject.experiment.name[..], subject.experiment.versions[..])
   var cohorts = List<Cohort>()
   for index, version in versions {
-    (label, size) = ("{name}={version.name}", tally.size(subject.place, index))
+    (label, size) = ("{name}={version.name}", tally.size(subject.location, index))
     cohorts.push(Cohort { subject, label, from: index, to: index + 1, size })
   }
 
@@ -197,7 +197,7 @@ fn cohorts_of(tally: Tally, subject: Subject) -> List<Cohort> {
 fn entrants(tally: Tally, subject: Subject) -> Size {
   var entered = 0
   for version in 0..subject.experiment.versions.size {
-    entered += tally.size(subject.place, version)
+    entered += tally.size(subject.location, version)
   }
 
   entered

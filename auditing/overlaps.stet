@@ -257,13 +257,13 @@ simd fn add_rows(edit cells: [u16], rows: [Row], members: [Member]) {
       eight_more(rows, members, 8 * eighth, column)
     }
 
-    for place in 3..8 {
+    for power in 3..8 {
       invariant every column in 0..panel_size {
-        value_of(digits, column) + worth(place, bit_of(carry, column))
+        value_of(digits, column) + worth(power, bit_of(carry, column))
           == column_sum(rows, members[..8 * eighth + 8], column)
       }
 
-      carry = add_two(edit digits[place], carry, [0; 64])
+      carry = add_two(edit digits[power], carry, [0; 64])
     }
   }
 
@@ -285,19 +285,19 @@ inline fn read_sums(digits: [Row; 8], bit: Int) -> [u8; 64] {
 
   mask = u8(1) << bit
   var sums = [u8(0); 64]
-  for place in 0..8 {
+  for power in 0..8 {
     invariant every k, sum in sums {
-      sum == value_below(digits, 64 * bit + k, place) and sum < worth(place, 1)
+      sum == value_below(digits, 64 * bit + k, power) and sum < worth(power, 1)
     }
 
     spec before = sums
     for k in 0..64 {
       invariant every i, sum in sums {
-        sum == before[i] + if i < k { worth(place, bit_of(digits[place], 64 * bit + i)) } else { 0 }
+        sum == before[i] + if i < k { worth(power, bit_of(digits[power], 64 * bit + i)) } else { 0 }
       }
 
-      proof mask_reads_bit(digits[place], bit, k)
-      sums[k] = if digits[place][k] & mask != 0 { sums[k] | (u8(1) << place) } else { sums[k] }
+      proof mask_reads_bit(digits[power], bit, k)
+      sums[k] = if digits[power][k] & mask != 0 { sums[k] | (u8(1) << power) } else { sums[k] }
     }
   }
 

@@ -3,7 +3,7 @@
 part proofs/tally
 
 import ../buckets { Plan }
-import ../layout { Layer, Place }
+import ../layout { Layer, Location }
 import ../router { Group }
 import ./numbering {
   first_group, group_count, has_group, in_both, is_member, is_own_mixer, layers_are_in_order,
@@ -136,17 +136,19 @@ inline fn Tally.add_layer(
 }
 
 // Returns how many visitors got one version of an experiment.
-pub fn Tally.size(self, place: Place, version: Int) -> Size { @sizes[@group(place, version)] }
+pub fn Tally.size(self, location: Location, version: Int) -> Size {
+  @sizes[@group(location, version)]
+}
 
 // Returns how many visitors got both of two versions.
-pub fn Tally.overlap(self, a: Place, a_version: Int, b: Place, b_version: Int) -> Size {
+pub fn Tally.overlap(self, a: Location, a_version: Int, b: Location, b_version: Int) -> Size {
   require a.layer < b.layer
 
   @overlaps.get(@group(b, b_version), @group(a, a_version))
 }
 
-fn Tally.group(self, place: Place, version: Int) -> Int {
-  @first_groups[place.layer][place.experiment] + version
+fn Tally.group(self, location: Location, version: Int) -> Int {
+  @first_groups[location.layer][location.experiment] + version
 }
 
 fn Tally.empty(layers: [Layer], pattern: Pattern, visitors: u32) -> Tally {

@@ -11,7 +11,7 @@ test "a tally agrees with asking the plan about each visitor" {
     for index, tested in contents.experiments {
       for position, version in tested.versions {
         members = members(plan, visitors, tested.name, version.name)
-        expect tally.size(Place { layer: at, experiment: index }, position) == members.size
+        expect tally.size(Location { layer: at, experiment: index }, position) == members.size
       }
     }
   }
@@ -20,7 +20,7 @@ test "a tally agrees with asking the plan about each visitor" {
 test "overlaps agree with asking the plan about each visitor" {
   plan = Plan.new(shop())
   tally = Tally.new(plan, :round, 5000, mixer.mix)
-  (shipping, banner) = (Place { layer: 0, experiment: 1 }, Place { layer: 1, experiment: 0 })
+  (shipping, banner) = (Location { layer: 0, experiment: 1 }, Location { layer: 1, experiment: 0 })
   for a, a_name in ["v0", "v1", "v2"] {
     for b, b_name in ["old", "new"] {
       in_a = members(plan, 5000, "shipping", a_name)
@@ -63,10 +63,10 @@ fn matches_plain_count(
   tally = Tally.new(Plan.new(layers), pattern, visitors, mix)
   keys = all_keys(layers)
   keys.all(b => {
-    b_place = Place { layer: b.0, experiment: b.1 }
-    tally.size(b_place, b.2) == (pairs.get((b, b)) else 0) and keys.all(a => {
-      a_place = Place { layer: a.0, experiment: a.1 }
-      a.0 >= b.0 or tally.overlap(a_place, a.2, b_place, b.2) == (pairs.get((a, b)) else 0)
+    b_location = Location { layer: b.0, experiment: b.1 }
+    tally.size(b_location, b.2) == (pairs.get((b, b)) else 0) and keys.all(a => {
+      a_location = Location { layer: a.0, experiment: a.1 }
+      a.0 >= b.0 or tally.overlap(a_location, a.2, b_location, b.2) == (pairs.get((a, b)) else 0)
     })
   })
 }
@@ -104,7 +104,7 @@ test "a tally whose visitors all land together, over several batches, matches a 
 test "an overlap may outgrow its cell" {
   visitors: u32 = each(65_535, 65_536, 140_000)
   tally = Tally.new(Plan.new(shop()), :sequential, visitors, (_, _) => 0)
-  (button, banner) = (Place { layer: 0, experiment: 0 }, Place { layer: 1, experiment: 0 })
+  (button, banner) = (Location { layer: 0, experiment: 0 }, Location { layer: 1, experiment: 0 })
   expect tally.overlap(button, 0, banner, 0) == visitors
     and tally.overlap(button, 1, banner, 0) == 0
 }
@@ -115,7 +115,7 @@ test "a tally counts the experiments that a mark can't name" {
   plan = Plan.new([layer("crowd", crowd)])
   tally = Tally.new(plan, :round, 100, mixer.mix)
   for version, name in ["old", "new"] {
-    expect tally.size(Place { layer: 0, experiment: 65_510 }, version)
+    expect tally.size(Location { layer: 0, experiment: 65_510 }, version)
       == members(plan, 100, "late", name).size
   }
 }

@@ -7,13 +7,13 @@ proof fn states_keep_pins(
   after: [Layer],
   name: Str,
   state: State,
-  place: Place,
+  location: Location,
   visitor: u64,
 ) {
-  require has_place(before, place), only_state_changed(after, before, name, state)
+  require has_location(before, location), only_state_changed(after, before, name, state)
   require state != :retired
 
-  claim is_pinned_alike(before[place.layer], after[place.layer], visitor)
+  claim is_pinned_alike(before[location.layer], after[location.layer], visitor)
 }
 
 proof fn others_stay_pinned(
@@ -44,21 +44,22 @@ proof fn last_pin_goes(before: Layer, after: Layer, name: Str, tester: u64, inde
   claim not is_pinned(after.experiments, tester)
 }
 
-proof fn versions_follow_pins(before: Plan, after: Plan, place: Place, visitor: u64) {
-  require has_place(before.layers, place), has_place(after.layers, place)
+proof fn versions_follow_pins(before: Plan, after: Plan, location: Location, visitor: u64) {
+  require has_location(before.layers, location), has_location(after.layers, location)
 
-  spec layer = before.layers[place.layer]
-  spec asked = layer.experiments[place.experiment]
-  spec now = after.layers[place.layer].experiments[place.experiment]
+  spec layer = before.layers[location.layer]
+  spec asked = layer.experiments[location.experiment]
+  spec now = after.layers[location.layer].experiments[location.experiment]
 
-  require after.layers[place.layer].salt == layer.salt and only_pins_differ(asked, now)
+  require after.layers[location.layer].salt == layer.salt and only_pins_differ(asked, now)
   require pinned_version(now.pins, visitor) == pinned_version(asked.pins, visitor)
-  require is_pinned_alike(layer, after.layers[place.layer], visitor)
+  require is_pinned_alike(layer, after.layers[location.layer], visitor)
 
   claim after.version(asked.name, visitor) == before.version(asked.name, visitor)
 
   prove has_pin(now.pins, visitor) == has_pin(asked.pins, visitor)
-  prove version_for(after.layers[place.layer], now, visitor) == version_for(layer, asked, visitor)
+  prove version_for(after.layers[location.layer], now, visitor)
+    == version_for(layer, asked, visitor)
 }
 
 spec fn gives_the_same(before: Layer, after: Layer, visitor: u64) -> Bool {

@@ -128,9 +128,9 @@ pub proof fn names_are_found(shortcuts: Shortcuts, layers: [Layer], name: Str) {
   require shortcuts.describes(layers)
   claim (shortcuts.find(name) is not none) == has_experiment(layers, name)
   claim if shortcuts.find(name) is some(address) {
-    place = shortcuts.place(address)
-    layers.get(place.layer) is some(layer)
-      and layer.experiments.get(place.experiment) is some(experiment)
+    location = shortcuts.location(address)
+    layers.get(location.layer) is some(layer)
+      and layer.experiments.get(location.experiment) is some(experiment)
       and experiment.name == name
   }
 }
@@ -145,9 +145,12 @@ pub proof fn versions_are_right(
   require shortcuts.describes(layers), shortcuts.find(name) == address
   require every layer in layers { layer.is_sound() }
 
-  spec place = shortcuts.place(address)
-  spec expected =
-    version_for(layers[place.layer], layers[place.layer].experiments[place.experiment], visitor)
+  spec location = shortcuts.location(address)
+  spec expected = version_for(
+    layers[location.layer],
+    layers[location.layer].experiments[location.experiment],
+    visitor,
+  )
   claim match shortcuts.version(address, visitor) {
     :outside => expected is none
     :inside(version) => expected == version
@@ -158,19 +161,19 @@ pub proof fn versions_are_right(
   prove is_address(address, name, shortcuts.lanes, layers)
   lane = shortcuts.lanes[address.lane]
   layer = layers[address.lane]
-  prove place.layer == address.lane and place.experiment == address.route - lane.first_route
+  prove location.layer == address.lane and location.experiment == address.route - lane.first_route
   mark = lane.mark(mixer.stir(visitor))
   if mark == vacant {
-    router.version_follows_group(layer, place.experiment, visitor, none)
+    router.version_follows_group(layer, location.experiment, visitor, none)
   } else if mark < unsure {
     slot = draw(visitor, mixer.layer_key(layer.salt), slot_count)
     mixer.top_bits_match(visitor, mixer.layer_key(layer.salt), lane_bits)
     prove layer.experiments[mark - lane.first_route].covers(slot)
     prove not is_pinned(layer.experiments, visitor)
     if mark != address.route {
-      router.is_in_no_other(layer, mark - lane.first_route, place.experiment, visitor)
+      router.is_in_no_other(layer, mark - lane.first_route, location.experiment, visitor)
     } else if shortcuts.group(address.lane, visitor) is :inside(group) {
-      router.version_follows_group(layer, place.experiment, visitor, group)
+      router.version_follows_group(layer, location.experiment, visitor, group)
     }
   }
 }

@@ -45,11 +45,11 @@ spec fn value_below(digits: [Row; 8], column: Int, end: Int) -> Int {
     + (if end > 7 { 128 * bit_of(digits[7], column) } else { 0 })
 }
 
-// What a binary digit is worth in a place.
-spec fn worth(place: Int, digit: Int) -> Int {
-  require 0 <= place <= 8
+// What a binary digit is worth at a power of two.
+spec fn worth(power: Int, digit: Int) -> Int {
+  require 0 <= power <= 8
 
-  if digit == 0 { 0 } else { [1, 2, 4, 8, 16, 32, 64, 128, 256][place] }
+  if digit == 0 { 0 } else { [1, 2, 4, 8, 16, 32, 64, 128, 256][power] }
 }
 
 spec fn adds_up(digit: u8, a: u8, b: u8, sum: u8, carry: u8) -> Bool {

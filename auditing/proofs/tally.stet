@@ -12,7 +12,7 @@ pub proof fn size_is_counted(
   require tally.counts(layers, visitors), has_group(layers, layer, group)
 
   spec number = number_of(layers, layer, group)
-  claim tally.size(Place { layer, experiment: group.experiment }, group.version)
+  claim tally.size(Location { layer, experiment: group.experiment }, group.version)
     == in_both(layers, visitors, number, number)
 }
 
@@ -30,9 +30,9 @@ pub proof fn overlap_is_counted(
     has_group(layers, b_layer, b),
     a_layer < b_layer
   claim tally.overlap(
-    Place { layer: a_layer, experiment: a.experiment },
+    Location { layer: a_layer, experiment: a.experiment },
     a.version,
-    Place { layer: b_layer, experiment: b.experiment },
+    Location { layer: b_layer, experiment: b.experiment },
     b.version,
   ) == in_both(layers, visitors, number_of(layers, b_layer, b), number_of(layers, a_layer, a))
 
