@@ -15,28 +15,29 @@ pub type Router {
   key: u64,
   pub readonly slots: SlotTable,
   pub readonly pins: PinTable,
-  routes: List<Route>,
+  pickers: List<Picker>,
 }
 
-type Route { key: u64, split: Split, is_running: Bool }
+// What it takes to pick a visitor's version of one experiment.
+type Picker { key: u64, split: Split, is_running: Bool }
 
 pub fn Router.new(layer: Layer) -> Router fails Refusal {
   claim succeeds == layer.is_sound()
   claim if succeeds { result.describes(layer) }
 
   slots = SlotTable.new(layer)
-  var routes = List<Route>()
+  var pickers = List<Picker>()
   for position, experiment in layer.experiments {
-    invariant routes.size == position
+    invariant pickers.size == position
 
-    routes.push(Route {
+    pickers.push(Picker {
       key: mixer.experiment_key(experiment.salt),
       split: Split.new(experiment),
       is_running: experiment.state == :running,
     })
   }
 
-  Router { key: mixer.layer_key(layer.salt), slots, pins: PinTable.new(layer), routes }
+  Router { key: mixer.layer_key(layer.salt), slots, pins: PinTable.new(layer), pickers }
 }
 
 // One hash decides the experiment, and a second decides the version. The second doesn't depend on
@@ -44,10 +45,10 @@ pub fn Router.new(layer: Layer) -> Router fails Refusal {
 pub inline fn Router.group(self, visitor: u64, mix: pure fn(u64, u64) -> u64) -> Group? {
   pinned = @pins.group(visitor)
   experiment = try (pinned?.experiment else @place_owner(visitor, mix))
-  route = @routes[experiment]
-  if not route.is_running { return none }
+  picker = @pickers[experiment]
+  if not picker.is_running { return none }
   if pinned is not none { return pinned }
-  Group { experiment, version: route.split.version(mix(visitor, route.key)) }
+  Group { experiment, version: picker.split.version(mix(visitor, picker.key)) }
 }
 
 // Returns the experiment whose spans include a visitor's place, whatever its state and their pins.
@@ -133,11 +134,11 @@ pub spec fn Router.describes(self, layer: Layer) -> Bool {
   @key == mixer.layer_key(layer.salt)
     and @slots.describes(layer)
     and @pins.describes(layer)
-    and @routes.size == layer.experiments.size
-    and every i, route in @routes { route.describes(layer.experiments[i]) }
+    and @pickers.size == layer.experiments.size
+    and every i, picker in @pickers { picker.describes(layer.experiments[i]) }
 }
 
-spec fn Route.describes(self, experiment: Experiment) -> Bool {
+spec fn Picker.describes(self, experiment: Experiment) -> Bool {
   @key == mixer.experiment_key(experiment.salt)
     and @split.describes(experiment)
     and @is_running == (experiment.state == :running)

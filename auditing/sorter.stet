@@ -16,7 +16,7 @@ pub type Sorter {
   // turned out to be in none, and is left empty.
   pub members: List<List<Member>>,
   layer_keys: List<u64>,
-  routes: List<Route>,
+  destinations: List<Destination>,
   // Scratch space: each visitor's cell in the lane, those who may be in the layer, and their
   // groups.
   cells: List<u16>,
@@ -24,33 +24,42 @@ pub type Sorter {
   groups: List<u32>,
 }
 
-// An experiment's key, and the position of its first version among its layer's groups.
-type Route { key: u64, first_group: Size }
+// An experiment's key, and the position of its first version among its layer's groups. There's one
+// for each of the shortcuts' routes, with the same number.
+type Destination { key: u64, first_group: Size }
 
 type Entrant { member: Member, mark: Mark }
 
 pub fn Sorter.new(plan: Plan) -> Sorter {
   claim result.suits(plan.layers) and result.is_empty()
 
-  var routes = List<Route>(), most_groups = 0
+  var destinations = List<Destination>(), most_groups = 0
   for position, layer in plan.layers {
-    invariant routes.size == route_count(plan.layers[..position])
+    invariant destinations.size == experiment_count(plan.layers[..position])
 
     invariant every done in plan.layers[..position] { group_count(done.experiments) <= most_groups }
 
     var groups = 0
     for index, experiment in layer.experiments {
-      invariant routes.size == route_count(plan.layers[..position]) + index
+      invariant destinations.size == experiment_count(plan.layers[..position]) + index
       invariant groups == group_count(layer.experiments[..index])
       invariant every i in 0..position {
-        has_routes(routes, route_count(plan.layers[..i]), plan.layers[i].experiments)
+        has_destinations(
+          destinations,
+          experiment_count(plan.layers[..i]),
+          plan.layers[i].experiments,
+        )
       }
 
       invariant every i in 0..index {
-        routes[routes.size - index + i].describes(layer.experiments, i)
+        destinations[destinations.size - index + i].describes(layer.experiments, i)
       }
 
-      routes.push(Route { key: mixer.experiment_key(experiment.salt), first_group: groups })
+      destinations.push(Destination {
+        key: mixer.experiment_key(experiment.salt),
+        first_group: groups,
+      })
+
       groups += experiment.versions.size
     }
 
@@ -60,7 +69,7 @@ pub fn Sorter.new(plan: Plan) -> Sorter {
   Sorter {
     members: List.filled(most_groups + 1, []),
     layer_keys: plan.layers.map(layer => mixer.layer_key(layer.salt)),
-    routes,
+    destinations,
     cells: List.filled(batch_size, 0),
     entrants: List.filled(batch_size, Entrant { member: 0, mark: vacant }),
     groups: List.filled(batch_size, 0),
@@ -119,7 +128,7 @@ pub simd fn Sorter.sort(
   }
 
   tables = plan.shortcuts.marked_routes()
-  (routes, outside) = (@routes[..tables.size], @members.size - 1)
+  (destinations, outside) = (@destinations[..tables.size], @members.size - 1)
   edit groups = @groups[..count]
   for i, entrant in entrants[..count] {
     invariant if is_own_mixer(mix) and was_ready {
@@ -128,12 +137,13 @@ pub simd fn Sorter.sort(
 
     visitor = visitors[entrant.member]
     proof cells_are_right(plan.shortcuts, plan.layers, layer, visitor)
-    if routes.get(entrant.mark) is some(route) {
-      version = tables[entrant.mark].versions[Int(mix(visitor, route.key) >> (64 - route_bits))]
-      groups[i] = u32(route.first_group + version)
+    if destinations.get(entrant.mark) is some(destination) {
+      version =
+        tables[entrant.mark].versions[Int(mix(visitor, destination.key) >> (64 - route_bits))]
+      groups[i] = u32(destination.first_group + version)
       proof if is_own_mixer(mix) and was_ready and version != unsure_version {
         index = entrant.mark - lane.first_route
-        prove route.describes(plan.layers[layer].experiments, index)
+        prove destination.describes(plan.layers[layer].experiments, index)
         number_follows_group(plan.layers[layer], visitor, Group { experiment: index, version })
       }
 
@@ -148,7 +158,7 @@ pub simd fn Sorter.sort(
     }
 
     groups[i] = u32(match found {
-      some(group) => @routes[lane.first_route + group.experiment].first_group + group.version
+      some(group) => @destinations[lane.first_route + group.experiment].first_group + group.version
       none => outside
     })
   }
@@ -169,7 +179,7 @@ pub spec fn Sorter.suits(self, layers: [Layer]) -> Bool {
   @layer_keys.size == layers.size and every i, layer in layers {
     @layer_keys[i] == mixer.layer_key(layer.salt)
       and group_count(layer.experiments) < @members.size
-      and has_routes(@routes, route_count(layers[..i]), layer.experiments)
+      and has_destinations(@destinations, experiment_count(layers[..i]), layer.experiments)
   }
 }
 
@@ -210,14 +220,19 @@ spec fn is_filed(number: Int, group: Int, outside: Int) -> Bool {
   if number == -1 { group == outside } else { group == number and group < outside }
 }
 
-spec fn route_count(layers: [Layer]) -> Int { layers.sum(layer => layer.experiments.size) }
+spec fn experiment_count(layers: [Layer]) -> Int { layers.sum(layer => layer.experiments.size) }
 
-spec fn has_routes(routes: [Route], first: Int, experiments: [Experiment]) -> Bool {
-  0 <= first <= routes.size - experiments.size
-    and every index in 0..experiments.size { routes[first + index].describes(experiments, index) }
+spec fn has_destinations(
+  destinations: [Destination],
+  first: Int,
+  experiments: [Experiment],
+) -> Bool {
+  0 <= first <= destinations.size - experiments.size and every index in 0..experiments.size {
+    destinations[first + index].describes(experiments, index)
+  }
 }
 
-spec fn Route.describes(self, experiments: [Experiment], index: Int) -> Bool {
+spec fn Destination.describes(self, experiments: [Experiment], index: Int) -> Bool {
   0 <= index < experiments.size
     and @key == mixer.experiment_key(experiments[index].salt)
     and @first_group == group_count(experiments[..index])
