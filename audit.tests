@@ -51,9 +51,9 @@ test "a mixer that's only bad for patterned numbers is reported" {
   expect miscounts(found)[0].evidence.pattern is :high_half | :reversed
 }
 
-test "paused experiments, unused versions and empty plans are fair" {
-  paused = [experiment("a", 0, 0), weighted(experiment("b", 0, 100), [0, 1])]
-  layers: List<Layer> = each([], [layer("home", [])], [layer("home", paused)])
+test "experiments at 0%, unused versions and empty plans are fair" {
+  unused = [experiment("a", 0, 0), weighted(experiment("b", 0, 100), [0, 1])]
+  layers: List<Layer> = each([], [layer("home", [])], [layer("home", unused)])
   expect run(Plan.new(layers), quick).verdict() == :fair
 }
 

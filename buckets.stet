@@ -12,8 +12,8 @@ import ./pins
 import ./product
 import ./router { Router, assignments_for, version_for }
 import ./shortcuts {
-  Address, Shortcuts, answers_are_right, bank_size, marks_are_right, names_are_found, vacant,
-  vacant_marks_are_right, versions_are_right,
+  Address, Shortcuts, answers_are_right, bank_size, closed, closed_marks_are_right, marks_are_right,
+  names_are_found, versions_are_right,
 }
 import ./slots { vacant_spans_fit }
 
@@ -107,7 +107,7 @@ pub fn Plan.assign(self, visitor: u64) -> List<Assignment> {
   claim never panics
 
   stirred = mixer.stir(visitor)
-  var assignments = List<Assignment>(), marks = [vacant; bank_size]
+  var assignments = List<Assignment>(), marks = [closed; bank_size]
 
   // This size doesn't depend on the hashes, so the allocation needn't wait for them.
   assignments.reserve_exact(min(@layers.size, bank_size))
@@ -119,20 +119,20 @@ pub fn Plan.assign(self, visitor: u64) -> List<Assignment> {
 
     count = @shortcuts.list_marks(edit marks, start, stirred)
     spec end = min(start + bank_size, @layers.size)
-    spec occupied = @shortcuts.occupied(start, end, stirred)
+    spec open = @shortcuts.open_layers(start, end, stirred)
     spec before = assignments
     for i, mark in marks[..count] {
       invariant assignments
-        == before + occupied[..i].filter_map(at => router.assignment_at(@layers, at, visitor))
+        == before + open[..i].filter_map(at => router.assignment_at(@layers, at, visitor))
       invariant assignments.size <= start + i
       invariant product.count() <= 10 * start + 2 * (end - start) + 8 * i
       invariant if @shortcuts.is_sure_of(visitor) {
         product.count() <= 4 * start + 2 * (end - start) + 2 * i
       }
 
-      proof marks_are_right(@shortcuts, @layers, start, occupied[i], visitor)
-      prove if @shortcuts.is_sure_of(visitor) { not @shortcuts.doubts(occupied[i], visitor) }
-      prove occupied[..i + 1] == occupied[..i] + [occupied[i]]
+      proof marks_are_right(@shortcuts, @layers, start, open[i], visitor)
+      prove if @shortcuts.is_sure_of(visitor) { not @shortcuts.doubts(open[i], visitor) }
+      prove open[..i + 1] == open[..i] + [open[i]]
       if @shortcuts.assignment(mark, stirred) is some(assignment) {
         assignments.push(assignment)
       } else if @exact_assignment(@shortcuts.layer(mark, start), visitor) is some(assignment) {
@@ -140,7 +140,7 @@ pub fn Plan.assign(self, visitor: u64) -> List<Assignment> {
       }
     }
 
-    proof vacant_marks_are_right(@shortcuts, @layers, start, end, visitor)
+    proof closed_marks_are_right(@shortcuts, @layers, start, end, visitor)
   }
 
   assignments

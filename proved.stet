@@ -278,9 +278,9 @@ pub fn resuming_restores_visitors(
   proved require has_location(plan.layers, location)
 
   spec layer = (old plan).layers[location.layer]
-  spec paused = layer.experiments[location.experiment]
+  spec original = layer.experiments[location.experiment]
 
-  proved require paused.name == name and paused.state == :running
+  proved require original.name == name and original.state == :running
   proved require every call in meanwhile { not call.names(name) or call is :unpin(_, _) }
 
   claim succeeds and result
@@ -292,12 +292,12 @@ pub fn resuming_restores_visitors(
     // The stopped experiment stays where it is, and as it is but for the pins that it loses.
     invariant has_location(plan.layers, location) and plan.layers[location.layer].salt == layer.salt
     invariant only_pins_differ(
-      Experiment { ..paused, state: :stopped },
+      Experiment { ..original, state: :stopped },
       plan.layers[location.layer].experiments[location.experiment],
     )
     invariant is_repinned
       or pinned_version(plan.layers[location.layer].experiments[location.experiment].pins, visitor)
-        == pinned_version(paused.pins, visitor)
+        == pinned_version(original.pins, visitor)
     invariant is_repinned or is_pinned_alike(layer, plan.layers[location.layer], visitor)
 
     spec before = plan.layers[location.layer]

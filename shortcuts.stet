@@ -24,11 +24,12 @@ const route_cells = 1 << route_bits
 pub const bank_size = 32
 
 // What a lane's cell holds. Below `unsure` it's the number of a route. An unsure cell adds its
-// layer's position in its bank. A stopped experiment's cells are vacant, since nobody enters them.
+// layer's position in its bank. A cell is closed if nobody enters it, whether its slots are vacant
+// or a stopped experiment holds them.
 pub type Mark = u16
 
-pub const vacant: Mark = 0xffff
-const unsure: Mark = vacant - bank_size
+pub const closed: Mark = 0xffff
+const unsure: Mark = closed - bank_size
 
 pub const unsure_version: u8 = 0xff
 
@@ -111,7 +112,7 @@ pub type Answer<T> = outside | inside(T) | unsure
 pub inline fn Shortcuts.group(self, layer: Int, visitor: u64) -> Answer<Group> {
   stirred = mixer.stir(visitor)
   mark = @lanes[layer].mark(stirred)
-  if mark == vacant { return :outside }
+  if mark == closed { return :outside }
   route = @marked_routes().get(mark) else return :unsure
   version = route.version(stirred)
   if version == unsure_version { return :unsure }
@@ -126,13 +127,13 @@ pub fn Shortcuts.location(self, address: Address) -> Location { @routes[address.
 pub inline fn Shortcuts.version(self, address: Address, visitor: u64) -> Answer<Str> {
   stirred = mixer.stir(visitor)
   mark = @lanes[address.lane].marks[lane_cell(stirred, address.key)]
-  if unsure <= mark < vacant { return :unsure }
-  if mark != address.route or mark == vacant { return :outside }
+  if unsure <= mark < closed { return :unsure }
+  if mark != address.route or mark == closed { return :outside }
   :inside(@routes[mark].version_name(stirred) else return :unsure)
 }
 
-// Lists a visitor's marks that aren't vacant, in the bank that begins at layer `start`, and returns
-// how many there are. Whether one is vacant is a coin toss, and a branch on it would cost more than
+// Lists a visitor's marks that aren't closed, in the bank that begins at layer `start`, and returns
+// how many there are. Whether one is closed is a coin toss, and a branch on it would cost more than
 // the hashes do.
 pub inline fn Shortcuts.list_marks(
   self,
@@ -150,14 +151,14 @@ pub inline fn Shortcuts.list_marks(
   var count = 0
   for first in 0..bank.size by 8 {  // The compiler unrolls each full eight.
     for at, lane in bank[first..].first_items(8) {
-      // A vacant mark is written too, but the next one goes over it.
+      // A closed mark is written too, but the next one goes over it.
       invariant 0 <= count <= first + at
         and @lists(marks[..count], start, start + first + at, visitor)
       invariant product.count() == 2 * (first + at)
 
       mark = lane.mark(visitor)
       marks[count] = mark
-      count += Int(mark < vacant)
+      count += Int(mark < closed)
     }
   }
 
@@ -182,11 +183,11 @@ fn Lane.new(layer: Layer, position: Size, first_route: Size) -> Lane {
   claim result.describes(layer, position) and result.first_route == first_route
 
   doubt = unsure + Mark(position % bank_size)
-  var marks = [vacant; lane_cells]
+  var marks = [closed; lane_cells]
   for index, experiment in layer.experiments {
     invariant every cell in 0..lane_cells {
       is_true_mark(marks[cell], cell, first_route, position, layer.experiments)
-        and if marks[cell] == vacant {
+        and if marks[cell] == closed {
           every done in layer.experiments[..index] { is_absent(done, cell) }
         }
     }
@@ -197,8 +198,8 @@ fn Lane.new(layer: Layer, position: Size, first_route: Size) -> Lane {
     for at, span in experiment.traffic {
       invariant every cell in 0..lane_cells {
         is_true_mark(marks[cell], cell, first_route, position, layer.experiments)
-          and if marks[cell] == vacant {
-            before[cell] == vacant and avoids(experiment.traffic[..at], cell)
+          and if marks[cell] == closed {
+            before[cell] == closed and avoids(experiment.traffic[..at], cell)
           }
       }
 
@@ -354,7 +355,7 @@ spec fn Lane.describes(self, layer: Layer, position: Int) -> Bool {
     })
     and every cell in 0..lane_cells {
       is_true_mark(@marks[cell], cell, @first_route, position, layer.experiments)
-        and if @marks[cell] == vacant {
+        and if @marks[cell] == closed {
           every experiment in layer.experiments { is_absent(experiment, cell) }
         }
     }
@@ -373,7 +374,7 @@ spec fn is_true_mark(
   position: Int,
   experiments: [Experiment],
 ) -> Bool {
-  mark == vacant
+  mark == closed
     or mark == unsure + position % bank_size
     or (mark < unsure
       and 0 <= mark - first_route < experiments.size
@@ -427,21 +428,21 @@ pub spec fn Shortcuts.is_sure_of(self, visitor: u64) -> Bool {
   every layer in 0..@lanes.size { not @doubts(layer, visitor) }
 }
 
-// The layers in `from..to` whose mark for a visitor isn't vacant.
-pub spec fn Shortcuts.occupied(self, from: Int, to: Int, visitor: Stirred) -> List<Int> {
+// The layers in `from..to` whose mark for a visitor isn't closed.
+pub spec fn Shortcuts.open_layers(self, from: Int, to: Int, visitor: Stirred) -> List<Int> {
   require 0 <= from <= to <= @lanes.size
   decreases to - from
-  claim every layer in result { from <= layer < to and @lanes[layer].mark(visitor) != vacant }
+  claim every layer in result { from <= layer < to and @lanes[layer].mark(visitor) != closed }
 
   if to == from { return [] }
-  earlier = @occupied(from, to - 1, visitor)
-  if @lanes[to - 1].mark(visitor) == vacant { earlier } else { earlier + [to - 1] }
+  earlier = @open_layers(from, to - 1, visitor)
+  if @lanes[to - 1].mark(visitor) == closed { earlier } else { earlier + [to - 1] }
 }
 
 // Whether these are the marks of those layers.
 pub spec fn Shortcuts.lists(self, marks: [Mark], from: Int, to: Int, visitor: Stirred) -> Bool {
   require 0 <= from <= to <= @lanes.size
 
-  layers = @occupied(from, to, visitor)
+  layers = @open_layers(from, to, visitor)
   marks.size == layers.size and every i, mark in marks { mark == @lanes[layers[i]].mark(visitor) }
 }

@@ -111,7 +111,7 @@ test "an experiment that a mark can't name is unsure" {
   crowded = layer("page", [experiment("a", 0, 50), experiment("b", 50, 75)])
   marks = Lane.new(crowded, bank_size + 3, unsure - 1).marks
   expect marks[0] == unsure - 1 and marks[lane_cells / 2] == unsure + 3
-  expect marks[lane_cells - 1] == vacant
+  expect marks[lane_cells - 1] == closed
 }
 
 test "spans may be narrower than a cell" {

@@ -6,7 +6,7 @@ import ../layout { Experiment, Layer }
 import ../mixer
 import ../router { Group }
 import ../shortcuts {
-  Mark, cells_are_right, lane_bits, route_bits, routes_are_in_order, unsure_version, vacant,
+  Mark, cells_are_right, lane_bits, route_bits, routes_are_in_order, unsure_version, closed,
 }
 import ./numbering { group_count, is_own_mixer, number_follows_group, number_in }
 import ./overlaps { Member, batch_size }
@@ -71,7 +71,7 @@ pub fn Sorter.new(plan: Plan) -> Sorter {
     layer_keys: plan.layers.map(layer => mixer.layer_key(layer.salt)),
     destinations,
     cells: List.filled(batch_size, 0),
-    entrants: List.filled(batch_size, Entrant { member: 0, mark: vacant }),
+    entrants: List.filled(batch_size, Entrant { member: 0, mark: closed }),
     groups: List.filled(batch_size, 0),
   }
 }
@@ -118,13 +118,13 @@ pub simd fn Sorter.sort(
     }
 
     mark = lane.marks[cell]
-    proof if is_own_mixer(mix) and was_ready and mark == vacant {
+    proof if is_own_mixer(mix) and was_ready and mark == closed {
       cells_are_right(plan.shortcuts, plan.layers, layer, visitors[i])
       number_follows_group(plan.layers[layer], visitors[i], none)
     }
 
     entrants[count] = Entrant { member: Member(i), mark }
-    count += Int(mark < vacant)
+    count += Int(mark < closed)
   }
 
   tables = plan.shortcuts.marked_routes()

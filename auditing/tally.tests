@@ -110,7 +110,7 @@ test "an overlap may outgrow its cell" {
 }
 
 test "a tally counts the experiments that a mark can't name" {
-  var crowd = List.filled_by(65_510, i => weighted(experiment("paused {i}", 0, 0), [1]))
+  var crowd = List.filled_by(65_510, i => weighted(experiment("empty {i}", 0, 0), [1]))
   crowd.push(experiment("late", 0, 50))
   plan = Plan.new([layer("crowd", crowd)])
   tally = Tally.new(plan, :round, 100, mixer.mix)

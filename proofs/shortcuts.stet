@@ -2,7 +2,7 @@
 
 part of shortcuts
 
-// A mark that isn't vacant leads back to its layer, and any names that it gives are right.
+// A mark that isn't closed leads back to its layer, and any names that it gives are right.
 pub proof fn marks_are_right(
   shortcuts: Shortcuts,
   layers: [Layer],
@@ -15,7 +15,7 @@ pub proof fn marks_are_right(
 
   spec mark = shortcuts.lanes[layer].mark(mixer.stir(visitor))
 
-  require mark != vacant
+  require mark != closed
 
   claim shortcuts.layer(mark, start) == layer
   claim (shortcuts.assignment(mark, mixer.stir(visitor)) is none)
@@ -30,8 +30,8 @@ pub proof fn marks_are_right(
   }
 }
 
-// Nothing is lost by passing over the vacant marks.
-pub proof fn vacant_marks_are_right(
+// Nothing is lost by passing over the closed marks.
+pub proof fn closed_marks_are_right(
   shortcuts: Shortcuts,
   layers: [Layer],
   from: Int,
@@ -43,13 +43,13 @@ pub proof fn vacant_marks_are_right(
   decreases to - from
   claim router.assignments_for(layers[..to], visitor)
     == router.assignments_for(layers[..from], visitor)
-      + shortcuts.occupied(from, to, mixer.stir(visitor))
+      + shortcuts.open_layers(from, to, mixer.stir(visitor))
         .filter_map(at => router.assignment_at(layers, at, visitor))
 
   if from < to {
-    vacant_marks_are_right(shortcuts, layers, from, to - 1, visitor)
+    closed_marks_are_right(shortcuts, layers, from, to - 1, visitor)
     prove layers[..to] == layers[..to - 1] + [layers[to - 1]]
-    if shortcuts.lanes[to - 1].mark(mixer.stir(visitor)) == vacant {
+    if shortcuts.lanes[to - 1].mark(mixer.stir(visitor)) == closed {
       answers_are_right(shortcuts, layers, to - 1, visitor)
       router.assignment_follows_group(layers[to - 1], visitor, none)
     }
@@ -69,7 +69,7 @@ pub proof fn answers_are_right(shortcuts: Shortcuts, layers: [Layer], layer: Int
   mixer.top_bits_match(visitor, key, lane_bits)
   lane = shortcuts.lanes[layer]
   mark = lane.mark(mixer.stir(visitor))
-  prove unsure <= mark < vacant or not is_pinned(layers[layer].experiments, visitor)
+  prove unsure <= mark < closed or not is_pinned(layers[layer].experiments, visitor)
   if mark < unsure {
     experiment = layers[layer].experiments[mark - lane.first_route]
     prove experiment.covers(draw(visitor, key, slot_count))
@@ -84,7 +84,7 @@ pub proof fn cells_are_right(shortcuts: Shortcuts, layers: [Layer], layer: Int, 
   spec hash = mixer.mix(visitor, mixer.layer_key(layers[layer].salt))
   spec mark = shortcuts.lanes[layer].marks[Int(hash >> (64 - lane_bits))]
   spec index = mark - shortcuts.lanes[layer].first_route
-  claim if mark == vacant {
+  claim if mark == closed {
     every group: Group { not belongs(layers[layer], visitor, group) }
   }
 
@@ -163,7 +163,7 @@ pub proof fn versions_are_right(
   layer = layers[address.lane]
   prove location.layer == address.lane and location.experiment == address.route - lane.first_route
   mark = lane.mark(mixer.stir(visitor))
-  if mark == vacant {
+  if mark == closed {
     router.version_follows_group(layer, location.experiment, visitor, none)
   } else if mark < unsure {
     slot = draw(visitor, mixer.layer_key(layer.salt), slot_count)

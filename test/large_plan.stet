@@ -1,11 +1,12 @@
 // A plan with more experiments than the fast tables can number has to assign its visitors just as
-// the same plan does without the paused ones.
+// the same plan does without those that have no traffic.
 
 import buckets { Experiment, Layer, Percent, Plan, Span, Version }
 
-const paused_count = 65_600
+const empty_count = 65_600
 
-// These are on each side of the last number that the tables can hold, and of their mark for nobody.
+// These are on each side of the last number that the tables can hold, and of their mark for a
+// closed cell.
 const positions = [65_502, 65_503, 65_534, 65_535, 65_536]
 
 fn experiment(name: Str, from: Int, to: Int) -> Experiment {
@@ -24,7 +25,7 @@ fn plan_of(take experiments: List<Experiment>) -> Plan {
 
 fn main() -> u8 {
   running = List.filled_by(positions.size, i => experiment("running {i}", 15 * i, 15 * i + 15))
-  var crowd = List.filled_by(paused_count, i => experiment("paused {i}", 0, 0))
+  var crowd = List.filled_by(empty_count, i => experiment("empty {i}", 0, 0))
   for i, position in positions { crowd[position] = running[i] }
 
   (small, large) = (plan_of(running), plan_of(crowd))
