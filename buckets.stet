@@ -5,7 +5,7 @@ pub module
 import xxh
 import ./layout {
   Location, are_named_apart, has_experiment, has_layer, has_name, has_salt, is_in_state, has_pin,
-  is_pinned, only_pin_changed, only_state_changed,
+  is_pinned, only_pin_changed, only_state_changed, slot_count,
 }
 import ./mixer
 import ./pins
@@ -189,9 +189,9 @@ pub fn Plan.launch(edit self, layer: Str, launch: Launch) fails Refusal {
   } else {
     every asked in old @layers {
       if asked.name == layer {
-        if asked.slots_in(:running) + launch.share.units > 10_000 {
+        if asked.slots_in(:running) + launch.share.units > slot_count {
           fails :overfilled(layer)
-        } else if asked.slots() + launch.share.units > 10_000 {
+        } else if asked.slots() + launch.share.units > slot_count {
           fails :room_held(layer)
         } else {
           succeeds
@@ -236,9 +236,9 @@ pub fn Plan.widen(edit self, experiment: Str, share: Percent) fails Refusal {
           fails :wrong_state(WrongState { experiment, state: asked.state })
         } else if share.units < asked.slots() {
           fails :narrowed(experiment)
-        } else if layer.slots_in(:running) - asked.slots() + share.units > 10_000 {
+        } else if layer.slots_in(:running) - asked.slots() + share.units > slot_count {
           fails :overfilled(layer.name)
-        } else if layer.slots() - asked.slots() + share.units > 10_000 {
+        } else if layer.slots() - asked.slots() + share.units > slot_count {
           fails :room_held(layer.name)
         } else {
           succeeds
@@ -410,16 +410,13 @@ pub fn Plan.unpin(edit self, experiment: Str, visitor: u64) fails Refusal {
 // Returns how much of a layer is running, held by stopped experiments, and vacant.
 pub fn Plan.room(self, layer: Str) -> Room fails Refusal {
   claim if has_layer(@layers, layer) { succeeds } else { fails :unknown_layer(layer) }
-  claim if succeeds {
-    result.running.units + result.held.units + result.vacant.units == 10_000
-  }
-
+  claim if succeeds { result.running + result.held + result.vacant == 100 }
   claim if succeeds {
     every asked in @layers {
       if asked.name == layer {
         result.running.units == asked.slots_in(:running)
           and result.held.units == asked.slots_in(:stopped)
-          and result.vacant.units == 10_000 - asked.slots()
+          and result.vacant.units == slot_count - asked.slots()
       }
     }
   }

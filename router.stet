@@ -2,10 +2,12 @@
 
 part proofs/router
 
-import ./layout { Assignment, Experiment, Layer, Refusal, has_pin, is_pinned, pinned_version }
+import ./layout {
+  Assignment, Experiment, Layer, Refusal, has_pin, is_pinned, pinned_version, slot_count,
+}
 import ./mixer
 import ./pins { PinTable }
-import ./slots { Slot, SlotTable, slot_count }
+import ./slots { Slot, SlotTable }
 import ./split { Split }
 
 // The position of an experiment in its layer, and of a version in that experiment.

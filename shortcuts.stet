@@ -8,11 +8,12 @@
 part proofs/shortcuts
 
 import ./directory { Directory }
-import ./layout { Assignment, Experiment, Layer, Pin, Location, Span, has_experiment, is_pinned }
+import ./layout {
+  Assignment, Experiment, Layer, Pin, Location, Span, has_experiment, is_pinned, slot_count,
+}
 import ./mixer { Stirred }
 import ./product
 import ./router { Group, assignment_for, belongs, draw, draws, version_for }
-import ./slots { slot_count }
 
 // With more bits, fewer visitors are unsure, but less of the tables stays in the cache.
 pub const lane_bits = 11

@@ -2,10 +2,9 @@
 // still owns its slots.
 
 import ./layout {
-  Experiment, Layer, Overlap, Percent, Refusal, Span, is_taken_at_most_once, total_slots,
+  Experiment, Layer, Overlap, Percent, Refusal, Span, is_taken_at_most_once, slot_count,
+  total_slots,
 }
-
-pub const slot_count = 10_000
 
 pub type Slot = Int where 0 <= it < slot_count
 

@@ -1,7 +1,6 @@
 // Compares a tally with what its plan asked for.
 
-import ../layout { Experiment, Layer, Location }
-import ../slots { slot_count }
+import ../layout { Experiment, Layer, Location, slot_count }
 import ./patterns { Pattern }
 import ./report { Evidence, Finding, Gap, Miscount, Topic }
 import ./surprise
