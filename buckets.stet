@@ -4,8 +4,8 @@ pub module
 
 import xxh
 import ./layout {
-  Location, are_named_apart, has_experiment, has_layer, has_name, has_salt, is_in_state, has_pin,
-  is_pinned, only_pin_changed, only_state_changed, slot_count,
+  Location, are_named_apart, has_experiment, has_layer, has_location, has_name, has_salt,
+  is_in_state, has_pin, is_pinned, only_pin_changed, only_state_changed, slot_count,
 }
 import ./mixer
 import ./pins
@@ -13,7 +13,7 @@ import ./product
 import ./router { Router, assignments_for, version_for }
 import ./shortcuts {
   Address, Shortcuts, answers_are_right, bank_size, closed, closed_marks_are_right, marks_are_right,
-  names_are_found, versions_are_right,
+  names_are_found, one_lane_is_enough, versions_are_right,
 }
 import ./slots { vacant_spans_fit }
 
@@ -216,9 +216,7 @@ pub fn Plan.launch(edit self, layer: Str, launch: Launch) fails Refusal {
 
   var grown = copy @layers[position]
   grown.experiments.push(added)
-  @routers[position] = Router.new(grown)
-  @layers[position] = grown
-  @shortcuts = Shortcuts.new(@layers)  // The routes of all later layers have new numbers.
+  @replace_layer(position, grown)
 }
 
 // Raises a running experiment's traffic to `share` of its layer, by adding the lowest vacant spans
@@ -255,7 +253,7 @@ pub fn Plan.widen(edit self, experiment: Str, share: Percent) fails Refusal {
     every i, layer in @layers { layer.is_widened((old @layers)[i], experiment, share) }
   }
 
-  location = @running_location(experiment)
+  location = @locate_running(experiment)
   var layer = copy @layers[location.layer]  // The plan is only changed once nothing can fail.
   edit widened = layer.experiments[location.experiment]
   if share < widened.share() { fail :narrowed(experiment) }
@@ -267,9 +265,7 @@ pub fn Plan.widen(edit self, experiment: Str, share: Percent) fails Refusal {
   // The layer has the room, so its running experiments alone have too.
   prove @layers[location.layer].slots_in(:running) <= @layers[location.layer].slots()
   proof vacant_spans_fit(slots, @layers[location.layer], layer, location.experiment, spans)
-  @routers[location.layer] = Router.new(layer)
-  @shortcuts.update_traffic(location.layer, layer)
-  @layers[location.layer] = layer
+  @replace_layer(location.layer, layer)
 }
 
 // Takes an experiment away from its visitors, and holds its spans so that they enter no other in
@@ -349,7 +345,7 @@ pub fn Plan.pin(edit self, experiment: Str, visitor: u64, version: Str) fails Re
     only_pin_changed(@layers, old @layers, experiment, visitor, version)
   }
 
-  location = @running_location(experiment)
+  location = @locate_running(experiment)
   var layer = copy @layers[location.layer]
   edit changed = layer.experiments[location.experiment]
   if not changed.versions.any(tried => tried.name == version) { fail :unknown_version(version) }
@@ -361,9 +357,7 @@ pub fn Plan.pin(edit self, experiment: Str, visitor: u64, version: Str) fails Re
   }
 
   proof pins.one_changes(@layers[location.layer], layer, location.experiment, visitor, version)
-  @routers[location.layer] = Router.new(layer)
-  @shortcuts.update_traffic(location.layer, layer)
-  @layers[location.layer] = layer
+  @replace_layer(location.layer, layer)
 }
 
 // Removes a visitor's pin from a running or stopped experiment. They may have none there. A refusal
@@ -389,9 +383,7 @@ pub fn Plan.unpin(edit self, experiment: Str, visitor: u64) fails Refusal {
     only_pin_changed(@layers, old @layers, experiment, visitor, none)
   }
 
-  proof names_are_found(@shortcuts, @layers, experiment)
-  location = @shortcuts.location(@address(experiment))
-  proof layout.name_is_unique(@layers, location)
+  location = @locate(experiment)
   var layer = copy @layers[location.layer]
   edit changed = layer.experiments[location.experiment]
   if changed.state == :retired {
@@ -402,9 +394,7 @@ pub fn Plan.unpin(edit self, experiment: Str, visitor: u64) fails Refusal {
   _ = changed.pins.remove(at)
 
   proof pins.one_changes(@layers[location.layer], layer, location.experiment, visitor, none)
-  @routers[location.layer] = Router.new(layer)
-  @shortcuts.update_traffic(location.layer, layer)
-  @layers[location.layer] = layer
+  @replace_layer(location.layer, layer)
 }
 
 // Returns how much of a layer is running, held by stopped experiments, and vacant.
@@ -424,6 +414,27 @@ pub fn Plan.room(self, layer: Str) -> Room fails Refusal {
   found = @layers[@layer_position(layer)]
   (running, held) = (found.share_in(:running), found.share_in(:stopped))
   Room { running, held, vacant: 100 - running - held }
+}
+
+// Every change to a plan ends here, which keeps its routers and shortcuts in step with its layers.
+fn Plan.replace_layer(edit self, position: Int, take layer: Layer) fails Refusal {
+  proved require 0 <= position < @layers.size
+  proved require layer.keeps_experiments(@layers[position])
+    or (layer.experiments.size != @layers[position].experiments.size
+      and are_named_apart(@layers.with_item_at(position, layer)))
+  claim succeeds == (old layer).is_sound()
+  claim if fails { identical(self, old self) }
+  claim if succeeds { @layers == (old @layers).with_item_at(position, old layer) }
+
+  are_routes_kept = layer.experiments.size == @layers[position].experiments.size
+  @routers[position] = Router.new(layer)
+  @layers[position] = layer
+  if are_routes_kept {
+    @shortcuts.rebuild_lane(position, @layers[position])
+    proof one_lane_is_enough(old @shortcuts, @shortcuts, old @layers, @layers, position)
+  } else {
+    @shortcuts = Shortcuts.new(@layers)  // The routes of all later layers have new numbers.
+  }
 }
 
 // Stopped and retired experiments count too, since their names and salts stay in use.
@@ -465,7 +476,29 @@ fn Plan.check_unpinned(self, layer: Int, visitor: u64) fails Refusal {
   fail :already_pinned(Tie { visitor, experiment })
 }
 
-fn Plan.running_location(self, experiment: Str) -> Location fails Refusal {
+// Returns the location of the one experiment that has this name.
+fn Plan.locate(self, experiment: Str) -> Location fails Refusal {
+  claim if has_experiment(@layers, experiment) {
+    succeeds
+  } else {
+    fails :unknown_experiment(experiment)
+  }
+
+  claim if succeeds {
+    has_location(@layers, result) and every i, layer in @layers {
+      every j, asked in layer.experiments {
+        (asked.name == experiment) == (i == result.layer and j == result.experiment)
+      }
+    }
+  }
+
+  proof names_are_found(@shortcuts, @layers, experiment)
+  location = @shortcuts.location(@address(experiment))
+  proof layout.name_is_unique(@layers, location)
+  location
+}
+
+fn Plan.locate_running(self, experiment: Str) -> Location fails Refusal {
   claim if not has_experiment(@layers, experiment) { fails :unknown_experiment(experiment) }
   claim every i, layer in @layers {
     every j, asked in layer.experiments {
@@ -479,9 +512,7 @@ fn Plan.running_location(self, experiment: Str) -> Location fails Refusal {
     }
   }
 
-  proof names_are_found(@shortcuts, @layers, experiment)
-  location = @shortcuts.location(@address(experiment))
-  proof layout.name_is_unique(@layers, location)
+  location = @locate(experiment)
   state = @layers[location.layer].experiments[location.experiment].state
   if state != :running { fail :wrong_state(WrongState { experiment, state }) }
   location
@@ -516,9 +547,7 @@ fn Plan.change_state(edit self, experiment: Str, state: State) fails Refusal {
   claim if fails { identical(self, old self) }
   claim if succeeds { only_state_changed(@layers, old @layers, experiment, state) }
 
-  proof names_are_found(@shortcuts, @layers, experiment)
-  location = @shortcuts.location(@address(experiment))
-  proof layout.name_is_unique(@layers, location)
+  location = @locate(experiment)
   var layer = copy @layers[location.layer]
   edit changed = layer.experiments[location.experiment]
   if not can_become(changed.state, state) {
@@ -532,9 +561,8 @@ fn Plan.change_state(edit self, experiment: Str, state: State) fails Refusal {
     changed.pins.clear()
   }
 
-  @routers[location.layer] = Router.new(layer)
-  @shortcuts.update_traffic(location.layer, layer)
-  @layers[location.layer] = layer
+  proof layout.state_change_is_sound(@layers[location.layer], layer, location.experiment)
+  @replace_layer(location.layer, layer)
 }
 
 table can_become(from: State, to: State) -> Bool {

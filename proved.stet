@@ -8,8 +8,8 @@ import ./auditing/patterns { Pattern }
 import ./auditing/tally { Tally, overlap_is_counted, size_is_counted }
 import ./buckets { Assignment, Group, Launch, Percent, Plan }
 import ./layout {
-  Experiment, Layer, Pin, Location, State, has_experiment, has_pin, have_sound_pins, is_pinned,
-  only_pin_changed, only_state_changed, pinned_version,
+  Experiment, Layer, Pin, Location, State, has_experiment, has_location, has_pin, have_sound_pins,
+  is_pinned, only_pin_changed, only_state_changed, pinned_version,
 }
 import ./mixer
 import ./router { assignment_for, assignments_for, belongs, owns, version_for }
@@ -540,11 +540,6 @@ spec fn is_pinned_alike(before: Layer, after: Layer, visitor: u64) -> Bool {
 
 spec fn only_pins_differ(before: Experiment, after: Experiment) -> Bool {
   after == Experiment { ..before, pins: after.pins }
-}
-
-spec fn has_location(layers: [Layer], location: Location) -> Bool {
-  0 <= location.layer < layers.size
-    and 0 <= location.experiment < layers[location.layer].experiments.size
 }
 
 // The audit's count for a group is the number of its made-up visitors whom the plan puts there.

@@ -96,13 +96,8 @@ pub fn Shortcuts.new(layers: [Layer]) -> Shortcuts {
 
 // Follows a change to the traffic, states or pins of a layer's experiments. Nothing else about the
 // layer may have changed.
-pub fn Shortcuts.update_traffic(edit self, position: Int, layer: Layer) {
-  claim @routes == old @routes and identical(@addresses, old @addresses)
-  claim @lanes.size == old @lanes.size
-  claim 0 <= position < @lanes.size and @lanes[position].describes(layer, position)
-  claim every i, lane in @lanes {
-    lane.first_route == (old @lanes)[i].first_route and (i == position or lane == (old @lanes)[i])
-  }
+pub fn Shortcuts.rebuild_lane(edit self, position: Int, layer: Layer) {
+  claim @has_rebuilt_lane(old self, position, layer)
 
   @lanes[position] = Lane.new(layer, position, @lanes[position].first_route)
 }
@@ -304,6 +299,24 @@ pub spec fn Shortcuts.describes(self, layers: [Layer]) -> Bool {
       every address: Address {
         not @addresses.maps(name, address) or is_address(address, name, @lanes, layers)
       }
+    }
+}
+
+// Whether the lane at `position` is right for this layer, and nothing else has changed.
+pub spec fn Shortcuts.has_rebuilt_lane(
+  self,
+  earlier: Shortcuts,
+  position: Int,
+  layer: Layer,
+) -> Bool {
+  @routes == earlier.routes
+    and identical(@addresses, earlier.addresses)
+    and @lanes.size == earlier.lanes.size
+    and 0 <= position < @lanes.size
+    and @lanes[position].describes(layer, position)
+    and every i, lane in @lanes {
+      lane.first_route == earlier.lanes[i].first_route
+        and (i == position or lane == earlier.lanes[i])
     }
 }
 

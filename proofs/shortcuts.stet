@@ -197,3 +197,33 @@ proof fn ticket_lies_in(hash: u64, from: Int, to: Int, total: Int) {
   require total > 0, lies_in(Int(hash >> (64 - route_bits)), route_cells, from, to, total)
   claim from <= Int(hash) * total / (1 << 64) < to
 }
+
+// Routes and addresses don't depend on traffic, states or pins.
+pub proof fn one_lane_is_enough(
+  before: Shortcuts,
+  after: Shortcuts,
+  earlier: [Layer],
+  layers: [Layer],
+  position: Int,
+) {
+  require before.describes(earlier), 0 <= position < earlier.size, layers.size == earlier.size
+  require layers == earlier.with_item_at(position, layers[position])
+  require layers[position].keeps_experiments(earlier[position])
+  require after.has_rebuilt_lane(before, position, layers[position])
+
+  claim after.describes(layers)
+
+  prove every i, lane in after.lanes {
+    has_routes(after.routes, lane.first_route, i, layers[i].experiments)
+  } by {
+    prove has_routes(after.routes, lane.first_route, i, earlier[i].experiments)
+    if i == position {
+      routes_are_kept(after.routes, lane.first_route, i, earlier[i], layers[i])
+    }
+  }
+}
+
+proof fn routes_are_kept(routes: [Route], first: Int, position: Int, before: Layer, after: Layer) {
+  require has_routes(routes, first, position, before.experiments), after.keeps_experiments(before)
+  claim has_routes(routes, first, position, after.experiments)
+}

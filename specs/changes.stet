@@ -2,6 +2,19 @@
 
 part of layout
 
+// Whether nothing has changed but the traffic, states and pins of the layer's experiments.
+internal spec fn Layer.keeps_experiments(self, earlier: Layer) -> Bool {
+  @name == earlier.name
+    and @salt == earlier.salt
+    and @experiments.size == earlier.experiments.size
+    and every i, experiment in @experiments {
+      was = earlier.experiments[i]
+      experiment.name == was.name
+        and experiment.salt == was.salt
+        and experiment.versions == was.versions
+    }
+}
+
 // Whether an experiment is the same as an earlier one, apart from any traffic that it has gained.
 pub spec fn Experiment.includes(self, earlier: Experiment) -> Bool {
   @salt == earlier.salt

@@ -113,6 +113,11 @@ pub spec fn has_experiment(layers: [Layer], name: Str) -> Bool {
   any layer in layers { has_name(layer.experiments, name) }
 }
 
+pub spec fn has_location(layers: [Layer], location: Location) -> Bool {
+  0 <= location.layer < layers.size
+    and 0 <= location.experiment < layers[location.layer].experiments.size
+}
+
 pub spec fn has_name(experiments: [Experiment], name: Str) -> Bool {
   any experiment in experiments { experiment.name == name }
 }
