@@ -2,12 +2,15 @@
 
 pub module
 
+part exact
+
 import xxh
 import ./layout {
-  Location, are_named_apart, has_experiment, has_layer, has_location, has_name, has_salt,
-  is_in_state, has_pin, is_pinned, only_pin_changed, only_state_changed, slot_count,
+  Location, are_named_apart, has_experiment, has_layer, has_location, has_salt, is_in_state,
+  has_pin, is_pinned, only_pin_changed, only_state_changed, slot_count,
 }
 import ./mixer
+import ./names { check_names, check_version_names }
 import ./pins
 import ./product
 import ./router { Router, assignments_for, version_for }
@@ -571,102 +574,6 @@ table can_become(from: State, to: State) -> Bool {
   _        | _                    => true
 }
 
-// Answers for the few visitors whom the shortcuts are unsure of.
-fn Plan.exact_group(self, layer: Int, visitor: u64) -> Group? {
-  require 0 <= layer < @layers.size
-  claim every group: Group {
-    (result == group) == router.belongs(@layers[layer], visitor, group)
-  }
-
-  claim product.count() <= 6
-  claim never panics
-
-  proof router.router_is_exact(@routers[layer], @layers[layer], visitor)
-  @routers[layer].group(visitor, mixer.mix)
-}
-
-fn Plan.exact_version(self, location: Location, visitor: u64) -> Str? {
-  require 0 <= location.layer < @layers.size
-  require 0 <= location.experiment < @layers[location.layer].experiments.size
-  claim result == version_for(
-    @layers[location.layer],
-    @layers[location.layer].experiments[location.experiment],
-    visitor,
-  )
-
-  claim product.count() <= 6
-
-  found = @exact_group(location.layer, visitor)
-  proof router.version_follows_group(@layers[location.layer], location.experiment, visitor, found)
-  group = try found
-  if group.experiment != location.experiment { return none }
-  @assignment(location.layer, group).version
-}
-
-fn Plan.exact_assignment(self, layer: Int, visitor: u64) -> Assignment? {
-  require 0 <= layer < @layers.size
-  claim result == router.assignment_for(@layers[layer], visitor)
-  claim product.count() <= 6
-  claim never panics
-
-  found = @exact_group(layer, visitor)
-  proof router.assignment_follows_group(@layers[layer], visitor, found)
-  @assignment(layer, try found)
-}
-
 inline fn Plan.address(self, experiment: Str) -> Address fails Refusal {
   @shortcuts.find(experiment) else fail :unknown_experiment(experiment)
-}
-
-fn Plan.assignment(self, layer: Int, group: Group) -> Assignment {
-  experiment = @layers[layer].experiments[group.experiment]
-  Assignment { experiment: experiment.name, version: experiment.versions[group.version].name }
-}
-
-// Callers and reports tell things apart by name, so a repeated one would merge two groups.
-fn check_names(layers: [Layer]) fails Refusal {
-  claim succeeds == are_named_apart(layers)
-
-  var layer_names = Set<Text>(), experiment_names = Set<Text>()
-  for i, layer in layers {
-    invariant are_named_apart(layers[..i])
-    invariant every name: Text {
-      layer_names.has(name) == any done in layers[..i] { done.name == name }
-    }
-
-    add_name(edit layer_names, layer.name)
-    for m, experiment in layer.experiments {
-      invariant every name: Text {
-        experiment_names.has(name)
-          == (has_experiment(layers[..i], name) or has_name(layer.experiments[..m], name))
-      }
-
-      invariant every n in 0..m {
-        layer.experiments[n].has_versions_named_apart()
-          and not has_name(layer.experiments[..n], layer.experiments[n].name)
-          and not has_experiment(layers[..i], layer.experiments[n].name)
-      }
-
-      add_name(edit experiment_names, experiment.name)
-      check_version_names(experiment)
-    }
-  }
-}
-
-fn check_version_names(experiment: Experiment) fails Refusal {
-  claim if experiment.has_versions_named_apart() { succeeds } else { fails :repeated_name(_) }
-
-  var names = Set<Text>()
-  for i, version in experiment.versions {
-    invariant every name: Text {
-      names.has(name) == any done in experiment.versions[..i] { done.name == name }
-    }
-
-    add_name(edit names, version.name)
-  }
-}
-
-fn add_name(edit names: Set<Text>, name: Str) fails Refusal {
-  if names.has(name) { fail :repeated_name(name) }
-  names.add(name)
 }
