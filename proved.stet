@@ -1,6 +1,6 @@
 // The package's laws, each of which is about several calls. This file is only here for its proofs.
 
-part proofs/proved
+part specs/any_call, proofs/proved
 
 import json { Json }
 import ./auditing/numbering { has_group, is_member, number_of }
@@ -97,14 +97,6 @@ pub proof fn version_agrees_with_assign(plan: Plan, name: Str, shown: Str, visit
   }
 }
 
-proof fn assignment_has_version(layer: Layer, wanted: Assignment, visitor: u64) {
-  require layer.is_sound()
-  claim (assignment_for(layer, visitor) == wanted) == any experiment in layer.experiments {
-    experiment.name == wanted.experiment
-      and version_for(layer, experiment, visitor) == wanted.version
-  }
-}
-
 // Nobody is shown a version of two experiments in one layer.
 pub proof fn one_version_in_a_layer(plan: Plan, position: Int, a: Int, b: Int, visitor: u64) {
   require 0 <= position < plan.layers.size
@@ -151,33 +143,8 @@ pub proof fn widening_keeps_names(
   version_survives(old_layer, narrow, new_layer, wide, visitor)
 }
 
-proof fn version_survives(
-  old_layer: Layer,
-  narrow: Experiment,
-  new_layer: Layer,
-  wide: Experiment,
-  visitor: u64,
-) {
-  require old_layer.salt == new_layer.salt, wide.includes(narrow)
-  require gains_no_pin(old_layer, new_layer, visitor)
-  claim if version_for(old_layer, narrow, visitor) is some(shown) {
-    version_for(new_layer, wide, visitor) == shown
-  }
-}
-
 spec fn gains_no_pin(before: Layer, after: Layer, visitor: u64) -> Bool {
   is_pinned(before.experiments, visitor) or not is_pinned(after.experiments, visitor)
-}
-
-proof fn layers_keep_versions(before: [Layer], after: [Layer], visitor: u64) {
-  require after.size == before.size, every i, layer in after { layer.includes(before[i]) }
-  claim every i, layer in before {
-    every j, narrow in layer.experiments {
-      if version_for(layer, narrow, visitor) is some(shown) {
-        version_for(after[i], after[i].experiments[j], visitor) == shown
-      }
-    }
-  }
 }
 
 // Whatever a visitor was shown before a call of `widen`, they're shown after it.
@@ -232,17 +199,6 @@ pub proof fn held_visitors_enter_nothing(plan: Plan, location: Location, visitor
     }
   }
 }
-
-// Every way to change a plan. The Text is a layer's name for a launch, and else an experiment's.
-pub type Call =
-  | launch(Text, Launch)
-  | widen(Text, Percent)
-  | stop(Text)
-  | resume(Text)
-  | retire(Text)
-  | pin(Text, u64, Text)
-  | unpin(Text, u64)
-  | save_and_load
 
 // No call changes who's in an experiment that it doesn't name, or their versions, apart from a
 // visitor whose own pin in that layer it adds or drops.
@@ -464,84 +420,6 @@ pub fn pins_move_nobody_else(
   )
 }
 
-data Saved is Json { layers: List<Layer> }
-
-// Makes a call, which may be refused. `other` is where any one experiment is.
-fn make(edit plan: Plan, call: Call, other: ProofOnly<Location>, visitor: u64) {
-  proved require has_location(plan.layers, other)
-
-  spec layer = (old plan).layers[other.layer]
-  claim has_location(plan.layers, other) and plan.layers[other.layer].salt == layer.salt
-  claim call.names(layer.experiments[other.experiment].name)
-    or plan.layers[other.layer].experiments[other.experiment] == layer.experiments[other.experiment]
-  claim call.may_repin(visitor) or is_pinned_alike(layer, plan.layers[other.layer], visitor)
-  claim if call is :unpin(_, _) {
-    was = layer.experiments[other.experiment]
-    now = plan.layers[other.layer].experiments[other.experiment]
-    only_pins_differ(was, now)
-      and (call.repins(layer, plan.layers[other.layer], visitor)
-        or pinned_version(now.pins, visitor) == pinned_version(was.pins, visitor))
-  }
-
-  {
-    match call {
-      :launch(layer_name, launch) => plan.launch(layer_name, launch)
-      :widen(name, share) => plan.widen(name, share)
-      :stop(name) => plan.stop(name)
-      :resume(name) => plan.resume(name)
-      :retire(name) => plan.retire(name)
-      :pin(name, tester, version) => {
-        plan.pin(name, tester, version)
-        proof others_stay_pinned(layer, plan.layers[other.layer], name, tester, version, visitor)
-      }
-      :unpin(name, tester) => {
-        plan.unpin(name, tester)
-        proof others_stay_pinned(layer, plan.layers[other.layer], name, tester, none, visitor)
-        spec was = layer.experiments[other.experiment]
-        proof if was.name == name and has_pin(was.pins, tester) {
-          last_pin_goes(layer, plan.layers[other.layer], name, tester, other.experiment)
-        }
-      }
-      :save_and_load => {
-        loaded = json.try_decode<Saved>(json.encode(Saved { layers: plan.layers }))
-        prove loaded is not none  // So the laws never skip a load.
-        if loaded is some(saved) { plan = Plan.new(saved.layers) }
-      }
-    }
-  } catch _ {}
-}
-
-// A launch names no experiment that's already in the plan, unless it's refused.
-spec fn Call.names(self, experiment: Str) -> Bool {
-  match self {
-    :widen(name, _) | :stop(name) | :resume(name) | :retire(name) => name == experiment
-    :pin(name, _, _) | :unpin(name, _) => name == experiment
-    :launch(_, _) | :save_and_load => false
-  }
-}
-
-// Whether the call added or dropped a visitor's pin in a layer.
-spec fn Call.repins(self, before: Layer, after: Layer, visitor: u64) -> Bool {
-  @may_repin(visitor) and not is_pinned_alike(before, after, visitor)
-}
-
-// Retiring drops the experiment's own pins, as `Plan.retire` claims.
-spec fn Call.may_repin(self, visitor: u64) -> Bool {
-  match self {
-    :pin(_, tester, _) | :unpin(_, tester) => tester == visitor
-    :retire(_) => true
-    :launch(_, _) | :widen(_, _) | :stop(_) | :resume(_) | :save_and_load => false
-  }
-}
-
-spec fn is_pinned_alike(before: Layer, after: Layer, visitor: u64) -> Bool {
-  is_pinned(after.experiments, visitor) == is_pinned(before.experiments, visitor)
-}
-
-spec fn only_pins_differ(before: Experiment, after: Experiment) -> Bool {
-  after == Experiment { ..before, pins: after.pins }
-}
-
 // The audit's count for a group is the number of its made-up visitors whom the plan puts there.
 pub fn audit_counts_real_groups(
   plan: Plan,
@@ -585,14 +463,4 @@ pub fn audit_counts_real_overlaps(
   a_location = Location { layer: a_layer, experiment: a.experiment }
   b_location = Location { layer: b_layer, experiment: b.experiment }
   counted.overlap(a_location, a.version, b_location, b.version)
-}
-
-proof fn members_are_real(plan: Plan, layer: Int, group: Group) {
-  require has_group(plan.layers, layer, group)
-  claim every visitor: u64 {
-    is_member(plan.layers, visitor, number_of(plan.layers, layer, group))
-      == (plan.group(layer, visitor) == group)
-  } by {
-    numbering.members_follow_group(plan.layers, layer, group, visitor, plan.group(layer, visitor))
-  }
 }

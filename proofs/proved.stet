@@ -1,6 +1,39 @@
-// Why a change to one experiment's state or pins moves nobody else.
+// The lemmas that the laws' proofs use, in the order of the laws.
 
 part of proved
+
+proof fn assignment_has_version(layer: Layer, wanted: Assignment, visitor: u64) {
+  require layer.is_sound()
+  claim (assignment_for(layer, visitor) == wanted) == any experiment in layer.experiments {
+    experiment.name == wanted.experiment
+      and version_for(layer, experiment, visitor) == wanted.version
+  }
+}
+
+proof fn version_survives(
+  old_layer: Layer,
+  narrow: Experiment,
+  new_layer: Layer,
+  wide: Experiment,
+  visitor: u64,
+) {
+  require old_layer.salt == new_layer.salt, wide.includes(narrow)
+  require gains_no_pin(old_layer, new_layer, visitor)
+  claim if version_for(old_layer, narrow, visitor) is some(shown) {
+    version_for(new_layer, wide, visitor) == shown
+  }
+}
+
+proof fn layers_keep_versions(before: [Layer], after: [Layer], visitor: u64) {
+  require after.size == before.size, every i, layer in after { layer.includes(before[i]) }
+  claim every i, layer in before {
+    every j, narrow in layer.experiments {
+      if version_for(layer, narrow, visitor) is some(shown) {
+        version_for(after[i], after[i].experiments[j], visitor) == shown
+      }
+    }
+  }
+}
 
 proof fn states_keep_pins(
   before: [Layer],
@@ -125,5 +158,15 @@ proof fn lists_are_the_same(before: [Layer], after: [Layer], visitor: u64) {
   if before.size > 0 {
     last = before.size - 1
     lists_are_the_same(before[..last], after[..last], visitor)
+  }
+}
+
+proof fn members_are_real(plan: Plan, layer: Int, group: Group) {
+  require has_group(plan.layers, layer, group)
+  claim every visitor: u64 {
+    is_member(plan.layers, visitor, number_of(plan.layers, layer, group))
+      == (plan.group(layer, visitor) == group)
+  } by {
+    numbering.members_follow_group(plan.layers, layer, group, visitor, plan.group(layer, visitor))
   }
 }
