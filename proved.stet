@@ -1,4 +1,9 @@
 // The package's laws, each of which is about several calls. This file is only here for its proofs.
+// The sections are those of "What's proved" in README.md, which names the law behind each line.
+//
+// Some laws come in pairs. The one about groups speaks of the positions that `Plan.group` returns,
+// and the one about names speaks of what `Plan.version` and `Plan.assign` return. Those calls take
+// different paths through the tables, so neither law says all that the other does.
 
 part specs/any_call, proofs/proved
 
@@ -8,74 +13,22 @@ import ./auditing/patterns { Pattern }
 import ./auditing/tally { Tally, overlap_is_counted, size_is_counted }
 import ./buckets { Assignment, Group, Launch, Percent, Plan }
 import ./layout {
-  Experiment, Layer, Pin, Location, State, has_experiment, has_location, has_pin, have_sound_pins,
+  Experiment, Layer, Location, Pin, State, has_experiment, has_location, has_pin, have_sound_pins,
   is_pinned, only_pin_changed, only_state_changed, pinned_version,
 }
 import ./mixer
 import ./router { assignment_for, assignments_for, belongs, owns, version_for }
 
-// Two plans that are made from the same layers agree about every visitor.
-pub proof fn same_plan_same_versions(a: Plan, b: Plan, layer: Int, visitor: u64) {
+// ---- Assignment ----
+
+// Two plans that are made from the same layers give a visitor the same `group`.
+pub proof fn same_plan_same_groups(a: Plan, b: Plan, layer: Int, visitor: u64) {
   require a.layers == b.layers, 0 <= layer < a.layers.size
 
   claim a.group(layer, visitor) == b.group(layer, visitor)
 }
 
-// No visitor meets the conditions of two experiments in one layer, or of two of their versions.
-pub proof fn one_group_in_a_layer(plan: Plan, layer: Int, visitor: u64, a: Group, b: Group) {
-  require 0 <= layer < plan.layers.size
-  require belongs(plan.layers[layer], visitor, a), belongs(plan.layers[layer], visitor, b)
-
-  claim a == b and plan.group(layer, visitor) == a
-
-  router.has_one_group(plan.layers[layer], visitor, a, b)
-}
-
-// However else two plans differ, a visitor stays in their version of an experiment that has lost
-// none of its traffic, unless they've gained a pin. `from` and `to` say where the experiment is in
-// each.
-pub proof fn widening_keeps_versions(
-  before: Plan,
-  from: Location,
-  after: Plan,
-  to: Location,
-  visitor: u64,
-  version: Int,
-) {
-  require 0 <= from.layer < before.layers.size, 0 <= to.layer < after.layers.size
-  require before.layers[from.layer].salt == after.layers[to.layer].salt
-  require before.layers[from.layer].experiments.get(from.experiment) is some(narrow)
-    and after.layers[to.layer].experiments.get(to.experiment) is some(wide)
-    and wide.includes(narrow)
-  require gains_no_pin(before.layers[from.layer], after.layers[to.layer], visitor)
-  require before.group(from.layer, visitor) == Group { experiment: from.experiment, version }
-
-  claim after.group(to.layer, visitor) == Group { experiment: to.experiment, version }
-
-  prove belongs(before.layers[from.layer], visitor, Group { experiment: from.experiment, version })
-  prove belongs(after.layers[to.layer], visitor, Group { experiment: to.experiment, version })
-}
-
-// Nobody who's in any experiment is moved by a call of `widen`, whether or not it's refused.
-pub fn widen_moves_nobody(
-  edit plan: Plan,
-  name: Str,
-  share: Percent,
-  layer: Int,
-  visitor: u64,
-) -> Bool {
-  require 0 <= layer < plan.layers.size
-  claim result
-
-  before = plan.group(layer, visitor) else return true
-  spec old_plan = plan
-  plan.widen(name, share) catch _ {}
-  location = Location { layer, experiment: before.experiment }
-  proof widening_keeps_versions(old_plan, location, plan, location, visitor, before.version)
-  plan.group(layer, visitor) == before
-}
-
-// The same laws hold of `version` and `assign`, which are what most callers use.
+// They give the same answers to `assign` and `version` too.
 pub proof fn same_plan_same_names(a: Plan, b: Plan, name: Str, visitor: u64) {
   require a.layers == b.layers
   claim a.assign(visitor) == b.assign(visitor)
@@ -97,58 +50,56 @@ pub proof fn version_agrees_with_assign(plan: Plan, name: Str, shown: Str, visit
   }
 }
 
-// Nobody is shown a version of two experiments in one layer.
-pub proof fn one_version_in_a_layer(plan: Plan, position: Int, a: Int, b: Int, visitor: u64) {
-  require 0 <= position < plan.layers.size
+// No visitor meets the conditions of two experiments in one layer, or of two of their versions, and
+// `group` gives the one that they do meet.
+pub proof fn one_group_in_a_layer(plan: Plan, layer: Int, visitor: u64, a: Group, b: Group) {
+  require 0 <= layer < plan.layers.size
+  require belongs(plan.layers[layer], visitor, a), belongs(plan.layers[layer], visitor, b)
 
-  spec layer = plan.layers[position]
+  claim a == b and plan.group(layer, visitor) == a
 
-  require 0 <= a < b < layer.experiments.size
+  router.has_one_group(plan.layers[layer], visitor, a, b)
+}
 
-  claim plan.version(layer.experiments[a].name, visitor) is none
-    or plan.version(layer.experiments[b].name, visitor) is none
+// `version` shows nobody two experiments in one layer.
+pub proof fn one_version_in_a_layer(plan: Plan, a: Location, b: Location, visitor: u64) {
+  require has_location(plan.layers, a), has_location(plan.layers, b), a.layer == b.layer, a != b
 
-  if version_for(layer, layer.experiments[a], visitor) is not none {
-    router.is_in_no_other(layer, a, b, visitor)
+  spec layer = plan.layers[a.layer]
+  claim plan.version(layer.experiments[a.experiment].name, visitor) is none
+    or plan.version(layer.experiments[b.experiment].name, visitor) is none
+
+  if version_for(layer, layer.experiments[a.experiment], visitor) is not none {
+    router.is_in_no_other(layer, a.experiment, b.experiment, visitor)
   }
 }
 
-// However else two plans differ, a visitor sees the same version of an experiment that has lost
-// none of its traffic, unless they've gained a pin.
-pub proof fn widening_keeps_names(
-  before: Plan,
-  from: Location,
-  after: Plan,
-  to: Location,
+// ---- Widening ----
+//
+// The first two laws are about a call of `widen`. The other two compare any two plans, so they
+// cover widening by hand, but only speak of one experiment.
+
+// A visitor who has a `group` in any layer has it after a call of `widen`, even one that's refused.
+pub fn widen_keeps_groups(
+  edit plan: Plan,
+  name: Str,
+  share: Percent,
+  layer: Int,
   visitor: u64,
-) {
-  require 0 <= from.layer < before.layers.size, 0 <= to.layer < after.layers.size
+) -> Bool {
+  require 0 <= layer < plan.layers.size
+  claim result
 
-  spec old_layer = before.layers[from.layer]
-  spec new_layer = after.layers[to.layer]
-
-  require 0 <= from.experiment < old_layer.experiments.size,
-    0 <= to.experiment < new_layer.experiments.size
-
-  spec narrow = old_layer.experiments[from.experiment]
-  spec wide = new_layer.experiments[to.experiment]
-
-  require old_layer.salt == new_layer.salt, wide.includes(narrow)
-  require gains_no_pin(old_layer, new_layer, visitor)
-
-  claim if before.version(narrow.name, visitor) is some(shown) {
-    after.version(wide.name, visitor) == shown
-  }
-
-  version_survives(old_layer, narrow, new_layer, wide, visitor)
+  before = plan.group(layer, visitor) else return true
+  spec old_plan = plan
+  plan.widen(name, share) catch _ {}
+  location = Location { layer, experiment: before.experiment }
+  proof wider_plan_keeps_groups(old_plan, location, plan, location, visitor, before.version)
+  plan.group(layer, visitor) == before
 }
 
-spec fn gains_no_pin(before: Layer, after: Layer, visitor: u64) -> Bool {
-  is_pinned(before.experiments, visitor) or not is_pinned(after.experiments, visitor)
-}
-
-// Whatever a visitor was shown before a call of `widen`, they're shown after it.
-pub fn widen_keeps_what_was_shown(
+// Whatever `version` showed a visitor before a call of `widen`, it shows them after it.
+pub fn widen_keeps_names(
   edit plan: Plan,
   widened: Str,
   share: Percent,
@@ -166,6 +117,65 @@ pub fn widen_keeps_what_was_shown(
     }
   )
 }
+
+// However else two plans differ, `group` keeps a visitor in their version of an experiment that has
+// lost none of its traffic, unless they've gained a pin. `from` and `to` say where the experiment
+// is in each.
+pub proof fn wider_plan_keeps_groups(
+  before: Plan,
+  from: Location,
+  after: Plan,
+  to: Location,
+  visitor: u64,
+  version: Int,
+) {
+  require has_location(before.layers, from), has_location(after.layers, to)
+
+  spec old_layer = before.layers[from.layer]
+  spec new_layer = after.layers[to.layer]
+  spec narrow = old_layer.experiments[from.experiment]
+  spec wide = new_layer.experiments[to.experiment]
+
+  require old_layer.salt == new_layer.salt, wide.includes(narrow)
+  require gains_no_pin(old_layer, new_layer, visitor)
+  require before.group(from.layer, visitor) == Group { experiment: from.experiment, version }
+
+  claim after.group(to.layer, visitor) == Group { experiment: to.experiment, version }
+
+  prove belongs(old_layer, visitor, Group { experiment: from.experiment, version })
+  prove belongs(new_layer, visitor, Group { experiment: to.experiment, version })
+}
+
+// On the same terms, `version` shows them what it did.
+pub proof fn wider_plan_keeps_names(
+  before: Plan,
+  from: Location,
+  after: Plan,
+  to: Location,
+  visitor: u64,
+) {
+  require has_location(before.layers, from), has_location(after.layers, to)
+
+  spec old_layer = before.layers[from.layer]
+  spec new_layer = after.layers[to.layer]
+  spec narrow = old_layer.experiments[from.experiment]
+  spec wide = new_layer.experiments[to.experiment]
+
+  require old_layer.salt == new_layer.salt, wide.includes(narrow)
+  require gains_no_pin(old_layer, new_layer, visitor)
+
+  claim if before.version(narrow.name, visitor) is some(shown) {
+    after.version(wide.name, visitor) == shown
+  }
+
+  version_survives(old_layer, narrow, new_layer, wide, visitor)
+}
+
+spec fn gains_no_pin(before: Layer, after: Layer, visitor: u64) -> Bool {
+  is_pinned(before.experiments, visitor) or not is_pinned(after.experiments, visitor)
+}
+
+// ---- Launching, stopping, resuming and retiring ----
 
 // Nobody is shown an experiment that's stopped or retired.
 pub proof fn only_running_is_shown(plan: Plan, location: Location, visitor: u64) {
@@ -292,6 +302,8 @@ pub fn any_experiment_can_end(edit plan: Plan, name: Str, location: Location) {
   plan.retire(name)
 }
 
+// ---- Pins ----
+
 // A running experiment shows each pinned visitor their version, whatever its spans and weights.
 pub proof fn pins_are_shown(plan: Plan, location: Location, pin: Pin) {
   require has_location(plan.layers, location)
@@ -311,34 +323,6 @@ pub proof fn pins_are_shown(plan: Plan, location: Location, pin: Pin) {
     found = Group { experiment: location.experiment, version }
     router.version_follows_group(layer, location.experiment, pin.visitor, found)
   }
-}
-
-// A pin that's accepted is shown at once, after a call of `widen`, and once it's saved and loaded.
-pub fn pins_last(
-  edit plan: Plan,
-  name: Str,
-  location: Location,
-  pin: Pin,
-  widened: Str,
-  share: Percent,
-) -> ProofOnly<Bool> {
-  proved require has_location(plan.layers, location)
-  proved require plan.layers[location.layer].experiments[location.experiment].name == name
-  claim result
-
-  plan.pin(name, pin.visitor, pin.version) catch _ { return proof_only(true) }
-  spec pinned = plan
-  proof pins_are_shown(pinned, location, pin)
-  plan.widen(widened, share) catch _ {}
-  spec wide = plan
-  proof pins_are_shown(wide, location, pin)
-  make(edit plan, :save_and_load, proof_only(location), pin.visitor)
-  proof pins_are_shown(plan, location, pin)
-  proof_only(
-    pinned.version(name, pin.visitor) == pin.version
-      and wide.version(name, pin.visitor) == pin.version
-      and plan.version(name, pin.visitor) == pin.version
-  )
 }
 
 // No pin is ever stuck, whatever state its experiment and the others are in.
@@ -420,6 +404,36 @@ pub fn pins_move_nobody_else(
   )
 }
 
+// A pin that's accepted is shown at once, after a call of `widen`, and once it's saved and loaded.
+pub fn pins_last(
+  edit plan: Plan,
+  name: Str,
+  location: Location,
+  pin: Pin,
+  widened: Str,
+  share: Percent,
+) -> ProofOnly<Bool> {
+  proved require has_location(plan.layers, location)
+  proved require plan.layers[location.layer].experiments[location.experiment].name == name
+  claim result
+
+  plan.pin(name, pin.visitor, pin.version) catch _ { return proof_only(true) }
+  spec pinned = plan
+  proof pins_are_shown(pinned, location, pin)
+  plan.widen(widened, share) catch _ {}
+  spec wide = plan
+  proof pins_are_shown(wide, location, pin)
+  make(edit plan, :save_and_load, proof_only(location), pin.visitor)
+  proof pins_are_shown(plan, location, pin)
+  proof_only(
+    pinned.version(name, pin.visitor) == pin.version
+      and wide.version(name, pin.visitor) == pin.version
+      and plan.version(name, pin.visitor) == pin.version
+  )
+}
+
+// ---- The audit ----
+
 // The audit's count for a group is the number of its made-up visitors whom the plan puts there.
 pub fn audit_counts_real_groups(
   plan: Plan,
@@ -437,7 +451,7 @@ pub fn audit_counts_real_groups(
   counted.size(Location { layer, experiment: group.experiment }, group.version)
 }
 
-// So is its count for two groups in different layers.
+// Its count for two groups in different layers is the number whom the plan puts in both.
 pub fn audit_counts_real_overlaps(
   plan: Plan,
   pattern: Pattern,
