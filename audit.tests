@@ -1,5 +1,5 @@
 import json { Json }
-import ./layout { Experiment, Layer, Percent, Pin, State }
+import ./layout { Layer, Percent, Pin, State }
 import ./samples {
   Sketch, checkout, experiment, in_states, layer, layers_of, miscounts, search_with_filter, shop,
   weighted,

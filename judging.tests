@@ -3,7 +3,7 @@
 
 import ./audit { Options, Pattern, Topic }
 import ./auditing/surprise { Crossing }
-import ./buckets { Experiment, Layer, Percent, Plan, Version }
+import ./buckets { Layer, Plan }
 import ./samples { Sketch, experiment, layer, layers_of, miscounts, shop, weighted }
 
 data Count { topic: Topic, pattern: Pattern, group: Text, seen: Int, expected: F64, surprise: F64 }

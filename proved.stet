@@ -14,7 +14,7 @@ import ./auditing/tally { Tally, overlap_is_counted, size_is_counted }
 import ./buckets { Assignment, Group, Launch, Percent, Plan }
 import ./layout {
   Experiment, Layer, Location, Pin, State, has_experiment, has_location, has_pin, have_sound_pins,
-  is_pinned, only_pin_changed, only_state_changed, pinned_version,
+  is_pinned, only_state_changed, pinned_version,
 }
 import ./mixer
 import ./router { assignment_for, assignments_for, belongs, owns, version_for }

@@ -9,7 +9,7 @@ part proofs/shortcuts
 
 import ./directory { Directory }
 import ./layout {
-  Assignment, Experiment, Layer, Pin, Location, Span, has_experiment, is_pinned, slot_count,
+  Assignment, Experiment, Layer, Location, Pin, Span, has_experiment, is_pinned, slot_count,
 }
 import ./mixer { Stirred }
 import ./product

@@ -8,6 +8,7 @@ import ./layout {
 
 pub type Slot = Int where 0 <= it < slot_count
 
+// The owner of a slot that no experiment takes or holds.
 const vacant: i32 = -1
 
 const page_size = 16

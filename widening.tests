@@ -1,6 +1,6 @@
 // Widens experiments, by calls and by hand.
 
-import ./buckets { Experiment, Layer, Percent, Plan, Span, State, WrongState }
+import ./buckets { Percent, Plan, Span, State, WrongState }
 import ./plain
 import ./samples {
   Owner, Sketch, Width, counts, experiment, in_states, layer, layers_of, shop, shown, span,

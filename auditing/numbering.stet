@@ -131,7 +131,7 @@ pub proof fn number_follows_group(layer: Layer, visitor: u64, found: Group?) {
   }
 }
 
-pub proof fn groups_are_in_order(experiments: [Experiment], index: Int, later: Int) {
+proof fn groups_are_in_order(experiments: [Experiment], index: Int, later: Int) {
   require 0 <= index < later <= experiments.size
   claim 0 <= group_count(experiments[..index])
   claim group_count(experiments[..index]) + experiments[index].versions.size

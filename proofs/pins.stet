@@ -3,7 +3,7 @@
 part of pins
 
 // The changed experiment may only pin those whom it did, or whom no other does.
-pub proof fn stay_sound(before: [Experiment], after: [Experiment], index: Int) {
+proof fn stay_sound(before: [Experiment], after: [Experiment], index: Int) {
   require have_sound_pins(before), 0 <= index < before.size, after.size == before.size
 
   spec changed = after[index]
