@@ -8,6 +8,7 @@ pub fn check_names(layers: [Layer]) fails Refusal {
 
   var layer_names = Set<Text>(), experiment_names = Set<Text>()
   for i, layer in layers {
+    // No name has been repeated so far, and the sets hold just those that have been seen.
     invariant are_named_apart(layers[..i])
     invariant every name: Text {
       layer_names.has(name) == any done in layers[..i] { done.name == name }

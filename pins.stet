@@ -5,7 +5,6 @@ part proofs/pins
 import sorted { SortedMap }
 import ./layout {
   Experiment, Layer, Pin, Refusal, Tie, has_pin, have_sound_pins, is_pinned, pinned_version,
-  slot_count,
 }
 import ./router { Group, shows }
 

@@ -68,8 +68,6 @@ pub proof fn members_follow_numbers(layers: [Layer], layer: Int, group: Int, vis
     first_group(layers, layer) <= group < first_group(layers, layer + 1)
   claim is_member(layers, visitor, group)
     == (number_in(layers[layer], visitor) == group - first_group(layers, layer))
-
-  unfold is_member(layers, visitor, group)
 }
 
 // The number of a group in the whole plan.

@@ -50,6 +50,7 @@ pub fn Overlaps.new(earlier: [Size]) -> Overlaps {
 
   var starts = List<Size>(), size = 0
   for group, count in earlier {
+    // Each group's cells follow those of the one before.
     invariant starts.size == group
       and size >= 0
       and starts.is_sorted()
@@ -313,6 +314,7 @@ inline fn add_two(edit digit: Row, a: Row, b: Row) -> Row {
 
   var carry = [u8(0); 64]
   for k in 0..64 {
+    // The bytes before `k` have been added, and the rest are untouched.
     invariant every i in 0..k { adds_up((old digit)[i], a[i], b[i], digit[i], carry[i]) }
     invariant every i in k..64 { digit[i] == (old digit)[i] }
 

@@ -114,6 +114,7 @@ inline fn Tally.add_layer(
     first == first_group(layers, layer) and end == first_group(layers, layer + 1)
   }
 
+  // This layer's groups end no later than the plan's, so each has a size to add to.
   proof if was_right { layers_are_in_order(layers, layer + 1, layers.size) }
   for group in first..end {
     invariant every n, listed in sorter.members {

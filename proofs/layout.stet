@@ -31,6 +31,4 @@ pub proof fn state_change_is_sound(before: Layer, after: Layer, index: Int) {
   claim after.is_sound()
 
   prove after.fits()
-  prove every slot in 0..slot_count { is_taken_at_most_once(after.experiments, slot) }
-  prove have_sound_pins(after.experiments)
 }

@@ -39,7 +39,6 @@ pub proof fn one_changes(before: Layer, after: Layer, index: Int, visitor: u64, 
   }
 
   stay_sound(before.experiments, after.experiments, index)
-  prove every slot in 0..slot_count { layout.is_taken_at_most_once(after.experiments, slot) }
 }
 
 pub spec fn is_edited(pins: [Pin], earlier: [Pin], visitor: u64, version: Str?) -> Bool {

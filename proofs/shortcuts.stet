@@ -216,7 +216,6 @@ pub proof fn one_lane_is_enough(
   prove every i, lane in after.lanes {
     has_routes(after.routes, lane.first_route, i, layers[i].experiments)
   } by {
-    prove has_routes(after.routes, lane.first_route, i, earlier[i].experiments)
     if i == position {
       routes_are_kept(after.routes, lane.first_route, i, earlier[i], layers[i])
     }

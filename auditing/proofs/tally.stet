@@ -37,7 +37,6 @@ pub proof fn overlap_is_counted(
   ) == in_both(layers, visitors, number_of(layers, b_layer, b), number_of(layers, a_layer, a))
 
   numbering.number_is_in_layer(layers, a_layer, a)
-  numbering.number_is_in_layer(layers, b_layer, b)
 }
 
 proof fn batches_add_up(
