@@ -15,8 +15,6 @@
 ## Other rules
 - Layer and experiment names are unique in a plan, and version names in an experiment. Names never affect assignment.
 - An experiment lists its pins in the order that they were made, and a replaced one keeps its position.
-- `widen` accepts the share that an experiment already has.
-- Spans rest only while their experiment is stopped. Retiring it, or deleting it by hand, frees them at once, so the next one to take them gets the same visitors.
 - Only `launch` refuses a repeated salt, and it only looks at experiments' salts.
 - Only calls are held to the order of states. `Plan.new` can't know what came before, so it accepts layers in which a state or a pin was changed by hand.
 - A miscount has its topic's strongest evidence from any of the audit's patterns.

@@ -1,5 +1,5 @@
 // The package's laws, each of which is about several calls. This file is only here for its proofs.
-// The sections are those of "What's proved" in README.md, which names the law behind each line.
+// Its sections follow "What's proved" in README.md, which names the law behind each line.
 //
 // Some laws come in pairs. The one about groups speaks of the positions that `Plan.group` returns,
 // and the one about names speaks of what `Plan.version` and `Plan.assign` return. Those calls take
@@ -74,7 +74,7 @@ pub proof fn one_version_in_a_layer(plan: Plan, a: Location, b: Location, visito
   }
 }
 
-// ---- Widening ----
+// ---- Plans and widening ----
 //
 // The first two laws are about a call of `widen`. The other two compare any two plans, so they
 // cover widening by hand, but only speak of one experiment.
