@@ -213,7 +213,7 @@ Salts come in the order of their first use, and `names` lists all who have one, 
 - **A long list of pins belongs in the layers.** Each call of `pin` rebuilds its layer's tables, so it's slower than the last. A thousand calls take a few hundredths of a second, and ten thousand take seconds. If you put the pins in the experiment's `pins`, `Plan.new` takes 30,000 faster than those thousand calls.
 - **A launch may inherit a retired experiment's visitors.** It takes the lowest vacant spans, as a widening does, and retiring an experiment or deleting it by hand frees its spans at once. The next one to take them gets the same visitors, along with any lasting effect of what they saw. An audit doesn't report that.
 - **Changing versions or weights by hand moves visitors, and nothing warns of it.** That includes reordering the versions, and giving some weight to one that had none. `Plan.new` accepts the changed layers, and an audit can still say `fair`. Retire the experiment and launch another instead.
-- **An audit doesn't compare one visitor with the next.** It would pass a mixer of your own that always gives visitors 2n and 2n + 1 the same versions.
+- **An audit doesn't compare one visitor with the next.** It can pass a mixer of your own that always gives visitors 2n and 2n + 1 the same versions.
 - **The hash isn't cryptographic.** Someone who knows the salts and picks their own number can pick their version.
 
 ## What's proved
